@@ -1,0 +1,14 @@
+# Notes
+
+## Open questions
+- **Who gets the shares from dead ends and rounding?** SPEC.md only says that they're kept. They go to the favorites, like a restart, so a node that no favorite leads to scores exactly 0.
+- **Do favorites have weights?** SPEC.md gives none, so all favorites are equal.
+- **How large are the graphs?** SPEC.md gives no size. Nodes are numbered by 32 bits, and only memory limits the links.
+
+## Rules that must always hold
+1. No importance is lost or made up: after every round, the scores add up to the same whole number.
+2. The same graph gets the same scores, whatever the number of threads or pieces, and whatever order its links are listed in.
+3. I'm told that the scores converged only if the last round's total change was within my tolerance.
+4. Every node and link is in exactly one piece, and the pieces are equal to within one item, even if one node has all the links.
+5. The scores are those of the random walk: each node passes equal shares along its links, and the rest restarts at the favorites.
+6. A link or a favorite that names no node is refused, and never skipped.
