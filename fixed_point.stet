@@ -1,0 +1,58 @@
+// The arithmetic of a round. It's all in whole numbers, whose sums don't depend on the order of
+// their terms, so no way of dividing the work can change a score.
+
+// What the scores add up to. Twice this, the most that a round can change, still fits in an Int.
+pub const total_score = 1_000_000_000_000_000_000
+
+// A chance that's certain.
+pub const million = 1_000_000
+
+pub type Score = Int where 0 <= it <= total_score
+pub type Millionths = Int where 0 <= it <= million
+
+// Returns what a node passes along each of its links, rounded down.
+pub fn link_share(score: Score, restart_chance: Millionths, link_count: Size) -> Score {
+  require link_count > 0
+
+  claim result == score * (million - restart_chance) / million / link_count
+  claim result * link_count <= score  // A node never passes on more than it has.
+
+  // The score is multiplied in two parts, since the whole product would overflow.
+  follow_chance = million - restart_chance
+  followed = score / million * follow_chance + score % million * follow_chance / million
+  followed / link_count
+}
+
+// An amount that's divided among `count` takers. The first `extra` of them get one unit more.
+pub data Split { count: Size, each: Score, extra: Size }
+
+pub fn Split.new(amount: Score, count: Size) -> Split {
+  require count > 0
+
+  claim result.count == count and result.each == amount / count and result.extra == amount % count
+
+  Split { count, each: amount / count, extra: amount % count }
+}
+
+// Returns what the taker at `place` gets, which is nothing if that's past the last one.
+pub fn Split.part(self, place: Size) -> Int { @each * Int(place < @count) + Int(place < @extra) }
+
+// The parts of a split add up to exactly the amount, and none is more than a unit above another.
+pub proof fn splits_exactly(amount: Score, count: Size, a: Size, b: Size) {
+  require count > 0
+
+  spec split = Split.new(amount, count)
+  claim range_list(0, count).sum(place => split.part(place)) == amount
+  claim if a < count and b < count { split.part(a) <= split.part(b) + 1 }
+  claim if a >= count { split.part(a) == 0 }
+
+  sum_of_first_parts(split, count)
+}
+
+proof fn sum_of_first_parts(split: Split, n: Size) {
+  require n <= split.count
+
+  claim range_list(0, n).sum(place => split.part(place)) == n * split.each + min(n, split.extra)
+
+  if n > 0 { sum_of_first_parts(split, n - 1) }
+}

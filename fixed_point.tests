@@ -1,0 +1,20 @@
+test link_share {
+  1000, 150_000, 1        => 850
+  1000, 150_000, 3        => 283
+  1000, 0, 3              => 333
+  1000, million, 3        => 0
+  1, 1, 1                 => 0
+  total_score, 1, 1       => 999_999_000_000_000_000
+  total_score - 1, 1, 1   => 999_998_999_999_999_999
+  total_score, 0, 1 << 56 => 13
+}
+
+test "the first takers get the units that are left over" {
+  split = Split.new(11, 3)
+  expect List.filled_by(5, place => split.part(place)) == [4, 4, 3, 0, 0]
+}
+
+test "an amount that's smaller than the number of takers isn't lost" {
+  split = Split.new(2, 4)
+  expect List.filled_by(4, place => split.part(place)) == [1, 1, 0, 0]
+}
