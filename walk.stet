@@ -14,6 +14,23 @@ pub type Favorites = everyone | only(List<Node>)
 
 pub data Options { restart_chance: Millionths = 150_000, favorites: Favorites = :everyone }
 
+// When to stop. The tolerance is in the scores' own units, and is a billionth of their total unless
+// it's given.
+pub data Limits {
+  tolerance: Int where it >= 0 = total_score / 1_000_000_000,
+  max_rounds: Int where it >= 1 = 1000,
+}
+
+// The rounds ran out, and the last of them still changed the scores by more than the tolerance.
+pub data NotConverged { limits: Limits, change: Int }
+
+pub NotConverged is Shown {
+  fn text(self) -> Text {
+    "the scores didn't converge in max_rounds ({@limits.max_rounds}): "
+      + "the last change was {@change}, and the tolerance is {@limits.tolerance}"
+  }
+}
+
 // This is past the last place, since a graph has at most this many nodes.
 const not_a_favorite: u32 = 0xffff_ffff
 
@@ -78,6 +95,27 @@ pub fn Walk.step(edit self) -> Int {
   if tally.total != total_score { panic("a round's scores don't add up to the total") }
   @rounds += 1
   tally.change
+}
+
+// Runs rounds until one's total change is within the tolerance, and returns that change. If it
+// fails, the walk keeps its scores, and can be run further.
+pub fn Walk.converge(edit self, limits: Limits = Limits {}) -> Int fails NotConverged {
+  claim if succeeds {
+    result <= limits.tolerance and last Walk.step returned result
+  }
+
+  claim if fails { @rounds == old @rounds + limits.max_rounds }
+  claim old @rounds < @rounds <= old @rounds + limits.max_rounds
+
+  var change = 0
+  for done in 0..limits.max_rounds {
+    invariant @rounds == old @rounds + done
+
+    change = @step()
+    if change <= limits.tolerance { return change }
+  }
+
+  fail NotConverged { limits, change }
 }
 
 fn favorite_places(node_count: Size, favorites: Favorites) -> List<u32> fails Problem {

@@ -1,0 +1,83 @@
+import ./model { Model, total_change }
+import ./samples { Sample, links_of, star }
+
+// The example in Wikipedia's article on PageRank, whose nodes A to K are 0 to 10 here.
+test "the scores match a published example" {
+  to_b = [2, 3, 4, 5, 6, 7, 8].map(node => (node, 1))
+  to_e = [5, 6, 7, 8, 9, 10].map(node => (node, 4))
+  ranking = rank(Graph.new(11, links_of(to_b + to_e + [(1, 2), (3, 0), (4, 3), (4, 5)])))
+  thousandths = ranking.scores.map(score => (score + total_score / 2000) / (total_score / 1000))
+  expect thousandths == [33, 384, 343, 39, 81, 39, 16, 16, 16, 16, 16]
+  expect best_first(ranking.scores) == [1, 2, 4, 3, 5, 0, 6, 7, 8, 9, 10]
+}
+
+// Solving h = 0.15 / n + 0.85 * (1 - h) gives the hub's exact score.
+test "a hub's score is as close to the exact one as the tolerance implies" {
+  ranking = rank(Graph.new(100, star(100, 7), 9))
+  exact = Int(i128(total_score) * 8515 / 18_500)
+  expect (ranking.scores[7] - exact).abs() <= Limits {}.tolerance * 85 / 15
+}
+
+test "a node that no favorite leads to scores nothing" {
+  graph = Graph.new(4, links_of([(0, 1), (2, 3), (3, 2), (3, 0)]))
+  scores = rank(graph, Options { favorites: :only([0]) }).scores
+  expect scores[2] == 0 and scores[3] == 0
+}
+
+test "a walk that swings forever never converges" {
+  graph = Graph.new(2, links_of([(0, 1), (1, 0)]))
+  options = Options { restart_chance: 0, favorites: :only([0]) }
+  limits = Limits { tolerance: 2 * total_score - 1, max_rounds: 5 }
+  expect rank(graph, options, limits) fails NotConverged { change: 2_000_000_000_000_000_000, .. }
+  expect rank(graph, options, Limits { tolerance: 2 * total_score }).rounds == 1
+}
+
+test "a walk whose rounds ran out can carry on" {
+  graph = Graph.new(5, star(5, 0))
+  ranking = rank(graph)
+  var walk = Walk.new(graph)
+  expect walk.converge(Limits { max_rounds: ranking.rounds - 1 }) fails NotConverged { .. }
+  expect walk.converge(Limits { max_rounds: 1 }) == ranking.change
+  expect walk.scores() == ranking.scores
+}
+
+type ToleranceBits = Int where 0 <= it <= 61
+
+test "it stops at the model's first round that's within the tolerance" (
+  sample: Sample,
+  restart_chance: Millionths,
+  bits: ToleranceBits,
+) {
+  limits = Limits { tolerance: (1 << bits) - 1, max_rounds: 12 }
+  is_favorite = List.filled(sample.node_count, true)
+  model = Model { links: sample.links(), is_favorite, restart_chance }
+  graph = Graph.new(sample.node_count, sample.links(), 3)
+  var scores = model.first_scores()
+  for round in 1..=limits.max_rounds {
+    before = replace(edit scores, model.next_scores(scores))
+    change = total_change(before, scores)
+    if change <= limits.tolerance {
+      ranking = rank(graph, Options { restart_chance }, limits)
+      expect ranking.rounds == round and ranking.change == change
+      expect ranking.scores.map(score => Int(score)) == scores
+      return
+    }
+  }
+
+  expect rank(graph, Options { restart_chance }, limits) fails NotConverged { .. }
+}
+
+test "the order is by score, and then by number" (scores: List<Score>) {
+  nodes = List.filled_by(scores.size, node => u32(node))
+  expect best_first(scores) == nodes.sorted_by(node => (-Int(scores[node]), node))
+}
+
+test "a refusal says what was wrong" {
+  expect Problem.no_nodes.text() == "a graph needs at least one node"
+  expect Problem.too_many_nodes(1 << 32).text().starts_with("4294967296 nodes")
+  expect Problem.bad_link(4).text() == "link 4 names a node that isn't in the graph"
+  expect Problem.no_favorites.text().contains("at least one favorite")
+  expect Problem.bad_favorite(9).text() == "favorite 9 isn't in the graph"
+  expect NotConverged { limits: Limits { tolerance: 5, max_rounds: 2 }, change: 6 }.text()
+    == "the scores didn't converge in max_rounds (2): the last change was 6, and the tolerance is 5"
+}
