@@ -17,7 +17,12 @@ const max_piece_items = 1 << 19
 // This is enough to keep most machines busy, even if some threads run late.
 const usual_pieces = 64
 
+// Inside a Graph and a Walk, nodes are renumbered so that those with the most outgoing links come
+// first. The shares that a round reads most often then lie together, in few cache lines.
 pub type Graph {
+  // The caller's number for each node.
+  internal numbers: List<Node>,
+
   // How many links leave each node.
   internal out_degrees: List<Size>,
 
@@ -39,7 +44,9 @@ pub fn Graph.new(node_count: Int, take links: List<Link>, pieces: PieceCount? = 
     fail :bad_link(at)
   }
 
-  out_degrees = count_out_degrees(node_count, links)
+  degrees = count_out_degrees(node_count, links)
+  numbers = busiest_first(degrees)
+  renumber(edit links, numbers)
   parallel.sort_by_int(edit links, link => Int(link.to))
 
   items = node_count + links.size
@@ -49,7 +56,7 @@ pub fn Graph.new(node_count: Int, take links: List<Link>, pieces: PieceCount? = 
     piece.sort_by_int(link => Int(link.from))
   })
 
-  Graph { out_degrees, links, cuts }
+  Graph { numbers, out_degrees: parallel.map(numbers, node => degrees[node]), links, cuts }
 }
 
 pub fn Graph.node_count(self) -> Size { @out_degrees.size }
@@ -72,6 +79,23 @@ fn count_out_degrees(node_count: Size, links: [Link]) -> List<Size> {
   var degrees = List<Size>.filled(node_count, 0)
   for link in links { degrees[link.from] += 1 }
   degrees
+}
+
+// Orders the nodes by their degrees, but only to a power of two. Nodes of about the same degree
+// keep the caller's order, since pages that are numbered together often link to the same places.
+fn busiest_first(degrees: [Size]) -> List<Node> {
+  var nodes = List.filled_by(degrees.size, node => u32(node))
+  parallel.sort_by_int(edit nodes, node => 64 - degrees[node].bit_width())
+  nodes
+}
+
+// Changes each node in the links to its position in `numbers`.
+fn renumber(edit links: [Link], numbers: [Node]) {
+  var positions = List<Node>.filled(numbers.size, 0)
+  for position, node in numbers { positions[node] = u32(position) }
+  links.parallel_each((_, edit link) => {
+    link = Link { from: positions[link.from], to: positions[link.to] }
+  })
 }
 
 // Returns where each node's incoming links start, if they're sorted by target, and then their end.

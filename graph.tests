@@ -20,6 +20,10 @@ test "there are never more pieces than items" {
   expect Graph.new(2, links_of([(0, 1)]), 1 << 56).piece_sizes() == [1, 1, 1]
 }
 
+test "the busiest nodes come first, and dead ends last" {
+  expect busiest_first([0, 2, 1, 3, 9]) == [4, 1, 3, 2, 0]
+}
+
 test default_pieces {
   1       => 1
   16_385  => 2
@@ -34,7 +38,7 @@ test "each link is in one piece, along with its target" (sample: Sample, pieces:
     (start, end) = (graph.cuts[k], graph.cuts[k + 1])
     for link in graph.links[start.links..end.links] {
       expect start.nodes <= link.to <= end.nodes
-      found.push((link.from, link.to))
+      found.push((graph.numbers[link.from], graph.numbers[link.to]))
     }
   }
 

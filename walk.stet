@@ -41,7 +41,7 @@ pub type Walk {
   graph: read Graph,
   restart_chance: Millionths,
 
-  // Each node's place among the favorites, which are in the order of their numbers.
+  // Each node's place among the favorites, which are in the order of the caller's numbers.
   places: List<u32>,
   favorite_count: Size where it > 0,
 
@@ -70,7 +70,8 @@ data Tally { total: Int = 0, change: Int = 0 }
 
 // Starts a walk, with the whole score divided among the favorites.
 pub fn Walk.new(graph: Graph, options: Options = Options {}) -> Walk fails Problem {
-  places = favorite_places(graph.node_count(), options.favorites)
+  places_by_number = favorite_places(graph.node_count(), options.favorites)
+  places = parallel.map(graph.numbers, node => places_by_number[node])
   favorite_count = places.count(place => place != not_a_favorite)
   start = Split.new(total_score, favorite_count)
   pieces = parallel.filled_by(graph.piece_count(), k => {
@@ -83,7 +84,15 @@ pub fn Walk.new(graph: Graph, options: Options = Options {}) -> Walk fails Probl
 }
 
 // Returns each node's score, by its number.
-pub fn Walk.scores(self) -> List<Score> { @pieces.flat_map(piece => piece.scores) }
+pub fn Walk.scores(self) -> List<Score> {
+  var scores = List<Score>.filled(@graph.node_count(), 0)
+  for k, piece in @pieces {
+    numbers = @graph.numbers[@graph.cuts[k].nodes..]
+    for i, score in piece.scores { scores[numbers[i]] = score }
+  }
+
+  scores
+}
 
 // Runs one round, and returns the total change: the sum of how far each score moved, up or down.
 pub fn Walk.step(edit self) -> Int {
