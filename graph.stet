@@ -47,7 +47,7 @@ pub fn Graph.new(node_count: Int, take links: List<Link>, pieces: PieceCount? = 
   degrees = count_out_degrees(node_count, links)
   numbers = busiest_first(degrees)
   renumber(edit links, numbers)
-  parallel.sort_by_int(edit links, link => Int(link.to))
+  parallel.sort_by_int(edit links, link => path_order(link))
 
   items = node_count + links.size
   piece_count = min(pieces else default_pieces(items), items)
@@ -97,6 +97,10 @@ fn renumber(edit links: [Link], numbers: [Node]) {
     link = Link { from: positions[link.from], to: positions[link.to] }
   })
 }
+
+// Orders links by target, and then by source. That gives each piece of a giant node a narrow range
+// of shares to read. The target is offset so that both numbers fit in an Int.
+fn path_order(link: Link) -> Int { (Int(link.to) - (1 << 31)) * (1 << 32) + link.from }
 
 // Returns where each node's incoming links start, if they're sorted by target, and then their end.
 fn link_starts(node_count: Size, links: [Link]) -> List<Size> {

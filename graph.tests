@@ -24,6 +24,10 @@ test "the busiest nodes come first, and dead ends last" {
   expect busiest_first([0, 2, 1, 3, 9]) == [4, 1, 3, 2, 0]
 }
 
+test "links are ordered by target and then by source" (a: Link, b: Link) {
+  expect (path_order(a) < path_order(b)) == ((a.to, a.from) < (b.to, b.from))
+}
+
 test default_pieces {
   1       => 1
   16_385  => 2
