@@ -38,6 +38,10 @@ pub type Graph {
 // number of pieces only affects speed, and is chosen from the graph's size if it's left out.
 pub fn Graph.new(node_count: Int, take links: List<Link>, pieces: PieceCount? = none) -> Graph
     fails Problem {
+  claim succeeds
+    == (1 <= node_count < 1 << 32
+      and every link in old links { link.from < node_count and link.to < node_count })
+
   if node_count < 1 { fail :no_nodes }
   if node_count > u32.max_value() { fail :too_many_nodes(node_count) }
   if parallel.find_where(links, link => max(link.from, link.to) >= node_count) is some(at) {

@@ -36,6 +36,9 @@ pub data Ranking { scores: List<Score>, rounds: Size, change: Int }
 pub fn rank(graph: Graph, options: Options = Options {}, limits: Limits = Limits {}) -> Ranking
     fails Problem | NotConverged {
   claim if succeeds { result.change <= limits.tolerance }
+  claim if succeeds {
+    last Walk.converge returned change and change == result.change
+  }
 
   var walk = Walk.new(graph, options)
   change = walk.converge(limits)

@@ -70,6 +70,10 @@ data Tally { total: Int = 0, change: Int = 0 }
 
 // Starts a walk, with the whole score divided among the favorites.
 pub fn Walk.new(graph: Graph, options: Options = Options {}) -> Walk fails Problem {
+  claim fails
+    == (options.favorites is :only(nodes)
+      and (nodes.is_empty() or nodes.any(node => node >= graph.node_count())))
+
   places_by_number = favorite_places(graph.node_count(), options.favorites)
   places = parallel.map(graph.numbers, node => places_by_number[node])
   favorite_count = places.count(place => place != not_a_favorite)
@@ -114,6 +118,10 @@ pub fn Walk.converge(edit self, limits: Limits = Limits {}) -> Int fails NotConv
   }
 
   claim if fails { @rounds == old @rounds + limits.max_rounds }
+  claim if fails {
+    last Walk.step returned last_change and last_change > limits.tolerance
+  }
+
   claim old @rounds < @rounds <= old @rounds + limits.max_rounds
 
   var change = 0
