@@ -12,3 +12,12 @@
 4. Every node and link is in exactly one piece, and the pieces are equal to within one item, even if one node has all the links.
 5. The scores are those of the random walk: each node passes equal shares along its links, and the rest restarts at the favorites.
 6. A link or a favorite that names no node is refused, and never skipped.
+
+## Other rules
+- A walk starts with the whole score divided among the favorites.
+- A link that's listed twice gets two shares, and a node may link to itself.
+- A favorite that's listed twice counts once. An empty list is refused, and isn't taken to mean everyone.
+- A graph with no nodes is refused, since its scores couldn't add up to the total.
+- Favorites that are alike in every way can differ by a unit, because the lower numbers get the units that are left over.
+- A change that equals the tolerance is within it. `converge` always runs at least one round, and its `max_rounds` counts from that call.
+- A graph never gets more pieces than it has nodes and links together.
