@@ -32,6 +32,12 @@ test "a walk that swings forever never converges" {
   expect rank(graph, options, Limits { tolerance: 2 * total_score }).rounds == 1
 }
 
+test "a change that's only from rounding still has to be within the tolerance" {
+  graph = Graph.new(7, star(7, 0))
+  expect rank(graph, limits: Limits { tolerance: 11 }) fails NotConverged { change: 12, .. }
+  expect rank(graph, limits: Limits { tolerance: 12 }).change == 12
+}
+
 test "a walk whose rounds ran out can carry on" {
   graph = Graph.new(5, star(5, 0))
   ranking = rank(graph)
