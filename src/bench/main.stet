@@ -1,14 +1,13 @@
 // Times the package on a made-up graph. The results go to standard output, and should be the same
 // on every run. The times go to standard error.
-import linkrank { Graph, Link, PieceCount, Score, Walk }
+//
+// With ROUNDS it runs that many rounds. Without, it does a search team's whole job: it ranks the
+// graph for everyone and then for 200 favorites, and puts each ranking in order.
+import linkrank { Graph, Options, PieceCount, Walk }
 import random
+import ./shapes { Shape }
 
-const usage = "usage: bench web|even|hub NODES LINKS ROUNDS [PIECES]"
-
-type Shape =
-  | web   // A few nodes have most of the links, both in and out.
-  | even  // Any link is as likely as any other.
-  | hub   // Nine links in ten go to one node.
+const usage = "usage: bench crawl|web|giants|even|hub NODES LINKS [ROUNDS [PIECES]]"
 
 data BadUsage {}
 
@@ -16,66 +15,65 @@ BadUsage is Shown {
   fn text(self) -> Text { usage }
 }
 
-fn make_links(shape: Shape, node_count: Int, link_count: Size) -> List<Link> {
-  var links = List.filled(link_count, Link { from: 0, to: 0 })
-  links.parallel_chunks(1 << 16, (start, edit chunk) => {
-    var rng = random.new(u64(start))
-    for edit link in chunk {
-      (from, to) = match shape {
-        :web => (popular_node(edit rng, node_count), popular_node(edit rng, node_count))
-        :even => (rng.below(node_count), rng.below(node_count))
-        :hub => (rng.below(node_count), if rng.below(10) > 0 { 0 } else { rng.below(node_count) })
-      }
-
-      link = Link { from: u32(from), to: u32(to) }
-    }
-  })
-
-  links
-}
-
-// Picks a node by a power law, under which 1% of the nodes get 56% of the picks. Multiplying by a
-// prime scatters those, as a crawler's numbering would.
-fn popular_node(edit rng: random.Rng, node_count: Int) -> Int {
-  popularity = (rng.float().powi(8) * F64(node_count)).to_int_clamped(0, node_count - 1)
-  popularity * 1_000_000_007 % node_count
-}
-
-fn checksum(scores: [Score]) -> u64 {
+fn checksum<T: Any>(items: [T], bits: fn(T) -> u64) -> Text {
   var hash: u64 = 0
-  for score in scores {
-    hash = (hash.rotate_left(23) ^ u64(score)) *% 0x9e37_79b9_7f4a_7c15
+  for item in items {
+    hash = (hash.rotate_left(23) ^ bits(item)) *% 0x9e37_79b9_7f4a_7c15
   }
 
-  hash
+  hash.hex(16)
 }
 
-fn run(shape: Shape, node_count: Int, link_count: Size, rounds: Int, pieces: PieceCount?) {
-  links = make_links(shape, node_count, link_count)
-  start = Clock.monotonic()
-  graph = Graph.new(node_count, links, pieces)
-  var walk = Walk.new(graph)
-  Log.line("prepared {graph.piece_sizes().size} pieces in {Clock.monotonic() - start}")
-
-  var times = List<Duration>()
+fn run_rounds(graph: Graph, rounds: Int) {
+  var walk = Walk.new(graph), times = List<Duration>()
   for round in 1..=rounds {
-    round_start = Clock.monotonic()
+    start = Clock.monotonic()
     change = walk.step()
-    times.push(Clock.monotonic() - round_start)
+    times.push(Clock.monotonic() - start)
     scores = walk.scores()
-    Console.print(
-      "round {round}: total {scores.sum()}, change {change}, {checksum(scores).hex(16)}"
-    )
+    hash = checksum(scores, score => u64(score))
+    Console.print("round {round}: total {scores.sum()}, change {change}, {hash}")
   }
 
   Log.line("the median round took {times.sorted()[rounds / 2]}")
 }
 
+// Returns how long the package took.
+fn rank_and_order(graph: Graph, options: Options) -> Duration {
+  start = Clock.monotonic()
+  ranking = linkrank.rank(graph, options)
+  ranked = Clock.monotonic()
+  best = linkrank.best_first(ranking.scores)
+  end = Clock.monotonic()
+  Log.line("ranked in {ranked - start}, and ordered in {end - ranked}")
+
+  scores = checksum(ranking.scores, score => u64(score))
+  order = checksum(best, node => u64(node))
+  Console.print("{ranking.rounds} rounds: change {ranking.change}, scores {scores}, order {order}")
+  end - start
+}
+
 fn main() {
   args = Env.args()
-  if args.size is not 4..=5 { fail BadUsage {} }
+  if args.size is not 3..=5 { fail BadUsage {} }
   shape = Shape.from_name(args[0].utf8_lossy()) else fail BadUsage {}
   numbers = args[1..].map(arg => PieceCount.of(arg.to_int() else 0) else fail BadUsage {})
-  if numbers[0] > u32.max_value() { fail BadUsage {} }
-  run(shape, numbers[0], numbers[1], numbers[2], numbers.get(3))
+  node_count = numbers[0]
+  if node_count > u32.max_value() { fail BadUsage {} }
+
+  links = shapes.make_links(shape, node_count, numbers[1])
+  start = Clock.monotonic()
+  graph = Graph.new(node_count, links, numbers.get(3))
+  preparing = Clock.monotonic() - start
+  Log.line("prepared {graph.piece_sizes().size} pieces in {preparing}")
+
+  if numbers.get(2) is some(rounds) {
+    run_rounds(graph, rounds)
+  } else {
+    var rng = random.new(2)
+    favorites = List.filled_by(200, _ => u32(rng.below(node_count)))
+    for_everyone = rank_and_order(graph, Options {})
+    for_favorites = rank_and_order(graph, Options { favorites: :only(favorites) })
+    Log.line("the whole job took {preparing + for_everyone + for_favorites}")
+  }
 }
