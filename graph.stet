@@ -1,5 +1,6 @@
 // A graph, laid out so that threads can follow its links quickly, a piece each.
 import parallel
+import ./degrees { Degrees }
 import ./merge_path { Cut }
 import ./problem { Problem }
 
@@ -17,12 +18,7 @@ const max_piece_items = 1 << 19
 // This is enough to keep most machines busy, even if some threads run late.
 const usual_pieces = 64
 
-// Inside a Graph and a Walk, nodes are renumbered so that those with the most outgoing links come
-// first. The shares that a round reads most often then lie together, in few cache lines.
 pub type Graph {
-  // The caller's number for each node.
-  internal numbers: List<Node>,
-
   // How many links leave each node.
   internal out_degrees: List<Size>,
 
@@ -38,7 +34,7 @@ pub type Graph {
 // number of pieces only affects speed, and is chosen from the graph's size if it's left out.
 pub fn Graph.new(node_count: Int, take links: List<Link>, pieces: PieceCount? = none) -> Graph
     fails Problem {
-  claim succeeds
+  tested claim succeeds
     == (1 <= node_count < 1 << 32
       and every link in old links { link.from < node_count and link.to < node_count })
 
@@ -48,19 +44,19 @@ pub fn Graph.new(node_count: Int, take links: List<Link>, pieces: PieceCount? = 
     fail :bad_link(at)
   }
 
-  degrees = count_out_degrees(node_count, links)
-  numbers = busiest_first(degrees)
-  renumber(edit links, numbers)
+  degrees = Degrees.new(node_count, links)
+  out_degrees = parallel.filled_by(node_count, node => degrees.outgoing(node))
+  starts = degrees.starts()
   parallel.sort_by_int(edit links, link => path_order(link))
 
   items = node_count + links.size
   piece_count = min(pieces else default_pieces(items), items)
-  cuts = merge_path.cuts(link_starts(node_count, links), piece_count)
+  cuts = merge_path.cuts(starts, piece_count)
   parallel.parts(edit links, cuts.map(cut => Int(cut.links)), (_, edit piece) => {
     piece.sort_by_int(link => Int(link.from))
   })
 
-  Graph { numbers, out_degrees: parallel.map(numbers, node => degrees[node]), links, cuts }
+  Graph { out_degrees, links, cuts }
 }
 
 pub fn Graph.node_count(self) -> Size { @out_degrees.size }
@@ -79,37 +75,6 @@ fn default_pieces(items: Size) -> Size {
   max(min(items.ceil_div(min_piece_items), usual_pieces), items.ceil_div(max_piece_items))
 }
 
-fn count_out_degrees(node_count: Size, links: [Link]) -> List<Size> {
-  var degrees = List<Size>.filled(node_count, 0)
-  for link in links { degrees[link.from] += 1 }
-  degrees
-}
-
-// Orders the nodes by their degrees, but only to a power of two. Nodes of about the same degree
-// keep the caller's order, since pages that are numbered together often link to the same places.
-fn busiest_first(degrees: [Size]) -> List<Node> {
-  var nodes = List.filled_by(degrees.size, node => u32(node))
-  parallel.sort_by_int(edit nodes, node => 64 - degrees[node].bit_width())
-  nodes
-}
-
-// Changes each node in the links to its position in `numbers`.
-fn renumber(edit links: [Link], numbers: [Node]) {
-  var positions = List<Node>.filled(numbers.size, 0)
-  for position, node in numbers { positions[node] = u32(position) }
-  links.parallel_each((_, edit link) => {
-    link = Link { from: positions[link.from], to: positions[link.to] }
-  })
-}
-
 // Orders links by target, and then by source. That gives each piece of a giant node a narrow range
 // of shares to read. The target is offset so that both numbers fit in an Int.
 fn path_order(link: Link) -> Int { (Int(link.to) - (1 << 31)) * (1 << 32) + link.from }
-
-// Returns where each node's incoming links start, if they're sorted by target, and then their end.
-fn link_starts(node_count: Size, links: [Link]) -> List<Size> {
-  var starts = List<Size>.filled(node_count + 1, 0)
-  for link in links { starts[Int(link.to) + 1] += 1 }
-  for node in 0..node_count { starts[node + 1] += starts[node] }
-  starts
-}

@@ -20,10 +20,6 @@ test "there are never more pieces than items" {
   expect Graph.new(2, links_of([(0, 1)]), 1 << 56).piece_sizes() == [1, 1, 1]
 }
 
-test "the busiest nodes come first, and dead ends last" {
-  expect busiest_first([0, 2, 1, 3, 9]) == [4, 1, 3, 2, 0]
-}
-
 test "links are ordered by target and then by source" (a: Link, b: Link) {
   expect (path_order(a) < path_order(b)) == ((a.to, a.from) < (b.to, b.from))
 }
@@ -42,7 +38,7 @@ test "each link is in one piece, along with its target" (sample: Sample, pieces:
     (start, end) = (graph.cuts[k], graph.cuts[k + 1])
     for link in graph.links[start.links..end.links] {
       expect start.nodes <= link.to <= end.nodes
-      found.push((graph.numbers[link.from], graph.numbers[link.to]))
+      found.push((link.from, link.to))
     }
   }
 

@@ -10,6 +10,7 @@ import parallel
 import ./fixed_point
 import ./graph as graphs
 import ./problem
+import ./restart
 import ./walk as walks
 
 pub type PieceCount = graphs.PieceCount
@@ -23,7 +24,7 @@ pub type Node = graphs.Node
 pub type Link = graphs.Link
 pub type Graph = graphs.Graph
 pub type Problem = problem.Problem
-pub type Favorites = walks.Favorites
+pub type Favorites = restart.Favorites
 pub type Options = walks.Options
 pub type Walk = walks.Walk
 pub type Limits = walks.Limits

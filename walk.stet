@@ -6,11 +6,9 @@
 // The first two run in parallel. The third takes only a few additions for each piece.
 import parallel
 import ./fixed_point { Millionths, Score, Split, link_share, total_score }
-import ./graph { Graph, Link, Node }
+import ./graph { Graph, Link }
 import ./problem { Problem }
-
-// Where the walk restarts. The order of a list doesn't matter, and nor do repeats.
-pub type Favorites = everyone | only(List<Node>)
+import ./restart { Favorites, Restart }
 
 pub data Options { restart_chance: Millionths = 150_000, favorites: Favorites = :everyone }
 
@@ -31,19 +29,13 @@ pub NotConverged is Shown {
   }
 }
 
-// This is past the last place, since a graph has at most this many nodes.
-const not_a_favorite: u32 = 0xffff_ffff
-
 // How many links ahead a share is fetched, so that it's in the cache by the time that it's needed.
 const prefetch_distance = 64
 
 pub type Walk {
   graph: read Graph,
   restart_chance: Millionths,
-
-  // Each node's place among the favorites, which are in the order of the caller's numbers.
-  places: List<u32>,
-  favorite_count: Size where it > 0,
+  restart: Restart,
 
   // What each node sends along each link. It's only kept between rounds to save allocating it.
   shares: List<Score>,
@@ -70,31 +62,26 @@ data Tally { total: Int = 0, change: Int = 0 }
 
 // Starts a walk, with the whole score divided among the favorites.
 pub fn Walk.new(graph: Graph, options: Options = Options {}) -> Walk fails Problem {
-  claim fails
+  tested claim fails
     == (options.favorites is :only(nodes)
       and (nodes.is_empty() or nodes.any(node => node >= graph.node_count())))
 
-  places_by_number = favorite_places(graph.node_count(), options.favorites)
-  places = parallel.map(graph.numbers, node => places_by_number[node])
-  favorite_count = places.count(place => place != not_a_favorite)
-  start = Split.new(total_score, favorite_count)
+  restart = Restart.new(graph.node_count(), options.favorites)
+  start = Split.new(total_score, restart.count)
   pieces = parallel.filled_by(graph.piece_count(), k => {
-    own_places = places[graph.cuts[k].nodes..graph.cuts[k + 1].nodes]
-    Piece { scores: own_places.map(place => Score(start.part(place))) }
+    parts = restart.parts(start, graph.cuts[k].nodes, graph.cuts[k + 1].nodes)
+    Piece { scores: parts[..parts.size - 1].map(part => Score(part)) }
   })
 
   shares = List<Score>.filled(graph.node_count(), 0)
-  Walk { graph, restart_chance: options.restart_chance, places, favorite_count, shares, pieces }
+  Walk { graph, restart_chance: options.restart_chance, restart, shares, pieces }
 }
 
 // Returns each node's score, by its number.
 pub fn Walk.scores(self) -> List<Score> {
-  var scores = List<Score>.filled(@graph.node_count(), 0)
-  for k, piece in @pieces {
-    numbers = @graph.numbers[@graph.cuts[k].nodes..]
-    for i, score in piece.scores { scores[numbers[i]] = score }
-  }
-
+  var scores = List<Score>()
+  scores.reserve_exact(@graph.node_count())
+  for piece in @pieces { scores.extend(piece.scores) }
   scores
 }
 
@@ -102,9 +89,8 @@ pub fn Walk.scores(self) -> List<Score> {
 pub fn Walk.step(edit self) -> Int {
   // Whatever isn't sent restarts. That one subtraction covers the chance of restarting, dead ends
   // and rounding, so that none of them can lose a unit.
-  restart = Split.new(total_score - @send_shares(), @favorite_count)
-  @collect_shares(restart)
-  tally = @settle_first_nodes(restart)
+  @collect_shares(Split.new(total_score - @send_shares(), @restart.count))
+  tally = @settle_first_nodes()
   if tally.total != total_score { panic("a round's scores don't add up to the total") }
   @rounds += 1
   tally.change
@@ -135,17 +121,6 @@ pub fn Walk.converge(edit self, limits: Limits = Limits {}) -> Int fails NotConv
   fail NotConverged { limits, change }
 }
 
-fn favorite_places(node_count: Size, favorites: Favorites) -> List<u32> fails Problem {
-  :only(nodes) = favorites else return List.filled_by(node_count, node => u32(node))
-  if nodes.is_empty() { fail :no_favorites }
-  if nodes.first_where(node => node >= node_count) is some(node) { fail :bad_favorite(node) }
-
-  var in_order = nodes.sorted(), places = List.filled(node_count, not_a_favorite)
-  in_order.dedup()
-  for place, node in in_order { places[node] = u32(place) }
-  places
-}
-
 // Sets each node's share, and returns the total that's sent along all links.
 fn Walk.send_shares(edit self) -> Int {
   // This work is the same for each node, and `map_parts` gives threads equal numbers of nodes.
@@ -173,12 +148,12 @@ fn set_shares(scores: [Score], degrees: [Size], chance: Millionths, edit shares:
 
 // The loop is over the pieces. One over the nodes, such as `map_parts`, would take the pieces
 // inside a giant node for empty, and give them all to one thread.
-fn Walk.collect_shares(edit self, restart: Split) {
+fn Walk.collect_shares(edit self, restarted: Split) {
   @pieces.parallel_each((k, edit piece) => {
     (start, end) = (@graph.cuts[k], @graph.cuts[k + 1])
-    var sums = List.filled(piece.scores.size + 1, 0)
+    var sums = @restart.parts(restarted, start.nodes, end.nodes)
     add_shares(@graph.links[start.links..end.links], @shares, start.nodes, edit sums)
-    piece.settle(sums, @places[start.nodes..end.nodes], restart)
+    piece.settle(sums)
   })
 }
 
@@ -191,25 +166,22 @@ fn add_shares(links: [Link], shares: [Score], first_node: Size, edit sums: [Int]
 }
 
 // Sets the scores of all but the first node. The last sum is for the node after the piece's own.
-fn Piece.settle(edit self, sums: [Int], places: [u32], restart: Split) {
-  require sums.size == @scores.size + 1, places.size == @scores.size
+fn Piece.settle(edit self, sums: [Int]) {
+  require sums.size == @scores.size + 1
 
   var tally = Tally {}
-  for i in 1..@scores.size {
-    tally.set(edit @scores[i], sums[i] + restart.part(places[i]))
-  }
+  for i in 1..@scores.size { tally.set(edit @scores[i], sums[i]) }
 
   (@head, @tail, @tally) = (sums[0], sums[@scores.size], tally)
 }
 
 // Sets the score of each piece's first node, and returns the whole round's tally.
-fn Walk.settle_first_nodes(edit self, restart: Split) -> Tally {
+fn Walk.settle_first_nodes(edit self) -> Tally {
   var carried = 0, tally = Tally {}
-  for k, edit piece in @pieces {
+  for edit piece in @pieces {
     // A piece with no nodes lies wholly among one node's links, and only adds to what's carried.
     if not piece.scores.is_empty() {
-      restarted = restart.part(@places[@graph.cuts[k].nodes])
-      tally.set(edit piece.scores[0], carried + piece.head + restarted)
+      tally.set(edit piece.scores[0], carried + piece.head)
       carried = 0
     }
 
