@@ -1,5 +1,7 @@
 // A graph, laid out so that threads can follow its links quickly, a piece each.
 import parallel
+import ./band { Band, lay_out }
+import ./bundles { block_size }
 import ./degrees { Degrees }
 import ./merge_path { Cut }
 import ./problem { Problem }
@@ -22,13 +24,18 @@ pub type Graph {
   // How many links leave each node.
   internal out_degrees: List<Size>,
 
-  // The links of one piece after another. Within a piece they're sorted by where they come from, so
-  // that a round reads the shares in order, and only jumps about among the piece's own sums.
-  internal links: List<Link>,
+  // The links, by target. Each piece is one or more bands.
+  internal bands: List<Band>,
+
+  // What each block of nodes adds up for the bands that have only a few of its links.
+  internal relays: List<Relay>,
 
   // Piece k lies between cuts k and k + 1.
   internal cuts: List<Cut>,
 }
+
+// A block's relayed runs, as a band's number and a place in its list, and their number of bundles.
+internal data Relay { runs: List<(Int, Int)> = [], size: Size = 0 }
 
 // Prepares a graph of the nodes `0..node_count`, which can then be ranked any number of times. The
 // number of pieces only affects speed, and is chosen from the graph's size if it's left out.
@@ -47,20 +54,17 @@ pub fn Graph.new(node_count: Int, take links: List<Link>, pieces: PieceCount? = 
   degrees = Degrees.new(node_count, links)
   out_degrees = parallel.filled_by(node_count, node => degrees.outgoing(node))
   starts = degrees.starts()
-  parallel.sort_by_int(edit links, link => path_order(link))
 
   items = node_count + links.size
   piece_count = min(pieces else default_pieces(items), items)
   cuts = merge_path.cuts(starts, piece_count)
-  parallel.parts(edit links, cuts.map(cut => Int(cut.links)), (_, edit piece) => {
-    piece.sort_by_int(link => Int(link.from))
-  })
-
-  Graph { out_degrees, links, cuts }
+  var bands = lay_out(links, starts, cuts)
+  relays = plan_relays(node_count, edit bands)
+  Graph { out_degrees, bands, relays, cuts }
 }
 
 pub fn Graph.node_count(self) -> Size { @out_degrees.size }
-pub fn Graph.link_count(self) -> Size { @links.size }
+pub fn Graph.link_count(self) -> Size { @cuts[@piece_count()].links }
 
 // Returns how many items, nodes and links together, each piece has.
 pub fn Graph.piece_sizes(self) -> List<Int> {
@@ -75,6 +79,17 @@ fn default_pieces(items: Size) -> Size {
   max(min(items.ceil_div(min_piece_items), usual_pieces), items.ceil_div(max_piece_items))
 }
 
-// Orders links by target, and then by source. That gives each piece of a giant node a narrow range
-// of shares to read. The target is offset so that both numbers fit in an Int.
-fn path_order(link: Link) -> Int { (Int(link.to) - (1 << 31)) * (1 << 32) + link.from }
+// Gives each relayed run its place in its block's outbox.
+fn plan_relays(node_count: Size, edit bands: [Band]) -> List<Relay> {
+  var relays = List.filled(node_count.ceil_div(block_size), Relay {})
+  for k, edit band in bands {
+    for i, edit relayed in band.relayed {
+      edit relay = relays[relayed.run.block]
+      relayed.at = relay.size
+      relay.size += relayed.run.size
+      relay.runs.push((k, i))
+    }
+  }
+
+  relays
+}

@@ -20,10 +20,6 @@ test "there are never more pieces than items" {
   expect Graph.new(2, links_of([(0, 1)]), 1 << 56).piece_sizes() == [1, 1, 1]
 }
 
-test "links are ordered by target and then by source" (a: Link, b: Link) {
-  expect (path_order(a) < path_order(b)) == ((a.to, a.from) < (b.to, b.from))
-}
-
 test default_pieces {
   1       => 1
   16_385  => 2
@@ -34,12 +30,24 @@ test default_pieces {
 test "each link is in one piece, along with its target" (sample: Sample, pieces: Few) {
   graph = Graph.new(sample.node_count, sample.links(), pieces)
   var found = List<(Node, Node)>()
-  for k in 0..graph.piece_count() {
-    (start, end) = (graph.cuts[k], graph.cuts[k + 1])
-    for link in graph.links[start.links..end.links] {
-      expect start.nodes <= link.to <= end.nodes
-      found.push((link.from, link.to))
+  for k, band in graph.bands {
+    expect band.start == graph.cuts[k] and band.end == graph.cuts[k + 1]
+    for run in band.direct {
+      var source = Int(run.first_source), target = Int(run.first_target)
+      for size, count in run.counts {
+        for _ in 0..count {
+          to = band.start.nodes + band.bundles.targets[target]
+          expect to <= band.end.nodes
+          for from in band.bundles.sources[source..source + size + 1] {
+            found.push((u32(from), u32(to)))
+          }
+
+          (source, target) = (source + size + 1, target + 1)
+        }
+      }
     }
+
+    expect found.size == band.end.links
   }
 
   expect found.sorted() == sample.links().map(link => (link.from, link.to)).sorted()

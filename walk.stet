@@ -1,12 +1,14 @@
 // The random walk, a round at a time. A round has three steps:
-// 1. Each node works out the share that it sends along each of its links.
-// 2. Each piece adds up the shares on its links, and sets its nodes' scores.
-// 3. A node whose links were cut gets its score, from the sums of all the pieces that have them.
+// 1. Each node works out the share that it sends along each of its links. Each block of nodes
+//    then adds up its relayed bundles, while its shares are in the cache.
+// 2. Each band adds up its direct bundles and the relayed totals, and sets its nodes' scores.
+// 3. A node whose links were cut gets its score, from the sums of all the bands that have them.
 //
-// The first two run in parallel. The third takes only a few additions for each piece.
+// The first two run in parallel. The third takes only a few additions for each band.
 import parallel
+import ./bundles { block_size }
 import ./fixed_point { Millionths, Score, Split, link_share, total_score }
-import ./graph { Graph, Link }
+import ./graph { Graph }
 import ./problem { Problem }
 import ./restart { Favorites, Restart }
 
@@ -29,9 +31,6 @@ pub NotConverged is Shown {
   }
 }
 
-// How many links ahead a share is fetched, so that it's in the cache by the time that it's needed.
-const prefetch_distance = 64
-
 pub type Walk {
   graph: read Graph,
   restart_chance: Millionths,
@@ -39,18 +38,22 @@ pub type Walk {
 
   // What each node sends along each link. It's only kept between rounds to save allocating it.
   shares: List<Score>,
-  pieces: List<Piece>,
+  outboxes: List<Outbox>,
+  portions: List<Portion>,
   pub readonly rounds: Size = 0,
 }
 
-// The nodes that end in one piece of the graph, and what the latest round found there.
-type Piece {
+// What a block sent in all, and the totals of its relayed bundles.
+type Outbox { sent: Int = 0, totals: List<Int> }
+
+// The nodes that end in one band of the graph, and what the latest round found there.
+type Portion {
   scores: List<Score>,
 
-  // What arrived for the first node, which may have more links in earlier pieces.
+  // What arrived for the first node, which may have more links in earlier portions.
   head: Int = 0,
 
-  // What arrived for the node after the last, which ends in a later piece.
+  // What arrived for the node after the last, which ends in a later portion.
   tail: Int = 0,
 
   // This leaves out the first node.
@@ -68,20 +71,21 @@ pub fn Walk.new(graph: Graph, options: Options = Options {}) -> Walk fails Probl
 
   restart = Restart.new(graph.node_count(), options.favorites)
   start = Split.new(total_score, restart.count)
-  pieces = parallel.filled_by(graph.piece_count(), k => {
-    parts = restart.parts(start, graph.cuts[k].nodes, graph.cuts[k + 1].nodes)
-    Piece { scores: parts[..parts.size - 1].map(part => Score(part)) }
+  portions = parallel.map(graph.bands, band => {
+    parts = restart.parts(start, band.start.nodes, band.end.nodes)
+    Portion { scores: parts[..parts.size - 1].map(part => Score(part)) }
   })
 
   shares = List<Score>.filled(graph.node_count(), 0)
-  Walk { graph, restart_chance: options.restart_chance, restart, shares, pieces }
+  outboxes = graph.relays.map(relay => Outbox { totals: List.filled(relay.size, 0) })
+  Walk { graph, restart_chance: options.restart_chance, restart, shares, outboxes, portions }
 }
 
 // Returns each node's score, by its number.
 pub fn Walk.scores(self) -> List<Score> {
   var scores = List<Score>()
   scores.reserve_exact(@graph.node_count())
-  for piece in @pieces { scores.extend(piece.scores) }
+  for portion in @portions { scores.extend(portion.scores) }
   scores
 }
 
@@ -123,14 +127,44 @@ pub fn Walk.converge(edit self, limits: Limits = Limits {}) -> Int fails NotConv
 
 // Sets each node's share, and returns the total that's sent along all links.
 fn Walk.send_shares(edit self) -> Int {
-  // This work is the same for each node, and `map_parts` gives threads equal numbers of nodes.
-  bounds = @graph.cuts.map(cut => Int(cut.nodes))
-  sent = parallel.map_parts(edit @shares, bounds, (k, edit shares) => {
-    degrees = @graph.out_degrees[bounds[k]..bounds[k + 1]]
-    set_shares(@pieces[k].scores, degrees, @restart_chance, edit shares)
+  bands = @graph.bands[..]
+  edit all_shares = @shares[..]
+  edit outboxes = @outboxes[..]
+  (graph, portions, chance) = (@graph, @portions[..], @restart_chance)
+  parallel.each_index(outboxes.size, block => {
+    edit shares = all_shares.chunk_up_to(block, block_size)
+    edit outbox = outboxes[block]
+    outbox.sent = set_block_shares(graph, block, portions, chance, edit shares)
+    for (k, i) in graph.relays[block].runs {
+      relayed = bands[k].relayed[i]
+      bands[k].bundles.add_up(relayed.run, shares, edit outbox.totals[relayed.at..])
+    }
   })
 
-  sent.sum()
+  @outboxes.sum(outbox => outbox.sent)
+}
+
+fn set_block_shares(
+  graph: Graph,
+  block: Size,
+  portions: [Portion],
+  chance: Millionths,
+  edit shares: [Score],
+) -> Int {
+  first = block * block_size
+  var sent = 0
+  for k in graph.bands.partition_point(band => band.start.nodes < first)..graph.bands.size {
+    (start, end) = (graph.bands[k].start.nodes, graph.bands[k].end.nodes)
+    if start >= first + block_size { break }
+    sent += set_shares(
+      portions[k].scores,
+      graph.out_degrees[start..end],
+      chance,
+      edit shares[start - first..end - first],
+    )
+  }
+
+  sent
 }
 
 fn set_shares(scores: [Score], degrees: [Size], chance: Millionths, edit shares: [Score]) -> Int {
@@ -146,27 +180,29 @@ fn set_shares(scores: [Score], degrees: [Size], chance: Millionths, edit shares:
   sent
 }
 
-// The loop is over the pieces. One over the nodes, such as `map_parts`, would take the pieces
+// The loop is over the portions. One over the nodes, such as `map_parts`, would take the portions
 // inside a giant node for empty, and give them all to one thread.
 fn Walk.collect_shares(edit self, restarted: Split) {
-  @pieces.parallel_each((k, edit piece) => {
-    (start, end) = (@graph.cuts[k], @graph.cuts[k + 1])
-    var sums = @restart.parts(restarted, start.nodes, end.nodes)
-    add_shares(@graph.links[start.links..end.links], @shares, start.nodes, edit sums)
-    piece.settle(sums)
+  @portions.parallel_each((k, edit portion) => {
+    band = @graph.bands[k]
+    var sums = @restart.parts(restarted, band.start.nodes, band.end.nodes)
+    var totals = List.filled(band.direct.map(run => run.size).max() else 0, 0)
+    for run in band.direct {
+      band.bundles.add_up(run, @shares[run.block * block_size..], edit totals)
+      band.bundles.deliver(run, totals[..run.size], edit sums)
+    }
+
+    for relayed in band.relayed {
+      arrived = @outboxes[relayed.run.block].totals[relayed.at..][..relayed.run.size]
+      band.bundles.deliver(relayed.run, arrived, edit sums)
+    }
+
+    portion.settle(sums)
   })
 }
 
-// Adds each link's share to its target's sum. Most of a round's time is spent here.
-fn add_shares(links: [Link], shares: [Score], first_node: Size, edit sums: [Int]) {
-  for at, link in links {
-    if links.get(at + prefetch_distance) is some(later) { shares.prefetch(later.from) }
-    sums[Int(link.to) - first_node] += shares[link.from]
-  }
-}
-
-// Sets the scores of all but the first node. The last sum is for the node after the piece's own.
-fn Piece.settle(edit self, sums: [Int]) {
+// Sets the scores of all but the first node. The last sum is for the node after the portion's own.
+fn Portion.settle(edit self, sums: [Int]) {
   require sums.size == @scores.size + 1
 
   var tally = Tally {}
@@ -175,19 +211,19 @@ fn Piece.settle(edit self, sums: [Int]) {
   (@head, @tail, @tally) = (sums[0], sums[@scores.size], tally)
 }
 
-// Sets the score of each piece's first node, and returns the whole round's tally.
+// Sets the score of each portion's first node, and returns the whole round's tally.
 fn Walk.settle_first_nodes(edit self) -> Tally {
   var carried = 0, tally = Tally {}
-  for edit piece in @pieces {
-    // A piece with no nodes lies wholly among one node's links, and only adds to what's carried.
-    if not piece.scores.is_empty() {
-      tally.set(edit piece.scores[0], carried + piece.head)
+  for edit portion in @portions {
+    // A portion with no nodes lies wholly among one node's links, and only adds to what's carried.
+    if not portion.scores.is_empty() {
+      tally.set(edit portion.scores[0], carried + portion.head)
       carried = 0
     }
 
-    carried += piece.tail
-    tally.total += piece.tally.total
-    tally.change += piece.tally.change
+    carried += portion.tail
+    tally.total += portion.tally.total
+    tally.change += portion.tally.change
   }
 
   tally

@@ -23,3 +23,17 @@ large() { STET_CORES=$1 "$PROGRAM" web 2000000 32000000 3 $2; }
 expected=$(large 2 7)
 found=$(large 4)
 test "$found" = "$expected"
+
+# These graphs have several blocks, so they use relays. The answers come from the first version of
+# the package, which added up one link at a time.
+same_as_before() {
+  for threads in 1 4; do
+    test "$(STET_CORES=$threads "$PROGRAM" $1 300007 4000000 | cksum)" = "$2"
+  done
+}
+
+same_as_before crawl '1461200715 154'
+same_as_before web '3180349344 154'
+same_as_before giants '2215749325 154'
+same_as_before even '228744960 154'
+same_as_before hub '743998466 154'

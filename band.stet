@@ -1,0 +1,132 @@
+// A band is the part of a piece whose targets are in one block. Its links are kept in bundles.
+import parallel
+import ./bundles { Bundler, Bundles, Run, ShortLink, block_size, max_run_links }
+import ./graph { Link }
+import ./merge_path { Cut }
+
+// With this many links from a block, it's worth fetching that block's shares into the cache.
+const min_direct_links = 1 << 15
+
+// A run that's added up by its own block, which leaves the totals at `at` in its outbox.
+pub data Relayed { run: Run, at: Size }
+
+pub data Band { start: Cut, end: Cut, bundles: Bundles, direct: List<Run>, relayed: List<Relayed> }
+
+// Lays out the links between the merge path's `cuts`, which are cut again where a block starts.
+pub fn lay_out(take links: List<Link>, starts: [Size], cuts: [Cut]) -> List<Band> {
+  var edges = copy cuts
+  for node in block_size..starts.size - 1 by block_size {
+    edges.push(Cut { nodes: node, links: starts[node] })
+  }
+
+  edges.sort_by(cut => cut.nodes + cut.links)
+  edges.dedup()
+  buckets = Buckets.new(links, starts, edges)
+  parallel.filled_by(edges.size - 1, k => Band.new(buckets, starts, edges[k], edges[k + 1]))
+}
+
+fn Band.new(buckets: Buckets, starts: [Size], start: Cut, end: Cut) -> Band {
+  // Two counting sorts put the links in order of their source's block, and then of their target.
+  link_count = end.links - start.links
+  bounds =
+    List.filled_by(end.nodes - start.nodes + 1, i => max(starts[start.nodes + i] - start.links, 0))
+  var next = copy bounds, sources = List<u32>.filled(link_count, 0)
+  var ends = List.filled(starts.size / block_size + 2, 0)
+  buckets.visit(start, end, links => {
+    for link in links {
+      edit at = next[Int(link.to) - start.nodes]
+      sources[at] = link.from
+      at += 1
+      ends[Int(link.from) / block_size + 1] += 1
+    }
+  })
+
+  for block in 1..ends.size { ends[block] += ends[block - 1] }
+  var sorted = List.filled(link_count, ShortLink { from: 0, to: 0 })
+  for to, first in bounds {
+    for from in sources[first..next[to]] {
+      edit at = ends[Int(from) / block_size]
+      sorted[at] = ShortLink { from: u16(from % block_size), to: u16(to) }
+      at += 1
+    }
+  }
+
+  var band = Band { start, end, bundles: Bundles {}, direct: [], relayed: [] }
+  var bundler = Bundler.new(link_count), first = 0
+  band.bundles.sources.reserve_exact(link_count)
+  for block, last in ends {
+    is_direct = block == start.nodes / block_size or last - first >= min_direct_links
+    for links in sorted[first..last].chunks(max_run_links) {
+      run = band.bundles.add(block, links, edit bundler)
+      if is_direct { band.direct.push(run) } else { band.relayed.push(Relayed { run, at: 0 }) }
+    }
+
+    first = last
+  }
+
+  band.bundles.targets.shrink_to_fit()
+  band
+}
+
+// The links, with each chunk sorted in place into buckets by target. A node that's cut has a bucket
+// to itself, so reading the buckets in turn puts each band's links where the merge path has them.
+type Buckets {
+  links: List<Link>,
+  first_nodes: List<Int>,
+  first_links: List<Int>,
+  offsets: List<List<Int>>,
+}
+
+fn Buckets.new(take links: List<Link>, starts: [Size], edges: [Cut]) -> Buckets {
+  node_count = starts.size - 1
+  var first_nodes = List<Int>()
+  for edge in edges {
+    first_nodes.extend([Int(edge.nodes), min(edge.nodes + 1, node_count)])
+  }
+
+  first_nodes.sort()
+  first_nodes.dedup()
+
+  var bucket_of = List<u32>.filled(node_count, 0)
+  parallel.parts(edit bucket_of, first_nodes, (k, edit nodes) => nodes.fill(u32(k)))
+
+  chunk_size = max(1 << 16, 16 * first_nodes.size)
+  bounds = List.filled_by(links.size.ceil_div(chunk_size) + 1, k => min(k * chunk_size, links.size))
+  offsets = parallel.map_parts(edit links, bounds, (k, edit chunk) => {
+    sort_chunk(edit chunk, bucket_of, first_nodes.size).map(at => bounds[k] + at)
+  })
+
+  Buckets { links, first_links: first_nodes.map(node => Int(starts[node])), first_nodes, offsets }
+}
+
+// Returns where each bucket starts.
+fn sort_chunk(edit chunk: [Link], bucket_of: [u32], size: Size) -> List<Int> {
+  unsorted = copy chunk
+  keys = unsorted.map(link => bucket_of[link.to])
+  var next = List.filled(size, 0)
+  for key in keys { next[key] += 1 }
+  for k in 1..size { next[k] += next[k - 1] }
+  for i, link in reverse unsorted {
+    edit at = next[keys[i]]
+    at -= 1
+    chunk[at] = link
+  }
+
+  next
+}
+
+// Passes the links between two cuts to `use_links`, some at a time.
+inline fn Buckets.visit(self, start: Cut, end: Cut, use_links: fn([Link])) {
+  for bucket in @first_nodes.partition_point(node => node < start.nodes)..@first_nodes.size - 1 {
+    var at = @first_links[bucket]
+    if at >= end.links { break }
+    for k, offsets in @offsets {
+      if @offsets.get(k + 2) is some(later) { @links.prefetch(later[bucket]) }
+      links = @links[offsets[bucket]..offsets[bucket + 1]]
+      use_links(
+        links[(start.links - at).clamp(0, links.size)..(end.links - at).clamp(0, links.size)]
+      )
+      at += links.size
+    }
+  }
+}
