@@ -6,9 +6,9 @@
 
 pub module
 
-import parallel
 import ./fixed_point
 import ./graph as graphs
+import ./order
 import ./problem
 import ./restart
 import ./walk as walks
@@ -50,7 +50,5 @@ pub fn rank(graph: Graph, options: Options = Options {}, limits: Limits = Limits
 pub fn best_first(scores: [Score]) -> List<Node> {
   require scores.size <= u32.max_value()
 
-  var nodes = List.filled_by(scores.size, node => u32(node))
-  parallel.sort_by_int(edit nodes, node => total_score - scores[node])
-  nodes
+  order.best_first(scores)
 }
