@@ -38,21 +38,21 @@ demo/main.stet is a longer example.
 ## A round
 Each node takes its score, less the chance of restarting, and sends an equal share of that along each of its links, rounded down. Everything that wasn't sent, including all that dead ends had, is divided equally among the favorites. The units that are left over go one each to the favorites with the lowest numbers. A round's *total change* is the sum of how far each score moved.
 
-Rounding can keep the change from ever reaching 0, so a tiny tolerance may never be met. The change settled below 4,000 on the graphs of 64 million links below, but a node with millions of outgoing links can hold it at several units for each of them. With no chance of restarting, a walk may swing forever.
+Rounding can keep the change from ever reaching 0, so a tiny tolerance may never be met. The change settled below 4,000 on two graphs of 64 million links, but a node with millions of outgoing links can hold it at several units for each of them. With no chance of restarting, a walk may swing forever.
 
 ## Speed
-The nodes and their incoming links form one list, which merge-path partitioning cuts into equal pieces, through the middle of a giant node if need be. Threads take whole pieces, and a cut node's sums are added afterward. Set `STET_CORES` to limit the threads. Large graphs get at least 64 pieces, so ask for more if you have more than about 16 cores. Inside a server's request, Stet runs parallel loops on one thread.
+The nodes and their incoming links form one list, which merge-path partitioning cuts into equal pieces, through the middle of a giant node if need be. A piece is cut again wherever a block of 65,536 nodes starts. Threads take those parts, and a cut node's sums are added afterward. Links are stored in bundles of up to eight that go from one block to one target. Where a part has only a few links from a block, that block adds them up and relays the totals, so shares are read from the cache. Set `STET_CORES` to limit the threads. Large graphs get at least 64 pieces, so ask for more if you have more than about 16 cores. Inside a server's request, Stet runs parallel loops on one thread.
 
 These times are from a noisy virtual machine with four 2 GHz cores.
 
-| Graph | Nodes | Links | Preparing | A round | A round on one thread |
-|-|-:|-:|-:|-:|-:|
-| Power law | 250,000 | 4 million | 0.15 s | 5 ms | |
-| Power law | 4 million | 64 million | 3 s | 90 ms | 330 ms |
-| One node has 90% of the links | 4 million | 64 million | 3 s | 90 ms | 310 ms |
-| Power law | 50 million | 800 million | 47 s | 1.7 s | |
+Each graph has 4 million nodes and 64 million links. The whole job prepares it, ranks it for everyone and for 200 favorites, and puts both rankings in order.
 
-A graph takes 8 bytes a link, twice that while it's prepared, and 12 bytes a node. A walk takes 20 more for each node. To time your own machine, build the benchmark with `stet build src/bench/main.stet -o tmp/bench`, and run `tmp/bench web 4000000 64000000 10`.
+| Graph | Preparing | A round | The whole job | Peak memory |
+|-|-:|-:|-:|-:|
+| A crawl, numbered site by site | 0.5 s | 35 ms | 5.7 s | 740 MB |
+| Power law, in no order | 0.7 s | 43 ms | 2.2 s | 750 MB |
+
+The peak includes the caller's list of links, which is 512 MB and is freed once the graph is prepared. A graph takes 2 bytes a link, 2 a bundle and 8 a node. A walk takes 16 more for each node, and 8 for each relayed bundle. To time your own machine, build the benchmark with `stet build src/bench/main.stet -o tmp/bench`, and run `tmp/bench crawl 4000000 64000000`.
 
 ## How sure it is
 **Proved**
@@ -65,5 +65,5 @@ A graph takes 8 bytes a link, twice that while it's prepared, and 12 bytes a nod
 
 **Only tested**
 - Each round's scores and change equal those of a plain model, on generated graphs, favorites and numbers of pieces, and the converged scores match a published example.
-- The scores don't depend on the order of the links or the number of pieces. test/threads.sh compares every round on 1 to 8 real threads.
+- The scores don't depend on the order of the links or the number of pieces. test/threads.sh compares every round on 1 to 8 real threads. It also compares whole rankings of graphs that are large enough to use relays with those of an earlier, plainer version.
 - The order that `best_first` gives.

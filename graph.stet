@@ -41,7 +41,7 @@ internal data Relay { runs: List<(Int, Int)> = [], size: Size = 0 }
 // number of pieces only affects speed, and is chosen from the graph's size if it's left out.
 pub fn Graph.new(node_count: Int, take links: List<Link>, pieces: PieceCount? = none) -> Graph
     fails Problem {
-  tested claim succeeds
+  claim succeeds
     == (1 <= node_count < 1 << 32
       and every link in old links { link.from < node_count and link.to < node_count })
 

@@ -65,7 +65,7 @@ data Tally { total: Int = 0, change: Int = 0 }
 
 // Starts a walk, with the whole score divided among the favorites.
 pub fn Walk.new(graph: Graph, options: Options = Options {}) -> Walk fails Problem {
-  tested claim fails
+  claim fails
     == (options.favorites is :only(nodes)
       and (nodes.is_empty() or nodes.any(node => node >= graph.node_count())))
 
