@@ -87,7 +87,11 @@ pub fn Bundles.add_up(self, run: Run, shares: [Score], edit totals: [Int]) {
 
 // Adds each bundle's total to its target's sum.
 pub fn Bundles.deliver(self, run: Run, totals: [Int], edit sums: [Int]) {
-  for i, to in @targets[run.first_target..][..totals.size] { sums[to] += totals[i] }
+  targets = @targets[run.first_target..][..totals.size]
+  for i, to in targets {
+    totals.prefetch(i + 96)
+    sums[to] += totals[i]
+  }
 }
 
 inline fn add_up_sizes(counts: [u16; 8], sources: [u16], shares: [Score], edit totals: [Int]) {
@@ -116,11 +120,28 @@ inline fn add_up_size(
   own = sources[at.0..][..Int(count) * size]
   edit out = totals[at.1..][..count]
   for i in 0..Int(count) {
-    own.prefetch(i * size + 512)
-    var total = 0
-    for j in 0..size { total += shares[own[i * size + j]] }
-    out[i] = total
+    if size > 2 { own.prefetch(i * size + 512) }
+
+    // Written out, the sum is seen to fit, and needs no guard.
+    out[i] = share_at(0, i, size, own, shares)
+      + share_at(1, i, size, own, shares)
+      + share_at(2, i, size, own, shares)
+      + share_at(3, i, size, own, shares)
+      + share_at(4, i, size, own, shares)
+      + share_at(5, i, size, own, shares)
+      + share_at(6, i, size, own, shares)
+      + share_at(7, i, size, own, shares)
   }
 
   at = (at.0 + own.size, at.1 + count)
+}
+
+inline fn share_at(
+  link: Size,
+  bundle: Int,
+  size: BundleSize,
+  sources: [u16],
+  shares: [Score],
+) -> Score {
+  if link < size { shares[sources[bundle * size + link]] } else { 0 }
 }

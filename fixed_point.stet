@@ -23,6 +23,30 @@ pub fn link_share(score: Score, restart_chance: Millionths, link_count: Size) ->
   followed / link_count
 }
 
+// Works out shares by multiplying. For each usual number of links, it has the part of a score that
+// each link gets, in units of 2^-64, and at most one unit too low.
+pub type Sharer { restart_chance: Millionths, fractions: List<u64> }
+
+pub fn Sharer.new(restart_chance: Millionths) -> Sharer {
+  follow_chance = u64(million - restart_chance)
+  fractions = List.filled_by(256, link_count => {
+    if link_count == 0 or follow_chance == 0 { return u64(0) }
+    (follow_chance - 1).div_wide(u64.max_value(), u64(million * link_count)).0
+  })
+
+  Sharer { restart_chance, fractions }
+}
+
+// Returns what `link_share` does, or 0 for a dead end.
+pub inline fn Sharer.share(self, score: Score, link_count: Size) -> Score {
+  // The whole product is too low by at most `score`, which only matters if adding that would carry.
+  if @fractions.get(link_count) is some(fraction) and u64(score) *% fraction <= ~u64(score) {
+    return Score(Int(u64(score).mul_high(fraction)))
+  }
+
+  link_share(score, @restart_chance, link_count)
+}
+
 // An amount that's divided among `count` takers. The first `extra` of them get one unit more.
 pub data Split { count: Size, each: Score, extra: Size }
 

@@ -18,3 +18,17 @@ test "an amount that's smaller than the number of takers isn't lost" {
   split = Split.new(2, 4)
   expect List.filled_by(4, place => split.part(place)) == [1, 1, 0, 0]
 }
+
+test "multiplying gives the share that dividing does" (
+  score: Score,
+  chance: Millionths,
+  links: u16,
+) {
+  sharer = Sharer.new(each(chance, 0, 150_000, million))
+  count = Int(links) % 300 + 1
+
+  // A score that divides exactly is where a fraction that's too low would show.
+  tried = each(score, score - score % (count * million), total_score)
+  expect sharer.share(tried, count) == link_share(tried, sharer.restart_chance, count)
+  expect sharer.share(tried, 0) == 0
+}

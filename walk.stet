@@ -7,7 +7,7 @@
 // The first two run in parallel. The third takes only a few additions for each band.
 import parallel
 import ./bundles { block_size }
-import ./fixed_point { Millionths, Score, Split, link_share, total_score }
+import ./fixed_point { Millionths, Score, Sharer, Split, total_score }
 import ./graph { Graph }
 import ./problem { Problem }
 import ./restart { Favorites, Restart }
@@ -33,7 +33,7 @@ pub NotConverged is Shown {
 
 pub type Walk {
   graph: read Graph,
-  restart_chance: Millionths,
+  sharer: Sharer,
   restart: Restart,
 
   // What each node sends along each link. It's only kept between rounds to save allocating it.
@@ -78,7 +78,7 @@ pub fn Walk.new(graph: Graph, options: Options = Options {}) -> Walk fails Probl
 
   shares = List<Score>.filled(graph.node_count(), 0)
   outboxes = graph.relays.map(relay => Outbox { totals: List.filled(relay.size, 0) })
-  Walk { graph, restart_chance: options.restart_chance, restart, shares, outboxes, portions }
+  Walk { graph, sharer: Sharer.new(options.restart_chance), restart, shares, outboxes, portions }
 }
 
 // Returns each node's score, by its number.
@@ -130,11 +130,11 @@ fn Walk.send_shares(edit self) -> Int {
   bands = @graph.bands[..]
   edit all_shares = @shares[..]
   edit outboxes = @outboxes[..]
-  (graph, portions, chance) = (@graph, @portions[..], @restart_chance)
+  (graph, portions, sharer) = (@graph, @portions[..], @sharer)
   parallel.each_index(outboxes.size, block => {
     edit shares = all_shares.chunk_up_to(block, block_size)
     edit outbox = outboxes[block]
-    outbox.sent = set_block_shares(graph, block, portions, chance, edit shares)
+    outbox.sent = set_block_shares(graph, block, portions, sharer, edit shares)
     for (k, i) in graph.relays[block].runs {
       relayed = bands[k].relayed[i]
       bands[k].bundles.add_up(relayed.run, shares, edit outbox.totals[relayed.at..])
@@ -148,7 +148,7 @@ fn set_block_shares(
   graph: Graph,
   block: Size,
   portions: [Portion],
-  chance: Millionths,
+  sharer: Sharer,
   edit shares: [Score],
 ) -> Int {
   first = block * block_size
@@ -159,7 +159,7 @@ fn set_block_shares(
     sent += set_shares(
       portions[k].scores,
       graph.out_degrees[start..end],
-      chance,
+      sharer,
       edit shares[start - first..end - first],
     )
   }
@@ -167,13 +167,12 @@ fn set_block_shares(
   sent
 }
 
-fn set_shares(scores: [Score], degrees: [Size], chance: Millionths, edit shares: [Score]) -> Int {
+fn set_shares(scores: [Score], degrees: [Size], sharer: Sharer, edit shares: [Score]) -> Int {
   require degrees.size == scores.size, shares.size == scores.size
 
   var sent = 0
   for i, degree in degrees {
-    if degree == 0 { continue }  // No link reads a dead end's share.
-    shares[i] = link_share(scores[i], chance, degree)
+    shares[i] = sharer.share(scores[i], degree)
     sent += shares[i] * degree
   }
 
