@@ -52,7 +52,7 @@ Each graph has 4 million nodes and 64 million links. The whole job prepares it, 
 | A crawl, numbered site by site | 0.5 s | 35 ms | 5.7 s | 740 MB |
 | Power law, in no order | 0.7 s | 43 ms | 2.2 s | 750 MB |
 
-The peak includes the caller's list of links, which is 512 MB and is freed once the graph is prepared. A graph takes 2 bytes a link, 2 a bundle and 8 a node. A walk takes 16 more for each node, and 8 for each relayed bundle. To time your own machine, build the benchmark with `stet build src/bench/main.stet -o tmp/bench`, and run `tmp/bench crawl 4000000 64000000`.
+The peak includes the caller's list of links, which is 512 MB and is freed once the graph is prepared. A graph takes 2 bytes a link, 2 a bundle and 1 a node. A walk takes 16 more for each node, and 8 for each relayed bundle. To time your own machine, build the benchmark with `stet build src/bench/main.stet -o tmp/bench`, and run `tmp/bench crawl 4000000 64000000`.
 
 ## How sure it is
 **Proved**

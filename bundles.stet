@@ -85,11 +85,17 @@ pub fn Bundles.add_up(self, run: Run, shares: [Score], edit totals: [Int]) {
   }
 }
 
+// Starts to fetch a run's first sources.
+pub inline fn Bundles.prefetch(self, run: Run) {
+  for line in 0..16 { @sources.prefetch(run.first_source + 32 * line) }
+}
+
 // Adds each bundle's total to its target's sum.
 pub fn Bundles.deliver(self, run: Run, totals: [Int], edit sums: [Int]) {
   targets = @targets[run.first_target..][..totals.size]
   for i, to in targets {
     totals.prefetch(i + 96)
+    targets.prefetch(i + 512)
     sums[to] += totals[i]
   }
 }

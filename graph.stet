@@ -20,9 +20,12 @@ const max_piece_items = 1 << 19
 // This is enough to keep most machines busy, even if some threads run late.
 const usual_pieces = 64
 
+internal const many_links = 255
+
 pub type Graph {
-  // How many links leave each node.
-  internal out_degrees: List<Size>,
+  // How many links leave each node. A node with `many_links` or more is in `large_degrees` too.
+  internal out_degrees: List<u8>,
+  internal large_degrees: Map<Int, Size>,
 
   // The links, by target. Each piece is one or more bands.
   internal bands: List<Band>,
@@ -52,7 +55,12 @@ pub fn Graph.new(node_count: Int, take links: List<Link>, pieces: PieceCount? = 
   }
 
   degrees = Degrees.new(node_count, links)
-  out_degrees = parallel.filled_by(node_count, node => degrees.outgoing(node))
+  out_degrees = parallel.filled_by(node_count, node => u8(min(degrees.outgoing(node), many_links)))
+  var large_degrees = Map<Int, Size>()
+  for node, degree in out_degrees {
+    if degree == many_links { large_degrees[node] = degrees.outgoing(node) }
+  }
+
   starts = degrees.starts()
 
   items = node_count + links.size
@@ -60,7 +68,7 @@ pub fn Graph.new(node_count: Int, take links: List<Link>, pieces: PieceCount? = 
   cuts = merge_path.cuts(starts, piece_count)
   var bands = lay_out(links, starts, cuts)
   relays = plan_relays(node_count, edit bands)
-  Graph { out_degrees, bands, relays, cuts }
+  Graph { out_degrees, large_degrees, bands, relays, cuts }
 }
 
 pub fn Graph.node_count(self) -> Size { @out_degrees.size }
@@ -71,6 +79,10 @@ pub fn Graph.piece_sizes(self) -> List<Int> {
   List.filled_by(@piece_count(), k => {
     (@cuts[k + 1].nodes - @cuts[k].nodes) + (@cuts[k + 1].links - @cuts[k].links)
   })
+}
+
+internal fn Graph.large_degree(self, node: Int) -> Size {
+  @large_degrees.get(node) else panic("every large degree was stored")
 }
 
 internal fn Graph.piece_count(self) -> Size { @cuts.size - 1 }

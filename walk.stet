@@ -8,7 +8,7 @@
 import parallel
 import ./bundles { block_size }
 import ./fixed_point { Millionths, Score, Sharer, Split, total_score }
-import ./graph { Graph }
+import ./graph { Graph, many_links }
 import ./problem { Problem }
 import ./restart { Favorites, Restart }
 
@@ -135,7 +135,13 @@ fn Walk.send_shares(edit self) -> Int {
     edit shares = all_shares.chunk_up_to(block, block_size)
     edit outbox = outboxes[block]
     outbox.sent = set_block_shares(graph, block, portions, sharer, edit shares)
-    for (k, i) in graph.relays[block].runs {
+    runs = graph.relays[block].runs[..]
+    for at, (k, i) in runs {
+      if runs.get(at + 2) is some(later) { bands[later.0].relayed.prefetch(later.1) }
+      if runs.get(at + 1) is some(next) {
+        bands[next.0].bundles.prefetch(bands[next.0].relayed[next.1].run)
+      }
+
       relayed = bands[k].relayed[i]
       bands[k].bundles.add_up(relayed.run, shares, edit outbox.totals[relayed.at..])
     }
@@ -157,8 +163,9 @@ fn set_block_shares(
     (start, end) = (graph.bands[k].start.nodes, graph.bands[k].end.nodes)
     if start >= first + block_size { break }
     sent += set_shares(
+      graph,
+      start,
       portions[k].scores,
-      graph.out_degrees[start..end],
       sharer,
       edit shares[start - first..end - first],
     )
@@ -167,13 +174,22 @@ fn set_block_shares(
   sent
 }
 
-fn set_shares(scores: [Score], degrees: [Size], sharer: Sharer, edit shares: [Score]) -> Int {
-  require degrees.size == scores.size, shares.size == scores.size
+fn set_shares(
+  graph: Graph,
+  first_node: Size,
+  scores: [Score],
+  sharer: Sharer,
+  edit shares: [Score],
+) -> Int {
+  require shares.size == scores.size
 
   var sent = 0
-  for i, degree in degrees {
-    shares[i] = sharer.share(scores[i], degree)
-    sent += shares[i] * degree
+  for i, stored in graph.out_degrees[first_node..][..scores.size] {
+    scores.prefetch(i + 128)
+    degree: Size = if stored < many_links { stored } else { graph.large_degree(first_node + i) }
+    share = sharer.share(scores[i], degree)
+    shares[i] = share
+    sent += share * degree
   }
 
   sent
@@ -191,7 +207,13 @@ fn Walk.collect_shares(edit self, restarted: Split) {
       band.bundles.deliver(run, totals[..run.size], edit sums)
     }
 
-    for relayed in band.relayed {
+    for i, relayed in band.relayed {
+      if band.relayed.get(i + 1) is some(next) {
+        for line in 0..12 {
+          @outboxes[next.run.block].totals.prefetch(next.at + 8 * line)
+        }
+      }
+
       arrived = @outboxes[relayed.run.block].totals[relayed.at..][..relayed.run.size]
       band.bundles.deliver(relayed.run, arrived, edit sums)
     }

@@ -81,3 +81,10 @@ test "the order of the links doesn't matter" (sample: Sample, seed: u64, pieces:
   expected = scores_after(4, Graph.new(sample.node_count, sample.links()))
   expect scores_after(4, Graph.new(sample.node_count, shuffled, pieces)) == expected
 }
+
+test "a node with more links than a byte can count sends equal shares" {
+  count = each(254, 255, 256, 300)
+  graph = Graph.new(count + 1, star(count + 1, 0))
+  scores = scores_after(1, graph, Options { restart_chance: 0, favorites: :only([0]) })
+  expect scores == [total_score % count] + List.filled(count, total_score / count)
+}
