@@ -49,8 +49,9 @@ Each graph has 4 million nodes and 64 million links. The whole job prepares it, 
 
 | Graph | Preparing | A round | The whole job | Peak memory |
 |-|-:|-:|-:|-:|
-| A crawl, numbered site by site | 0.5 s | 35 ms | 5.7 s | 740 MB |
-| Power law, in no order | 0.7 s | 43 ms | 2.2 s | 750 MB |
+| A crawl, numbered site by site | 0.55 s | 29 ms | 4.8 s | 715 MB |
+| Power law, in no order | 0.7 s | 38 ms | 2.1 s | 725 MB |
+| Twelve giants, in no order | 0.55 s | 31 ms | 1.7 s | 710 MB |
 
 The peak includes the caller's list of links, which is 512 MB and is freed once the graph is prepared. A graph takes 2 bytes a link, 2 a bundle and 1 a node. A walk takes 16 more for each node, and 8 for each relayed bundle. To time your own machine, build the benchmark with `stet build src/bench/main.stet -o tmp/bench`, and run `tmp/bench crawl 4000000 64000000`.
 
@@ -58,7 +59,7 @@ The peak includes the caller's list of links, which is 512 MB and is freed once 
 **Proved**
 - Convergence is reported only if the change that the last round returned is within the tolerance. A walk only gives up after `max_rounds`, with that change still over it. Measuring the change is only tested.
 - The merge path's cuts run from its start to its end, and make pieces that are equal to within one item. Putting the links in those pieces is only tested.
-- The share for a link is the exact amount rounded down, and a node's shares never add up to more than its score. The parts of an amount that's divided among favorites add up to exactly that amount, and differ by at most one unit.
+- The plain formula for a link's share gives the exact amount rounded down, and a node's shares by it never add up to more than its score. A round mostly multiplies instead, and that it gets the same shares is only tested. The parts of an amount that's divided among favorites add up to exactly that amount, and differ by at most one unit.
 - A graph is refused exactly when it has no nodes, has 2^32 or more, or has a link that names no node. A list of favorites is refused exactly when it's empty or has a number that isn't below the graph's `node_count()`.
 
 **Checked on every round:** the scores add up to 10^18. If a bug broke that, the round would panic. Indexes and sums that aren't proved safe are checked as they run, too.

@@ -1,6 +1,5 @@
 // A bundle is up to eight links that go from one block of nodes to one target. Bundles of one size
 // are stored together, so adding them up takes no branch that depends on the data.
-import arrays
 import ./fixed_point { Score }
 
 // A node's place in its block fits in 16 bits, and a block's shares fit in a core's own cache.
@@ -54,7 +53,8 @@ pub fn Bundles.add(edit self, block: Size, links: [ShortLink], edit bundler: Bun
     bundler.by_size[end - at - 1].push(u16(at))
   }
 
-  counts = arrays.map([0, 1, 2, 3, 4, 5, 6, 7], k => u16(bundler.by_size[k].size))
+  var counts = [u16(0); 8]
+  for k, starts in bundler.by_size { counts[k] = u16(starts.size) }
   size = counts.sum(count => Int(count))
   run = Run { block, first_source: @sources.size, first_target: @targets.size, size, counts }
   for k, edit starts in bundler.by_size {

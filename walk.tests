@@ -88,3 +88,12 @@ test "a node with more links than a byte can count sends equal shares" {
   scores = scores_after(1, graph, Options { restart_chance: 0, favorites: :only([0]) })
   expect scores == [total_score % count] + List.filled(count, total_score / count)
 }
+
+test "links between blocks agree with the model" {
+  set_time_limit(120s)
+  last = 65_540
+  links = links_of([(0, last), (1, last), (last, 0), (last, 65_535), (65_535, 65_536), (65_536, 1)])
+  model = Model { links, is_favorite: List.filled(last + 1, true), restart_chance: 150_000 }
+  expected = model.next_scores(model.next_scores(model.first_scores()))
+  expect scores_after(2, Graph.new(last + 1, links, 3)) == expected
+}
