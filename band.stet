@@ -5,7 +5,7 @@ import ./graph { Link }
 import ./merge_path { Cut }
 
 // With this many links from a block, it's worth fetching that block's shares into the cache.
-const min_direct_links = 1 << 15
+pub const min_direct_links = 1 << 15
 
 // A run that's added up by its own block, which leaves the totals at `at` in its outbox.
 pub data Relayed { run: Run, at: Size }

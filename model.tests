@@ -12,15 +12,15 @@ pub fn Model.first_scores(self) -> List<Int> {
 }
 
 pub fn Model.next_scores(self, scores: [Int]) -> List<Int> {
-  var next = List.filled(scores.size, 0), kept = 0
-  for node, score in scores {
-    links = @links.filter(link => link.from == node)
-    kept += score
-    for link in links {
-      share = Int(i128(score) * (1_000_000 - @restart_chance) / (1_000_000 * links.size))
-      next[link.to] += share
-      kept -= share
-    }
+  var link_counts = List.filled(scores.size, 0)
+  for link in @links { link_counts[link.from] += 1 }
+
+  var next = List.filled(scores.size, 0), kept = scores.sum()
+  for link in @links {
+    followed = i128(scores[link.from]) * (1_000_000 - @restart_chance)
+    share = Int(followed / (1_000_000 * link_counts[link.from]))
+    next[link.to] += share
+    kept -= share
   }
 
   @restart(kept, edit next)

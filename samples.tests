@@ -1,4 +1,6 @@
 // Graphs for the tests.
+import random
+import ./bundles { block_size }
 import ./graph { Link }
 
 pub fn links_of(pairs: [(Int, Int)]) -> List<Link> {
@@ -18,4 +20,29 @@ pub data Sample { node_count: Few, pairs: List<(u8, u8)> }
 
 pub fn Sample.links(self) -> List<Link> {
   links_of(@pairs.map(((from, to)) => (Int(from) % @node_count, Int(to) % @node_count)))
+}
+
+// The first and last two nodes of each block, and of the graph.
+pub fn edge_nodes(node_count: Int) -> List<Int> {
+  var nodes: List<Int> = [node_count - 2, node_count - 1]
+  for edge in 0..=node_count by block_size { nodes.extend([edge - 2, edge - 1, edge, edge + 1]) }
+  nodes.filter(node => 0 <= node < node_count)
+}
+
+// Random links. Each end is at a block's edge half of the time, and can otherwise be any node.
+pub fn scattered(node_count: Int, link_count: Size, seed: u64) -> List<Link> {
+  edges = edge_nodes(node_count)
+  var rng = random.new(seed)
+  ends = List.filled_by(2 * link_count, _ => {
+    if rng.below(2) == 0 { edges[rng.below(edges.size)] } else { rng.below(node_count) }
+  })
+
+  links_of(List.filled_by(link_count, k => (ends[2 * k], ends[2 * k + 1])))
+}
+
+// Links from all over one whole block, which go to each of `targets` in turn.
+pub fn from_block(block: Int, link_count: Size, targets: [Int]) -> List<Link> {
+  links_of(List.filled_by(link_count, k => {
+    (block * block_size + 40_503 * k % block_size, targets[k % targets.size])
+  }))
 }

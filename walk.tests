@@ -1,6 +1,9 @@
 import random
+import ./band { min_direct_links }
+import ./bundles { max_run_links }
+import ./graph { Link }
 import ./model { Model, total_change }
-import ./samples { Sample, links_of, star }
+import ./samples { Sample, edge_nodes, from_block, links_of, scattered, star }
 
 fn scores_of(walk: Walk) -> List<Int> { walk.scores().map(score => Int(score)) }
 
@@ -8,6 +11,32 @@ fn scores_after(rounds: Int, graph: Graph, options: Options = Options {}) -> Lis
   var walk = Walk.new(graph, options)
   for _ in 0..rounds { _ = walk.step() }
   scores_of(walk)
+}
+
+// Compares the starting scores with the model's, and then each round's scores and change. With no
+// `favorites`, the walk restarts at everyone.
+fn expect_same_as_model(
+  graph: Graph,
+  links: [Link],
+  favorites: [Int],
+  restart_chance: Millionths = 150_000,
+  rounds: Int = 3,
+) {
+  var is_favorite = List.filled(graph.node_count(), favorites.is_empty())
+  for node in favorites { is_favorite[node] = true }
+  model = Model { links, is_favorite, restart_chance }
+
+  var options = Options { restart_chance }
+  if not favorites.is_empty() { options.favorites = :only(favorites.map(node => u32(node))) }
+  var walk = Walk.new(graph, options), scores = model.first_scores()
+  expect scores_of(walk) == scores
+
+  for round in 1..=rounds {
+    next = model.next_scores(scores)
+    expect walk.step() == total_change(scores, next)
+    expect scores_of(walk) == next and next.sum() == total_score and walk.rounds == round
+    scores = next
+  }
 }
 
 test "a round follows links, and restarts the rest at the favorite" {
@@ -59,20 +88,9 @@ test "every round agrees with the model" (
   restart_chance: Millionths,
   pieces: SomePieces,
 ) {
-  nodes = picks.map(pick => u32(Int(pick) % sample.node_count))
-  favorites: Favorites = if nodes.is_empty() { :everyone } else { :only(nodes) }
-  is_favorite = List.filled_by(sample.node_count, node => nodes.is_empty() or nodes.has(u32(node)))
-  model = Model { links: sample.links(), is_favorite, restart_chance }
+  favorites = picks.map(pick => Int(pick) % sample.node_count)
   graph = Graph.new(sample.node_count, sample.links(), pieces)
-  var walk = Walk.new(graph, Options { restart_chance, favorites }), scores = model.first_scores()
-  expect scores_of(walk) == scores
-
-  for round in 1..=6 {
-    next = model.next_scores(scores)
-    expect walk.step() == total_change(scores, next)
-    expect scores_of(walk) == next and next.sum() == total_score and walk.rounds == round
-    scores = next
-  }
+  expect_same_as_model(graph, sample.links(), favorites, restart_chance, rounds: 6)
 }
 
 test "the order of the links doesn't matter" (sample: Sample, seed: u64, pieces: SomePieces) {
@@ -93,7 +111,66 @@ test "links between blocks agree with the model" {
   set_time_limit(120s)
   last = 65_540
   links = links_of([(0, last), (1, last), (last, 0), (last, 65_535), (65_535, 65_536), (65_536, 1)])
-  model = Model { links, is_favorite: List.filled(last + 1, true), restart_chance: 150_000 }
-  expected = model.next_scores(model.next_scores(model.first_scores()))
-  expect scores_after(2, Graph.new(last + 1, links, 3)) == expected
+  expect_same_as_model(Graph.new(last + 1, links, 3), links, [])
+}
+
+test "a graph that ends at or beside a block's edge agrees with the model" {
+  set_time_limit(120s)
+  node_count = each(1, 2) * block_size + each(-1, 0, 1)
+  links = scattered(node_count, 20_000, 1)
+  graph = Graph.new(node_count, links, each(1, 8))
+  expect_same_as_model(graph, links, [])
+  expect_same_as_model(graph, links, edge_nodes(node_count))
+}
+
+test "a giant node at a block's edge agrees with the model" {
+  set_time_limit(120s)
+  node_count = 2 * block_size
+  hub = each(0, block_size - 1, block_size, node_count - 1)
+  links = star(node_count, hub) + scattered(node_count, 20_000, 2)
+  graph = Graph.new(node_count, links, 16)
+  expect graph.bands.any(band => band.start.nodes == hub and band.end.nodes == hub)
+  expect_same_as_model(graph, links, [])
+  expect_same_as_model(graph, links, edge_nodes(node_count))
+}
+
+test "a piece that ends at or beside a block's edge agrees with the model" {
+  set_time_limit(120s)
+  offset = each(-1, 0, 1)
+  links = links_of([(0, block_size - 1), (block_size - 1, block_size)]).repeat(3)
+  graph = Graph.new(2 * (block_size + offset), links, 2)
+  expect graph.piece_sizes()[0] == block_size + 3 + offset
+  expect_same_as_model(graph, links, edge_nodes(graph.node_count()))
+}
+
+test "runs at their limits agree with the model, whether they're direct or relayed" {
+  set_time_limit(120s)
+  count = each(max_run_links, min_direct_links) + each(-1, 0, 1)
+
+  // One target fills its bundles, 1,500 get bundles of several sizes, and the most get a link each.
+  targets = List.filled_by(each(1, 1500, count), k => block_size + k)
+
+  // The links within the first block give its nodes different scores, so a wrong source shows.
+  links = from_block(0, count, targets) + scattered(block_size, 20_000, 3)
+  graph = Graph.new(block_size + targets.size, links, 1)
+  runs = count.ceil_div(max_run_links)
+  expect (graph.bands[1].direct.size, graph.bands[1].relayed.size)
+    == if count < min_direct_links { (0, runs) } else { (runs, 0) }
+
+  expect_same_as_model(graph, links, [])
+}
+
+type SeveralBlocks = Int where block_size < it <= 3 * block_size
+
+test "generated graphs of several blocks agree with the model" (
+  node_count: SeveralBlocks,
+  seed: u64,
+  picks: List<u32>,
+  restart_chance: Millionths,
+  pieces: SomePieces,
+) {
+  set_time_limit(120s)
+  links = scattered(node_count, 20_000, seed) + from_block(0, 40_000, [node_count - 1])
+  favorites = picks.map(pick => Int(pick) % node_count)
+  expect_same_as_model(Graph.new(node_count, links, pieces), links, favorites, restart_chance)
 }
