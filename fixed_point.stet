@@ -10,6 +10,11 @@ pub const million = 1_000_000
 pub type Score = Int where 0 <= it <= total_score
 pub type Millionths = Int where 0 <= it <= million
 
+// What a node should pass along each of its links. A dead end passes on nothing.
+pub spec fn exact_share(score: Int, restart_chance: Int, link_count: Int) -> Int {
+  if link_count == 0 { 0 } else { score * (million - restart_chance) / million / link_count }
+}
+
 // Returns what a node passes along each of its links, rounded down.
 pub fn link_share(score: Score, restart_chance: Millionths, link_count: Size) -> Score {
   require link_count > 0
@@ -25,9 +30,19 @@ pub fn link_share(score: Score, restart_chance: Millionths, link_count: Size) ->
 
 // Works out shares by multiplying. For each usual number of links, it has the part of a score that
 // each link gets, in units of 2^-64, and at most one unit too low.
-pub type Sharer { restart_chance: Millionths, fractions: List<u64> }
+pub type Sharer { pub readonly restart_chance: Millionths, fractions: List<u64> }
+  claim @fractions.size > 0 and @fractions[0] == 0
+  claim every link_count in 1..@fractions.size {
+    is_fraction(@fractions[link_count], million - @restart_chance, million * link_count)
+  }
+
+spec fn is_fraction(fraction: Int, top: Int, bottom: Int) -> Bool {
+  fraction * bottom <= top * (1 << 64) <= (fraction + 1) * bottom
+}
 
 pub fn Sharer.new(restart_chance: Millionths) -> Sharer {
+  claim result.restart_chance == restart_chance
+
   follow_chance = u64(million - restart_chance)
   fractions = List.filled_by(256, link_count => {
     if link_count == 0 or follow_chance == 0 { return u64(0) }
@@ -39,12 +54,38 @@ pub fn Sharer.new(restart_chance: Millionths) -> Sharer {
 
 // Returns what `link_share` does, or 0 for a dead end.
 pub inline fn Sharer.share(self, score: Score, link_count: Size) -> Score {
+  claim result == exact_share(score, @restart_chance, link_count)
+  claim result * link_count <= score
+  claim never panics
+
   // The whole product is too low by at most `score`, which only matters if adding that would carry.
   if @fractions.get(link_count) is some(fraction) and u64(score) *% fraction <= ~u64(score) {
+    prove if link_count > 0 {
+      score * fraction / (1 << 64) == score * (million - @restart_chance) / (million * link_count)
+    } by {
+      high_word_is_exact(score, fraction, million - @restart_chance, million * link_count)
+    }
+
     return Score(Int(u64(score).mul_high(fraction)))
   }
 
   link_share(score, @restart_chance, link_count)
+}
+
+// The true product lies between `score * fraction` and that plus `score`. If those have the same
+// high word, it's the true product rounded down.
+proof fn high_word_is_exact(score: Score, fraction: u64, top: Int, bottom: Int) {
+  require top >= 0, bottom > 0, is_fraction(fraction, top, bottom)
+  require score * fraction % (1 << 64) + score < 1 << 64
+
+  spec high = score * fraction / (1 << 64)
+  claim high == score * top / bottom
+
+  prove high * (1 << 64) * bottom <= score * fraction * bottom
+  prove score * fraction * bottom <= score * top * (1 << 64)
+  prove score * top * (1 << 64) <= score * (fraction + 1) * bottom
+  prove score * (fraction + 1) * bottom < (high + 1) * (1 << 64) * bottom
+  prove high * bottom <= score * top < (high + 1) * bottom
 }
 
 // An amount that's divided among `count` takers. The first `extra` of them get one unit more.
