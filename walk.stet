@@ -7,7 +7,7 @@
 // The first two run in parallel. The third takes only a few additions for each band.
 import parallel
 import ./bundles { block_size }
-import ./fixed_point { Millionths, Score, Sharer, Split, total_score }
+import ./fixed_point { Millionths, Score, Sharer, total_score }
 import ./graph { Graph, many_links }
 import ./problem { Problem }
 import ./restart { Favorites, Restart }
@@ -70,9 +70,8 @@ pub fn Walk.new(graph: Graph, options: Options = Options {}) -> Walk fails Probl
       and (nodes.is_empty() or nodes.any(node => node >= graph.node_count())))
 
   restart = Restart.new(graph.node_count(), options.favorites)
-  start = Split.new(total_score, restart.count)
   portions = parallel.map(graph.bands, band => {
-    parts = restart.parts(start, band.start.nodes, band.end.nodes)
+    parts = restart.parts(total_score, band.start.nodes, band.end.nodes)
     Portion { scores: parts[..parts.size - 1].map(part => Score(part)) }
   })
 
@@ -93,7 +92,7 @@ pub fn Walk.scores(self) -> List<Score> {
 pub fn Walk.step(edit self) -> Int {
   // Whatever isn't sent restarts. That one subtraction covers the chance of restarting, dead ends
   // and rounding, so that none of them can lose a unit.
-  @collect_shares(Split.new(total_score - @send_shares(), @restart.count))
+  @collect_shares(total_score - @send_shares())
   tally = @settle_first_nodes()
   if tally.total != total_score { panic("a round's scores don't add up to the total") }
   @rounds += 1
@@ -197,7 +196,7 @@ fn set_shares(
 
 // The loop is over the portions. One over the nodes, such as `map_parts`, would take the portions
 // inside a giant node for empty, and give them all to one thread.
-fn Walk.collect_shares(edit self, restarted: Split) {
+fn Walk.collect_shares(edit self, restarted: Score) {
   @portions.parallel_each((k, edit portion) => {
     band = @graph.bands[k]
     var sums = @restart.parts(restarted, band.start.nodes, band.end.nodes)
