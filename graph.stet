@@ -24,18 +24,20 @@ internal const many_links = 255
 
 pub type Graph {
   // How many links leave each node. A node with `many_links` or more is in `large_degrees` too.
-  internal out_degrees: List<u8>,
-  internal large_degrees: Map<Int, Size>,
+  internal readonly out_degrees: List<u8>,
+  internal readonly large_degrees: Map<Int, Size>,
 
   // The links, by target. Each piece is one or more bands.
-  internal bands: List<Band>,
+  internal readonly bands: List<Band>,
 
   // What each block of nodes adds up for the bands that have only a few of its links.
-  internal relays: List<Relay>,
+  internal readonly relays: List<Relay>,
 
   // Piece k lies between cuts k and k + 1.
-  internal cuts: List<Cut>,
+  internal readonly cuts: List<Cut>,
 }
+  claim @cuts.size > 1 and @cuts[@cuts.size - 1].nodes == @out_degrees.size
+  claim merge_path.are_even(@cuts)
 
 // A block's relayed runs, as a band's number and a place in its list, and their number of bundles.
 internal data Relay { runs: List<(Int, Int)> = [], size: Size = 0 }
@@ -48,6 +50,20 @@ pub fn Graph.new(node_count: Int, take links: List<Link>, pieces: PieceCount? = 
     == (1 <= node_count < 1 << 32
       and every link in old links { link.from < node_count and link.to < node_count })
 
+  claim if succeeds {
+    result.node_count() == node_count and result.link_count() == (old links).size
+  }
+
+  claim if succeeds {
+    every node in 0..node_count {
+      result.out_degree(node) == (old links).count(link => link.from == node)
+    }
+  }
+
+  claim if succeeds and pieces is some(asked) {
+    result.piece_count() == min(asked, node_count + (old links).size)
+  }
+
   if node_count < 1 { fail :no_nodes }
   if node_count > u32.max_value() { fail :too_many_nodes(node_count) }
   if parallel.find_where(links, link => max(link.from, link.to) >= node_count) is some(at) {
@@ -58,6 +74,12 @@ pub fn Graph.new(node_count: Int, take links: List<Link>, pieces: PieceCount? = 
   out_degrees = parallel.filled_by(node_count, node => u8(min(degrees.outgoing(node), many_links)))
   var large_degrees = Map<Int, Size>()
   for node, degree in out_degrees {
+    invariant every done in 0..node {
+      out_degrees[done] < many_links
+        or large_degrees.get(done) is some(stored)
+          and stored == links.count(link => link.from == done)
+    }
+
     if degree == many_links { large_degrees[node] = degrees.outgoing(node) }
   }
 
@@ -76,9 +98,21 @@ pub fn Graph.link_count(self) -> Size { @cuts[@piece_count()].links }
 
 // Returns how many items, nodes and links together, each piece has.
 pub fn Graph.piece_sizes(self) -> List<Int> {
-  List.filled_by(@piece_count(), k => {
+  claim result.size == @piece_count() and result.sum() == @node_count() + @link_count()
+  claim every size in result { result.all(other => size <= other + 1) }
+
+  sizes = List.filled_by(@piece_count(), k => {
     (@cuts[k + 1].nodes - @cuts[k].nodes) + (@cuts[k + 1].links - @cuts[k].links)
   })
+
+  prove every k in 0..=sizes.size { sizes[..k].sum() == @cuts[k].nodes + @cuts[k].links }
+  sizes
+}
+
+// The number of links that a round divides a node's score among.
+internal spec fn Graph.out_degree(self, node: Int) -> Int {
+  stored = @out_degrees.get(node) else 0
+  if stored < many_links { stored } else { @large_degrees.get(node) else 0 }
 }
 
 internal fn Graph.large_degree(self, node: Int) -> Size {

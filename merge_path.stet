@@ -43,6 +43,16 @@ fn cut_at(starts: [Size], items: Int) -> Cut {
   Cut { nodes: low, links: items - low }
 }
 
+// Whether the cuts begin at the path's start, and make pieces that are equal to within one item.
+pub spec fn are_even(cuts: [Cut]) -> Bool {
+  pieces = cuts.size - 1
+  if pieces < 1 { return false }
+  least = position(cuts[pieces]) / pieces
+  position(cuts[0]) == 0 and every k in 0..pieces {
+    least <= position(cuts[k + 1]) - position(cuts[k]) <= least + 1
+  }
+}
+
 spec fn position(cut: Cut) -> Int { cut.nodes + cut.links }
 
 // Whether a cut is after all the links of the nodes before it, and before those of any later node.
