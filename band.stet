@@ -2,7 +2,7 @@
 import parallel
 import ./bundles { Bundler, Bundles, Run, ShortLink, block_size, max_run_links }
 import ./graph { Link }
-import ./merge_path { Cut }
+import ./merge_path { Cut, is_on_path, position }
 
 // With this many links from a block, it's worth fetching that block's shares into the cache.
 pub const min_direct_links = 1 << 15
@@ -12,20 +12,83 @@ pub data Relayed { run: Run, at: Size }
 
 pub data Band { start: Cut, end: Cut, bundles: Bundles, direct: List<Run>, relayed: List<Relayed> }
 
+// Whether the bands follow one another from the first cut to the last, each within one piece and
+// one block.
+pub spec fn cover_path(bands: [Band], cuts: [Cut]) -> Bool {
+  bands.size > 0
+    and cuts.first() == bands[0].start
+    and cuts.last() == bands[bands.size - 1].end
+    and (every k in 1..bands.size { bands[k].start == bands[k - 1].end })
+    and every band in bands { is_uncut(band.start, band.end, cuts) }
+}
+
+pub spec fn is_uncut(start: Cut, end: Cut, cuts: [Cut]) -> Bool {
+  start.nodes <= end.nodes <= (start.nodes / block_size + 1) * block_size
+    and every cut in cuts { not (position(start) < position(cut) < position(end)) }
+}
+
 // Lays out the links between the merge path's `cuts`, which are cut again where a block starts.
 pub fn lay_out(take links: List<Link>, starts: [Size], cuts: [Cut]) -> List<Band> {
-  var edges = copy cuts
-  for node in block_size..starts.size - 1 by block_size {
-    edges.push(Cut { nodes: node, links: starts[node] })
-  }
+  proved require span_path(cuts, starts)
+  claim cover_path(result, cuts)
 
-  edges.sort_by(cut => cut.nodes + cut.links)
-  edges.dedup()
+  edges = band_edges(starts, cuts)
   buckets = Buckets.new(links, starts, edges)
   parallel.filled_by(edges.size - 1, k => Band.new(buckets, starts, edges[k], edges[k + 1]))
 }
 
+// Whether these are places on a path, from its start to its end.
+spec fn span_path(cuts: [Cut], starts: [Size]) -> Bool {
+  starts.size > 1
+    and starts.sorted((a, b) => a < b)
+    and (every cut in cuts { is_on_path(starts, cut) })
+    and cuts.size > 1
+    and position(cuts[0]) == 0
+    and cuts[cuts.size - 1].nodes == starts.size - 1
+}
+
+fn band_edges(starts: [Size], cuts: [Cut]) -> List<Cut> {
+  proved require span_path(cuts, starts)
+  claim result.size > 1 and result[0] == cuts[0] and result[result.size - 1] == cuts[cuts.size - 1]
+  claim every k in 0..result.size - 1 { is_uncut(result[k], result[k + 1], cuts) }
+
+  var edges = copy cuts
+  for block in 1..(starts.size - 1).ceil_div(block_size) {
+    invariant edges.size == cuts.size + block - 1 and edges[..cuts.size] == cuts
+    invariant every edge in edges { is_on_path(starts, edge) }
+    invariant every done in 1..block {
+      starts_node(edges[cuts.size + done - 1], done * block_size, starts)
+    }
+
+    edges.push(Cut { nodes: block * block_size, links: starts[block * block_size] })
+  }
+
+  spec unsorted = edges
+  edges.sort_by(cut => cut.nodes + cut.links)
+  edges.dedup()
+  prove every edge in unsorted { edges.has(edge) }
+  prove every edge in edges { is_on_path(starts, edge) }
+  prove edges.sorted((a, b) => position(a) < position(b))
+  prove every cut in cuts { edges.has(cut) }
+  prove edges.has(cuts[0]) and edges.has(cuts[cuts.size - 1])
+  prove every k in 0..edges.size - 1 { is_uncut(edges[k], edges[k + 1], cuts) } by {
+    spec next_block = edges[k].nodes / block_size + 1
+    prove if next_block * block_size < starts.size - 1 {
+      edges.has(unsorted[cuts.size + next_block - 1])
+        and starts_node(unsorted[cuts.size + next_block - 1], next_block * block_size, starts)
+    }
+  }
+
+  edges
+}
+
+spec fn starts_node(cut: Cut, node: Int, starts: [Size]) -> Bool {
+  cut.nodes == node and starts.get(node) == cut.links
+}
+
 fn Band.new(buckets: Buckets, starts: [Size], start: Cut, end: Cut) -> Band {
+  claim result.start == start and result.end == end
+
   // Two counting sorts put the links in order of their source's block, and then of their target.
   link_count = end.links - start.links
   bounds =

@@ -1,6 +1,6 @@
 // A graph, laid out so that threads can follow its links quickly, a piece each.
 import parallel
-import ./band { Band, lay_out }
+import ./band { Band, cover_path, lay_out }
 import ./bundles { block_size }
 import ./degrees { Degrees }
 import ./merge_path { Cut }
@@ -38,6 +38,8 @@ pub type Graph {
 }
   claim @cuts.size > 1 and @cuts[@cuts.size - 1].nodes == @out_degrees.size
   claim merge_path.are_even(@cuts)
+  claim cover_path(@bands, @cuts)
+  claim @relays.size == @out_degrees.size.ceil_div(block_size)
 
 // A block's relayed runs, as a band's number and a place in its list, and their number of bundles.
 internal data Relay { runs: List<(Int, Int)> = [], size: Size = 0 }
@@ -127,6 +129,11 @@ fn default_pieces(items: Size) -> Size {
 
 // Gives each relayed run its place in its block's outbox.
 fn plan_relays(node_count: Size, edit bands: [Band]) -> List<Relay> {
+  claim result.size == node_count.ceil_div(block_size)
+  claim every k, band in bands {
+    band.start == (old bands)[k].start and band.end == (old bands)[k].end
+  }
+
   var relays = List.filled(node_count.ceil_div(block_size), Relay {})
   for k, edit band in bands {
     for i, edit relayed in band.relayed {

@@ -53,10 +53,10 @@ pub spec fn are_even(cuts: [Cut]) -> Bool {
   }
 }
 
-spec fn position(cut: Cut) -> Int { cut.nodes + cut.links }
+pub spec fn position(cut: Cut) -> Int { cut.nodes + cut.links }
 
 // Whether a cut is after all the links of the nodes before it, and before those of any later node.
-spec fn is_on_path(starts: [Size], cut: Cut) -> Bool {
+pub spec fn is_on_path(starts: [Size], cut: Cut) -> Bool {
   last = starts.size - 1
   cut.nodes <= last and starts[cut.nodes] <= cut.links <= starts[min(cut.nodes + 1, last)]
 }
