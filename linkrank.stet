@@ -36,6 +36,10 @@ pub data Ranking { scores: List<Score>, rounds: Size, change: Int }
 // Runs a walk until it converges. To see the scores of one that doesn't, use a Walk.
 pub fn rank(graph: Graph, options: Options = Options {}, limits: Limits = Limits {}) -> Ranking
     fails Problem | NotConverged {
+  claim if succeeds {
+    result.scores.size == graph.node_count() and result.scores.sum() == total_score
+  }
+
   claim if succeeds { result.change <= limits.tolerance }
   claim if succeeds {
     last Walk.converge returned change and change == result.change

@@ -6,11 +6,14 @@
 //
 // The first two run in parallel. The third takes only a few additions for each band.
 import parallel
+import ./band { Band }
 import ./bundles { block_size }
 import ./fixed_point { Millionths, Score, Sharer, total_score }
 import ./graph { Graph, many_links }
 import ./problem { Problem }
-import ./restart { Favorites, Restart }
+import ./restart { Favorites, Restart, restarts_exactly }
+
+part proofs/walk
 
 pub data Options { restart_chance: Millionths = 150_000, favorites: Favorites = :everyone }
 
@@ -32,7 +35,7 @@ pub NotConverged is Shown {
 }
 
 pub type Walk {
-  graph: read Graph,
+  internal readonly graph: read Graph,
   sharer: Sharer,
   restart: Restart,
 
@@ -42,6 +45,8 @@ pub type Walk {
   portions: List<Portion>,
   pub readonly rounds: Size = 0,
 }
+  claim fit_bands(@portions, @graph.bands)
+  claim scores_in(@portions).sum() == total_score
 
 // What a block sent in all, and the totals of its relayed bundles.
 type Outbox { sent: Int = 0, totals: List<Int> }
@@ -63,17 +68,27 @@ type Portion {
 // What some nodes' new scores add up to, and how far they moved in all.
 data Tally { total: Int = 0, change: Int = 0 }
 
+// The sum of how far each score moved, up or down.
+pub spec fn distance(before: [Score], after: [Score]) -> Int {
+  range_list(0, after.size).sum(node => move_of(node, before, after))
+}
+
+pub spec fn move_of(node: Int, before: [Score], after: [Score]) -> Int {
+  ((after.get(node) else 0) - (before.get(node) else 0)).abs()
+}
+
 // Starts a walk, with the whole score divided among the favorites.
 pub fn Walk.new(graph: Graph, options: Options = Options {}) -> Walk fails Problem {
   claim fails
     == (options.favorites is :only(nodes)
       and (nodes.is_empty() or nodes.any(node => node >= graph.node_count())))
 
+  claim if succeeds { result.rounds == 0 and identical(result.graph, graph) }
+
   restart = Restart.new(graph.node_count(), options.favorites)
-  portions = parallel.map(graph.bands, band => {
-    parts = restart.parts(total_score, band.start.nodes, band.end.nodes)
-    Portion { scores: parts[..parts.size - 1].map(part => Score(part)) }
-  })
+  portions = parallel.map(graph.bands, band => Portion.new(band, restart))
+  proof first_scores_add_up(portions, graph, restart, portions.size)
+  proof restarts_exactly(restart, total_score)
 
   shares = List<Score>.filled(graph.node_count(), 0)
   outboxes = graph.relays.map(relay => Outbox { totals: List.filled(relay.size, 0) })
@@ -82,6 +97,10 @@ pub fn Walk.new(graph: Graph, options: Options = Options {}) -> Walk fails Probl
 
 // Returns each node's score, by its number.
 pub fn Walk.scores(self) -> List<Score> {
+  claim result == scores_in(@portions)
+  claim result.size == @graph.node_count() and result.sum() == total_score
+
+  proof count_scores(@portions, @graph, @portions.size)
   var scores = List<Score>()
   scores.reserve_exact(@graph.node_count())
   for portion in @portions { scores.extend(portion.scores) }
@@ -90,10 +109,14 @@ pub fn Walk.scores(self) -> List<Score> {
 
 // Runs one round, and returns the total change: the sum of how far each score moved, up or down.
 pub fn Walk.step(edit self) -> Int {
+  claim result == distance((old self).scores(), @scores())
+  claim @rounds == old @rounds + 1
+
   // Whatever isn't sent restarts. That one subtraction covers the chance of restarting, dead ends
   // and rounding, so that none of them can lose a unit.
-  @collect_shares(total_score - @send_shares())
-  tally = @settle_first_nodes()
+  restarted = total_score - @send_shares()
+  collect_shares(@graph, @restart, restarted, @shares, @outboxes, edit @portions)
+  tally = settle_first_nodes(edit @portions, proof_only(old @portions))
   if tally.total != total_score { panic("a round's scores don't add up to the total") }
   @rounds += 1
   tally.change
@@ -196,24 +219,31 @@ fn set_shares(
 
 // The loop is over the portions. One over the nodes, such as `map_parts`, would take the portions
 // inside a giant node for empty, and give them all to one thread.
-fn Walk.collect_shares(edit self, restarted: Score) {
-  @portions.parallel_each((k, edit portion) => {
-    band = @graph.bands[k]
-    var sums = @restart.parts(restarted, band.start.nodes, band.end.nodes)
+fn collect_shares(
+  graph: Graph,
+  restart: Restart,
+  restarted: Score,
+  shares: [Score],
+  outboxes: [Outbox],
+  edit portions: [Portion],
+) {
+  claim every k, portion in portions { portion.is_tallied((old portions)[k].scores) }
+
+  portions.parallel_each((k, edit portion) => {
+    band = graph.bands[k]
+    var sums = restart.parts(restarted, band.start.nodes, band.end.nodes)
     var totals = List.filled(band.direct.map(run => run.size).max() else 0, 0)
     for run in band.direct {
-      band.bundles.add_up(run, @shares[run.block * block_size..], edit totals)
+      band.bundles.add_up(run, shares[run.block * block_size..], edit totals)
       band.bundles.deliver(run, totals[..run.size], edit sums)
     }
 
     for i, relayed in band.relayed {
       if band.relayed.get(i + 1) is some(next) {
-        for line in 0..12 {
-          @outboxes[next.run.block].totals.prefetch(next.at + 8 * line)
-        }
+        for line in 0..12 { outboxes[next.run.block].totals.prefetch(next.at + 8 * line) }
       }
 
-      arrived = @outboxes[relayed.run.block].totals[relayed.at..][..relayed.run.size]
+      arrived = outboxes[relayed.run.block].totals[relayed.at..][..relayed.run.size]
       band.bundles.deliver(relayed.run, arrived, edit sums)
     }
 
@@ -221,22 +251,54 @@ fn Walk.collect_shares(edit self, restarted: Score) {
   })
 }
 
+fn Portion.new(band: Band, restart: Restart) -> Portion {
+  claim result.scores.size == band.end.nodes - band.start.nodes
+  claim every i, score in result.scores { score == restart.part(total_score, band.start.nodes + i) }
+  claim result.scores.sum() == first_total(restart, band.start.nodes, band.end.nodes)
+
+  parts = restart.parts(total_score, band.start.nodes, band.end.nodes)
+  Portion { scores: parts[..parts.size - 1].map(part => Score(part)) }
+}
+
 // Sets the scores of all but the first node. The last sum is for the node after the portion's own.
 fn Portion.settle(edit self, sums: [Int]) {
   require sums.size == @scores.size + 1
 
+  claim @is_tallied(old @scores)
+
   var tally = Tally {}
-  for i in 1..@scores.size { tally.set(edit @scores[i], sums[i]) }
+  for i in 1..@scores.size {
+    invariant @scores.size == (old @scores).size and @scores.first() == (old @scores).first()
+    invariant every j in i..@scores.size { @scores[j] == (old @scores)[j] }
+    invariant tally.total + (@scores.first() else 0) == @scores[..min(i, @scores.size)].sum()
+    invariant tally.change == distance(old @scores, @scores)
+
+    proof distance_after_setting(old @scores, @scores, i, sums[i])
+    tally.set(edit @scores[i], sums[i])
+  }
 
   (@head, @tail, @tally) = (sums[0], sums[@scores.size], tally)
 }
 
 // Sets the score of each portion's first node, and returns the whole round's tally.
-fn Walk.settle_first_nodes(edit self) -> Tally {
+fn settle_first_nodes(edit portions: [Portion], before: ProofOnly<List<Portion>>) -> Tally {
+  proved require before.size == portions.size
+  proved require every k, portion in portions { portion.is_tallied(before[k].scores) }
+  claim every k, portion in portions { portion.scores.size == before[k].scores.size }
+  claim result.is_of(scores_in(before), scores_in(portions))
+
   var carried = 0, tally = Tally {}
-  for edit portion in @portions {
+  for k in 0..portions.size {
+    invariant every j in 0..k { portions[j].scores.size == before[j].scores.size }
+    invariant every j in k..portions.size { identical(portions[j], (old portions)[j]) }
+    invariant tally.is_of(scores_in(before[..k]), scores_in(portions[..k]))
+
+    spec done = scores_in(portions[..k])
+    edit portion = portions[k]
+
     // A portion with no nodes lies wholly among one node's links, and only adds to what's carried.
     if not portion.scores.is_empty() {
+      proof distance_after_setting(before[k].scores, portion.scores, 0, carried + portion.head)
       tally.set(edit portion.scores[0], carried + portion.head)
       carried = 0
     }
@@ -244,6 +306,7 @@ fn Walk.settle_first_nodes(edit self) -> Tally {
     carried += portion.tail
     tally.total += portion.tally.total
     tally.change += portion.tally.change
+    proof distance_of_joined(scores_in(before[..k]), before[k].scores, done, portion.scores)
   }
 
   tally

@@ -1,0 +1,90 @@
+// The terms and lemmas that tie a walk's portions to the one list of scores that callers see.
+part of walk
+
+spec fn scores_in(portions: [Portion]) -> [Score] { portions.flat_map(portion => portion.scores) }
+
+// Whether each band has a portion, with a score for each node that ends in it.
+spec fn fit_bands(portions: [Portion], bands: [Band]) -> Bool {
+  portions.size == bands.size
+    and every k, band in bands { portions[k].scores.size == band.end.nodes - band.start.nodes }
+}
+
+// Whether this is the true tally of a round that took some scores from `before` to `after`.
+spec fn Tally.is_of(self, before: [Score], after: [Score]) -> Bool {
+  before.size == after.size and @total == after.sum() and @change == distance(before, after)
+}
+
+// Whether the portion has tallied all its nodes but the first, which still has its old score.
+spec fn Portion.is_tallied(self, before: [Score]) -> Bool {
+  before.size == @scores.size
+    and before.first() == @scores.first()
+    and @tally.total + (before.first() else 0) == @scores.sum()
+    and @tally.change == distance(before, @scores)
+}
+
+proof fn count_scores(portions: [Portion], graph: Graph, n: Size) {
+  require fit_bands(portions, graph.bands), 0 < n <= portions.size
+
+  claim scores_in(portions[..n]).size == graph.bands[n - 1].end.nodes
+
+  if n > 1 { count_scores(portions, graph, n - 1) }
+}
+
+proof fn first_scores_add_up(portions: [Portion], graph: Graph, restart: Restart, n: Size) {
+  require portions.size == graph.bands.size, 0 < n <= portions.size
+  require every k, band in graph.bands {
+    portions[k].scores.sum() == first_total(restart, band.start.nodes, band.end.nodes)
+  }
+
+  spec band = graph.bands[n - 1]
+  claim scores_in(portions[..n]).sum() == first_total(restart, 0, band.end.nodes)
+
+  if n > 1 { first_scores_add_up(portions, graph, restart, n - 1) }
+}
+
+// What the nodes `start..end` should have between them when a walk starts.
+spec fn first_total(restart: Restart, start: Int, end: Int) -> Int {
+  range_list(start, end).sum(node => restart.part(total_score, node))
+}
+
+proof fn distance_of_joined(a: [Score], b: [Score], new_a: [Score], new_b: [Score]) {
+  require a.size == new_a.size, b.size == new_b.size
+
+  claim distance(a + b, new_a + new_b) == distance(a, new_a) + distance(b, new_b)
+
+  if b.size > 0 {
+    spec last = b.size - 1
+    distance_of_joined(a, b[..last], new_a, new_b[..last])
+    distance_without_last(b, new_b)
+    distance_without_last(a + b, new_a + new_b)
+    prove (a + b)[..a.size + last] == a + b[..last]
+    prove (new_a + new_b)[..a.size + last] == new_a + new_b[..last]
+  }
+}
+
+proof fn distance_without_last(before: [Score], after: [Score]) {
+  require before.size == after.size, after.size > 0
+
+  spec last = after.size - 1
+  claim distance(before, after)
+    == distance(before[..last], after[..last]) + move_of(last, before, after)
+}
+
+proof fn distance_after_setting(before: [Score], now: [Score], node: Int, score: Int) {
+  require before.size == now.size, 0 <= node < now.size, before[node] == now[node]
+
+  claim if 0 <= score <= total_score {
+    distance(before, now.with_item_at(node, score))
+      == distance(before, now) + (score - now[node]).abs()
+  }
+
+  if 0 <= score <= total_score {
+    spec after = now.with_item_at(node, score)
+    sum_differs_at(
+      range_list(0, now.size),
+      node,
+      i => move_of(i, before, now),
+      i => move_of(i, before, after),
+    )
+  }
+}
