@@ -54,5 +54,11 @@ pub fn rank(graph: Graph, options: Options = Options {}, limits: Limits = Limits
 pub fn best_first(scores: [Score]) -> List<Node> {
   require scores.size <= u32.max_value()
 
-  order.best_first(scores)
+  claim result.size == scores.size
+    and every node in 0..scores.size { result.any(each => each == node) }
+  claim order.is_best_first(result, scores)
+
+  nodes = order.best_first(scores)
+  proof pigeonhole_in_range(nodes, node => Int(node), 0, scores.size)
+  nodes
 }
