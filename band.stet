@@ -1,5 +1,6 @@
 // A band is the part of a piece whose targets are in one block. Its links are kept in bundles.
 import parallel
+import ./buckets { Buckets, are_starts_of }
 import ./bundles { Bundler, Bundles, Run, ShortLink, block_size, max_run_links }
 import ./graph { Link }
 import ./merge_path { Cut, is_on_path, position }
@@ -29,7 +30,7 @@ pub spec fn is_uncut(start: Cut, end: Cut, cuts: [Cut]) -> Bool {
 
 // Lays out the links between the merge path's `cuts`, which are cut again where a block starts.
 pub fn lay_out(take links: List<Link>, starts: [Size], cuts: [Cut]) -> List<Band> {
-  proved require span_path(cuts, starts)
+  proved require span_path(cuts, starts) and are_starts_of(starts, links)
   claim cover_path(result, cuts)
 
   edges = band_edges(starts, cuts)
@@ -50,6 +51,7 @@ spec fn span_path(cuts: [Cut], starts: [Size]) -> Bool {
 fn band_edges(starts: [Size], cuts: [Cut]) -> List<Cut> {
   proved require span_path(cuts, starts)
   claim result.size > 1 and result[0] == cuts[0] and result[result.size - 1] == cuts[cuts.size - 1]
+  claim every edge in result { is_on_path(starts, edge) }
   claim every k in 0..result.size - 1 { is_uncut(result[k], result[k + 1], cuts) }
 
   var edges = copy cuts
@@ -129,67 +131,4 @@ fn Band.new(buckets: Buckets, starts: [Size], start: Cut, end: Cut) -> Band {
 
   band.bundles.targets.shrink_to_fit()
   band
-}
-
-// The links, with each chunk sorted in place into buckets by target. A node that's cut has a bucket
-// to itself, so reading the buckets in turn puts each band's links where the merge path has them.
-type Buckets {
-  links: List<Link>,
-  first_nodes: List<Int>,
-  first_links: List<Int>,
-  offsets: List<List<Int>>,
-}
-
-fn Buckets.new(take links: List<Link>, starts: [Size], edges: [Cut]) -> Buckets {
-  node_count = starts.size - 1
-  var first_nodes = List<Int>()
-  for edge in edges {
-    first_nodes.extend([Int(edge.nodes), min(edge.nodes + 1, node_count)])
-  }
-
-  first_nodes.sort()
-  first_nodes.dedup()
-
-  var bucket_of = List<u32>.filled(node_count, 0)
-  parallel.parts(edit bucket_of, first_nodes, (k, edit nodes) => nodes.fill(u32(k)))
-
-  chunk_size = max(1 << 16, 16 * first_nodes.size)
-  bounds = List.filled_by(links.size.ceil_div(chunk_size) + 1, k => min(k * chunk_size, links.size))
-  offsets = parallel.map_parts(edit links, bounds, (k, edit chunk) => {
-    sort_chunk(edit chunk, bucket_of, first_nodes.size).map(at => bounds[k] + at)
-  })
-
-  Buckets { links, first_links: first_nodes.map(node => Int(starts[node])), first_nodes, offsets }
-}
-
-// Returns where each bucket starts.
-fn sort_chunk(edit chunk: [Link], bucket_of: [u32], size: Size) -> List<Int> {
-  unsorted = copy chunk
-  keys = unsorted.map(link => bucket_of[link.to])
-  var next = List.filled(size, 0)
-  for key in keys { next[key] += 1 }
-  for k in 1..size { next[k] += next[k - 1] }
-  for i, link in reverse unsorted {
-    edit at = next[keys[i]]
-    at -= 1
-    chunk[at] = link
-  }
-
-  next
-}
-
-// Passes the links between two cuts to `use_links`, some at a time.
-inline fn Buckets.visit(self, start: Cut, end: Cut, use_links: fn([Link])) {
-  for bucket in @first_nodes.partition_point(node => node < start.nodes)..@first_nodes.size - 1 {
-    var at = @first_links[bucket]
-    if at >= end.links { break }
-    for k, offsets in @offsets {
-      if @offsets.get(k + 2) is some(later) { @links.prefetch(later[bucket]) }
-      links = @links[offsets[bucket]..offsets[bucket + 1]]
-      use_links(
-        links[(start.links - at).clamp(0, links.size)..(end.links - at).clamp(0, links.size)]
-      )
-      at += links.size
-    }
-  }
 }

@@ -66,6 +66,20 @@ pub proof fn starts_rise<T: Exact>(items: [T], key: fn(T) -> Int, low: Int, high
   claim low > high or group_start(items, key, low) <= group_start(items, key, high)
 }
 
+pub proof fn group_is_filter<T: Exact>(items: [T], key: fn(T) -> Int, groups: Int, group: Int) {
+  require 0 <= group < groups, every item in items { 0 <= key(item) }
+
+  spec sorted = grouped(items, key, groups)
+  spec start = group_start(items, key, group)
+  spec end = group_start(items, key, group + 1)
+  claim start <= end <= sorted.size
+    and identical(sorted[start..end], items.filter(item => key(item) == group))
+
+  first_groups(items, key, groups - 1)
+  next_group(items, key, group)
+  if group < groups - 1 { group_is_filter(items, key, groups - 1, group) }
+}
+
 // Where item `at` goes.
 pub proof fn item_is_placed<T: Exact>(items: [T], key: fn(T) -> Int, groups: Int, at: Int) {
   require 0 <= at < items.size, key(items[at]) < groups, every item in items { 0 <= key(item) }
