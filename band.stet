@@ -1,9 +1,10 @@
 // A band is the part of a piece whose targets are in one block. Its links are kept in bundles.
 import parallel
-import ./buckets { Buckets, are_starts_of }
-import ./bundles { Bundler, Bundles, Run, ShortLink, block_size, max_run_links }
+import ./buckets { Buckets, are_starts_of, divides }
+import ./bundles { Bundler, Bundles, Run, block_size, max_run_links }
 import ./graph { Link }
 import ./merge_path { Cut, is_on_path, position }
+import ./sorter { Sorted, Sorter }
 
 // With this many links from a block, it's worth fetching that block's shares into the cache.
 pub const min_direct_links = 1 << 15
@@ -35,6 +36,7 @@ pub fn lay_out(take links: List<Link>, starts: [Size], cuts: [Cut]) -> List<Band
 
   edges = band_edges(starts, cuts)
   buckets = Buckets.new(links, starts, edges)
+  prove are_starts_of(starts, buckets.path)
   parallel.filled_by(edges.size - 1, k => Band.new(buckets, starts, edges[k], edges[k + 1]))
 }
 
@@ -89,39 +91,18 @@ spec fn starts_node(cut: Cut, node: Int, starts: [Size]) -> Bool {
 }
 
 fn Band.new(buckets: Buckets, starts: [Size], start: Cut, end: Cut) -> Band {
+  proved require is_stretch(start, end, buckets, starts)
+
   claim result.start == start and result.end == end
 
-  // Two counting sorts put the links in order of their source's block, and then of their target.
-  link_count = end.links - start.links
-  bounds =
-    List.filled_by(end.nodes - start.nodes + 1, i => max(starts[start.nodes + i] - start.links, 0))
-  var next = copy bounds, sources = List<u32>.filled(link_count, 0)
-  var ends = List.filled(starts.size / block_size + 2, 0)
-  buckets.visit(start, end, links => {
-    for link in links {
-      edit at = next[Int(link.to) - start.nodes]
-      sources[at] = link.from
-      at += 1
-      ends[Int(link.from) / block_size + 1] += 1
-    }
-  })
-
-  for block in 1..ends.size { ends[block] += ends[block - 1] }
-  var sorted = List.filled(link_count, ShortLink { from: 0, to: 0 })
-  for to, first in bounds {
-    for from in sources[first..next[to]] {
-      edit at = ends[Int(from) / block_size]
-      sorted[at] = ShortLink { from: u16(from % block_size), to: u16(to) }
-      at += 1
-    }
-  }
-
+  sorted = sort_links(buckets, starts, start, end)
+  link_count = sorted.links.size
   var band = Band { start, end, bundles: Bundles {}, direct: [], relayed: [] }
   var bundler = Bundler.new(link_count), first = 0
   band.bundles.sources.reserve_exact(link_count)
-  for block, last in ends {
+  for block, last in sorted.ends {
     is_direct = block == start.nodes / block_size or last - first >= min_direct_links
-    for links in sorted[first..last].chunks(max_run_links) {
+    for links in sorted.links[first..last].chunks(max_run_links) {
       run = band.bundles.add(block, links, edit bundler)
       if is_direct { band.direct.push(run) } else { band.relayed.push(Relayed { run, at: 0 }) }
     }
@@ -131,4 +112,46 @@ fn Band.new(buckets: Buckets, starts: [Size], start: Cut, end: Cut) -> Band {
 
   band.bundles.targets.shrink_to_fit()
   band
+}
+
+// Whether the buckets can be read from one of these cuts to the other.
+spec fn is_stretch(start: Cut, end: Cut, buckets: Buckets, starts: [Size]) -> Bool {
+  buckets.has_edge(start) and buckets.has_edge(end) and are_starts_of(starts, buckets.path)
+}
+
+fn sort_links(buckets: Buckets, starts: [Size], start: Cut, end: Cut) -> Sorted {
+  require start.links <= end.links
+  proved require is_stretch(start, end, buckets, starts)
+
+  spec own = buckets.path[start.links..end.links]
+  claim result.is_by_block(start.nodes) and is_permutation(result.whole, own)
+
+  bounds =
+    List.filled_by(end.nodes - start.nodes + 1, i => max(starts[start.nodes + i] - start.links, 0))
+  prove every i, bound in bounds { bound == own.count(link => link.to - start.nodes < i) } by {
+    count_between(buckets.path, start, end, i)
+  }
+
+  var sorter =
+    Sorter.new(start.nodes, bounds, end.links - start.links, starts.size - 1, proof_only(own))
+  buckets.feed(start, end, edit sorter)
+  sorter.finish()
+}
+
+// A band's links to its first `i` nodes are the path's links to earlier nodes, less those before
+// it.
+proof fn count_between(path: [Link], start: Cut, end: Cut, i: Int) {
+  require divides(start, path), divides(end, path), start.links <= end.links
+  require 0 <= i <= end.nodes - start.nodes
+
+  spec node = start.nodes + i
+  spec own = path[start.links..end.links]
+  claim own.count(link => link.to - start.nodes < i)
+    == max(path.count(link => link.to < node) - start.links, 0)
+
+  prove path == path[..start.links] + own + path[end.links..]
+  prove path[end.links..].count(link => link.to < node) == 0
+  prove i == 0 or path[..start.links].count(link => link.to < node) == start.links
+  prove i > 0 or own.count(link => link.to < node) == 0
+  prove own.count(link => link.to - start.nodes < i) == own.count(link => link.to < node)
 }

@@ -3,6 +3,7 @@ import parallel
 import ./counting_sort { group_start, grouped, place, seen }
 import ./graph { Link }
 import ./merge_path { Cut, is_on_path }
+import ./sorter { Sorter }
 
 part proofs/buckets
 
@@ -216,15 +217,31 @@ fn sort_chunk(edit chunk: [Link], bucket_of: [u32], size: Size) -> List<Int> {
   next
 }
 
-// Passes the links between two cuts to `use_links`, some at a time.
-pub inline fn Buckets.visit(self, start: Cut, end: Cut, use_links: fn([Link])) {
+// Gives the sorter the links between two cuts, some at a time.
+pub inline fn Buckets.feed(self, start: Cut, end: Cut, edit sorter: Sorter) {
+  proved require @has_edge(start) and start.links <= end.links <= @path.size
+  proved require sorter.expected == @path[start.links..end.links] and sorter.added == 0
+
+  claim sorter.expected == old sorter.expected and sorter.added == sorter.expected.size
+
   for bucket in @first_nodes.partition_point(node => node < start.nodes)..@first_nodes.size - 1 {
+    invariant sorter.expected == old sorter.expected
+    invariant sorter.added == max(0, min(@first_links[bucket], end.links) - start.links)
+
     var at = @first_links[bucket]
     if at >= end.links { break }
     for k, offsets in @offsets {
+      invariant sorter.expected == old sorter.expected
+      invariant at == @first_links[bucket] + in_bucket(@links, @offsets[..k], bucket).size
+      invariant sorter.added == max(0, min(at, end.links) - start.links)
+
       if @offsets.get(k + 2) is some(later) { @links.prefetch(later[bucket]) }
       links = @links[offsets[bucket]..offsets[bucket + 1]]
-      use_links(
+      prove at + links.size <= @path.size and links == @path[at..at + links.size] by {
+        chunk_is_in_bucket(@links, @offsets, bucket, k)
+      }
+
+      sorter.add(
         links[(start.links - at).clamp(0, links.size)..(end.links - at).clamp(0, links.size)]
       )
       at += links.size

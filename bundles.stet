@@ -1,6 +1,7 @@
 // A bundle is up to eight links that go from one block of nodes to one target. Bundles of one size
 // are stored together, so adding them up takes no branch that depends on the data.
 import ./fixed_point { Score }
+import ./graph { Link }
 
 // A node's place in its block fits in 16 bits, and a block's shares fit in a core's own cache.
 pub const block_size = 1 << 16
@@ -10,6 +11,10 @@ const full = 8
 
 // A link, by its source's place in a block and its target's place in a band.
 pub data ShortLink { from: u16, to: u16 }
+
+pub spec fn ShortLink.stands_for(self, link: Link, block: Int, first_node: Int) -> Bool {
+  link.from == block * block_size + @from and link.to == first_node + @to
+}
 
 // Some bundles from one block. `counts[k]` of them have k + 1 links, and the smallest come first.
 pub data Run { block: Size, first_source: Size, first_target: Size, size: Size, counts: [u16; 8] }

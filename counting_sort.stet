@@ -62,6 +62,12 @@ pub proof fn start_divides<T: Exact>(items: [T], key: fn(T) -> Int, groups: Int,
   }
 }
 
+pub proof fn order_is_ignored<T: Exact>(a: [T], b: [T], key: fn(T) -> Int, group: Int) {
+  require is_permutation(a, b)
+
+  claim seen(a, key, group, a.size) == seen(b, key, group, b.size)
+}
+
 pub proof fn starts_rise<T: Exact>(items: [T], key: fn(T) -> Int, low: Int, high: Int) {
   claim low > high or group_start(items, key, low) <= group_start(items, key, high)
 }

@@ -86,3 +86,16 @@ proof fn chunks_join(
       == unsorted[..bounds[last]] + part_of(unsorted, bounds, last)
   }
 }
+
+proof fn chunk_is_in_bucket(links: [Link], offsets: [List<Int>], bucket: Int, k: Int) {
+  require 0 <= k < offsets.size
+
+  spec all = in_bucket(links, offsets, bucket)
+  spec at = in_bucket(links, offsets[..k], bucket).size
+  spec own = part_of(links, offsets[k], bucket)
+  claim at + own.size <= all.size and all[at..at + own.size] == own
+
+  if k < offsets.size - 1 {
+    chunk_is_in_bucket(links, offsets[..offsets.size - 1], bucket, k)
+  }
+}
