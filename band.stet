@@ -1,7 +1,7 @@
 // A band is the part of a piece whose targets are in one block. Its links are kept in bundles.
 import parallel
 import ./buckets { Buckets, are_starts_of, divides }
-import ./bundles { Bundler, Bundles, Run, block_size, max_run_links }
+import ./bundles { Bundler, Bundles, Run, ShortLink, block_size, max_run_links, stand_for }
 import ./graph { Link }
 import ./merge_path { Cut, is_on_path, position }
 import ./sorter { Sorted, Sorter }
@@ -12,7 +12,33 @@ pub const min_direct_links = 1 << 15
 // A run that's added up by its own block, which leaves the totals at `at` in its outbox.
 pub data Relayed { run: Run, at: Size }
 
-pub data Band { start: Cut, end: Cut, bundles: Bundles, direct: List<Run>, relayed: List<Relayed> }
+pub data Band {
+  start: Cut,
+  end: Cut,
+  bundles: Bundles,
+  direct: List<Run>,
+  relayed: List<Relayed>,
+  links: ProofOnly<List<Link>>,
+}
+
+pub spec fn Band.runs(self) -> [Run] { @direct + @relayed.map(relayed => relayed.run) }
+
+// Whether the band's links are as many as its cuts say, go to its own nodes, and are each in one
+// run.
+pub spec fn Band.holds_links(self) -> Bool {
+  @links.size == @end.links - @start.links
+    and (every link in @links { @start.nodes <= link.to <= @end.nodes })
+    and @has_runs_of(@links)
+}
+
+pub spec fn Band.has_runs_of(self, links: [Link]) -> Bool {
+  @bundles.first_node == @start.nodes
+    and (every run in @runs() { @bundles.holds(run) })
+    and is_permutation(links_of_runs(@runs()), links)
+}
+
+pub spec fn links_of_runs(runs: [Run]) -> [Link] { runs.flat_map(run => run.contents.links) }
+pub spec fn links_of_bands(bands: [Band]) -> [Link] { bands.flat_map(band => band.links) }
 
 // Whether the bands follow one another from the first cut to the last, each within one piece and
 // one block.
@@ -32,12 +58,16 @@ pub spec fn is_uncut(start: Cut, end: Cut, cuts: [Cut]) -> Bool {
 // Lays out the links between the merge path's `cuts`, which are cut again where a block starts.
 pub fn lay_out(take links: List<Link>, starts: [Size], cuts: [Cut]) -> List<Band> {
   proved require span_path(cuts, starts) and are_starts_of(starts, links)
-  claim cover_path(result, cuts)
+  claim cover_path(result, cuts) and every band in result { band.holds_links() }
+  claim is_permutation(links_of_bands(result), old links)
 
   edges = band_edges(starts, cuts)
   buckets = Buckets.new(links, starts, edges)
   prove are_starts_of(starts, buckets.path)
-  parallel.filled_by(edges.size - 1, k => Band.new(buckets, starts, edges[k], edges[k + 1]))
+  bands = parallel.filled_by(edges.size - 1, k => Band.new(buckets, starts, edges[k], edges[k + 1]))
+  prove every k in 0..edges.size { links_of_bands(bands[..k]) == buckets.path[..edges[k].links] }
+  prove edges[bands.size].links == buckets.path.size
+  bands
 }
 
 // Whether these are places on a path, from its start to its end.
@@ -94,24 +124,71 @@ fn Band.new(buckets: Buckets, starts: [Size], start: Cut, end: Cut) -> Band {
   proved require is_stretch(start, end, buckets, starts)
 
   claim result.start == start and result.end == end
+  claim result.links == buckets.path[start.links..end.links] and result.holds_links()
 
   sorted = sort_links(buckets, starts, start, end)
   link_count = sorted.links.size
-  var band = Band { start, end, bundles: Bundles {}, direct: [], relayed: [] }
+  var band = Band {
+    start,
+    end,
+    bundles: Bundles { first_node: proof_only(start.nodes) },
+    direct: [],
+    relayed: [],
+    links: proof_only(buckets.path[start.links..end.links]),
+  }
+
   var bundler = Bundler.new(link_count), first = 0
   band.bundles.sources.reserve_exact(link_count)
   for block, last in sorted.ends {
-    is_direct = block == start.nodes / block_size or last - first >= min_direct_links
-    for links in sorted.links[first..last].chunks(max_run_links) {
-      run = band.bundles.add(block, links, edit bundler)
-      if is_direct { band.direct.push(run) } else { band.relayed.push(Relayed { run, at: 0 }) }
-    }
+    invariant first == (sorted.ends.get(block - 1) else 0) and 0 <= first <= link_count
+    invariant bundler.is_clear() and band.has_runs_of(sorted.whole[..first])
 
-    first = last
+    is_direct = block == start.nodes / block_size or last - first >= min_direct_links
+    while first < last {
+      invariant (sorted.ends.get(block - 1) else 0) <= first <= last
+      invariant bundler.is_clear() and band.has_runs_of(sorted.whole[..first])
+      decreases last - first
+
+      next = min(first + max_run_links, last)
+      band.add_run(
+        block,
+        sorted.links[first..next],
+        is_direct,
+        edit bundler,
+        proof_only(sorted.whole[first..next]),
+      )
+      prove sorted.whole[..next] == sorted.whole[..first] + sorted.whole[first..next]
+      first = next
+    }
   }
 
+  spec filled = band.bundles
   band.bundles.targets.shrink_to_fit()
+  prove identical(band.bundles, filled)
   band
+}
+
+fn Band.add_run(
+  edit self,
+  block: Size,
+  links: [ShortLink],
+  is_direct: Bool,
+  edit bundler: Bundler,
+  whole: ProofOnly<List<Link>>,
+) {
+  proved require bundler.is_clear() and stand_for(links, whole, block, @bundles.first_node)
+  proved require every run in @runs() { @bundles.holds(run) }
+
+  claim bundler.is_clear() and @bundles.first_node == old @bundles.first_node
+  claim every run in @runs() { @bundles.holds(run) }
+  claim is_permutation(links_of_runs(@runs()), links_of_runs((old self).runs()) + whole)
+
+  run = @bundles.add(block, links, edit bundler, whole)
+  prove every earlier in @runs() { @bundles.holds(earlier) } by {
+    bundles.keeps_run(old @bundles, @bundles, earlier)
+  }
+
+  if is_direct { @direct.push(run) } else { @relayed.push(Relayed { run, at: 0 }) }
 }
 
 // Whether the buckets can be read from one of these cuts to the other.

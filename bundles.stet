@@ -1,7 +1,10 @@
 // A bundle is up to eight links that go from one block of nodes to one target. Bundles of one size
 // are stored together, so adding them up takes no branch that depends on the data.
+import ./counting_sort { grouped }
 import ./fixed_point { Score }
 import ./graph { Link }
+
+part proofs/bundles
 
 // A node's place in its block fits in 16 bits, and a block's shares fit in a core's own cache.
 pub const block_size = 1 << 16
@@ -12,15 +15,18 @@ const full = 8
 // A link, by its source's place in a block and its target's place in a band.
 pub data ShortLink { from: u16, to: u16 }
 
-pub spec fn ShortLink.stands_for(self, link: Link, block: Int, first_node: Int) -> Bool {
-  link.from == block * block_size + @from and link.to == first_node + @to
+// Some bundles from one block. `counts[k]` of them have k + 1 links, and the smallest come first.
+pub data Run {
+  block: Size,
+  first_source: Size,
+  first_target: Size,
+  size: Size,
+  counts: [u16; 8],
+  contents: ProofOnly<Contents>,
 }
 
-// Some bundles from one block. `counts[k]` of them have k + 1 links, and the smallest come first.
-pub data Run { block: Size, first_source: Size, first_target: Size, size: Size, counts: [u16; 8] }
-
-// Each link's source, and each bundle's target.
-pub data Bundles { sources: List<u16> = [], targets: List<u16> = [] }
+// Each link's source, and each bundle's target, which counts from `first_node`.
+pub data Bundles { sources: List<u16> = [], targets: List<u16> = [], first_node: ProofOnly<Int> }
 
 // Few enough that a run in one site reads its shares from the fastest cache.
 pub const max_run_links = 1 << 14
@@ -29,53 +35,163 @@ pub const max_run_links = 1 << 14
 pub type Bundler { rows: List<u16>, by_size: List<List<u16>> }
 
 pub fn Bundler.new(link_count: Size) -> Bundler {
+  claim result.is_clear()
+
   Bundler {
     rows: List.filled(min(link_count, max_run_links) + 1, 0),
     by_size: List.filled(full, []),
   }
 }
 
-// Adds links that are sorted by target, as one run.
-pub fn Bundles.add(edit self, block: Size, links: [ShortLink], edit bundler: Bundler) -> Run {
+// Notes where each target's links start and end, and returns the number of targets.
+inline fn find_rows(links: [ShortLink], edit rows: [u16]) -> Int {
   require 0 < links.size <= max_run_links
 
-  edit rows = bundler.rows[..]
+  proved require rows.first() == 0
+  claim 0 < result < rows.size and rows[0] == 0 and rows[result] == links.size
+  claim every row in 0..result { is_row(links, rows[row], rows[row + 1]) }
+
   var row_count = 1
   for at in 1..links.size {
+    invariant 0 < row_count <= rows.size and rows[0] == 0 and is_row(links, rows[row_count - 1], at)
+    invariant every row in 0..row_count - 1 { is_row(links, rows[row], rows[row + 1]) }
+
     rows[row_count] = u16(at)
     row_count += Int(links[at].to != links[at - 1].to)
   }
 
   rows[row_count] = u16(links.size)
+  row_count
+}
+
+// Cuts links into bundles, and lists where those of each size start.
+inline fn Bundler.cut(edit self, links: [ShortLink]) -> ProofOnly<List<Span>> {
+  require 0 < links.size <= max_run_links
+  proved require @is_clear()
+
+  claim @rows.first() == 0 and tile(result, links.size) and are_listed(@by_size, result, 0)
+  claim every span in result {
+    span.size <= full and is_row(links, span.at, span.at + span.size)
+  }
+
+  spec var spans: List<Span> = []
+  row_count = find_rows(links, edit @rows)
   for row in 0..row_count {
-    var at = Int(rows[row])
-    end = Int(rows[row + 1])
+    invariant tile(spans, @rows[row]) and are_listed(@by_size, spans, 0)
+    invariant every span in spans {
+      span.size <= full and is_row(links, span.at, span.at + span.size)
+    }
+
+    var at = Int(@rows[row])
+    end = Int(@rows[row + 1])
     while end - at > full {
-      bundler.by_size[full - 1].push(u16(at))
+      invariant is_row(links, at, end) and tile(spans, at) and are_listed(@by_size, spans, 0)
+      invariant every span in spans {
+        span.size <= full and is_row(links, span.at, span.at + span.size)
+      }
+
+      @by_size[full - 1].push(u16(at))
+      spec spans += [Span { at, size: full }]
       at += full
     }
 
-    bundler.by_size[end - at - 1].push(u16(at))
+    @by_size[end - at - 1].push(u16(at))
+    spec spans += [Span { at, size: end - at }]
   }
+
+  proof_only(spans)
+}
+
+// Adds links that are sorted by target, as one run. `whole` has them by their nodes' full numbers.
+pub fn Bundles.add(
+  edit self,
+  block: Size,
+  links: [ShortLink],
+  edit bundler: Bundler,
+  whole: ProofOnly<List<Link>>,
+) -> Run {
+  require 0 < links.size <= max_run_links
+  proved require bundler.is_clear() and stand_for(links, whole, block, @first_node)
+
+  claim bundler.is_clear() and @extends(old self)
+  claim @holds(result) and result.contents.links == whole
+
+  spans = bundler.cut(links)
+  spec stored = grouped(spans, size_class, full)
+  proof counting_sort.groups_all(spans, size_class, full)
 
   var counts = [u16(0); 8]
   for k, starts in bundler.by_size { counts[k] = u16(starts.size) }
+  prove every k in 0..full { counts[k] == of_class(spans, k).size }
   size = counts.sum(count => Int(count))
-  run = Run { block, first_source: @sources.size, first_target: @targets.size, size, counts }
-  for k, edit starts in bundler.by_size {
-    first = @sources.size
-    @targets.reserve(starts.size)
-    @sources.grow_by(starts.size * (k + 1), 0)
-    edit sources = @sources[first..]
-    for j in 0..=k {
-      for i, at in starts { sources[i * (k + 1) + j] = links[Int(at) + j].from }
-    }
-
-    for at in starts { @targets.push(links[at].to) }
-    starts.clear()
+  run = Run {
+    block,
+    first_source: @sources.size,
+    first_target: @targets.size,
+    size,
+    counts,
+    contents: proof_only(Contents { links: whole, in_order: spans, stored }),
   }
 
+  for k in 0..full {
+    invariant @extends(old self)
+      and are_listed(bundler.by_size, spans, k)
+      and bundler.rows.first() == 0
+    invariant @sources.size == run.first_source + links_before(counts, k)
+    invariant @targets.size == run.first_target + bundles_before(counts, k)
+    invariant every done in 0..k { @holds_class(run, done) }
+
+    spec earlier = self
+    @store(k + 1, bundler.by_size[k], links)
+    proof class_is_stored(spans, counts, full, k)
+    prove @holds_class(run, k)
+    prove every done in 0..k { @holds_class(run, done) } by {
+      keeps_class(earlier, self, run, done)
+    }
+
+    bundler.by_size[k].clear()
+  }
+
+  proof class_is_stored(spans, counts, full, 0)
   run
+}
+
+// Stores the bundles of one size, which begin at `starts` in the links.
+inline fn Bundles.store(edit self, size: BundleSize, starts: [u16], links: [ShortLink]) {
+  proved require every at in starts { at + size <= links.size }
+
+  claim @extends(old self)
+  claim @sources.size == old @sources.size + starts.size * size
+  claim @targets.size == old @targets.size + starts.size
+  claim every i, at in starts {
+    @targets[old @targets.size + i] == links[at].to and every j in 0..size {
+      @sources[source_at(old @sources.size, i, size, j)] == links[at + j].from
+    }
+  }
+
+  first = @sources.size
+  @targets.reserve(starts.size)
+  @sources.grow_by(starts.size * size, 0)
+  edit sources = @sources[first..]
+  for j in 0..size {
+    invariant every i, at in starts {
+      every done in 0..j {
+        sources[source_at(0, i, size, done)] == links[at + done].from
+      }
+    }
+
+    for i, at in starts {
+      invariant every each, start in starts {
+        every done in 0..j + Int(each < i) {
+          sources[source_at(0, each, size, done)] == links[start + done].from
+        }
+      }
+
+      sources[i * size + j] = links[Int(at) + j].from
+    }
+  }
+
+  for at in starts { @targets.push(links[at].to) }
 }
 
 // Sets each item of `totals` to the sum of one bundle's shares. `shares` are those of its block.

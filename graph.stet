@@ -1,6 +1,6 @@
 // A graph, laid out so that threads can follow its links quickly, a piece each.
 import parallel
-import ./band { Band, cover_path, lay_out }
+import ./band { Band, cover_path, lay_out, links_of_bands }
 import ./bundles { block_size }
 import ./degrees { Degrees }
 import ./merge_path { Cut }
@@ -35,10 +35,20 @@ pub type Graph {
 
   // Piece k lies between cuts k and k + 1.
   internal readonly cuts: List<Cut>,
+
+  // The links, as the caller listed them.
+  internal readonly links: ProofOnly<List<Link>>,
 }
   claim @cuts.size > 1 and @cuts[@cuts.size - 1].nodes == @out_degrees.size
   claim merge_path.are_even(@cuts)
   claim cover_path(@bands, @cuts)
+  // Every link is stored in exactly one band.
+  claim is_permutation(links_of_bands(@bands), @links)
+    and every band in @bands { band.holds_links() }
+  claim every link in @links { max(link.from, link.to) < @out_degrees.size }
+  claim every node in 0..@out_degrees.size {
+    stored_degree(@out_degrees, @large_degrees, node) == @links.count(link => link.from == node)
+  }
   claim @relays.size == @out_degrees.size.ceil_div(block_size)
 
 // A block's relayed runs, as a band's number and a place in its list, and their number of bundles.
@@ -56,12 +66,7 @@ pub fn Graph.new(node_count: Int, take links: List<Link>, pieces: PieceCount? = 
     result.node_count() == node_count and result.link_count() == (old links).size
   }
 
-  claim if succeeds {
-    every node in 0..node_count {
-      result.out_degree(node) == (old links).count(link => link.from == node)
-    }
-  }
-
+  claim if succeeds { result.links == old links }
   claim if succeeds and pieces is some(asked) {
     result.piece_count() == min(asked, node_count + (old links).size)
   }
@@ -91,8 +96,10 @@ pub fn Graph.new(node_count: Int, take links: List<Link>, pieces: PieceCount? = 
   piece_count = min(pieces else default_pieces(items), items)
   cuts = merge_path.cuts(starts, piece_count)
   var bands = lay_out(links, starts, cuts)
+  spec laid_out = bands
   relays = plan_relays(node_count, edit bands)
-  Graph { out_degrees, large_degrees, bands, relays, cuts }
+  proof flat_map_same(bands, band => band.links, laid_out, band => band.links)
+  Graph { out_degrees, large_degrees, bands, relays, cuts, links: proof_only(old links) }
 }
 
 pub fn Graph.node_count(self) -> Size { @out_degrees.size }
@@ -111,10 +118,9 @@ pub fn Graph.piece_sizes(self) -> List<Int> {
   sizes
 }
 
-// The number of links that a round divides a node's score among.
-internal spec fn Graph.out_degree(self, node: Int) -> Int {
-  stored = @out_degrees.get(node) else 0
-  if stored < many_links { stored } else { @large_degrees.get(node) else 0 }
+spec fn stored_degree(out_degrees: [u8], large_degrees: Map<Int, Size>, node: Int) -> Int {
+  stored = out_degrees.get(node) else 0
+  if stored < many_links { stored } else { large_degrees.get(node) else 0 }
 }
 
 internal fn Graph.large_degree(self, node: Int) -> Size {
@@ -130,13 +136,15 @@ fn default_pieces(items: Size) -> Size {
 // Gives each relayed run its place in its block's outbox.
 fn plan_relays(node_count: Size, edit bands: [Band]) -> List<Relay> {
   claim result.size == node_count.ceil_div(block_size)
-  claim every k, band in bands {
-    band.start == (old bands)[k].start and band.end == (old bands)[k].end
-  }
+  claim every k, band in bands { are_alike(band, (old bands)[k]) }
 
   var relays = List.filled(node_count.ceil_div(block_size), Relay {})
   for k, edit band in bands {
+    invariant every j, each in bands { are_alike(each, (old bands)[j]) }
+
     for i, edit relayed in band.relayed {
+      invariant are_alike(band, (old bands)[k])
+
       edit relay = relays[relayed.run.block]
       relayed.at = relay.size
       relay.size += relayed.run.size
@@ -145,4 +153,9 @@ fn plan_relays(node_count: Size, edit bands: [Band]) -> List<Relay> {
   }
 
   relays
+}
+
+// Whether two bands differ only in where their relayed totals go.
+spec fn are_alike(band: Band, other: Band) -> Bool {
+  identical(band, Band { ..other, relayed: band.relayed }) and identical(band.runs(), other.runs())
 }
