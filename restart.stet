@@ -2,9 +2,22 @@
 import ./fixed_point { Score, Split }
 import ./graph { Node }
 import ./problem { Problem }
+import ./rules { favorites_before, restart_part }
 
 // Where the walk restarts. The order of a list doesn't matter, and nor do repeats.
 pub type Favorites = everyone | only(List<Node>)
+
+// Whether each of the nodes is one of these.
+pub spec fn Favorites.flags(self, node_count: Int) -> [Bool] {
+  range_list(0, node_count).map(node => @has(node))
+}
+
+spec fn Favorites.has(self, node: Int) -> Bool {
+  match self {
+    :everyone => true
+    :only(nodes) => nodes.any(favorite => favorite == node)
+  }
+}
 
 // Favorites that have been checked. A list is in order, and has no repeats.
 pub type Restart {
@@ -21,15 +34,10 @@ pub type Restart {
     }
   }
 
-pub spec fn Restart.has(self, node: Int) -> Bool {
-  match @favorites {
-    :everyone => 0 <= node < @count
-    :only(nodes) => nodes.any(favorite => favorite == node)
-  }
-}
+pub spec fn Restart.flags(self) -> [Bool] { @favorites.flags(@node_count) }
 
 // How many favorites have a lower number than this node.
-pub spec fn Restart.place(self, node: Int) -> Int {
+spec fn Restart.place(self, node: Int) -> Int {
   claim 0 <= result <= @count
 
   match @favorites {
@@ -38,21 +46,14 @@ pub spec fn Restart.place(self, node: Int) -> Int {
   }
 }
 
-// What a node should get of `amount`. The lowest favorites get the units that are left over.
-pub spec fn Restart.part(self, amount: Int, node: Int) -> Int {
-  if @has(node) { amount / @count + Int(@place(node) < amount % @count) } else { 0 }
+// `restart_part`, in terms of the sorted list.
+spec fn Restart.part(self, amount: Int, node: Int) -> Int {
+  if @favorites.has(node) { amount / @count + Int(@place(node) < amount % @count) } else { 0 }
 }
 
 pub fn Restart.new(node_count: Size, favorites: Favorites) -> Restart fails Problem {
   claim if succeeds { result.node_count == node_count }
-  claim if succeeds {
-    every node: Int {
-      result.has(node) == match favorites {
-        :everyone => 0 <= node < node_count
-        :only(chosen) => chosen.any(favorite => favorite == node)
-      }
-    }
-  }
+  claim if succeeds { result.flags() == favorites.flags(node_count) }
 
   :only(nodes) = favorites
     else return Restart { favorites: :everyone, count: node_count, node_count }
@@ -61,6 +62,7 @@ pub fn Restart.new(node_count: Size, favorites: Favorites) -> Restart fails Prob
 
   var in_order = nodes.sorted()
   in_order.dedup()
+  prove every node in 0..node_count { Favorites.only(in_order).has(node) == favorites.has(node) }
   Restart { count: in_order.size, favorites: :only(in_order), node_count }
 }
 
@@ -69,8 +71,10 @@ pub fn Restart.parts(self, amount: Score, start: Size, end: Size) -> List<Int> {
   require start <= end <= @node_count
 
   claim result.size == end - start + 1 and result[end - start] == 0
-  claim every i in 0..end - start { result[i] == @part(amount, start + i) }
+  claim every i in 0..end - start { result[i] == restart_part(@flags(), amount, start + i) }
 
+  proof places_count_favorites(self)
+  prove every node in start..end { @part(amount, node) == restart_part(@flags(), amount, node) }
   split = Split.new(amount, @count)
   match @favorites {
     :everyone => {
@@ -102,26 +106,29 @@ pub fn Restart.parts(self, amount: Score, start: Size, end: Size) -> List<Int> {
   }
 }
 
-// The nodes' parts add up to exactly the amount, whoever the favorites are.
-pub proof fn restarts_exactly(restart: Restart, amount: Score) {
-  claim range_list(0, restart.node_count).sum(node => restart.part(amount, node)) == amount
+pub proof fn has_a_favorite(restart: Restart) {
+  claim favorites_before(restart.flags(), restart.node_count) > 0
 
-  sum_of_first_parts(restart, amount, restart.node_count)
+  places_count_favorites(restart)
 }
 
-proof fn sum_of_first_parts(restart: Restart, amount: Score, n: Size) {
-  spec taken = restart.place(n)
-  claim range_list(0, n).sum(node => restart.part(amount, node))
-    == taken * (amount / restart.count) + min(taken, amount % restart.count)
+proof fn places_count_favorites(restart: Restart) {
+  claim restart.place(restart.node_count) == restart.count
+  claim every node in 0..=restart.node_count {
+    restart.place(node) == favorites_before(restart.flags(), node)
+  }
 
-  if n > 0 {
-    sum_of_first_parts(restart, amount, n - 1)
-    next_place(restart, n - 1)
+  prove every node in 0..=restart.node_count {
+    restart.place(node) == favorites_before(restart.flags(), node)
+  } by {
+    if node > 0 { next_place(restart, node - 1) }
   }
 }
 
 proof fn next_place(restart: Restart, node: Int) {
-  claim restart.place(node + 1) == restart.place(node) + Int(restart.has(node))
+  require 0 <= node < restart.node_count
+
+  claim restart.place(node + 1) == restart.place(node) + Int(restart.favorites.has(node))
 }
 
 proof fn place_in_list(nodes: [Node], place: Int) {

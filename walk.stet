@@ -11,7 +11,8 @@ import ./bundles { block_size }
 import ./fixed_point { Millionths, Score, Sharer, total_score }
 import ./graph { Graph, many_links }
 import ./problem { Problem }
-import ./restart { Favorites, Restart, restarts_exactly }
+import ./restart { Favorites, Restart, has_a_favorite }
+import ./rules { Rules, restart_part, total_is_kept }
 
 part proofs/walk
 
@@ -68,6 +69,16 @@ type Portion {
 // What some nodes' new scores add up to, and how far they moved in all.
 data Tally { total: Int = 0, change: Int = 0 }
 
+internal spec fn rules_for(graph: Graph, options: Options) -> Rules {
+  Rules {
+    links: graph.links,
+    is_favorite: options.favorites.flags(graph.node_count()),
+    restart_chance: options.restart_chance,
+  }
+}
+
+internal spec fn Walk.rules(self) -> Rules { rules_of(@graph, @restart, @sharer) }
+
 // The sum of how far each score moved, up or down.
 pub spec fn distance(before: [Score], after: [Score]) -> Int {
   range_list(0, after.size).sum(node => move_of(node, before, after))
@@ -84,15 +95,20 @@ pub fn Walk.new(graph: Graph, options: Options = Options {}) -> Walk fails Probl
       and (nodes.is_empty() or nodes.any(node => node >= graph.node_count())))
 
   claim if succeeds { result.rounds == 0 and identical(result.graph, graph) }
+  claim if succeeds { identical(result.rules(), rules_for(graph, options)) }
+  claim if succeeds { result.scores() == result.rules().scores_after(0) }
 
   restart = Restart.new(graph.node_count(), options.favorites)
   portions = parallel.map(graph.bands, band => Portion.new(band, restart))
-  proof first_scores_add_up(portions, graph, restart, portions.size)
-  proof restarts_exactly(restart, total_score)
+  sharer = Sharer.new(options.restart_chance)
+  spec own_rules = rules_of(graph, restart, sharer)
+  proof portions_join(portions, graph, own_rules.scores_after(0), portions.size)
+  proof has_a_favorite(restart)
+  proof total_is_kept(own_rules, 0)
 
   shares = List<Score>.filled(graph.node_count(), 0)
   outboxes = graph.relays.map(relay => Outbox { totals: List.filled(relay.size, 0) })
-  Walk { graph, sharer: Sharer.new(options.restart_chance), restart, shares, outboxes, portions }
+  Walk { graph, sharer, restart, shares, outboxes, portions }
 }
 
 // Returns each node's score, by its number.
@@ -253,8 +269,9 @@ fn collect_shares(
 
 fn Portion.new(band: Band, restart: Restart) -> Portion {
   claim result.scores.size == band.end.nodes - band.start.nodes
-  claim every i, score in result.scores { score == restart.part(total_score, band.start.nodes + i) }
-  claim result.scores.sum() == first_total(restart, band.start.nodes, band.end.nodes)
+  claim every i, score in result.scores {
+    score == restart_part(restart.flags(), total_score, band.start.nodes + i)
+  }
 
   parts = restart.parts(total_score, band.start.nodes, band.end.nodes)
   Portion { scores: parts[..parts.size - 1].map(part => Score(part)) }

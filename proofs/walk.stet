@@ -30,21 +30,28 @@ proof fn count_scores(portions: [Portion], graph: Graph, n: Size) {
   if n > 1 { count_scores(portions, graph, n - 1) }
 }
 
-proof fn first_scores_add_up(portions: [Portion], graph: Graph, restart: Restart, n: Size) {
-  require portions.size == graph.bands.size, 0 < n <= portions.size
-  require every k, band in graph.bands {
-    portions[k].scores.sum() == first_total(restart, band.start.nodes, band.end.nodes)
-  }
-
-  spec band = graph.bands[n - 1]
-  claim scores_in(portions[..n]).sum() == first_total(restart, 0, band.end.nodes)
-
-  if n > 1 { first_scores_add_up(portions, graph, restart, n - 1) }
+spec fn rules_of(graph: Graph, restart: Restart, sharer: Sharer) -> Rules {
+  Rules { links: graph.links, is_favorite: restart.flags(), restart_chance: sharer.restart_chance }
 }
 
-// What the nodes `start..end` should have between them when a walk starts.
-spec fn first_total(restart: Restart, start: Int, end: Int) -> Int {
-  range_list(start, end).sum(node => restart.part(total_score, node))
+// Whether `part` has the numbers that `all` has from `first` on.
+spec fn is_part_of(part: [Score], all: [Int], first: Int) -> Bool {
+  every i, score in part { all.get(first + i) is some(other) and other == score }
+}
+
+// Whether each portion has its band's part of these scores.
+spec fn are_parts_of(portions: [Portion], bands: [Band], scores: [Int]) -> Bool {
+  fit_bands(portions, bands)
+    and every k, band in bands { is_part_of(portions[k].scores, scores, band.start.nodes) }
+}
+
+proof fn portions_join(portions: [Portion], graph: Graph, scores: [Int], n: Size) {
+  require are_parts_of(portions, graph.bands, scores), 0 < n <= portions.size
+
+  spec end = graph.bands[n - 1].end.nodes
+  claim end <= scores.size and scores_in(portions[..n]) == scores[..end]
+
+  if n > 1 { portions_join(portions, graph, scores, n - 1) }
 }
 
 proof fn distance_of_joined(a: [Score], b: [Score], new_a: [Score], new_b: [Score]) {

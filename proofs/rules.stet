@@ -1,0 +1,99 @@
+// Why a round keeps the total, and ignores the order of the links.
+part of rules
+
+proof fn round_keeps_total(rules: Rules, scores: [Int]) {
+  require rules.are_valid(), scores.size == rules.is_favorite.size
+  require scores.sum() == total_score, every score in scores { score >= 0 }
+
+  claim rules.next_scores(scores).sum() == total_score
+  claim every score in rules.next_scores(scores) { score >= 0 }
+
+  spec shares = rules.shares(scores)
+  spec restarted = total_score - flow(rules.links, shares)
+  prove every node, share in shares {
+    share >= 0 and share * out_degree(rules.links, node) <= scores[node]
+  } by {
+    share_is_affordable(scores[node], rules.restart_chance, out_degree(rules.links, node))
+  }
+
+  prove every n in 0..=scores.size { sent_by(rules.links, shares, 0, n) <= scores[..n].sum() }
+  all_is_sent(rules.links, shares, scores.size)
+  prove restarted >= 0
+  all_arrives(rules.links, shares, scores.size)
+  parts_add_up(rules.is_favorite, restarted, scores.size)
+  prove every node in 0..scores.size { inflow(rules.links, shares, node) >= 0 }
+}
+
+proof fn share_is_affordable(score: Int, restart_chance: Int, link_count: Int) {
+  require score >= 0, 0 <= restart_chance <= fixed_point.million, link_count >= 0
+
+  spec share = exact_share(score, restart_chance, link_count)
+  claim share >= 0 and share * link_count <= score
+}
+
+// What the nodes `start..end` send in all.
+pub spec fn sent_by(links: [Link], shares: [Int], start: Int, end: Int) -> Int {
+  range_list(start, end).sum(node => (shares.get(node) else 0) * out_degree(links, node))
+}
+
+// The links carry just what their sources send.
+pub proof fn all_is_sent(links: [Link], shares: [Int], node_count: Int) {
+  require every link in links { link.from < node_count }
+
+  claim sent_by(links, shares, 0, node_count) == flow(links, shares)
+
+  if links.last() is some(last) {
+    spec rest = links[..links.size - 1]
+    all_is_sent(rest, shares, node_count)
+    prove every n in 0..=node_count {
+      sent_by(links, shares, 0, n)
+        == sent_by(rest, shares, 0, n)
+          + if last.from < n { shares.get(last.from) else 0 } else { 0 }
+    }
+  }
+}
+
+// All that the links carry arrives at some node.
+proof fn all_arrives(links: [Link], shares: [Int], node_count: Int) {
+  require every link in links { link.to < node_count }
+
+  claim range_list(0, node_count).sum(node => inflow(links, shares, node)) == flow(links, shares)
+
+  if links.last() is some(last) {
+    spec rest = links[..links.size - 1]
+    all_arrives(rest, shares, node_count)
+    sum_differs_at(
+      range_list(0, node_count),
+      last.to,
+      node => inflow(links, shares, node),
+      node => inflow(rest, shares, node),
+    )
+  }
+}
+
+// What the first n nodes get of an amount. Once that's all of them, it's the whole amount.
+proof fn parts_add_up(is_favorite: [Bool], amount: Int, n: Int) {
+  require amount >= 0, n >= 0, favorites_before(is_favorite, is_favorite.size) > 0
+
+  spec count = favorites_before(is_favorite, is_favorite.size)
+  spec taken = favorites_before(is_favorite, n)
+  claim range_list(0, n).sum(node => restart_part(is_favorite, amount, node))
+    == taken * (amount / count) + min(taken, amount % count)
+
+  if n > 0 { parts_add_up(is_favorite, amount, n - 1) }
+}
+
+proof fn round_ignores_order(a: Rules, b: Rules, scores: [Int]) {
+  require is_permutation(a.links, b.links)
+  require a.is_favorite == b.is_favorite, a.restart_chance == b.restart_chance
+
+  claim a.next_scores(scores) == b.next_scores(scores)
+
+  spec shares = a.shares(scores)
+  prove every node in 0..scores.size { out_degree(a.links, node) == out_degree(b.links, node) }
+  prove shares == b.shares(scores)
+  prove flow(a.links, shares) == flow(b.links, shares)
+  prove every node in 0..a.is_favorite.size {
+    inflow(a.links, shares, node) == inflow(b.links, shares, node)
+  }
+}
