@@ -3,6 +3,7 @@
 import ./counting_sort { grouped }
 import ./fixed_point { Score }
 import ./graph { Link }
+import ./rules { flow }
 
 part proofs/bundles
 
@@ -195,7 +196,17 @@ inline fn Bundles.store(edit self, size: BundleSize, starts: [u16], links: [Shor
 }
 
 // Sets each item of `totals` to the sum of one bundle's shares. `shares` are those of its block.
-pub fn Bundles.add_up(self, run: Run, shares: [Score], edit totals: [Int]) {
+pub fn Bundles.add_up(
+  self,
+  run: Run,
+  shares: [Score],
+  edit totals: [Int],
+  all_shares: ProofOnly<List<Int>>,
+) {
+  claim if @holds(run) and is_block_of(shares, all_shares, run.block) {
+    run.has_totals(totals, 0, all_shares)
+  }
+
   sources = @sources[run.first_source..]
 
   // A whole block has a share for every u16, so the first copy of the loops checks no index.
@@ -203,6 +214,12 @@ pub fn Bundles.add_up(self, run: Run, shares: [Score], edit totals: [Int]) {
     add_up_sizes(run.counts, sources, shares[..block_size], edit totals)
   } else {
     add_up_sizes(run.counts, sources, shares, edit totals)
+  }
+
+  prove if @holds(run) and is_block_of(shares, all_shares, run.block) {
+    run.has_totals(totals, 0, all_shares)
+  } by {
+    totals_are_flows(self, run, shares, totals, all_shares, full)
   }
 }
 
@@ -222,6 +239,8 @@ pub fn Bundles.deliver(self, run: Run, totals: [Int], edit sums: [Int]) {
 }
 
 inline fn add_up_sizes(counts: [u16; 8], sources: [u16], shares: [Score], edit totals: [Int]) {
+  claim every k in 0..full { is_added_up(k, counts, sources, shares, totals) }
+
   var at = (0, 0)
   add_up_size(1, counts[0], sources, shares, edit totals, edit at)
   add_up_size(2, counts[1], sources, shares, edit totals, edit at)
@@ -244,9 +263,19 @@ inline fn add_up_size(
   edit totals: [Int],
   edit at: (Int, Int),
 ) {
+  claim at.0 == (old at).0 + count * size and at.1 == (old at).1 + count and at.1 <= totals.size
+  claim every n in 0..(old at).1 { totals[n] == (old totals)[n] }
+  claim every n in (old at).1..at.1 {
+    totals[n] == sum_of(sources, shares, source_at((old at).0, n - (old at).1, size, 0), size)
+  }
+
   own = sources[at.0..][..Int(count) * size]
   edit out = totals[at.1..][..count]
   for i in 0..Int(count) {
+    invariant every done in 0..i {
+      out[done] == sum_of(sources, shares, source_at(at.0, done, size, 0), size)
+    }
+
     if size > 2 { own.prefetch(i * size + 512) }
 
     // Written out, the sum is seen to fit, and needs no guard.
@@ -258,6 +287,7 @@ inline fn add_up_size(
       + share_at(5, i, size, own, shares)
       + share_at(6, i, size, own, shares)
       + share_at(7, i, size, own, shares)
+    prove out[i] == sum_of(sources, shares, source_at(at.0, i, size, 0), size) by { cases size }
   }
 
   at = (at.0 + own.size, at.1 + count)

@@ -1,10 +1,13 @@
 // A graph, laid out so that threads can follow its links quickly, a piece each.
 import parallel
-import ./band { Band, cover_path, lay_out, links_of_bands }
+import ./band { Band, Relayed, cover_path, lay_out, links_of_bands }
 import ./bundles { block_size }
 import ./degrees { Degrees }
 import ./merge_path { Cut }
 import ./problem { Problem }
+import ./rules { out_degree }
+
+part proofs/graph
 
 // Nodes are numbered from 0.
 pub type Node = u32
@@ -47,9 +50,10 @@ pub type Graph {
     and every band in @bands { band.holds_links() }
   claim every link in @links { max(link.from, link.to) < @out_degrees.size }
   claim every node in 0..@out_degrees.size {
-    stored_degree(@out_degrees, @large_degrees, node) == @links.count(link => link.from == node)
+    stored_degree(@out_degrees, @large_degrees, node) == out_degree(@links, node)
   }
   claim @relays.size == @out_degrees.size.ceil_div(block_size)
+    and are_planned(@relays, @bands, @bands.size, 0)
 
 // A block's relayed runs, as a band's number and a place in its list, and their number of bundles.
 internal data Relay { runs: List<(Int, Int)> = [], size: Size = 0 }
@@ -118,11 +122,6 @@ pub fn Graph.piece_sizes(self) -> List<Int> {
   sizes
 }
 
-spec fn stored_degree(out_degrees: [u8], large_degrees: Map<Int, Size>, node: Int) -> Int {
-  stored = out_degrees.get(node) else 0
-  if stored < many_links { stored } else { large_degrees.get(node) else 0 }
-}
-
 internal fn Graph.large_degree(self, node: Int) -> Size {
   @large_degrees.get(node) else panic("every large degree was stored")
 }
@@ -135,16 +134,19 @@ fn default_pieces(items: Size) -> Size {
 
 // Gives each relayed run its place in its block's outbox.
 fn plan_relays(node_count: Size, edit bands: [Band]) -> List<Relay> {
-  claim result.size == node_count.ceil_div(block_size)
+  claim result.size == node_count.ceil_div(block_size) and are_planned(result, bands, bands.size, 0)
   claim every k, band in bands { are_alike(band, (old bands)[k]) }
 
   var relays = List.filled(node_count.ceil_div(block_size), Relay {})
-  for k, edit band in bands {
-    invariant every j, each in bands { are_alike(each, (old bands)[j]) }
+  for k in 0..bands.size {
+    invariant every j, band in bands { are_alike(band, (old bands)[j]) }
+    invariant are_planned(relays, bands, k, 0)
 
-    for i, edit relayed in band.relayed {
-      invariant are_alike(band, (old bands)[k])
+    for i in 0..bands[k].relayed.size {
+      invariant every j, band in bands { are_alike(band, (old bands)[j]) }
+      invariant are_planned(relays, bands, k, i)
 
+      edit relayed = bands[k].relayed[i]
       edit relay = relays[relayed.run.block]
       relayed.at = relay.size
       relay.size += relayed.run.size
@@ -153,9 +155,4 @@ fn plan_relays(node_count: Size, edit bands: [Band]) -> List<Relay> {
   }
 
   relays
-}
-
-// Whether two bands differ only in where their relayed totals go.
-spec fn are_alike(band: Band, other: Band) -> Bool {
-  identical(band, Band { ..other, relayed: band.relayed }) and identical(band.runs(), other.runs())
 }

@@ -21,20 +21,20 @@ pub spec fn Rules.next_scores(self, scores: [Int]) -> [Int] {
 
   claim result.size == @is_favorite.size
 
-  shares = @shares(scores)
+  shares = shares_of(@links, @restart_chance, scores)
   restarted = total_score - flow(@links, shares)
   range_list(0, @is_favorite.size)
     .map(node => inflow(@links, shares, node) + restart_part(@is_favorite, restarted, node))
 }
 
 // What each node sends along each of its links.
-pub spec fn Rules.shares(self, scores: [Int]) -> [Int] {
+pub spec fn shares_of(links: [Link], restart_chance: Int, scores: [Int]) -> [Int] {
   opaque
 
   claim result.size == scores.size
 
   range_list(0, scores.size)
-    .map(node => exact_share(scores.get(node) else 0, @restart_chance, out_degree(@links, node)))
+    .map(node => exact_share(scores.get(node) else 0, restart_chance, out_degree(links, node)))
 }
 
 pub spec fn out_degree(links: [Link], node: Int) -> Int { links.count(link => link.from == node) }

@@ -7,12 +7,14 @@
 // The first two run in parallel. The third takes only a few additions for each band.
 import parallel
 import ./band { Band }
-import ./bundles { block_size }
+import ./bundles { block_size, is_block_of }
 import ./fixed_point { Millionths, Score, Sharer, total_score }
-import ./graph { Graph, many_links }
+import ./graph { Graph, many_links, relayed_at }
 import ./problem { Problem }
 import ./restart { Favorites, Restart, has_a_favorite }
-import ./rules { Rules, restart_part, total_is_kept }
+import ./rules {
+  Rules, all_is_sent, flow, out_degree, restart_part, sent_by, shares_of, total_is_kept,
+}
 
 part proofs/walk
 
@@ -47,6 +49,7 @@ pub type Walk {
   pub readonly rounds: Size = 0,
 }
   claim fit_bands(@portions, @graph.bands)
+  claim @shares.size == @graph.node_count() and @outboxes.size == @graph.relays.size
   claim scores_in(@portions).sum() == total_score
 
 // What a block sent in all, and the totals of its relayed bundles.
@@ -165,27 +168,60 @@ pub fn Walk.converge(edit self, limits: Limits = Limits {}) -> Int fails NotConv
 
 // Sets each node's share, and returns the total that's sent along all links.
 fn Walk.send_shares(edit self) -> Int {
-  bands = @graph.bands[..]
+  spec due = shares_due(old @graph, old @portions, old @sharer)
+  claim @shares == due and result == flow(@graph.links, due)
+  claim every block, outbox in @outboxes {
+    outbox.has_totals(@graph.relays[block].runs, @graph.bands, due)
+  }
+
   edit all_shares = @shares[..]
   edit outboxes = @outboxes[..]
   (graph, portions, sharer) = (@graph, @portions[..], @sharer)
+  proof count_scores(portions, graph, portions.size)
+  due_for_proofs: ProofOnly<List<Int>> = proof_only(due)
   parallel.each_index(outboxes.size, block => {
+    invariant every node in 0..min(block * block_size, all_shares.size) {
+      all_shares[node] == due[node]
+    }
+
+    invariant outboxes[..block].sum(outbox => outbox.sent)
+      == sent_by(graph.links, due, 0, min(block * block_size, all_shares.size))
+    invariant every done in 0..block {
+      outboxes[done].has_totals(graph.relays[done].runs, graph.bands, due)
+    }
+
     edit shares = all_shares.chunk_up_to(block, block_size)
     edit outbox = outboxes[block]
     outbox.sent = set_block_shares(graph, block, portions, sharer, edit shares)
-    runs = graph.relays[block].runs[..]
-    for at, (k, i) in runs {
-      if runs.get(at + 2) is some(later) { bands[later.0].relayed.prefetch(later.1) }
-      if runs.get(at + 1) is some(next) {
-        bands[next.0].bundles.prefetch(bands[next.0].relayed[next.1].run)
-      }
-
-      relayed = bands[k].relayed[i]
-      bands[k].bundles.add_up(relayed.run, shares, edit outbox.totals[relayed.at..])
-    }
+    outbox.fill(graph, block, shares, due_for_proofs)
   })
 
+  proof all_is_sent(graph.links, due, graph.node_count())
   @outboxes.sum(outbox => outbox.sent)
+}
+
+// Adds up a block's relayed bundles.
+fn Outbox.fill(edit self, graph: Graph, block: Size, shares: [Score], due: ProofOnly<List<Int>>) {
+  proved require is_block_of(shares, due, block)
+
+  claim @has_totals(graph.relays[block].runs, graph.bands, due)
+
+  bands = graph.bands[..]
+  runs = graph.relays[block].runs[..]
+  for at, (k, i) in runs {
+    invariant @has_totals(runs[..at], bands, due)
+
+    if runs.get(at + 2) is some(later) { bands[later.0].relayed.prefetch(later.1) }
+    if runs.get(at + 1) is some(next) {
+      bands[next.0].bundles.prefetch(bands[next.0].relayed[next.1].run)
+    }
+
+    relayed = bands[k].relayed[i]
+    prove identical(bands[k].runs()[bands[k].direct.size + i], relayed.run)
+    prove bands[k].bundles.holds(relayed.run) and relayed.run.block == block
+    bands[k].bundles.add_up(relayed.run, shares, edit @totals[relayed.at..], due)
+    prove relayed.run.has_totals(@totals, relayed.at, due)
+  }
 }
 
 fn set_block_shares(
@@ -195,17 +231,32 @@ fn set_block_shares(
   sharer: Sharer,
   edit shares: [Score],
 ) -> Int {
+  proved require fit_bands(portions, graph.bands)
+  proved require shares.size > 0
+    and shares.size == min(block_size, graph.node_count() - block * block_size)
+
+  spec due = shares_due(graph, portions, sharer)
+  claim is_part_of(shares, due, block * block_size)
+  claim result == sent_by(graph.links, due, block * block_size, block * block_size + shares.size)
+
   first = block * block_size
+  proof bands_rise(graph)
   var sent = 0
   for k in graph.bands.partition_point(band => band.start.nodes < first)..graph.bands.size {
+    invariant first <= first_node_of(graph, k) <= first + shares.size
+    invariant is_part_of(shares[..first_node_of(graph, k) - first], due, first)
+    invariant sent == sent_by(graph.links, due, first, first_node_of(graph, k))
+
     (start, end) = (graph.bands[k].start.nodes, graph.bands[k].end.nodes)
     if start >= first + block_size { break }
+    proof portion_is_part(portions, graph, k, portions.size)
     sent += set_shares(
       graph,
       start,
       portions[k].scores,
       sharer,
       edit shares[start - first..end - first],
+      proof_only(scores_in(portions)),
     )
   }
 
@@ -218,14 +269,24 @@ fn set_shares(
   scores: [Score],
   sharer: Sharer,
   edit shares: [Score],
+  all_scores: ProofOnly<List<Score>>,
 ) -> Int {
   require shares.size == scores.size
+  proved require is_part_of(scores, all_scores, first_node)
+
+  spec due = shares_of(graph.links, sharer.restart_chance, all_scores)
+  claim is_part_of(shares, due, first_node)
+  claim result == sent_by(graph.links, due, first_node, first_node + shares.size)
 
   var sent = 0
   for i, stored in graph.out_degrees[first_node..][..scores.size] {
+    invariant is_part_of(shares[..i], due, first_node)
+    invariant sent == sent_by(graph.links, due, first_node, first_node + i)
+
     scores.prefetch(i + 128)
     degree: Size = if stored < many_links { stored } else { graph.large_degree(first_node + i) }
     share = sharer.share(scores[i], degree)
+    prove degree == out_degree(graph.links, first_node + i) and share == due[first_node + i]
     shares[i] = share
     sent += share * degree
   }
@@ -245,12 +306,13 @@ fn collect_shares(
 ) {
   claim every k, portion in portions { portion.is_tallied((old portions)[k].scores) }
 
+  due: ProofOnly<List<Int>> = proof_only(shares)
   portions.parallel_each((k, edit portion) => {
     band = graph.bands[k]
     var sums = restart.parts(restarted, band.start.nodes, band.end.nodes)
     var totals = List.filled(band.direct.map(run => run.size).max() else 0, 0)
     for run in band.direct {
-      band.bundles.add_up(run, shares[run.block * block_size..], edit totals)
+      band.bundles.add_up(run, shares[run.block * block_size..], edit totals, due)
       band.bundles.deliver(run, totals[..run.size], edit sums)
     }
 

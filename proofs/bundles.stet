@@ -136,3 +136,101 @@ pub proof fn keeps_run(earlier: Bundles, later: Bundles, run: Run) {
 
   prove every k in 0..full { later.holds_class(run, k) } by { keeps_class(earlier, later, run, k) }
 }
+
+// Whether `shares` begins with a block's part of them all.
+pub spec fn is_block_of(shares: [Score], all_shares: [Int], block: Int) -> Bool {
+  every i in 0..block_size {
+    Int(shares.get(i) else 0) == (all_shares.get(block * block_size + i) else 0)
+  }
+}
+
+spec fn Span.links_in(self, links: [Link]) -> [Link] {
+  if 0 <= @at <= @at + @size <= links.size { links[@at..@at + @size] } else { [] }
+}
+
+// Whether the totals from `first` on are what each of the run's bundles carries.
+pub spec fn Run.has_totals(self, totals: [Int], first: Int, shares: [Int]) -> Bool {
+  @size == @contents.stored.size and every n, span in @contents.stored {
+    totals.get(first + n) == flow(span.links_in(@contents.links), shares)
+  }
+}
+
+// The sum of the shares of `count` sources.
+spec fn sum_of(sources: [u16], shares: [Score], first: Int, count: Int) -> Int {
+  if count <= 0 { return 0 }
+  sum_of(sources, shares, first, count - 1)
+    + (shares.get(sources.get(first + count - 1) else 0) else 0)
+}
+
+// Whether each bundle of k + 1 links has its total.
+spec fn is_added_up(
+  k: Int,
+  counts: [u16; 8],
+  sources: [u16],
+  shares: [Score],
+  totals: [Int],
+) -> Bool {
+  first = bundles_before(counts, k)
+  every n in first..bundles_before(counts, k + 1) {
+    totals.get(n)
+      == sum_of(sources, shares, source_at(links_before(counts, k), n - first, k + 1, 0), k + 1)
+  }
+}
+
+proof fn totals_are_flows(
+  stored: Bundles,
+  run: Run,
+  shares: [Score],
+  totals: [Int],
+  all_shares: [Int],
+  classes: Int,
+) {
+  require stored.holds(run), is_block_of(shares, all_shares, run.block)
+  require 0 <= classes <= full, run.first_source <= stored.sources.size
+  require every k in 0..full {
+    is_added_up(k, run.counts, stored.sources[run.first_source..], shares, totals)
+  }
+
+  claim every n, span in run.contents.stored {
+    n >= bundles_before(run.counts, classes)
+      or totals.get(n) == flow(span.links_in(run.contents.links), all_shares)
+  }
+
+  if classes > 0 {
+    totals_are_flows(stored, run, shares, totals, all_shares, classes - 1)
+    prove every n, span in run.contents.stored {
+      if bundles_before(run.counts, classes - 1) <= n < bundles_before(run.counts, classes) {
+        totals.get(n) == flow(span.links_in(run.contents.links), all_shares)
+      }
+    } by {
+      sum_is_flow(stored, run, shares, all_shares, classes - 1, n, classes)
+    }
+  }
+}
+
+// The first `count` sources of bundle n, which has k + 1, are those of its first `count` links.
+proof fn sum_is_flow(
+  stored: Bundles,
+  run: Run,
+  shares: [Score],
+  all_shares: [Int],
+  k: Int,
+  n: Int,
+  count: Int,
+) {
+  require stored.holds_class(run, k), is_block_of(shares, all_shares, run.block)
+  require bundles_before(run.counts, k) <= n < bundles_before(run.counts, k + 1)
+  require 0 <= count <= k + 1, run.first_source <= stored.sources.size, n < run.contents.stored.size
+
+  spec first = source_at(links_before(run.counts, k), n - bundles_before(run.counts, k), k + 1, 0)
+  spec at = run.contents.stored[n].at
+  claim sum_of(stored.sources[run.first_source..], shares, first, count)
+    == flow(Span { at, size: count }.links_in(run.contents.links), all_shares)
+
+  if count > 0 {
+    sum_is_flow(stored, run, shares, all_shares, k, n, count - 1)
+    prove run.contents.links.get(at) is not none
+    prove run.contents.links[at + count - 1].from
+      == run.block * block_size + stored.sources[run.first_source + first + count - 1]
+  }
+}

@@ -8,7 +8,7 @@ proof fn round_keeps_total(rules: Rules, scores: [Int]) {
   claim rules.next_scores(scores).sum() == total_score
   claim every score in rules.next_scores(scores) { score >= 0 }
 
-  spec shares = rules.shares(scores)
+  spec shares = shares_of(rules.links, rules.restart_chance, scores)
   spec restarted = total_score - flow(rules.links, shares)
   prove every node, share in shares {
     share >= 0 and share * out_degree(rules.links, node) <= scores[node]
@@ -89,9 +89,9 @@ proof fn round_ignores_order(a: Rules, b: Rules, scores: [Int]) {
 
   claim a.next_scores(scores) == b.next_scores(scores)
 
-  spec shares = a.shares(scores)
+  spec shares = shares_of(a.links, a.restart_chance, scores)
   prove every node in 0..scores.size { out_degree(a.links, node) == out_degree(b.links, node) }
-  prove shares == b.shares(scores)
+  prove shares == shares_of(b.links, b.restart_chance, scores)
   prove flow(a.links, shares) == flow(b.links, shares)
   prove every node in 0..a.is_favorite.size {
     inflow(a.links, shares, node) == inflow(b.links, shares, node)

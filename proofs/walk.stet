@@ -54,6 +54,42 @@ proof fn portions_join(portions: [Portion], graph: Graph, scores: [Int], n: Size
   if n > 1 { portions_join(portions, graph, scores, n - 1) }
 }
 
+proof fn portion_is_part(portions: [Portion], graph: Graph, k: Size, n: Size) {
+  require fit_bands(portions, graph.bands), k < n <= portions.size
+
+  claim is_part_of(portions[k].scores, scores_in(portions[..n]), graph.bands[k].start.nodes)
+
+  if n > 1 { count_scores(portions, graph, n - 1) }
+  if k < n - 1 { portion_is_part(portions, graph, k, n - 1) }
+}
+
+// What each node should send along each of its links in the next round.
+spec fn shares_due(graph: Graph, portions: [Portion], sharer: Sharer) -> [Int] {
+  shares_of(graph.links, sharer.restart_chance, scores_in(portions))
+}
+
+// Band k's first node, or the number of nodes if it's past the last band.
+spec fn first_node_of(graph: Graph, k: Int) -> Int {
+  if graph.bands.get(k) is some(band) { band.start.nodes } else { graph.out_degrees.size }
+}
+
+proof fn bands_rise(graph: Graph) {
+  spec bands = graph.bands
+  claim every k in 0..=bands.size {
+    every j in 0..k {
+      bands[j].start.nodes <= bands[j].end.nodes <= first_node_of(graph, k)
+    }
+  }
+}
+
+// Whether the outbox has what each bundle of these runs carries.
+spec fn Outbox.has_totals(self, runs: [(Int, Int)], bands: [Band], shares: [Int]) -> Bool {
+  every place in runs {
+    relayed_at(bands, place) is some(relayed)
+      and relayed.run.has_totals(@totals, relayed.at, shares)
+  }
+}
+
 proof fn distance_of_joined(a: [Score], b: [Score], new_a: [Score], new_b: [Score]) {
   require a.size == new_a.size, b.size == new_b.size
 
