@@ -3,7 +3,7 @@
 import ./counting_sort { grouped }
 import ./fixed_point { Score }
 import ./graph { Link }
-import ./rules { flow }
+import ./rules { flow, inflow }
 
 part proofs/bundles
 
@@ -229,12 +229,43 @@ pub inline fn Bundles.prefetch(self, run: Run) {
 }
 
 // Adds each bundle's total to its target's sum.
-pub fn Bundles.deliver(self, run: Run, totals: [Int], edit sums: [Int]) {
+pub fn Bundles.deliver(
+  self,
+  run: Run,
+  totals: [Int],
+  edit sums: [Int],
+  shares: ProofOnly<List<Int>>,
+) {
+  proved require @holds(run) and totals.size == run.size and run.has_totals(totals, 0, shares)
+
+  claim every to, sum in sums {
+    sum == (old sums)[to] + inflow(run.contents.links, shares, @first_node + to)
+  }
+
   targets = @targets[run.first_target..][..totals.size]
   for i, to in targets {
+    invariant every each, sum in sums {
+      sum
+        == (old sums)[each]
+          + inflow_by(run.contents.stored[..i], run.contents.links, shares, @first_node + each)
+    }
+
+    prove every each in 0..sums.size {
+      inflow(run.contents.stored[i].links_in(run.contents.links), shares, @first_node + each)
+        == if each == to { totals[i] } else { 0 }
+    } by {
+      has_one_target(self, run, shares, i, @first_node + each, full)
+    }
+
     totals.prefetch(i + 96)
     targets.prefetch(i + 512)
     sums[to] += totals[i]
+  }
+
+  prove every to, sum in sums {
+    sum == (old sums)[to] + inflow(run.contents.links, shares, @first_node + to)
+  } by {
+    bundles_carry_all(self, run, shares, @first_node + to)
   }
 }
 

@@ -36,6 +36,7 @@ pub data Ranking { scores: List<Score>, rounds: Size, change: Int }
 // Runs a walk until it converges. To see the scores of one that doesn't, use a Walk.
 pub fn rank(graph: Graph, options: Options = Options {}, limits: Limits = Limits {}) -> Ranking
     fails Problem | NotConverged {
+  spec rules = walks.rules_for(graph, options)
   claim if succeeds {
     result.scores.size == graph.node_count() and result.scores.sum() == total_score
   }
@@ -44,6 +45,20 @@ pub fn rank(graph: Graph, options: Options = Options {}, limits: Limits = Limits
   claim if succeeds {
     last Walk.converge returned change and change == result.change
   }
+
+  // The scores are the random walk's, from its first round that's within the tolerance.
+  claim if succeeds {
+    result.scores == rules.scores_after(result.rounds)
+      and result.change == rules.change_in(result.rounds)
+      and 1 <= result.rounds <= limits.max_rounds
+      and every round in 1..result.rounds { rules.change_in(round) > limits.tolerance }
+  }
+
+  claim if fails NotConverged(_) {
+    every round in 1..=limits.max_rounds { rules.change_in(round) > limits.tolerance }
+  }
+
+  claim (fails Problem) == options.favorites.are_refused(graph.node_count())
 
   var walk = Walk.new(graph, options)
   change = walk.converge(limits)

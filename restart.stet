@@ -7,8 +7,12 @@ import ./rules { favorites_before, restart_part }
 // Where the walk restarts. The order of a list doesn't matter, and nor do repeats.
 pub type Favorites = everyone | only(List<Node>)
 
+internal spec fn Favorites.are_refused(self, node_count: Int) -> Bool {
+  self is :only(nodes) and (nodes.is_empty() or nodes.any(node => node >= node_count))
+}
+
 // Whether each of the nodes is one of these.
-pub spec fn Favorites.flags(self, node_count: Int) -> [Bool] {
+internal spec fn Favorites.flags(self, node_count: Int) -> [Bool] {
   range_list(0, node_count).map(node => @has(node))
 }
 

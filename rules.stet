@@ -60,6 +60,20 @@ pub spec fn favorites_before(is_favorite: [Bool], node: Int) -> Int {
   range_list(0, node).count(earlier => is_favorite.get(earlier) == true)
 }
 
+// A round's total change. The first round is number 1.
+pub spec fn Rules.change_in(self, round: Int) -> Int {
+  distance(@scores_after(round - 1), @scores_after(round))
+}
+
+// The sum of how far each score moved, up or down.
+pub spec fn distance(before: [Int], after: [Int]) -> Int {
+  range_list(0, after.size).sum(node => move_of(node, before, after))
+}
+
+pub spec fn move_of(node: Int, before: [Int], after: [Int]) -> Int {
+  ((after.get(node) else 0) - (before.get(node) else 0)).abs()
+}
+
 // Whether there's a favorite, and every link is between two nodes.
 pub spec fn Rules.are_valid(self) -> Bool {
   favorites_before(@is_favorite, @is_favorite.size) > 0
@@ -68,13 +82,13 @@ pub spec fn Rules.are_valid(self) -> Bool {
 }
 
 // No importance is ever lost or made up.
-pub proof fn total_is_kept(rules: Rules, rounds: Size) {
+pub proof fn total_is_kept(rules: Rules, rounds: Int) {
   require rules.are_valid()
 
   claim rules.scores_after(rounds).sum() == total_score
   claim every score in rules.scores_after(rounds) { score >= 0 }
 
-  if rounds == 0 {
+  if rounds <= 0 {
     parts_add_up(rules.is_favorite, total_score, rules.is_favorite.size)
   } else {
     total_is_kept(rules, rounds - 1)

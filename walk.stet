@@ -6,14 +6,15 @@
 //
 // The first two run in parallel. The third takes only a few additions for each band.
 import parallel
-import ./band { Band }
+import ./band { Band, links_of_bands, links_of_runs }
 import ./bundles { block_size, is_block_of }
 import ./fixed_point { Millionths, Score, Sharer, total_score }
-import ./graph { Graph, many_links, relayed_at }
+import ./graph { Graph, Link, many_links, relayed_at }
 import ./problem { Problem }
 import ./restart { Favorites, Restart, has_a_favorite }
 import ./rules {
-  Rules, all_is_sent, flow, out_degree, restart_part, sent_by, shares_of, total_is_kept,
+  Rules, all_is_sent, distance, flow, inflow, move_of, out_degree, restart_part, sent_by, shares_of,
+  total_is_kept,
 }
 
 part proofs/walk
@@ -50,7 +51,8 @@ pub type Walk {
 }
   claim fit_bands(@portions, @graph.bands)
   claim @shares.size == @graph.node_count() and @outboxes.size == @graph.relays.size
-  claim scores_in(@portions).sum() == total_score
+  claim scores_in(@portions) == rules_of(@graph, @restart, @sharer).scores_after(@rounds)
+  claim @restart.node_count == @graph.node_count()
 
 // What a block sent in all, and the totals of its relayed bundles.
 type Outbox { sent: Int = 0, totals: List<Int> }
@@ -82,32 +84,17 @@ internal spec fn rules_for(graph: Graph, options: Options) -> Rules {
 
 internal spec fn Walk.rules(self) -> Rules { rules_of(@graph, @restart, @sharer) }
 
-// The sum of how far each score moved, up or down.
-pub spec fn distance(before: [Score], after: [Score]) -> Int {
-  range_list(0, after.size).sum(node => move_of(node, before, after))
-}
-
-pub spec fn move_of(node: Int, before: [Score], after: [Score]) -> Int {
-  ((after.get(node) else 0) - (before.get(node) else 0)).abs()
-}
-
 // Starts a walk, with the whole score divided among the favorites.
 pub fn Walk.new(graph: Graph, options: Options = Options {}) -> Walk fails Problem {
-  claim fails
-    == (options.favorites is :only(nodes)
-      and (nodes.is_empty() or nodes.any(node => node >= graph.node_count())))
-
+  claim fails == options.favorites.are_refused(graph.node_count())
   claim if succeeds { result.rounds == 0 and identical(result.graph, graph) }
   claim if succeeds { identical(result.rules(), rules_for(graph, options)) }
-  claim if succeeds { result.scores() == result.rules().scores_after(0) }
 
   restart = Restart.new(graph.node_count(), options.favorites)
   portions = parallel.map(graph.bands, band => Portion.new(band, restart))
   sharer = Sharer.new(options.restart_chance)
   spec own_rules = rules_of(graph, restart, sharer)
   proof portions_join(portions, graph, own_rules.scores_after(0), portions.size)
-  proof has_a_favorite(restart)
-  proof total_is_kept(own_rules, 0)
 
   shares = List<Score>.filled(graph.node_count(), 0)
   outboxes = graph.relays.map(relay => Outbox { totals: List.filled(relay.size, 0) })
@@ -116,26 +103,48 @@ pub fn Walk.new(graph: Graph, options: Options = Options {}) -> Walk fails Probl
 
 // Returns each node's score, by its number.
 pub fn Walk.scores(self) -> List<Score> {
-  claim result == scores_in(@portions)
+  claim result == @rules().scores_after(@rounds)
   claim result.size == @graph.node_count() and result.sum() == total_score
 
-  proof count_scores(@portions, @graph, @portions.size)
+  proof has_a_favorite(@restart)
+  proof total_is_kept(@rules(), @rounds)
   var scores = List<Score>()
   scores.reserve_exact(@graph.node_count())
-  for portion in @portions { scores.extend(portion.scores) }
+  for k, portion in @portions {
+    invariant scores == scores_in(@portions[..k])
+
+    scores.extend(portion.scores)
+  }
+
   scores
 }
 
 // Runs one round, and returns the total change: the sum of how far each score moved, up or down.
 pub fn Walk.step(edit self) -> Int {
   claim result == distance((old self).scores(), @scores())
-  claim @rounds == old @rounds + 1
+  claim @rounds == old @rounds + 1 and result == @rules().change_in(@rounds)
+  claim identical(@rules(), (old self).rules())
+
+  spec round = Round {
+    bands: @graph.bands,
+    before: @portions,
+    shares: shares_due(@graph, @portions, @sharer),
+    after: @rules().scores_after(@rounds + 1),
+  }
 
   // Whatever isn't sent restarts. That one subtraction covers the chance of restarting, dead ends
   // and rounding, so that none of them can lose a unit.
   restarted = total_score - @send_shares()
-  collect_shares(@graph, @restart, restarted, @shares, @outboxes, edit @portions)
-  tally = settle_first_nodes(edit @portions, proof_only(old @portions))
+  collect_shares(@graph, @restart, restarted, @shares, @outboxes, edit @portions, proof_only(round))
+  tally = settle_first_nodes(edit @portions, proof_only(round))
+  proof portions_join(@portions, @graph, round.after, @portions.size)
+
+  // The check below never fails.
+  prove tally.total == total_score by {
+    has_a_favorite(@restart)
+    total_is_kept((old self).rules(), @rounds + 1)
+  }
+
   if tally.total != total_score { panic("a round's scores don't add up to the total") }
   @rounds += 1
   tally.change
@@ -148,6 +157,12 @@ pub fn Walk.converge(edit self, limits: Limits = Limits {}) -> Int fails NotConv
     result <= limits.tolerance and last Walk.step returned result
   }
 
+  claim if succeeds { result == @rules().change_in(@rounds) }
+  claim every round in old @rounds + 1..@rounds + Int(fails) {
+    @rules().change_in(round) > limits.tolerance
+  }
+
+  claim identical(@rules(), (old self).rules())
   claim if fails { @rounds == old @rounds + limits.max_rounds }
   claim if fails {
     last Walk.step returned last_change and last_change > limits.tolerance
@@ -157,7 +172,10 @@ pub fn Walk.converge(edit self, limits: Limits = Limits {}) -> Int fails NotConv
 
   var change = 0
   for done in 0..limits.max_rounds {
-    invariant @rounds == old @rounds + done
+    invariant @rounds == old @rounds + done and identical(@rules(), (old self).rules())
+    invariant every round in old @rounds + 1..=@rounds {
+      @rules().change_in(round) > limits.tolerance
+    }
 
     change = @step()
     if change <= limits.tolerance { return change }
@@ -169,10 +187,7 @@ pub fn Walk.converge(edit self, limits: Limits = Limits {}) -> Int fails NotConv
 // Sets each node's share, and returns the total that's sent along all links.
 fn Walk.send_shares(edit self) -> Int {
   spec due = shares_due(old @graph, old @portions, old @sharer)
-  claim @shares == due and result == flow(@graph.links, due)
-  claim every block, outbox in @outboxes {
-    outbox.has_totals(@graph.relays[block].runs, @graph.bands, due)
-  }
+  claim are_sent(due, @graph, @shares, @outboxes) and result == flow(@graph.links, due)
 
   edit all_shares = @shares[..]
   edit outboxes = @outboxes[..]
@@ -303,30 +318,103 @@ fn collect_shares(
   shares: [Score],
   outboxes: [Outbox],
   edit portions: [Portion],
+  round: ProofOnly<Round>,
 ) {
-  claim every k, portion in portions { portion.is_tallied((old portions)[k].scores) }
+  proved require identical(round.bands, graph.bands) and identical(round.before, portions)
+  proved require fit_bands(portions, graph.bands)
+    and are_sent(round.shares, graph, shares, outboxes)
+  proved require round.after.size == graph.node_count() and every node, score in round.after {
+    score
+      == inflow(graph.links, round.shares, node) + restart_part(restart.flags(), restarted, node)
+  }
 
-  due: ProofOnly<List<Int>> = proof_only(shares)
+  claim every k, portion in portions { portion.is_collected(round, k) }
+
   portions.parallel_each((k, edit portion) => {
+    invariant every done in 0..k { portions[done].is_collected(round, done) }
+    invariant every later in k..portions.size { identical(portions[later], round.before[later]) }
+
     band = graph.bands[k]
     var sums = restart.parts(restarted, band.start.nodes, band.end.nodes)
-    var totals = List.filled(band.direct.map(run => run.size).max() else 0, 0)
-    for run in band.direct {
-      band.bundles.add_up(run, shares[run.block * block_size..], edit totals, due)
-      band.bundles.deliver(run, totals[..run.size], edit sums)
-    }
-
-    for i, relayed in band.relayed {
-      if band.relayed.get(i + 1) is some(next) {
-        for line in 0..12 { outboxes[next.run.block].totals.prefetch(next.at + 8 * line) }
-      }
-
-      arrived = outboxes[relayed.run.block].totals[relayed.at..][..relayed.run.size]
-      band.bundles.deliver(relayed.run, arrived, edit sums)
-    }
-
+    add_inflows(graph, band, shares, outboxes, edit sums, round)
     portion.settle(sums)
+    proof bands_rise(graph)
+    prove every node in band.start.nodes..band.end.nodes {
+      inflow(graph.links, round.shares, node)
+        == inflow(band.links, round.shares, node)
+          + if node == band.start.nodes { round.carried_into(k) } else { 0 }
+    } by {
+      inflow_by_bands(graph, round.shares, k, node, graph.bands.size)
+    }
+
+    proof carries_on(graph, round, k)
   })
+}
+
+// Adds what a band's links carry to the sums of their targets.
+inline fn add_inflows(
+  graph: Graph,
+  band: Band,
+  shares: [Score],
+  outboxes: [Outbox],
+  edit sums: [Int],
+  round: ProofOnly<Round>,
+) {
+  proved require (any each in graph.bands { identical(each, band) })
+    and are_sent(round.shares, graph, shares, outboxes)
+
+  claim have_grown_by(sums, old sums, band.links, round.shares, band.start.nodes)
+
+  var totals = List.filled(band.direct.map(run => run.size).max() else 0, 0)
+  for i, run in band.direct {
+    invariant have_grown_by(
+      sums,
+      old sums,
+      links_of_runs(band.runs()[..i]),
+      round.shares,
+      band.start.nodes,
+    )
+
+    prove identical(run, band.runs()[i])
+    band.bundles.add_up(
+      run,
+      shares[run.block * block_size..],
+      edit totals,
+      proof_only(round.shares),
+    )
+    band.bundles.deliver(run, totals[..run.size], edit sums, proof_only(round.shares))
+  }
+
+  for i, relayed in band.relayed {
+    invariant have_grown_by(
+      sums,
+      old sums,
+      links_of_runs(band.runs()[..band.direct.size + i]),
+      round.shares,
+      band.start.nodes,
+    )
+
+    if band.relayed.get(i + 1) is some(next) {
+      for line in 0..12 { outboxes[next.run.block].totals.prefetch(next.at + 8 * line) }
+    }
+
+    prove identical(relayed.run, band.runs()[band.direct.size + i])
+    arrived = outboxes[relayed.run.block].totals[relayed.at..][..relayed.run.size]
+    prove relayed.run.has_totals(outboxes[relayed.run.block].totals, relayed.at, round.shares)
+    band.bundles.deliver(relayed.run, arrived, edit sums, proof_only(round.shares))
+  }
+
+  prove have_grown_by(sums, old sums, links_of_runs(band.runs()), round.shares, band.start.nodes)
+  prove every i, sum in sums {
+    sum == (old sums)[i] + inflow(band.links, round.shares, band.start.nodes + i)
+  } by {
+    rules.inflow_ignores_order(
+      links_of_runs(band.runs()),
+      band.links,
+      round.shares,
+      band.start.nodes + i,
+    )
+  }
 }
 
 fn Portion.new(band: Band, restart: Restart) -> Portion {
@@ -343,12 +431,16 @@ fn Portion.new(band: Band, restart: Restart) -> Portion {
 fn Portion.settle(edit self, sums: [Int]) {
   require sums.size == @scores.size + 1
 
-  claim @is_tallied(old @scores)
+  claim @is_tallied(old @scores) and @head == sums[0] and @tail == sums[@scores.size]
+  claim every i in 1..@scores.size { @scores[i] == sums[i] }
 
   var tally = Tally {}
   for i in 1..@scores.size {
     invariant @scores.size == (old @scores).size and @scores.first() == (old @scores).first()
-    invariant every j in i..@scores.size { @scores[j] == (old @scores)[j] }
+    invariant every j in 1..@scores.size {
+      @scores[j] == if j < i { sums[j] } else { (old @scores)[j] }
+    }
+
     invariant tally.total + (@scores.first() else 0) == @scores[..min(i, @scores.size)].sum()
     invariant tally.change == distance(old @scores, @scores)
 
@@ -360,15 +452,18 @@ fn Portion.settle(edit self, sums: [Int]) {
 }
 
 // Sets the score of each portion's first node, and returns the whole round's tally.
-fn settle_first_nodes(edit portions: [Portion], before: ProofOnly<List<Portion>>) -> Tally {
-  proved require before.size == portions.size
-  proved require every k, portion in portions { portion.is_tallied(before[k].scores) }
-  claim every k, portion in portions { portion.scores.size == before[k].scores.size }
+fn settle_first_nodes(edit portions: [Portion], round: ProofOnly<Round>) -> Tally {
+  proved require round.before.size == portions.size and fit_bands(round.before, round.bands)
+  proved require every k, portion in portions { portion.is_collected(round, k) }
+
+  spec before = round.before
+  claim are_parts_of(portions, round.bands, round.after)
   claim result.is_of(scores_in(before), scores_in(portions))
 
   var carried = 0, tally = Tally {}
   for k in 0..portions.size {
-    invariant every j in 0..k { portions[j].scores.size == before[j].scores.size }
+    invariant are_parts_of(portions[..k], round.bands[..k], round.after)
+      and carried == round.carried_into(k)
     invariant every j in k..portions.size { identical(portions[j], (old portions)[j]) }
     invariant tally.is_of(scores_in(before[..k]), scores_in(portions[..k]))
 

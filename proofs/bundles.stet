@@ -234,3 +234,49 @@ proof fn sum_is_flow(
       == run.block * block_size + stored.sources[run.first_source + first + count - 1]
   }
 }
+
+// What some bundles carry to a node.
+spec fn inflow_by(spans: [Span], links: [Link], shares: [Int], node: Int) -> Int {
+  spans.sum(span => inflow(span.links_in(links), shares, node))
+}
+
+// All that bundle n carries goes to its stored target.
+proof fn has_one_target(stored: Bundles, run: Run, shares: [Int], n: Int, node: Int, classes: Int) {
+  require stored.holds(run), 0 <= n < run.contents.stored.size
+  require 0 <= classes <= full, n < bundles_before(run.counts, classes)
+
+  spec links = run.contents.stored[n].links_in(run.contents.links)
+  claim stored.targets.get(run.first_target + n) is some(to)
+    and inflow(links, shares, node)
+      == if node == stored.first_node + to { flow(links, shares) } else { 0 }
+
+  if n < bundles_before(run.counts, classes - 1) {
+    has_one_target(stored, run, shares, n, node, classes - 1)
+  } else {
+    prove stored.holds_class(run, classes - 1)
+    prove every link in links {
+      link.to == stored.first_node + stored.targets[run.first_target + n]
+    }
+  }
+}
+
+proof fn bundles_carry_all(stored: Bundles, run: Run, shares: [Int], node: Int) {
+  require stored.holds(run)
+
+  spec links = run.contents.links
+  claim inflow_by(run.contents.stored, links, shares, node) == inflow(links, shares, node)
+
+  tiles_carry_all(run.contents.in_order, links, shares, node, run.contents.in_order.size)
+}
+
+proof fn tiles_carry_all(spans: [Span], links: [Link], shares: [Int], node: Int, n: Int) {
+  require tile(spans, links.size), 0 <= n <= spans.size
+
+  claim inflow_by(spans[..n], links, shares, node)
+    == inflow(links[..end_of(spans, n)], shares, node)
+
+  if n > 0 {
+    tiles_carry_all(spans, links, shares, node, n - 1)
+    prove links[..end_of(spans, n)] == links[..end_of(spans, n - 1)] + spans[n - 1].links_in(links)
+  }
+}

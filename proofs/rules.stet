@@ -83,6 +83,12 @@ proof fn parts_add_up(is_favorite: [Bool], amount: Int, n: Int) {
   if n > 0 { parts_add_up(is_favorite, amount, n - 1) }
 }
 
+pub proof fn inflow_ignores_order(a: [Link], b: [Link], shares: [Int], node: Int) {
+  require is_permutation(a, b)
+
+  claim inflow(a, shares, node) == inflow(b, shares, node)
+}
+
 proof fn round_ignores_order(a: Rules, b: Rules, scores: [Int]) {
   require is_permutation(a.links, b.links)
   require a.is_favorite == b.is_favorite, a.restart_chance == b.restart_chance

@@ -90,6 +90,85 @@ spec fn Outbox.has_totals(self, runs: [(Int, Int)], bands: [Band], shares: [Int]
   }
 }
 
+// Whether the shares are those that are due, and the outboxes have their totals.
+spec fn are_sent(due: [Int], graph: Graph, shares: [Score], outboxes: [Outbox]) -> Bool {
+  shares == due and outboxes.size == graph.relays.size and every block, outbox in outboxes {
+    outbox.has_totals(graph.relays[block].runs, graph.bands, due)
+  }
+}
+
+// A round that's under way: where it started, and the shares and scores that the rules give it.
+spec data Round { bands: List<Band>, before: List<Portion>, shares: List<Int>, after: List<Int> }
+
+// What the bands before k carry to band k's first node.
+spec fn Round.carried_into(self, k: Int) -> Int {
+  previous = @bands.get(k - 1) else return 0
+  inflow(links_of_bands(@bands[..k]), @shares, previous.end.nodes)
+}
+
+// Whether portion k lacks only its first node's score, and has what's needed to work that out.
+spec fn Portion.is_collected(self, round: Round, k: Int) -> Bool {
+  band = round.bands.get(k) else return false
+  before = round.before.get(k) else return false
+  @is_tallied(before.scores)
+    and (every i in 1..@scores.size {
+      round.after.get(band.start.nodes + i) is some(due) and due == @scores[i]
+    })
+    and (@scores.is_empty() or round.after.get(band.start.nodes) == round.carried_into(k) + @head)
+    and round.carried_into(k + 1)
+      == @tail + if @scores.is_empty() { round.carried_into(k) } else { 0 }
+}
+
+// Whether each sum has gained what the links carry to its node.
+spec fn have_grown_by(
+  sums: [Int],
+  before: [Int],
+  links: [Link],
+  shares: [Int],
+  first_node: Int,
+) -> Bool {
+  sums.size == before.size
+    and every i, sum in sums { sum == before[i] + inflow(links, shares, first_node + i) }
+}
+
+// A node that ends in band k has no links in later bands, and none in earlier ones unless it's
+// first.
+proof fn inflow_by_bands(graph: Graph, shares: [Int], k: Int, node: Int, n: Int) {
+  require 0 <= k < n <= graph.bands.size,
+    graph.bands[k].start.nodes <= node < graph.bands[k].end.nodes
+
+  spec earlier = inflow(links_of_bands(graph.bands[..k]), shares, node)
+  claim inflow(links_of_bands(graph.bands[..n]), shares, node)
+    == earlier + inflow(graph.bands[k].links, shares, node)
+  claim earlier == 0 or node == graph.bands[k].start.nodes
+
+  bands_rise(graph)
+  if node > graph.bands[k].start.nodes { none_arrives_early(graph, shares, k, node) }
+  if n > k + 1 { inflow_by_bands(graph, shares, k, node, n - 1) }
+}
+
+proof fn none_arrives_early(graph: Graph, shares: [Int], k: Int, node: Int) {
+  require 0 <= k < graph.bands.size, node > graph.bands[k].start.nodes
+
+  claim inflow(links_of_bands(graph.bands[..k]), shares, node) == 0
+
+  if k > 0 { none_arrives_early(graph, shares, k - 1, node) }
+}
+
+// Only a band with no nodes passes on what was carried into it.
+proof fn carries_on(graph: Graph, round: Round, k: Int) {
+  require identical(round.bands, graph.bands), 0 <= k < graph.bands.size
+
+  spec band = graph.bands[k]
+  claim round.carried_into(k + 1)
+    == inflow(band.links, round.shares, band.end.nodes)
+      + if band.start.nodes == band.end.nodes { round.carried_into(k) } else { 0 }
+
+  if band.start.nodes < band.end.nodes {
+    none_arrives_early(graph, round.shares, k, band.end.nodes)
+  }
+}
+
 proof fn distance_of_joined(a: [Score], b: [Score], new_a: [Score], new_b: [Score]) {
   require a.size == new_a.size, b.size == new_b.size
 
