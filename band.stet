@@ -6,6 +6,8 @@ import ./graph { Link }
 import ./merge_path { Cut, is_on_path, position }
 import ./sorter { Sorted, Sorter }
 
+part proofs/band
+
 // With this many links from a block, it's worth fetching that block's shares into the cache.
 pub const min_direct_links = 1 << 15
 
@@ -70,16 +72,6 @@ pub fn lay_out(take links: List<Link>, starts: [Size], cuts: [Cut]) -> List<Band
   bands
 }
 
-// Whether these are places on a path, from its start to its end.
-spec fn span_path(cuts: [Cut], starts: [Size]) -> Bool {
-  starts.size > 1
-    and starts.sorted((a, b) => a < b)
-    and (every cut in cuts { is_on_path(starts, cut) })
-    and cuts.size > 1
-    and position(cuts[0]) == 0
-    and cuts[cuts.size - 1].nodes == starts.size - 1
-}
-
 fn band_edges(starts: [Size], cuts: [Cut]) -> List<Cut> {
   proved require span_path(cuts, starts)
   claim result.size > 1 and result[0] == cuts[0] and result[result.size - 1] == cuts[cuts.size - 1]
@@ -114,10 +106,6 @@ fn band_edges(starts: [Size], cuts: [Cut]) -> List<Cut> {
   }
 
   edges
-}
-
-spec fn starts_node(cut: Cut, node: Int, starts: [Size]) -> Bool {
-  cut.nodes == node and starts.get(node) == cut.links
 }
 
 fn Band.new(buckets: Buckets, starts: [Size], start: Cut, end: Cut) -> Band {
@@ -191,11 +179,6 @@ fn Band.add_run(
   if is_direct { @direct.push(run) } else { @relayed.push(Relayed { run, at: 0 }) }
 }
 
-// Whether the buckets can be read from one of these cuts to the other.
-spec fn is_stretch(start: Cut, end: Cut, buckets: Buckets, starts: [Size]) -> Bool {
-  buckets.has_edge(start) and buckets.has_edge(end) and are_starts_of(starts, buckets.path)
-}
-
 fn sort_links(buckets: Buckets, starts: [Size], start: Cut, end: Cut) -> Sorted {
   require start.links <= end.links
   proved require is_stretch(start, end, buckets, starts)
@@ -213,22 +196,4 @@ fn sort_links(buckets: Buckets, starts: [Size], start: Cut, end: Cut) -> Sorted 
     Sorter.new(start.nodes, bounds, end.links - start.links, starts.size - 1, proof_only(own))
   buckets.feed(start, end, edit sorter)
   sorter.finish()
-}
-
-// A band's links to its first `i` nodes are the path's links to earlier nodes, less those before
-// it.
-proof fn count_between(path: [Link], start: Cut, end: Cut, i: Int) {
-  require divides(start, path), divides(end, path), start.links <= end.links
-  require 0 <= i <= end.nodes - start.nodes
-
-  spec node = start.nodes + i
-  spec own = path[start.links..end.links]
-  claim own.count(link => link.to - start.nodes < i)
-    == max(path.count(link => link.to < node) - start.links, 0)
-
-  prove path == path[..start.links] + own + path[end.links..]
-  prove path[end.links..].count(link => link.to < node) == 0
-  prove i == 0 or path[..start.links].count(link => link.to < node) == start.links
-  prove i > 0 or own.count(link => link.to < node) == 0
-  prove own.count(link => link.to - start.nodes < i) == own.count(link => link.to < node)
 }

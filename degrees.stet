@@ -2,6 +2,8 @@
 import parallel
 import ./graph { Link }
 
+part proofs/degrees
+
 // Each table is as long as the graph has nodes, so more of them cost more than they save.
 const usual_tables = 4
 
@@ -15,22 +17,6 @@ pub type Degrees {
 }
   claim @tables.size > 0 and every table in @tables { table.size == @node_count }
   claim every node in 0..@node_count { are_counted(@tables, @links, node) }
-
-// Whether the tables together count each of a node's links once.
-spec fn are_counted(tables: [List<Degree>], links: [Link], node: Int) -> Bool {
-  tables.sum(table => outgoing_in(table, node)) == links.count(link => link.from == node)
-    and tables.sum(table => incoming_in(table, node)) == links.count(link => link.to == node)
-}
-
-spec fn outgoing_in(table: [Degree], node: Int) -> Int { table.get(node)?.outgoing else 0 }
-spec fn incoming_in(table: [Degree], node: Int) -> Int { table.get(node)?.incoming else 0 }
-
-spec fn is_table_of(table: [Degree], links: [Link]) -> Bool {
-  every node in 0..table.size {
-    table[node].outgoing == links.count(link => link.from == node)
-      and table[node].incoming == links.count(link => link.to == node)
-  }
-}
 
 pub fn Degrees.new(node_count: Size, links: [Link]) -> Degrees {
   require node_count > 0
@@ -99,25 +85,4 @@ fn count(node_count: Size, links: [Link]) -> List<Degree> {
   }
 
   table
-}
-
-proof fn tables_add_up(tables: [List<Degree>], links: [Link], part_size: Size, node: Size) {
-  require every k, table in tables {
-    node < table.size
-      and is_table_of(
-        table,
-        links[min(k * part_size, links.size)..min((k + 1) * part_size, links.size)],
-      )
-  }
-
-  claim are_counted(tables, links[..min(tables.size * part_size, links.size)], node)
-
-  if tables.size > 0 {
-    tables_add_up(tables[..tables.size - 1], links, part_size, node)
-  }
-}
-
-proof fn one_more_target(links: [Link], node: Int) {
-  claim links.count(link => link.to < node + 1)
-    == links.count(link => link.to < node) + links.count(link => link.to == node)
 }

@@ -4,6 +4,8 @@ import ./graph { Node }
 import ./problem { Problem }
 import ./rules { favorites_before, restart_part }
 
+part proofs/restart
+
 // Where the walk restarts. The order of a list doesn't matter, and nor do repeats.
 pub type Favorites = everyone | only(List<Node>)
 
@@ -39,21 +41,6 @@ pub type Restart {
   }
 
 pub spec fn Restart.flags(self) -> [Bool] { @favorites.flags(@node_count) }
-
-// How many favorites have a lower number than this node.
-spec fn Restart.place(self, node: Int) -> Int {
-  claim 0 <= result <= @count
-
-  match @favorites {
-    :everyone => max(0, min(node, @count))
-    :only(nodes) => nodes.count(favorite => favorite < node)
-  }
-}
-
-// `restart_part`, in terms of the sorted list.
-spec fn Restart.part(self, amount: Int, node: Int) -> Int {
-  if @favorites.has(node) { amount / @count + Int(@place(node) < amount % @count) } else { 0 }
-}
 
 pub fn Restart.new(node_count: Size, favorites: Favorites) -> Restart fails Problem {
   claim if succeeds { result.node_count == node_count }
@@ -108,35 +95,4 @@ pub fn Restart.parts(self, amount: Score, start: Size, end: Size) -> List<Int> {
       parts
     }
   }
-}
-
-pub proof fn has_a_favorite(restart: Restart) {
-  claim favorites_before(restart.flags(), restart.node_count) > 0
-
-  places_count_favorites(restart)
-}
-
-proof fn places_count_favorites(restart: Restart) {
-  claim restart.place(restart.node_count) == restart.count
-  claim every node in 0..=restart.node_count {
-    restart.place(node) == favorites_before(restart.flags(), node)
-  }
-
-  prove every node in 0..=restart.node_count {
-    restart.place(node) == favorites_before(restart.flags(), node)
-  } by {
-    if node > 0 { next_place(restart, node - 1) }
-  }
-}
-
-proof fn next_place(restart: Restart, node: Int) {
-  require 0 <= node < restart.node_count
-
-  claim restart.place(node + 1) == restart.place(node) + Int(restart.favorites.has(node))
-}
-
-proof fn place_in_list(nodes: [Node], place: Int) {
-  require nodes.sorted((a, b) => a <= b), 0 <= place < nodes.size
-
-  claim nodes.count(node => node < nodes[place]) == place
 }

@@ -97,7 +97,7 @@ pub proof fn total_is_kept(rules: Rules, rounds: Int) {
 }
 
 // The scores don't depend on the order that the links are listed in.
-pub proof fn link_order_is_ignored(a: Rules, b: Rules, rounds: Size) {
+pub proof fn link_order_is_ignored(a: Rules, b: Rules, rounds: Int) {
   require is_permutation(a.links, b.links)
   require a.is_favorite == b.is_favorite, a.restart_chance == b.restart_chance
 

@@ -131,6 +131,39 @@ spec fn have_grown_by(
     and every i, sum in sums { sum == before[i] + inflow(links, shares, first_node + i) }
 }
 
+proof fn is_in_outbox(
+  graph: Graph,
+  k: Size,
+  i: Size,
+  due: [Int],
+  shares: [Score],
+  outboxes: [Outbox],
+) {
+  require are_sent(due, graph, shares, outboxes),
+    k < graph.bands.size,
+    i < graph.bands[k].relayed.size
+
+  spec relayed = graph.bands[k].relayed[i]
+  claim relayed.run.has_totals(outboxes[relayed.run.block].totals, relayed.at, due)
+
+  prove graph.relays.get(relayed.run.block) is some(relay) and relay.runs.has((k, i))
+}
+
+// Band k has all the incoming links of the nodes that end in it, apart from the first node's.
+proof fn only_first_is_carried(graph: Graph, round: Round, k: Size) {
+  require identical(round.bands, graph.bands), k < graph.bands.size
+
+  spec band = graph.bands[k]
+  claim every node in band.start.nodes..band.end.nodes {
+    inflow(graph.links, round.shares, node)
+      == inflow(band.links, round.shares, node)
+        + if node == band.start.nodes { round.carried_into(k) } else { 0 }
+  } by {
+    inflow_by_bands(graph, round.shares, k, node, graph.bands.size)
+    rules.inflow_ignores_order(links_of_bands(graph.bands), graph.links, round.shares, node)
+  }
+}
+
 // A node that ends in band k has no links in later bands, and none in earlier ones unless it's
 // first.
 proof fn inflow_by_bands(graph: Graph, shares: [Int], k: Int, node: Int, n: Int) {

@@ -1,0 +1,309 @@
+// A round has three steps:
+// 1. Each node works out the share that it sends along each of its links. Each block of nodes
+//    then adds up its relayed bundles, while its shares are in the cache.
+// 2. Each band adds up its direct bundles and the relayed totals, and sets its nodes' scores.
+// 3. A node whose links were cut gets its score, from the sums of all the bands that have them.
+//
+// The first two run in parallel. The third takes only a few additions for each band.
+part of walk
+
+// What a block sent in all, and the totals of its relayed bundles.
+type Outbox { sent: Int = 0, totals: List<Int> }
+
+// The nodes that end in one band of the graph, and what the latest round found there.
+type Portion {
+  scores: List<Score>,
+
+  // What arrived for the first node, which may have more links in earlier portions.
+  head: Int = 0,
+
+  // What arrived for the node after the last, which ends in a later portion.
+  tail: Int = 0,
+
+  // This leaves out the first node.
+  tally: Tally = Tally {},
+}
+
+// What some nodes' new scores add up to, and how far they moved in all.
+data Tally { total: Int = 0, change: Int = 0 }
+
+// Sets each node's share, and returns the total that's sent along all links.
+fn Walk.send_shares(edit self) -> Int {
+  spec due = shares_due(old @graph, old @portions, old @sharer)
+  claim are_sent(due, @graph, @shares, @outboxes) and result == flow(@graph.links, due)
+
+  edit all_shares = @shares[..]
+  edit outboxes = @outboxes[..]
+  (graph, portions, sharer) = (@graph, @portions[..], @sharer)
+  proof count_scores(portions, graph, portions.size)
+  due_for_proofs: ProofOnly<List<Int>> = proof_only(due)
+  parallel.each_index(outboxes.size, block => {
+    invariant every node in 0..min(block * block_size, all_shares.size) {
+      all_shares[node] == due[node]
+    }
+
+    invariant outboxes[..block].sum(outbox => outbox.sent)
+      == sent_by(graph.links, due, 0, min(block * block_size, all_shares.size))
+    invariant every done in 0..block {
+      outboxes[done].has_totals(graph.relays[done].runs, graph.bands, due)
+    }
+
+    edit shares = all_shares.chunk_up_to(block, block_size)
+    edit outbox = outboxes[block]
+    outbox.sent = set_block_shares(graph, block, portions, sharer, edit shares)
+    outbox.fill(graph, block, shares, due_for_proofs)
+  })
+
+  proof all_is_sent(graph.links, due, graph.node_count())
+  @outboxes.sum(outbox => outbox.sent)
+}
+
+// Adds up a block's relayed bundles.
+fn Outbox.fill(edit self, graph: Graph, block: Size, shares: [Score], due: ProofOnly<List<Int>>) {
+  proved require is_block_of(shares, due, block)
+
+  claim @has_totals(graph.relays[block].runs, graph.bands, due)
+
+  bands = graph.bands[..]
+  runs = graph.relays[block].runs[..]
+  for at, (k, i) in runs {
+    invariant @has_totals(runs[..at], bands, due)
+
+    if runs.get(at + 2) is some(later) { bands[later.0].relayed.prefetch(later.1) }
+    if runs.get(at + 1) is some(next) {
+      bands[next.0].bundles.prefetch(bands[next.0].relayed[next.1].run)
+    }
+
+    relayed = bands[k].relayed[i]
+    prove identical(bands[k].runs()[bands[k].direct.size + i], relayed.run)
+    prove bands[k].bundles.holds(relayed.run) and relayed.run.block == block
+    bands[k].bundles.add_up(relayed.run, shares, edit @totals[relayed.at..], due)
+    prove relayed.run.has_totals(@totals, relayed.at, due)
+  }
+}
+
+fn set_block_shares(
+  graph: Graph,
+  block: Size,
+  portions: [Portion],
+  sharer: Sharer,
+  edit shares: [Score],
+) -> Int {
+  proved require fit_bands(portions, graph.bands)
+  proved require shares.size > 0
+    and shares.size == min(block_size, graph.node_count() - block * block_size)
+
+  spec due = shares_due(graph, portions, sharer)
+  claim is_part_of(shares, due, block * block_size)
+  claim result == sent_by(graph.links, due, block * block_size, block * block_size + shares.size)
+
+  first = block * block_size
+  proof bands_rise(graph)
+  var sent = 0
+  for k in graph.bands.partition_point(band => band.start.nodes < first)..graph.bands.size {
+    invariant first <= first_node_of(graph, k) <= first + shares.size
+    invariant is_part_of(shares[..first_node_of(graph, k) - first], due, first)
+    invariant sent == sent_by(graph.links, due, first, first_node_of(graph, k))
+
+    (start, end) = (graph.bands[k].start.nodes, graph.bands[k].end.nodes)
+    if start >= first + block_size { break }
+    proof portion_is_part(portions, graph, k, portions.size)
+    sent += set_shares(
+      graph,
+      start,
+      portions[k].scores,
+      sharer,
+      edit shares[start - first..end - first],
+      proof_only(scores_in(portions)),
+    )
+  }
+
+  sent
+}
+
+fn set_shares(
+  graph: Graph,
+  first_node: Size,
+  scores: [Score],
+  sharer: Sharer,
+  edit shares: [Score],
+  all_scores: ProofOnly<List<Score>>,
+) -> Int {
+  require shares.size == scores.size
+  proved require is_part_of(scores, all_scores, first_node)
+
+  spec due = shares_of(graph.links, sharer.restart_chance, all_scores)
+  claim is_part_of(shares, due, first_node)
+  claim result == sent_by(graph.links, due, first_node, first_node + shares.size)
+
+  var sent = 0
+  for i, stored in graph.out_degrees[first_node..][..scores.size] {
+    invariant is_part_of(shares[..i], due, first_node)
+    invariant sent == sent_by(graph.links, due, first_node, first_node + i)
+
+    scores.prefetch(i + 128)
+    degree: Size = if stored < many_links { stored } else { graph.large_degree(first_node + i) }
+    share = sharer.share(scores[i], degree)
+    prove degree == out_degree(graph.links, first_node + i) and share == due[first_node + i]
+    shares[i] = share
+    sent += share * degree
+  }
+
+  sent
+}
+
+// The loop is over the portions. One over the nodes, such as `map_parts`, would take the portions
+// inside a giant node for empty, and give them all to one thread.
+fn collect_shares(
+  graph: Graph,
+  restart: Restart,
+  restarted: Score,
+  shares: [Score],
+  outboxes: [Outbox],
+  edit portions: [Portion],
+  round: ProofOnly<Round>,
+) {
+  proved require identical(round.bands, graph.bands) and identical(round.before, portions)
+  proved require fit_bands(portions, graph.bands)
+    and are_sent(round.shares, graph, shares, outboxes)
+  proved require round.after.size == graph.node_count() and every node, score in round.after {
+    score
+      == inflow(graph.links, round.shares, node) + restart_part(restart.flags(), restarted, node)
+  }
+
+  claim every k, portion in portions { portion.is_collected(round, k) }
+
+  due: ProofOnly<List<Int>> = proof_only(round.shares)
+  portions.parallel_each((k, edit portion) => {
+    invariant every done in 0..k { portions[done].is_collected(round, done) }
+    invariant every later in k..portions.size { identical(portions[later], round.before[later]) }
+
+    band = graph.bands[k]
+    var sums = restart.parts(restarted, band.start.nodes, band.end.nodes)
+    add_inflows(graph, k, shares, outboxes, edit sums, due)
+    portion.settle(sums)
+    proof bands_rise(graph)
+    proof only_first_is_carried(graph, round, k)
+    proof carries_on(graph, round, k)
+  })
+}
+
+// Adds what band k's links carry to the sums of their targets.
+inline fn add_inflows(
+  graph: Graph,
+  k: Size,
+  shares: [Score],
+  outboxes: [Outbox],
+  edit sums: [Int],
+  due: ProofOnly<List<Int>>,
+) {
+  proved require k < graph.bands.size and are_sent(due, graph, shares, outboxes)
+
+  spec first = graph.bands[k].start.nodes
+  claim have_grown_by(sums, old sums, graph.bands[k].links, due, first)
+
+  band = graph.bands[k]
+  spec runs = band.runs()
+  var totals = List.filled(band.direct.map(run => run.size).max() else 0, 0)
+  for i, run in band.direct {
+    invariant have_grown_by(sums, old sums, links_of_runs(runs[..i]), due, first)
+
+    prove identical(run, runs[i])
+    band.bundles.add_up(run, shares[run.block * block_size..], edit totals, due)
+    band.bundles.deliver(run, totals[..run.size], edit sums, due)
+  }
+
+  for i, relayed in band.relayed {
+    invariant have_grown_by(sums, old sums, links_of_runs(runs[..band.direct.size + i]), due, first)
+
+    if band.relayed.get(i + 1) is some(next) {
+      for line in 0..12 { outboxes[next.run.block].totals.prefetch(next.at + 8 * line) }
+    }
+
+    prove identical(relayed.run, runs[band.direct.size + i])
+    arrived = outboxes[relayed.run.block].totals[relayed.at..][..relayed.run.size]
+    proof is_in_outbox(graph, k, i, due, shares, outboxes)
+    band.bundles.deliver(relayed.run, arrived, edit sums, due)
+  }
+
+  prove have_grown_by(sums, old sums, links_of_runs(runs), due, first)
+  prove every i, sum in sums { sum == (old sums)[i] + inflow(band.links, due, first + i) } by {
+    rules.inflow_ignores_order(links_of_runs(runs), band.links, due, first + i)
+  }
+}
+
+fn Portion.new(band: Band, restart: Restart) -> Portion {
+  claim result.scores.size == band.end.nodes - band.start.nodes
+  claim every i, score in result.scores {
+    score == restart_part(restart.flags(), total_score, band.start.nodes + i)
+  }
+
+  parts = restart.parts(total_score, band.start.nodes, band.end.nodes)
+  Portion { scores: parts[..parts.size - 1].map(part => Score(part)) }
+}
+
+// Sets the scores of all but the first node. The last sum is for the node after the portion's own.
+fn Portion.settle(edit self, sums: [Int]) {
+  require sums.size == @scores.size + 1
+
+  claim @is_tallied(old @scores) and @head == sums[0] and @tail == sums[@scores.size]
+  claim every i in 1..@scores.size { @scores[i] == sums[i] }
+
+  var tally = Tally {}
+  for i in 1..@scores.size {
+    invariant @scores.size == (old @scores).size and @scores.first() == (old @scores).first()
+    invariant every j in 1..@scores.size {
+      @scores[j] == if j < i { sums[j] } else { (old @scores)[j] }
+    }
+
+    invariant tally.total + (@scores.first() else 0) == @scores[..min(i, @scores.size)].sum()
+    invariant tally.change == distance(old @scores, @scores)
+
+    proof distance_after_setting(old @scores, @scores, i, sums[i])
+    tally.set(edit @scores[i], sums[i])
+  }
+
+  (@head, @tail, @tally) = (sums[0], sums[@scores.size], tally)
+}
+
+// Sets the score of each portion's first node, and returns the whole round's tally.
+fn settle_first_nodes(edit portions: [Portion], round: ProofOnly<Round>) -> Tally {
+  proved require round.before.size == portions.size and fit_bands(round.before, round.bands)
+  proved require every k, portion in portions { portion.is_collected(round, k) }
+
+  spec before = round.before
+  claim are_parts_of(portions, round.bands, round.after)
+  claim result.is_of(scores_in(before), scores_in(portions))
+
+  var carried = 0, tally = Tally {}
+  for k in 0..portions.size {
+    invariant are_parts_of(portions[..k], round.bands[..k], round.after)
+      and carried == round.carried_into(k)
+    invariant every j in k..portions.size { identical(portions[j], (old portions)[j]) }
+    invariant tally.is_of(scores_in(before[..k]), scores_in(portions[..k]))
+
+    spec done = scores_in(portions[..k])
+    edit portion = portions[k]
+
+    // A portion with no nodes lies wholly among one node's links, and only adds to what's carried.
+    if not portion.scores.is_empty() {
+      proof distance_after_setting(before[k].scores, portion.scores, 0, carried + portion.head)
+      tally.set(edit portion.scores[0], carried + portion.head)
+      carried = 0
+    }
+
+    carried += portion.tail
+    tally.total += portion.tally.total
+    tally.change += portion.tally.change
+    proof distance_of_joined(scores_in(before[..k]), before[k].scores, done, portion.scores)
+  }
+
+  tally
+}
+
+// Sets a score, and counts it.
+fn Tally.set(edit self, edit score: Score, new_score: Score) {
+  @total += new_score
+  @change += (new_score - score).abs()
+  score = new_score
+}
