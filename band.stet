@@ -82,9 +82,6 @@ fn band_edges(starts: [Size], cuts: [Cut]) -> List<Cut> {
   for block in 1..(starts.size - 1).ceil_div(block_size) {
     invariant edges.size == cuts.size + block - 1 and edges[..cuts.size] == cuts
     invariant every edge in edges { is_on_path(starts, edge) }
-    invariant every done in 1..block {
-      starts_node(edges[cuts.size + done - 1], done * block_size, starts)
-    }
 
     edges.push(Cut { nodes: block * block_size, links: starts[block * block_size] })
   }
@@ -92,11 +89,9 @@ fn band_edges(starts: [Size], cuts: [Cut]) -> List<Cut> {
   spec unsorted = edges
   edges.sort_by(cut => cut.nodes + cut.links)
   edges.dedup()
-  prove every edge in unsorted { edges.has(edge) }
   prove every edge in edges { is_on_path(starts, edge) }
   prove edges.sorted((a, b) => position(a) < position(b))
   prove every cut in cuts { edges.has(cut) }
-  prove edges.has(cuts[0]) and edges.has(cuts[cuts.size - 1])
   prove every k in 0..edges.size - 1 { is_uncut(edges[k], edges[k + 1], cuts) } by {
     spec next_block = edges[k].nodes / block_size + 1
     prove if next_block * block_size < starts.size - 1 {
@@ -129,11 +124,9 @@ fn Band.new(buckets: Buckets, starts: [Size], start: Cut, end: Cut) -> Band {
   band.bundles.sources.reserve_exact(link_count)
   for block, last in sorted.ends {
     invariant first == (sorted.ends.get(block - 1) else 0) and 0 <= first <= link_count
-    invariant bundler.is_clear() and band.has_runs_of(sorted.whole[..first])
 
     is_direct = block == start.nodes / block_size or last - first >= min_direct_links
     while first < last {
-      invariant (sorted.ends.get(block - 1) else 0) <= first <= last
       invariant bundler.is_clear() and band.has_runs_of(sorted.whole[..first])
       decreases last - first
 
@@ -150,9 +143,7 @@ fn Band.new(buckets: Buckets, starts: [Size], start: Cut, end: Cut) -> Band {
     }
   }
 
-  spec filled = band.bundles
   band.bundles.targets.shrink_to_fit()
-  prove identical(band.bundles, filled)
   band
 }
 
@@ -172,9 +163,7 @@ fn Band.add_run(
   claim is_permutation(links_of_runs(@runs()), links_of_runs((old self).runs()) + whole)
 
   run = @bundles.add(block, links, edit bundler, whole)
-  prove every earlier in @runs() { @bundles.holds(earlier) } by {
-    bundles.keeps_run(old @bundles, @bundles, earlier)
-  }
+  prove every earlier in @runs() { @bundles.holds(earlier) }
 
   if is_direct { @direct.push(run) } else { @relayed.push(Relayed { run, at: 0 }) }
 }

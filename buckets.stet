@@ -225,13 +225,11 @@ pub inline fn Buckets.feed(self, start: Cut, end: Cut, edit sorter: Sorter) {
   claim sorter.expected == old sorter.expected and sorter.added == sorter.expected.size
 
   for bucket in @first_nodes.partition_point(node => node < start.nodes)..@first_nodes.size - 1 {
-    invariant sorter.expected == old sorter.expected
     invariant sorter.added == max(0, min(@first_links[bucket], end.links) - start.links)
 
     var at = @first_links[bucket]
     if at >= end.links { break }
     for k, offsets in @offsets {
-      invariant sorter.expected == old sorter.expected
       invariant at == @first_links[bucket] + in_bucket(@links, @offsets[..k], bucket).size
       invariant sorter.added == max(0, min(at, end.links) - start.links)
 

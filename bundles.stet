@@ -54,6 +54,7 @@ inline fn find_rows(links: [ShortLink], edit rows: [u16]) -> Int {
 
   var row_count = 1
   for at in 1..links.size {
+    // The last row is still open, and the ones before it are finished.
     invariant 0 < row_count <= rows.size and rows[0] == 0 and is_row(links, rows[row_count - 1], at)
     invariant every row in 0..row_count - 1 { is_row(links, rows[row], rows[row + 1]) }
 
@@ -78,11 +79,6 @@ inline fn Bundler.cut(edit self, links: [ShortLink]) -> ProofOnly<List<Span>> {
   spec var spans: List<Span> = []
   row_count = find_rows(links, edit @rows)
   for row in 0..row_count {
-    invariant tile(spans, @rows[row]) and are_listed(@by_size, spans, 0)
-    invariant every span in spans {
-      span.size <= full and is_row(links, span.at, span.at + span.size)
-    }
-
     var at = Int(@rows[row])
     end = Int(@rows[row + 1])
     while end - at > full {
@@ -181,15 +177,7 @@ inline fn Bundles.store(edit self, size: BundleSize, starts: [u16], links: [Shor
       }
     }
 
-    for i, at in starts {
-      invariant every each, start in starts {
-        every done in 0..j + Int(each < i) {
-          sources[source_at(0, each, size, done)] == links[start + done].from
-        }
-      }
-
-      sources[i * size + j] = links[Int(at) + j].from
-    }
+    for i, at in starts { sources[i * size + j] = links[Int(at) + j].from }
   }
 
   for at in starts { @targets.push(links[at].to) }
@@ -303,10 +291,6 @@ inline fn add_up_size(
   own = sources[at.0..][..Int(count) * size]
   edit out = totals[at.1..][..count]
   for i in 0..Int(count) {
-    invariant every done in 0..i {
-      out[done] == sum_of(sources, shares, source_at(at.0, done, size, 0), size)
-    }
-
     if size > 2 { own.prefetch(i * size + 512) }
 
     // Written out, the sum is seen to fit, and needs no guard.
@@ -318,7 +302,6 @@ inline fn add_up_size(
       + share_at(5, i, size, own, shares)
       + share_at(6, i, size, own, shares)
       + share_at(7, i, size, own, shares)
-    prove out[i] == sum_of(sources, shares, source_at(at.0, i, size, 0), size) by { cases size }
   }
 
   at = (at.0 + own.size, at.1 + count)

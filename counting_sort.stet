@@ -53,23 +53,12 @@ pub proof fn start_divides<T: Exact>(items: [T], key: fn(T) -> Int, groups: Int,
   }
 
   first_groups(items, key, groups)
-  prove every at, item in grouped(items, key, groups) {
-    (at < group_start(items, key, group)) == (key(item) < group)
-  } by {
-    next_group(items, key, key(item))
-    starts_rise(items, key, key(item) + 1, group)
-    starts_rise(items, key, group, key(item))
-  }
 }
 
 pub proof fn order_is_ignored<T: Exact>(a: [T], b: [T], key: fn(T) -> Int, group: Int) {
   require is_permutation(a, b)
 
   claim seen(a, key, group, a.size) == seen(b, key, group, b.size)
-}
-
-pub proof fn starts_rise<T: Exact>(items: [T], key: fn(T) -> Int, low: Int, high: Int) {
-  claim low > high or group_start(items, key, low) <= group_start(items, key, high)
 }
 
 pub proof fn group_is_filter<T: Exact>(items: [T], key: fn(T) -> Int, groups: Int, group: Int) {
@@ -122,10 +111,7 @@ proof fn first_groups<T: Exact>(items: [T], key: fn(T) -> Int, groups: Int) {
       and group_start(items, key, key(item)) <= at < place(items, key, key(item), items.size)
   }
 
-  if groups > 0 {
-    first_groups(items, key, groups - 1)
-    next_group(items, key, groups - 1)
-  }
+  if groups > 0 { first_groups(items, key, groups - 1) }
 }
 
 proof fn count_in_first_groups<T: Exact>(items: [T], key: fn(T) -> Int, groups: Int, item: T) {

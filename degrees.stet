@@ -73,8 +73,6 @@ fn count(node_count: Size, links: [Link]) -> List<Degree> {
 
   var table = List.filled(node_count, Degree {})
   for at, link in links {
-    invariant table.size == node_count and is_table_of(table, links[..at])
-
     if links.get(at + 32) is some(later) {
       table.prefetch(later.from)
       table.prefetch(later.to)

@@ -81,6 +81,7 @@ proof fn high_word_is_exact(score: Score, fraction: u64, top: Int, bottom: Int) 
   spec high = score * fraction / (1 << 64)
   claim high == score * top / bottom
 
+  // Scaled by `bottom` and 2^64, these make one chain from `high` to `high + 1`.
   prove high * (1 << 64) * bottom <= score * fraction * bottom
   prove score * fraction * bottom <= score * top * (1 << 64)
   prove score * top * (1 << 64) <= score * (fraction + 1) * bottom

@@ -52,7 +52,6 @@ fn sample_sort(scores: [Score], size: Size) -> List<u32> {
   prove limits.sorted((a, b) => a > b)
   prove are_chunks_of(chunks, scores, size, limits)
   bounds = List.filled_by(bucket_count + 1, k => chunks.sum(chunk => chunk.starts[k]))
-  prove every k, bound in bounds { bound == nodes_before(chunks, k) }
   proof all_are_in_buckets(chunks, scores, size, limits)
   all_scores: ProofOnly<List<Score>> = proof_only(scores)
   var order = List<u32>.filled(scores.size, 0)
@@ -87,7 +86,6 @@ fn sorted_bucket(
   var entries = List<Entry>()
   entries.reserve_exact(count)
   for done, chunk in chunks {
-    invariant entries.size == nodes_before(chunks[..done], k + 1) - nodes_before(chunks[..done], k)
     invariant every entry in entries {
       scores.get(entry.node) == entry.score
         and is_in_bucket(entry.score, k, limits)
@@ -99,9 +97,6 @@ fn sorted_bucket(
     spec earlier = entries.size
     for at in chunk.starts[k]..chunk.starts[k + 1] {
       invariant entries.size == earlier + at - chunk.starts[k]
-      invariant every entry in entries {
-        scores.get(entry.node) == entry.score and is_in_bucket(entry.score, k, limits)
-      }
 
       invariant every entry in entries {
         entry.node < if at == chunk.starts[k] { done * size } else { chunk.nodes[at - 1] + 1 }

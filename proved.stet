@@ -34,6 +34,5 @@ proof fn same_round(a: Rules, b: Rules, round: Int) {
     a.scores_after(round) == b.scores_after(round) and a.change_in(round) == b.change_in(round)
   } by {
     link_order_is_ignored(a, b, round - 1)
-    link_order_is_ignored(a, b, round)
   }
 }

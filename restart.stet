@@ -26,11 +26,7 @@ spec fn Favorites.has(self, node: Int) -> Bool {
 }
 
 // Favorites that have been checked. A list is in order, and has no repeats.
-pub type Restart {
-  favorites: Favorites,
-  pub readonly count: Size where it > 0,
-  pub readonly node_count: Size,
-}
+pub type Restart { favorites: Favorites, count: Size where it > 0, pub readonly node_count: Size }
   claim match @favorites {
     :everyone => @count == @node_count
     :only(nodes) => {

@@ -101,7 +101,6 @@ fn set_block_shares(
   proof bands_rise(graph)
   var sent = 0
   for k in graph.bands.partition_point(band => band.start.nodes < first)..graph.bands.size {
-    invariant first <= first_node_of(graph, k) <= first + shares.size
     invariant is_part_of(shares[..first_node_of(graph, k) - first], due, first)
     invariant sent == sent_by(graph.links, due, first, first_node_of(graph, k))
 
@@ -251,11 +250,6 @@ fn Portion.settle(edit self, sums: [Int]) {
 
   var tally = Tally {}
   for i in 1..@scores.size {
-    invariant @scores.size == (old @scores).size and @scores.first() == (old @scores).first()
-    invariant every j in 1..@scores.size {
-      @scores[j] == if j < i { sums[j] } else { (old @scores)[j] }
-    }
-
     invariant tally.total + (@scores.first() else 0) == @scores[..min(i, @scores.size)].sum()
     invariant tally.change == distance(old @scores, @scores)
 

@@ -76,12 +76,6 @@ pub inline fn Sorter.add(edit self, links: [Link]) {
   claim @expected == old @expected and @added == old @added + links.size
 
   for i, link in links {
-    invariant are_filed(@expected, @added + i, @sources, @next, @first_node)
-    invariant every block, count in @block_counts {
-      count == seen(@expected, block_of, block - 1, @added + i)
-    }
-
-    prove link == @expected[@added + i]
     proof files_next(@expected, @added + i, @sources, @next, @first_node)
     edit at = @next[Int(link.to) - @first_node]
     @sources[at] = link.from

@@ -30,10 +30,4 @@ proof fn count_between(path: [Link], start: Cut, end: Cut, i: Int) {
   spec own = path[start.links..end.links]
   claim own.count(link => link.to - start.nodes < i)
     == max(path.count(link => link.to < node) - start.links, 0)
-
-  prove path == path[..start.links] + own + path[end.links..]
-  prove path[end.links..].count(link => link.to < node) == 0
-  prove i == 0 or path[..start.links].count(link => link.to < node) == start.links
-  prove i > 0 or own.count(link => link.to < node) == 0
-  prove own.count(link => link.to - start.nodes < i) == own.count(link => link.to < node)
 }

@@ -55,7 +55,6 @@ proof fn bucket_starts_node(links: [Link], first_nodes: [Int], bucket_of: [u32],
   claim start == links.count(link => link.to < node)
   claim starts_node(by_bucket(links, bucket_of, first_nodes.size), start, node)
 
-  prove every link in links { (key_of(link, bucket_of) < bucket) == (link.to < node) }
   counting_sort.groups_all(links, link => key_of(link, bucket_of), first_nodes.size)
   counting_sort.start_divides(links, link => key_of(link, bucket_of), first_nodes.size, bucket)
 }
@@ -82,8 +81,6 @@ proof fn chunks_join(
   if offsets.size > 0 {
     spec last = offsets.size - 1
     chunks_join(links, offsets[..last], unsorted, bounds, bucket_of, bucket)
-    prove unsorted[..bounds[offsets.size]]
-      == unsorted[..bounds[last]] + part_of(unsorted, bounds, last)
   }
 }
 

@@ -128,15 +128,6 @@ proof fn keeps_class(earlier: Bundles, later: Bundles, run: Run, k: Int) {
   claim later.holds_class(run, k)
 }
 
-// Adding a run leaves the earlier ones alone.
-pub proof fn keeps_run(earlier: Bundles, later: Bundles, run: Run) {
-  require later.extends(earlier), earlier.holds(run)
-
-  claim later.holds(run)
-
-  prove every k in 0..full { later.holds_class(run, k) } by { keeps_class(earlier, later, run, k) }
-}
-
 // Whether `shares` begins with a block's part of them all.
 pub spec fn is_block_of(shares: [Score], all_shares: [Int], block: Int) -> Bool {
   every i in 0..block_size {
@@ -229,7 +220,6 @@ proof fn sum_is_flow(
 
   if count > 0 {
     sum_is_flow(stored, run, shares, all_shares, k, n, count - 1)
-    prove run.contents.links.get(at) is not none
     prove run.contents.links[at + count - 1].from
       == run.block * block_size + stored.sources[run.first_source + first + count - 1]
   }
@@ -253,7 +243,6 @@ proof fn has_one_target(stored: Bundles, run: Run, shares: [Int], n: Int, node: 
   if n < bundles_before(run.counts, classes - 1) {
     has_one_target(stored, run, shares, n, node, classes - 1)
   } else {
-    prove stored.holds_class(run, classes - 1)
     prove every link in links {
       link.to == stored.first_node + stored.targets[run.first_target + n]
     }
@@ -275,8 +264,5 @@ proof fn tiles_carry_all(spans: [Span], links: [Link], shares: [Int], node: Int,
   claim inflow_by(spans[..n], links, shares, node)
     == inflow(links[..end_of(spans, n)], shares, node)
 
-  if n > 0 {
-    tiles_carry_all(spans, links, shares, node, n - 1)
-    prove links[..end_of(spans, n)] == links[..end_of(spans, n - 1)] + spans[n - 1].links_in(links)
-  }
+  if n > 0 { tiles_carry_all(spans, links, shares, node, n - 1) }
 }

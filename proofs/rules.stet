@@ -12,23 +12,13 @@ proof fn round_keeps_total(rules: Rules, scores: [Int]) {
   spec restarted = total_score - flow(rules.links, shares)
   prove every node, share in shares {
     share >= 0 and share * out_degree(rules.links, node) <= scores[node]
-  } by {
-    share_is_affordable(scores[node], rules.restart_chance, out_degree(rules.links, node))
   }
 
   prove every n in 0..=scores.size { sent_by(rules.links, shares, 0, n) <= scores[..n].sum() }
   all_is_sent(rules.links, shares, scores.size)
-  prove restarted >= 0
   all_arrives(rules.links, shares, scores.size)
   parts_add_up(rules.is_favorite, restarted, scores.size)
   prove every node in 0..scores.size { inflow(rules.links, shares, node) >= 0 }
-}
-
-proof fn share_is_affordable(score: Int, restart_chance: Int, link_count: Int) {
-  require score >= 0, 0 <= restart_chance <= fixed_point.million, link_count >= 0
-
-  spec share = exact_share(score, restart_chance, link_count)
-  claim share >= 0 and share * link_count <= score
 }
 
 // What the nodes `start..end` send in all.
@@ -96,10 +86,5 @@ proof fn round_ignores_order(a: Rules, b: Rules, scores: [Int]) {
   claim a.next_scores(scores) == b.next_scores(scores)
 
   spec shares = shares_of(a.links, a.restart_chance, scores)
-  prove every node in 0..scores.size { out_degree(a.links, node) == out_degree(b.links, node) }
   prove shares == shares_of(b.links, b.restart_chance, scores)
-  prove flow(a.links, shares) == flow(b.links, shares)
-  prove every node in 0..a.is_favorite.size {
-    inflow(a.links, shares, node) == inflow(b.links, shares, node)
-  }
 }

@@ -77,7 +77,4 @@ proof fn target_is_together(links: [Link], sources: [u32], next: [Int], first_no
   }
 
   counting_sort.groups_all(links, link => link.to - first_node, next.size)
-  counting_sort.next_group(links, link => link.to - first_node, to)
-  counting_sort.start_divides(links, link => link.to - first_node, next.size, to)
-  counting_sort.start_divides(links, link => link.to - first_node, next.size, to + 1)
 }

@@ -160,7 +160,6 @@ proof fn only_first_is_carried(graph: Graph, round: Round, k: Size) {
         + if node == band.start.nodes { round.carried_into(k) } else { 0 }
   } by {
     inflow_by_bands(graph, round.shares, k, node, graph.bands.size)
-    rules.inflow_ignores_order(links_of_bands(graph.bands), graph.links, round.shares, node)
   }
 }
 
@@ -211,9 +210,6 @@ proof fn distance_of_joined(a: [Score], b: [Score], new_a: [Score], new_b: [Scor
     spec last = b.size - 1
     distance_of_joined(a, b[..last], new_a, new_b[..last])
     distance_without_last(b, new_b)
-    distance_without_last(a + b, new_a + new_b)
-    prove (a + b)[..a.size + last] == a + b[..last]
-    prove (new_a + new_b)[..a.size + last] == new_a + new_b[..last]
   }
 }
 
