@@ -56,15 +56,23 @@ Each graph has 4 million nodes and 64 million links. The whole job prepares it, 
 The peak includes the caller's list of links, which is 512 MB and is freed once the graph is prepared. A graph takes 2 bytes a link, 2 a bundle and 1 a node. A walk takes 16 more for each node, and 8 for each relayed bundle. To time your own machine, build the benchmark with `stet build src/bench/main.stet -o tmp/bench`, and run `tmp/bench crawl 4000000 64000000`.
 
 ## How sure it is
+rules.stet says what "A round" does in a page of plain definitions, with no pieces, blocks or threads. The tuned code is proved against those, from the caller's list of links to the scores that come back. So to check the proofs, read that file, `exact_share` in fixed_point.stet, and the claims on the public calls.
+
 **Proved**
-- Convergence is reported only if the change that the last round returned is within the tolerance. A walk only gives up after `max_rounds`, with that change still over it. Measuring the change is only tested.
-- The merge path's cuts run from its start to its end, and make pieces that are equal to within one item. Putting the links in those pieces is only tested.
-- The plain formula for a link's share gives the exact amount rounded down, and a node's shares by it never add up to more than its score. A round mostly multiplies instead, and that it gets the same shares is only tested. The parts of an amount that's divided among favorites add up to exactly that amount, and differ by at most one unit.
+- The scores of a `Walk` or a `Ranking` are exactly those that the rules give, at the start and after every round, for everyone or for any list of favorites.
+- There's one score for each node, and they add up to 10^18. A round still checks its total, but the proof doesn't rely on that check, and shows that it never fails.
+- The change that `step` returns is the sum of how far the scores moved. `rank` and `converge` stop at the first round whose change is within the tolerance, and give up only if none of their `max_rounds` rounds was.
+- The same nodes and links get the same ranking, or none both times, whatever the order of the links and the number of pieces (proved.stet).
+- Every node and link is in exactly one piece, and the pieces are equal to within one item. A graph gets as many pieces as were asked for, unless it has fewer items than that.
+- `best_first` returns each node once, by falling score and then by rising number, at any size.
 - A graph is refused exactly when it has no nodes, has 2^32 or more, or has a link that names no node. A list of favorites is refused exactly when it's empty or has a number that isn't below the graph's `node_count()`.
 
-**Checked on every round:** the scores add up to 10^18. If a bug broke that, the round would panic. Indexes and sums that aren't proved safe are checked as they run, too.
+**Where the proofs stop**
+- They cover the calls that return. They don't say that a call never panics, or how much time or memory it takes. Indexes and sums that aren't proved safe are checked as they run, so a bug there would be a panic, and not a wrong score.
+- They take a parallel loop to give what its passes would give in order. That's Stet's guarantee, and it's why the number of threads can't matter.
+- They don't say that a walk will converge, or how near a converged one is to the exact answer.
 
 **Only tested**
-- Each round's scores and change equal those of a plain model, on generated graphs, favorites and numbers of pieces, and the converged scores match a published example.
-- The scores don't depend on the order of the links or the number of pieces. test/threads.sh compares every round on 1 to 8 real threads. It also compares whole rankings of graphs that are large enough to use relays with those of an earlier, plainer version.
-- The order that `best_first` gives.
+- That valid input runs without a panic, and that the rules are the ones that were meant. Each round's scores and change are compared with a separate plain model (model.tests), on generated graphs of one to three blocks, with giants and favorites at a block's edge, and with runs at their limits. The converged scores match a published example.
+- Real threads. test/threads.sh compares every round on 1 to 8 of them, and whole rankings with those of an earlier, plainer version. test/model.sh compares their rounds with the model's.
+- Which `Problem` a refusal names, the numbers in a `NotConverged`, and how many pieces a graph gets by default.
