@@ -92,3 +92,19 @@ test "each link between blocks is in one piece, whether it's direct or relayed" 
   expect graph.bands.any(band => not band.relayed.is_empty())
   expect_each_link_in_one_piece(graph, node_count, links)
 }
+
+// How many links each relay adds up, as read back from its bundles.
+fn relay_loads(graph: Graph) -> List<Int> {
+  graph.relays.map(relay => relay.runs.sum(((k, i)) => {
+    links_in(graph.bands[k], graph.bands[k].relayed[i].run).size
+  }))
+}
+
+test "the links that leave a few giants aren't all left to one thread" {
+  set_time_limit(120s)
+  node_count = 200_000
+  links = links_of(List.filled_by(1_800_000, k => (k % 12, 40_503 * k % node_count)))
+  graph = Graph.new(node_count, links)
+  expect graph.piece_sizes() == List.filled(64, 31_250)
+  expect (relay_loads(graph).max() else 0) <= 31_250
+}
