@@ -1,9 +1,9 @@
 // A graph, laid out so that threads can follow its links quickly, a piece each.
 import parallel
-import ./band { Band, Relayed, cover_path, lay_out, links_of_bands }
+import ./band { Band, Relayed, cover_path, is_uncut, lay_out, links_of_bands }
 import ./bundles { block_size }
 import ./degrees { Degrees }
-import ./merge_path { Cut }
+import ./merge_path { Cut, position }
 import ./problem { Problem }
 import ./rules { out_degree }
 
@@ -54,6 +54,9 @@ pub type Graph {
   }
   claim @relays.size == @out_degrees.size.ceil_div(block_size)
     and are_planned(@relays, @bands, @bands.size, 0)
+  // A round hands its threads bands and relays, and none has more than a fair share of the links.
+  claim every band in @bands { band.links.size <= fair_share(@cuts) }
+  claim every relay in @relays { relay.links_in(@bands) <= fair_share(@cuts) }
 
 // A block's relayed runs, as a band's number and a place in its list, and their number of bundles.
 internal data Relay { runs: List<(Int, Int)> = [], size: Size = 0 }
@@ -103,6 +106,7 @@ pub fn Graph.new(node_count: Int, take links: List<Link>, pieces: PieceCount? = 
   spec laid_out = bands
   relays = plan_relays(node_count, edit bands)
   proof flat_map_same(bands, band => band.links, laid_out, band => band.links)
+  proof bands_are_fair(bands, cuts)
   Graph { out_degrees, large_degrees, bands, relays, cuts, links: proof_only(old links) }
 }
 

@@ -1,4 +1,4 @@
-// The terms for a graph's degrees and relays.
+// The terms and lemmas for a graph's degrees, its relays, and how its links are shared out.
 part of graph
 
 spec fn stored_degree(out_degrees: [u8], large_degrees: Map<Int, Size>, node: Int) -> Int {
@@ -40,4 +40,40 @@ spec fn are_planned(relays: [Relay], bands: [Band], k: Int, i: Int) -> Bool {
         }
       }
     }
+}
+
+// How many links a relay adds up.
+spec fn Relay.links_in(self, bands: [Band]) -> Int { @runs.sum(place => links_at(bands, place)) }
+
+spec fn links_at(bands: [Band], place: (Int, Int)) -> Int {
+  if relayed_at(bands, place) is some(relayed) { relayed.run.contents.links.size } else { 0 }
+}
+
+// The most links that one thread may be handed at once: a piece's worth, unless that's tiny.
+spec fn fair_share(cuts: [Cut]) -> Int {
+  if cuts.size < 2 { return 0 }
+  max(position(cuts[cuts.size - 1]) / (cuts.size - 1) + 1, min_piece_items)
+}
+
+proof fn bands_are_fair(bands: [Band], cuts: [Cut]) {
+  require merge_path.are_even(cuts), cover_path(bands, cuts)
+  require every band in bands { band.start.links <= band.end.links }
+
+  claim every band in bands { band.end.links - band.start.links <= fair_share(cuts) } by {
+    prove every j in 0..bands.size {
+      every k in 0..=j { position(bands[k].end) <= position(bands[j].end) }
+    }
+
+    is_in_one_piece(band, cuts, cuts.size - 1)
+  }
+}
+
+// A band that ends by cut n, and has no cut inside it, lies within one of the first n pieces.
+proof fn is_in_one_piece(band: Band, cuts: [Cut], n: Int) {
+  require merge_path.are_even(cuts), is_uncut(band.start, band.end, cuts)
+  require 0 < n < cuts.size, position(band.end) <= position(cuts[n])
+
+  claim band.end.links - band.start.links <= fair_share(cuts)
+
+  if n > 1 and position(band.end) <= position(cuts[n - 1]) { is_in_one_piece(band, cuts, n - 1) }
 }
