@@ -11,8 +11,8 @@ part proofs/band
 // With this many links from a block, it's worth fetching that block's shares into the cache.
 pub const min_direct_links = 1 << 15
 
-// A run that's added up by its own block, which leaves the totals at `at` in its outbox.
-pub data Relayed { run: Run, at: Size }
+// A run that's added up by one of its own block's relays, which leaves the totals at `at`.
+pub data Relayed { run: Run, relay: Size = 0, at: Size = 0 }
 
 pub data Band {
   start: Cut,
@@ -165,7 +165,7 @@ fn Band.add_run(
   run = @bundles.add(block, links, edit bundler, whole)
   prove every earlier in @runs() { @bundles.holds(earlier) }
 
-  if is_direct { @direct.push(run) } else { @relayed.push(Relayed { run, at: 0 }) }
+  if is_direct { @direct.push(run) } else { @relayed.push(Relayed { run }) }
 }
 
 fn sort_links(buckets: Buckets, starts: [Size], start: Cut, end: Cut) -> Sorted {

@@ -17,14 +17,16 @@ const full = 8
 pub data ShortLink { from: u16, to: u16 }
 
 // Some bundles from one block. `counts[k]` of them have k + 1 links, and the smallest come first.
-pub data Run {
-  block: Size,
-  first_source: Size,
-  first_target: Size,
-  size: Size,
-  counts: [u16; 8],
-  contents: ProofOnly<Contents>,
+pub type Run {
+  pub readonly block: Size,
+  pub readonly first_source: Size,
+  pub readonly first_target: Size,
+  pub readonly size: Size,
+  pub readonly link_count: Size,
+  pub readonly counts: [u16; 8],
+  pub readonly contents: ProofOnly<Contents>,
 }
+  claim @contents.links.size == @link_count <= max_run_links
 
 // Each link's source, and each bundle's target, which counts from `first_node`.
 pub data Bundles { sources: List<u16> = [], targets: List<u16> = [], first_node: ProofOnly<Int> }
@@ -126,6 +128,7 @@ pub fn Bundles.add(
     first_source: @sources.size,
     first_target: @targets.size,
     size,
+    link_count: links.size,
     counts,
     contents: proof_only(Contents { links: whole, in_order: spans, stored }),
   }

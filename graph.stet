@@ -1,7 +1,7 @@
 // A graph, laid out so that threads can follow its links quickly, a piece each.
 import parallel
 import ./band { Band, Relayed, cover_path, is_uncut, lay_out, links_of_bands }
-import ./bundles { block_size }
+import ./bundles { block_size, max_run_links }
 import ./degrees { Degrees }
 import ./merge_path { Cut, position }
 import ./problem { Problem }
@@ -33,8 +33,8 @@ pub type Graph {
   // The links, by target. Each piece is one or more bands.
   internal readonly bands: List<Band>,
 
-  // What each block of nodes adds up for the bands that have only a few of its links.
-  internal readonly relays: List<Relay>,
+  // Each block's relays, which add up its links for the bands that have only a few of them.
+  internal readonly relays: List<List<Relay>>,
 
   // Piece k lies between cuts k and k + 1.
   internal readonly cuts: List<Cut>,
@@ -56,10 +56,13 @@ pub type Graph {
     and are_planned(@relays, @bands, @bands.size, 0)
   // A round hands its threads bands and relays, and none has more than a fair share of the links.
   claim every band in @bands { band.links.size <= fair_share(@cuts) }
-  claim every relay in @relays { relay.links_in(@bands) <= fair_share(@cuts) }
+  claim every own in @relays {
+    every relay in own { relay.links_in(@bands) <= fair_share(@cuts) }
+  }
 
-// A block's relayed runs, as a band's number and a place in its list, and their number of bundles.
-internal data Relay { runs: List<(Int, Int)> = [], size: Size = 0 }
+// Some runs from one block, which one thread adds up. Each is given as a band's number and a place
+// in its list. `size` is their number of bundles.
+internal data Relay { runs: List<(Int, Int)> = [], size: Size = 0, link_count: Size = 0 }
 
 // Prepares a graph of the nodes `0..node_count`, which can then be ranked any number of times. The
 // number of pieces only affects speed, and is chosen from the graph's size if it's left out.
@@ -104,7 +107,8 @@ pub fn Graph.new(node_count: Int, take links: List<Link>, pieces: PieceCount? = 
   cuts = merge_path.cuts(starts, piece_count)
   var bands = lay_out(links, starts, cuts)
   spec laid_out = bands
-  relays = plan_relays(node_count, edit bands)
+  max_relay_links = max(items.ceil_div(piece_count), min_piece_items)
+  relays = plan_relays(node_count, max_relay_links, edit bands)
   proof flat_map_same(bands, band => band.links, laid_out, band => band.links)
   proof bands_are_fair(bands, cuts)
   Graph { out_degrees, large_degrees, bands, relays, cuts, links: proof_only(old links) }
@@ -136,24 +140,36 @@ fn default_pieces(items: Size) -> Size {
   max(min(items.ceil_div(min_piece_items), usual_pieces), items.ceil_div(max_piece_items))
 }
 
-// Gives each relayed run its place in its block's outbox.
-fn plan_relays(node_count: Size, edit bands: [Band]) -> List<Relay> {
+// Gives each relayed run a place in a relay of its block, which has at most `max_links` links.
+fn plan_relays(node_count: Size, max_links: Size, edit bands: [Band]) -> List<List<Relay>> {
+  proved require max_links >= max_run_links
+
   claim result.size == node_count.ceil_div(block_size) and are_planned(result, bands, bands.size, 0)
+  claim every own in result {
+    every relay in own { relay.links_in(bands) <= max_links }
+  }
+
   claim every k, band in bands { are_alike(band, (old bands)[k]) }
 
-  var relays = List.filled(node_count.ceil_div(block_size), Relay {})
+  var relays = List.filled(node_count.ceil_div(block_size), List<Relay>())
   for k in 0..bands.size {
     invariant every j, band in bands { are_alike(band, (old bands)[j]) }
-    invariant are_planned(relays, bands, k, 0)
+    invariant are_planned(relays, bands, k, 0) and are_counted(relays, old bands, max_links)
 
     for i in 0..bands[k].relayed.size {
       invariant every j, band in bands { are_alike(band, (old bands)[j]) }
-      invariant are_planned(relays, bands, k, i)
+      invariant are_planned(relays, bands, k, i) and are_counted(relays, old bands, max_links)
 
       edit relayed = bands[k].relayed[i]
-      edit relay = relays[relayed.run.block]
+      edit own = relays[relayed.run.block]
+      has_room = own.last() is some(last) and last.link_count + relayed.run.link_count <= max_links
+      if not has_room { own.push(Relay {}) }
+
+      relayed.relay = own.size - 1
+      edit relay = own[relayed.relay]
       relayed.at = relay.size
       relay.size += relayed.run.size
+      relay.link_count += relayed.run.link_count
       relay.runs.push((k, i))
     }
   }

@@ -72,6 +72,7 @@ fn expect_each_link_in_one_piece(graph: Graph, node_count: Int, links: [Link]) {
   sizes = graph.piece_sizes()
   expect sizes.sum() == node_count + links.size
   expect sizes.all(size => sizes.all(other => size <= other + 1))
+  expect relay_loads(graph).all(load => load <= max(sizes[0], min_piece_items))
 }
 
 test "each link is in one piece, along with its target" (sample: Sample, pieces: Few) {
@@ -95,7 +96,7 @@ test "each link between blocks is in one piece, whether it's direct or relayed" 
 
 // How many links each relay adds up, as read back from its bundles.
 fn relay_loads(graph: Graph) -> List<Int> {
-  graph.relays.map(relay => relay.runs.sum(((k, i)) => {
+  graph.relays.flatten().map(relay => relay.runs.sum(((k, i)) => {
     links_in(graph.bands[k], graph.bands[k].relayed[i].run).size
   }))
 }

@@ -1,14 +1,14 @@
 // A round has three steps:
 // 1. Each node works out the share that it sends along each of its links. Each block of nodes
-//    then adds up its relayed bundles, while its shares are in the cache.
+//    then has its relays add up their bundles, while its shares are in the cache.
 // 2. Each band adds up its direct bundles and the relayed totals, and sets its nodes' scores.
 // 3. A node whose links were cut gets its score, from the sums of all the bands that have them.
 //
 // The first two run in parallel. The third takes only a few additions for each band.
 part of walk
 
-// What a block sent in all, and the totals of its relayed bundles.
-type Outbox { sent: Int = 0, totals: List<Int> }
+// What a block sent in all, and the totals of each of its relays' bundles.
+type Outbox { sent: Int = 0, totals: List<List<Int>> }
 
 // The nodes that end in one band of the graph, and what the latest round found there.
 type Portion {
@@ -45,7 +45,7 @@ fn Walk.send_shares(edit self) -> Int {
     invariant outboxes[..block].sum(outbox => outbox.sent)
       == sent_by(graph.links, due, 0, min(block * block_size, all_shares.size))
     invariant every done in 0..block {
-      outboxes[done].has_totals(graph.relays[done].runs, graph.bands, due)
+      outboxes[done].has_totals(graph.relays[done], graph.bands, due)
     }
 
     edit shares = all_shares.chunk_up_to(block, block_size)
@@ -58,16 +58,40 @@ fn Walk.send_shares(edit self) -> Int {
   @outboxes.sum(outbox => outbox.sent)
 }
 
-// Adds up a block's relayed bundles.
+// Adds up a block's relayed bundles. Idle threads join in, so a block whose nodes have most of the
+// links isn't left to one of them.
 fn Outbox.fill(edit self, graph: Graph, block: Size, shares: [Score], due: ProofOnly<List<Int>>) {
+  require @totals.size == graph.relays[block].size
   proved require is_block_of(shares, due, block)
 
-  claim @has_totals(graph.relays[block].runs, graph.bands, due)
+  claim @has_totals(graph.relays[block], graph.bands, due)
+
+  @totals.parallel_each((number, edit totals) => {
+    invariant every done in 0..number {
+      are_totals_of(@totals[done], graph.relays[block][done].runs, graph.bands, due)
+    }
+
+    add_up_relay(graph, block, number, shares, edit totals, due)
+  })
+}
+
+// Sets the totals of one of a block's relays.
+fn add_up_relay(
+  graph: Graph,
+  block: Size,
+  number: Size,
+  shares: [Score],
+  edit totals: [Int],
+  due: ProofOnly<List<Int>>,
+) {
+  proved require is_block_of(shares, due, block)
+
+  claim are_totals_of(totals, graph.relays[block][number].runs, graph.bands, due)
 
   bands = graph.bands[..]
-  runs = graph.relays[block].runs[..]
+  runs = graph.relays[block][number].runs[..]
   for at, (k, i) in runs {
-    invariant @has_totals(runs[..at], bands, due)
+    invariant are_totals_of(totals, runs[..at], bands, due)
 
     if runs.get(at + 2) is some(later) { bands[later.0].relayed.prefetch(later.1) }
     if runs.get(at + 1) is some(next) {
@@ -77,8 +101,8 @@ fn Outbox.fill(edit self, graph: Graph, block: Size, shares: [Score], due: Proof
     relayed = bands[k].relayed[i]
     prove identical(bands[k].runs()[bands[k].direct.size + i], relayed.run)
     prove bands[k].bundles.holds(relayed.run) and relayed.run.block == block
-    bands[k].bundles.add_up(relayed.run, shares, edit @totals[relayed.at..], due)
-    prove relayed.run.has_totals(@totals, relayed.at, due)
+    bands[k].bundles.add_up(relayed.run, shares, edit totals[relayed.at..], due)
+    prove relayed.run.has_totals(totals, relayed.at, due)
   }
 }
 
@@ -216,11 +240,12 @@ inline fn add_inflows(
     invariant have_grown_by(sums, old sums, links_of_runs(runs[..band.direct.size + i]), due, first)
 
     if band.relayed.get(i + 1) is some(next) {
-      for line in 0..12 { outboxes[next.run.block].totals.prefetch(next.at + 8 * line) }
+      coming = outboxes[next.run.block].totals[next.relay]
+      for line in 0..12 { coming.prefetch(next.at + 8 * line) }
     }
 
     prove identical(relayed.run, runs[band.direct.size + i])
-    arrived = outboxes[relayed.run.block].totals[relayed.at..][..relayed.run.size]
+    arrived = outboxes[relayed.run.block].totals[relayed.relay][relayed.at..][..relayed.run.size]
     proof is_in_outbox(graph, k, i, due, shares, outboxes)
     band.bundles.deliver(relayed.run, arrived, edit sums, due)
   }

@@ -3,7 +3,7 @@ import parallel
 import ./band { Band, links_of_bands, links_of_runs }
 import ./bundles { block_size, is_block_of }
 import ./fixed_point { Millionths, Score, Sharer, total_score }
-import ./graph { Graph, Link, many_links, relayed_at }
+import ./graph { Graph, Link, Relay, many_links, relayed_at }
 import ./problem { Problem }
 import ./restart { Favorites, Restart, has_a_favorite }
 import ./rules {
@@ -71,7 +71,8 @@ pub fn Walk.new(graph: Graph, options: Options = Options {}) -> Walk fails Probl
   proof portions_join(portions, graph, rules_for(graph, options).scores_after(0), portions.size)
 
   shares = List<Score>.filled(graph.node_count(), 0)
-  outboxes = graph.relays.map(relay => Outbox { totals: List.filled(relay.size, 0) })
+  outboxes =
+    graph.relays.map(own => Outbox { totals: own.map(relay => List.filled(relay.size, 0)) })
   Walk { graph, sharer, restart, shares, outboxes, portions }
 }
 

@@ -160,6 +160,17 @@ test "runs at their limits agree with the model, whether they're direct or relay
   expect_same_as_model(graph, links, [])
 }
 
+test "a block that has several relays agrees with the model" {
+  set_time_limit(120s)
+  node_count = 2 * block_size
+  block = each(0, 1)
+  targets = List.filled_by(5000, k => (1 - block) * block_size + 13 * k)
+  links = from_block(block, 100_000, targets) + scattered(node_count, 20_000, 5)
+  graph = Graph.new(node_count, links, each(12, 100))
+  expect graph.relays[block].size > 4
+  expect_same_as_model(graph, links, [])
+}
+
 type SeveralBlocks = Int where block_size < it <= 3 * block_size
 
 test "generated graphs of several blocks agree with the model" (

@@ -15,11 +15,12 @@ internal spec fn relayed_at(bands: [Band], place: (Int, Int)) -> Relayed? {
   if bands.get(place.0) is some(band) { band.relayed.get(place.1) } else { none }
 }
 
-// Whether a relay's runs are from its own block, and their totals follow one another in its outbox.
-internal spec fn Relay.is_for(self, block: Int, bands: [Band]) -> Bool {
+// Whether a relay's runs are from its own block, name it, and have totals that follow one another.
+internal spec fn Relay.is_for(self, block: Int, number: Int, bands: [Band]) -> Bool {
   every n, place in @runs {
     relayed_at(bands, place) is some(relayed)
       and relayed.run.block == block
+      and relayed.relay == number
       and relayed.at + relayed.run.size <= @size
       and every m in 0..n {
         relayed_at(bands, @runs[m]) is some(earlier) and earlier.at + earlier.run.size <= relayed.at
@@ -28,15 +29,19 @@ internal spec fn Relay.is_for(self, block: Int, bands: [Band]) -> Bool {
 }
 
 // Whether the relays have just the runs that come before run i of band k.
-spec fn are_planned(relays: [Relay], bands: [Band], k: Int, i: Int) -> Bool {
-  (every block, relay in relays {
-    relay.is_for(block, bands)
-      and every place in relay.runs { place.0 < k or (place.0 == k and place.1 < i) }
+spec fn are_planned(relays: [List<Relay>], bands: [Band], k: Int, i: Int) -> Bool {
+  (every block, own in relays {
+    every number, relay in own {
+      relay.is_for(block, number, bands)
+        and every place in relay.runs { place.0 < k or (place.0 == k and place.1 < i) }
+    }
   })
     and every j, band in bands {
       every n, relayed in band.relayed {
         if j < k or (j == k and n < i) {
-          relays.get(relayed.run.block) is some(relay) and relay.runs.has((j, n))
+          relays.get(relayed.run.block) is some(own)
+            and own.get(relayed.relay) is some(relay)
+            and relay.runs.has((j, n))
         }
       }
     }
@@ -53,6 +58,13 @@ spec fn links_at(bands: [Band], place: (Int, Int)) -> Int {
 spec fn fair_share(cuts: [Cut]) -> Int {
   if cuts.size < 2 { return 0 }
   max(position(cuts[cuts.size - 1]) / (cuts.size - 1) + 1, min_piece_items)
+}
+
+// Whether each relay knows how many links it has, and that's at most `max_links`.
+spec fn are_counted(relays: [List<Relay>], bands: [Band], max_links: Int) -> Bool {
+  every own in relays {
+    every relay in own { relay.links_in(bands) == relay.link_count <= max_links }
+  }
 }
 
 proof fn bands_are_fair(bands: [Band], cuts: [Cut]) {

@@ -82,19 +82,24 @@ proof fn bands_rise(graph: Graph) {
   }
 }
 
-// Whether the outbox has what each bundle of these runs carries.
-spec fn Outbox.has_totals(self, runs: [(Int, Int)], bands: [Band], shares: [Int]) -> Bool {
+// Whether the outbox has the totals of each of these relays.
+spec fn Outbox.has_totals(self, relays: [Relay], bands: [Band], shares: [Int]) -> Bool {
+  @totals.size == relays.size
+    and every number, relay in relays { are_totals_of(@totals[number], relay.runs, bands, shares) }
+}
+
+// Whether these are what each bundle of these runs carries.
+spec fn are_totals_of(totals: [Int], runs: [(Int, Int)], bands: [Band], shares: [Int]) -> Bool {
   every place in runs {
-    relayed_at(bands, place) is some(relayed)
-      and relayed.run.has_totals(@totals, relayed.at, shares)
+    relayed_at(bands, place) is some(relayed) and relayed.run.has_totals(totals, relayed.at, shares)
   }
 }
 
 // Whether the shares are those that are due, and the outboxes have their totals.
 spec fn are_sent(due: [Int], graph: Graph, shares: [Score], outboxes: [Outbox]) -> Bool {
-  shares == due and outboxes.size == graph.relays.size and every block, outbox in outboxes {
-    outbox.has_totals(graph.relays[block].runs, graph.bands, due)
-  }
+  shares == due
+    and outboxes.size == graph.relays.size
+    and every block, outbox in outboxes { outbox.has_totals(graph.relays[block], graph.bands, due) }
 }
 
 // A round that's under way: where it started, and the shares and scores that the rules give it.
@@ -144,9 +149,12 @@ proof fn is_in_outbox(
     i < graph.bands[k].relayed.size
 
   spec relayed = graph.bands[k].relayed[i]
-  claim relayed.run.has_totals(outboxes[relayed.run.block].totals, relayed.at, due)
+  claim outboxes[relayed.run.block].totals.get(relayed.relay) is some(totals)
+    and relayed.run.has_totals(totals, relayed.at, due)
 
-  prove graph.relays.get(relayed.run.block) is some(relay) and relay.runs.has((k, i))
+  prove graph.relays.get(relayed.run.block) is some(own)
+    and own.get(relayed.relay) is some(relay)
+    and relay.runs.has((k, i))
 }
 
 // Band k has all the incoming links of the nodes that end in it, apart from the first node's.
