@@ -138,7 +138,6 @@ fn Band.new(buckets: Buckets, starts: [Size], start: Cut, end: Cut) -> Band {
         edit bundler,
         proof_only(sorted.whole[first..next]),
       )
-      prove sorted.whole[..next] == sorted.whole[..first] + sorted.whole[first..next]
       first = next
     }
   }

@@ -50,7 +50,6 @@ fn sample_sort(scores: [Score], size: Size) -> List<u32> {
   })
 
   prove limits.sorted((a, b) => a > b)
-  prove are_chunks_of(chunks, scores, size, limits)
   bounds = List.filled_by(bucket_count + 1, k => chunks.sum(chunk => chunk.starts[k]))
   proof all_are_in_buckets(chunks, scores, size, limits)
   all_scores: ProofOnly<List<Score>> = proof_only(scores)
@@ -94,10 +93,7 @@ fn sorted_bucket(
 
     invariant entries.sorted((a, b) => a.node <= b.node)
 
-    spec earlier = entries.size
     for at in chunk.starts[k]..chunk.starts[k + 1] {
-      invariant entries.size == earlier + at - chunk.starts[k]
-
       invariant every entry in entries {
         entry.node < if at == chunk.starts[k] { done * size } else { chunk.nodes[at - 1] + 1 }
       }

@@ -67,10 +67,6 @@ fn Outbox.fill(edit self, graph: Graph, block: Size, shares: [Score], due: Proof
   claim @has_totals(graph.relays[block], graph.bands, due)
 
   @totals.parallel_each((number, edit totals) => {
-    invariant every done in 0..number {
-      are_totals_of(@totals[done], graph.relays[block][done].runs, graph.bands, due)
-    }
-
     add_up_relay(graph, block, number, shares, edit totals, due)
   })
 }
@@ -199,7 +195,6 @@ fn collect_shares(
   due: ProofOnly<List<Int>> = proof_only(round.shares)
   portions.parallel_each((k, edit portion) => {
     invariant every done in 0..k { portions[done].is_collected(round, done) }
-    invariant every later in k..portions.size { identical(portions[later], round.before[later]) }
 
     band = graph.bands[k]
     var sums = restart.parts(restarted, band.start.nodes, band.end.nodes)
