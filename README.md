@@ -23,7 +23,7 @@ demo/main.stet is a longer example.
 
 | Call | What it does |
 |-|-|
-| `Graph.new(node_count, links, pieces)` | Prepares a graph, which can be ranked many times. `pieces` is optional, and only affects speed. |
+| `Graph.new(node_count, links, pieces)` | Prepares a graph, which can be ranked many times. `pieces` is optional, and only affects speed and memory. |
 | `rank(graph, options, limits)` | Returns the `scores`, the number of `rounds` and the last `change`, or fails with `NotConverged`. |
 | `best_first(scores)` | Returns the nodes by falling score. In a tie, the lower number comes first. |
 | `Walk.new(graph, options)` | Starts a walk that you run yourself. `step()` runs a round and returns its change, `converge(limits)` runs many, and `scores()` reads the scores at any point, converged or not. |
@@ -41,7 +41,7 @@ Each node takes its score, less the chance of restarting, and sends an equal sha
 Rounding can keep the change from ever reaching 0, so a tiny tolerance may never be met. The change settled below 4,000 on two graphs of 64 million links, but a node with millions of outgoing links can hold it at several units for each of them. With no chance of restarting, a walk may swing forever.
 
 ## Speed
-The nodes and their incoming links form one list, which merge-path partitioning cuts into equal pieces, through the middle of a giant node if need be. A piece is cut again wherever a block of 65,536 nodes starts. Threads take those parts, and a cut node's sums are added afterward. Links are stored in bundles of up to eight that go from one block to one target. Where a part has only a few links from a block, that block adds them up and relays the totals, so shares are read from the cache. Set `STET_CORES` to limit the threads. Large graphs get at least 64 pieces, so ask for more if you have more than about 16 cores. Inside a server's request, Stet runs parallel loops on one thread.
+The nodes and their incoming links form one list, which merge-path partitioning cuts into equal pieces, through the middle of a giant node if need be. A piece is cut again wherever a block of 65,536 nodes starts. Threads take those parts, and a cut node's sums are added afterward. Links are stored in bundles of up to eight that go from one block to one target. Where a part has only a few links from a block, that block adds them up and relays the totals, so shares are read from the cache. Threads divide that work too, a piece's worth at a time. Set `STET_CORES` to limit the threads. Large graphs get at least 64 pieces, so ask for more if you have more than about 16 cores. Inside a server's request, Stet runs parallel loops on one thread.
 
 These times are from a noisy virtual machine with four 2 GHz cores.
 
@@ -53,7 +53,7 @@ Each graph has 4 million nodes and 64 million links. The whole job prepares it, 
 | Power law, in no order | 0.7 s | 38 ms | 2.1 s | 725 MB |
 | Twelve giants, in no order | 0.55 s | 31 ms | 1.7 s | 710 MB |
 
-The peak includes the caller's list of links, which is 512 MB and is freed once the graph is prepared. A graph takes 2 bytes a link, 2 a bundle and 1 a node. A walk takes 16 more for each node, and 8 for each relayed bundle. To time your own machine, build the benchmark with `stet build src/bench/main.stet -o tmp/bench`, and run `tmp/bench crawl 4000000 64000000`.
+The peak includes the caller's list of links, which is 512 MB and is freed once the graph is prepared. A graph takes 2 bytes a link, 2 a bundle and 1 a node, and about 100 for each block that each part has links from. That last cost only shows with hundreds of millions of nodes or far too many pieces: a million pieces took a graph of this size to 7 GB. A walk takes 16 more for each node, and 8 for each relayed bundle. To time your own machine, build the benchmark with `stet build src/bench/main.stet -o tmp/bench`, and run `tmp/bench crawl 4000000 64000000`.
 
 ## How sure it is
 rules.stet says what "A round" does in a page of plain definitions, with no pieces, blocks or threads. The tuned code is proved against those, from the caller's list of links to the scores that come back. So to check the proofs, read that file, `exact_share` in fixed_point.stet, and the claims on the public calls.
@@ -64,12 +64,14 @@ rules.stet says what "A round" does in a page of plain definitions, with no piec
 - The change that `step` returns is the sum of how far the scores moved. `rank` and `converge` stop at the first round whose change is within the tolerance, and give up only if none of their `max_rounds` rounds was.
 - The same nodes and links get the same ranking, or none both times, whatever the order of the links and the number of pieces (proved.stet).
 - Every node and link is in exactly one piece, and the pieces are equal to within one item. A graph gets as many pieces as were asked for, unless it has fewer items than that.
+- A round's links are divided into jobs that are no larger than a piece, to within one link, even if a few nodes send or receive them all. If pieces are tiny, a job may have up to 16,384 links.
 - `best_first` returns each node once, by falling score and then by rising number, at any size.
 - A graph is refused exactly when it has no nodes, has 2^32 or more, or has a link that names no node. A list of favorites is refused exactly when it's empty or has a number that isn't below the graph's `node_count()`.
 
 **Where the proofs stop**
 - They cover the calls that return. They don't say that a call never panics, or how much time or memory it takes. Indexes and sums that aren't proved safe are checked as they run, so a bug there would be a panic, and not a wrong score.
 - They take a parallel loop to give what its passes would give in order. That's Stet's guarantee, and it's why the number of threads can't matter.
+- They limit a job's size, but don't say that the jobs run side by side. That's only been timed by hand.
 - They don't say that a walk will converge, or how near a converged one is to the exact answer.
 
 **Only tested**

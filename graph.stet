@@ -65,7 +65,7 @@ pub type Graph {
 internal data Relay { runs: List<(Int, Int)> = [], size: Size = 0, link_count: Size = 0 }
 
 // Prepares a graph of the nodes `0..node_count`, which can then be ranked any number of times. The
-// number of pieces only affects speed, and is chosen from the graph's size if it's left out.
+// number of pieces can't affect the scores, and is chosen from the graph's size if it's left out.
 pub fn Graph.new(node_count: Int, take links: List<Link>, pieces: PieceCount? = none) -> Graph
     fails Problem {
   claim succeeds
