@@ -38,7 +38,7 @@ demo/main.stet is a longer example.
 ## A round
 Each node takes its score, less the chance of restarting, and sends an equal share of that along each of its links, rounded down. Everything that wasn't sent, including all that dead ends had, is divided equally among the favorites. The units that are left over go one each to the favorites with the lowest numbers. A round's *total change* is the sum of how far each score moved.
 
-Rounding can keep the change from ever reaching 0, so a tiny tolerance may never be met. The change settled below 4,000 on two graphs of 64 million links, but a node with millions of outgoing links can hold it at several units for each of them. With no chance of restarting, a walk may swing forever.
+Rounding can keep the change from ever reaching 0, and then more rounds don't help. It settled below 4,000 on two generated graphs of 64 million links. But where pages link to a hub and back, even in small sites, it can stay at several units for every link, and higher if restarts are rare. So a large graph may never meet the default tolerance: 320,000 sites of 100 pages don't, with a 5% chance of restarting. Give such a graph a tolerance above the `change` in its `NotConverged`. With no chance of restarting, a walk may swing forever.
 
 ## Speed
 The nodes and their incoming links form one list, which merge-path partitioning cuts into equal pieces, through the middle of a giant node if need be. A piece is cut again wherever a block of 65,536 nodes starts. Threads take those parts, and a cut node's sums are added afterward. Links are stored in bundles of up to eight that go from one block to one target. Where a part has only a few links from a block, that block adds them up and relays the totals, so shares are read from the cache. Threads divide that work too, a piece's worth at a time. Set `STET_CORES` to limit the threads. Large graphs get at least 64 pieces, so ask for more if you have more than about 16 cores. Inside a server's request, Stet runs parallel loops on one thread.

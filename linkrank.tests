@@ -39,6 +39,25 @@ test "a change that's only from rounding still has to be within the tolerance" {
   expect rank(graph, limits: Limits { tolerance: 12 }).change == 12
 }
 
+// Each site's first page links to its other pages, which link back.
+fn alike_sites(count: Int, pages: Int) -> Graph {
+  one = star(pages, 0).map(link => (Int(link.from), Int(link.to)))
+  sites = List.filled_by(count, k => one.map(((from, to)) => (k * pages + from, k * pages + to)))
+  Graph.new(count * pages, links_of(sites.flatten()))
+}
+
+test "rounding can hold the change at several units a link, with no giant node" {
+  graph = alike_sites(30, 17)
+  var walk = Walk.new(graph)
+  limits = Limits { tolerance: graph.link_count() }
+  expect walk.converge(limits) fails NotConverged { .. }
+}
+
+test "nodes that are alike can differ by many units" {
+  scores = rank(alike_sites(30, 17)).scores
+  expect scores[0] - scores[29 * 17] > 17
+}
+
 test "a walk whose rounds ran out can carry on" {
   graph = Graph.new(5, star(5, 0))
   ranking = rank(graph)
