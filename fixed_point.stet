@@ -10,6 +10,9 @@ pub const million = 1_000_000
 pub type Score = Int where 0 <= it <= total_score
 pub type Millionths = Int where 0 <= it <= million
 
+// How much a link or a favorite counts for, compared with the others.
+pub type Weight = u32 where it <= million
+
 // What a node should pass along each of its links. A dead end passes on nothing.
 pub spec fn exact_share(score: Int, restart_chance: Int, link_count: Int) -> Int {
   if link_count == 0 { 0 } else { score * (million - restart_chance) / million / link_count }
@@ -87,6 +90,19 @@ proof fn high_word_is_exact(score: Score, fraction: u64, top: Int, bottom: Int) 
   prove score * top * (1 << 64) <= score * (fraction + 1) * bottom
   prove score * (fraction + 1) * bottom < (high + 1) * (1 << 64) * bottom
   prove high * bottom <= score * top < (high + 1) * bottom
+}
+
+// What a favorite should get of an amount, before any units that are left over.
+pub spec fn exact_part(amount: Int, weight: Int, total_weight: Int) -> Int {
+  if total_weight <= 0 { 0 } else { amount * weight / total_weight }
+}
+
+pub fn weighted_part(amount: Score, weight: Int, total_weight: Int) -> Score {
+  require 0 < weight <= total_weight
+
+  claim result == exact_part(amount, weight, total_weight)
+
+  Score(Int(i128(amount) * weight / total_weight))
 }
 
 // An amount that's divided among `count` takers. The first `extra` of them get one unit more.

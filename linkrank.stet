@@ -20,11 +20,13 @@ pub const total_score = fixed_point.total_score
 
 pub type Score = fixed_point.Score
 pub type Millionths = fixed_point.Millionths
+pub type Weight = fixed_point.Weight
 pub type Node = graphs.Node
 pub type Link = graphs.Link
 pub type Graph = graphs.Graph
 pub type Problem = problem.Problem
 pub type Favorites = restart.Favorites
+pub type WeightedFavorite = restart.WeightedFavorite
 pub type Options = walks.Options
 pub type Walk = walks.Walk
 pub type Limits = walks.Limits
@@ -61,6 +63,36 @@ pub fn rank(graph: Graph, options: Options = Options {}, limits: Limits = Limits
   claim (fails Problem) == options.favorites.are_refused(graph.node_count())
 
   var walk = Walk.new(graph, options)
+  change = walk.converge(limits)
+  Ranking { scores: walk.scores(), rounds: walk.rounds, change }
+}
+
+// The same, for favorites that have weights.
+pub fn rank_favoring(
+  graph: Graph,
+  favorites: [WeightedFavorite],
+  restart_chance: Millionths = walks.usual_restart_chance,
+  limits: Limits = Limits {},
+) -> Ranking fails Problem | NotConverged {
+  spec rules = walks.rules_favoring(graph, favorites, restart_chance)
+  claim if succeeds {
+    result.scores.size == graph.node_count() and result.scores.sum() == total_score
+  }
+
+  claim if succeeds {
+    result.scores == rules.scores_after(result.rounds)
+      and result.change == rules.change_in(result.rounds) <= limits.tolerance
+      and 1 <= result.rounds <= limits.max_rounds
+      and every round in 1..result.rounds { rules.change_in(round) > limits.tolerance }
+  }
+
+  claim if fails NotConverged(_) {
+    every round in 1..=limits.max_rounds { rules.change_in(round) > limits.tolerance }
+  }
+
+  claim (fails Problem) == restart.are_refused(favorites, graph.node_count())
+
+  var walk = Walk.favoring(graph, favorites, restart_chance)
   change = walk.converge(limits)
   Ranking { scores: walk.scores(), rounds: walk.rounds, change }
 }

@@ -1,6 +1,6 @@
 import random
 import ./model { Model, total_change }
-import ./samples { Sample, links_of, star }
+import ./samples { Sample, favorites_of, links_of, star }
 
 // The example in Wikipedia's article on PageRank, whose nodes A to K are 0 to 10 here.
 test "the scores match a published example" {
@@ -67,6 +67,19 @@ test "a walk whose rounds ran out can carry on" {
   expect walk.scores() == ranking.scores
 }
 
+test "favorites of equal weight rank as plain ones do" {
+  graph = Graph.new(7, star(7, 0))
+  weight = each(1, 7, 1_000_000)
+  favorites = favorites_of([(5, weight), (0, weight), (2, weight)])
+  expect rank_favoring(graph, favorites) == rank(graph, Options { favorites: :only([0, 2, 5]) })
+  expect rank_favoring(graph, favorites, limits: Limits { max_rounds: 2 }) fails NotConverged { .. }
+}
+
+test "a weight is from 0 to a million" {
+  expect Weight.of(0) == 0 and Weight.of(1_000_000) == 1_000_000
+  expect Weight.of(each(-1, 1_000_001, 1 << 32)) is none
+}
+
 type ToleranceBits = Int where 0 <= it <= 61
 
 test "it stops at the model's first round that's within the tolerance" (
@@ -75,8 +88,8 @@ test "it stops at the model's first round that's within the tolerance" (
   bits: ToleranceBits,
 ) {
   limits = Limits { tolerance: (1 << bits) - 1, max_rounds: 12 }
-  is_favorite = List.filled(sample.node_count, true)
-  model = Model { links: sample.links(), is_favorite, restart_chance }
+  favorite_weights = List.filled(sample.node_count, 1)
+  model = Model { links: sample.links(), favorite_weights, restart_chance }
   graph = Graph.new(sample.node_count, sample.links(), 3)
   var scores = model.first_scores()
   for round in 1..=limits.max_rounds {

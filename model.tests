@@ -3,10 +3,10 @@ import ./graph { Link }
 
 const whole = 1_000_000_000_000_000_000
 
-pub data Model { links: List<Link>, is_favorite: List<Bool>, restart_chance: Int }
+pub data Model { links: List<Link>, favorite_weights: List<Int>, restart_chance: Int }
 
 pub fn Model.first_scores(self) -> List<Int> {
-  var scores = List.filled(@is_favorite.size, 0)
+  var scores = List.filled(@favorite_weights.size, 0)
   @restart(whole, edit scores)
   scores
 }
@@ -28,13 +28,17 @@ pub fn Model.next_scores(self, scores: [Int]) -> List<Int> {
 }
 
 fn Model.restart(self, amount: Int, edit scores: [Int]) {
-  count = @is_favorite.count(is_favorite => is_favorite)
-  var left_over = amount % count
-  for node, edit score in scores {
-    if not @is_favorite[node] { continue }
-    score += amount / count
-    if left_over > 0 {
-      score += 1
+  total_weight = @favorite_weights.sum()
+  var left_over = amount
+  for node, weight in @favorite_weights {
+    part = Int(i128(amount) * weight / total_weight)
+    scores[node] += part
+    left_over -= part
+  }
+
+  for node, weight in @favorite_weights {
+    if weight > 0 and left_over > 0 {
+      scores[node] += 1
       left_over -= 1
     }
   }

@@ -28,7 +28,7 @@ fn ranking_of(graph: Graph, options: Options, limits: Limits) -> Ranking? {
 }
 
 proof fn same_round(a: Rules, b: Rules, round: Int) {
-  require a.is_favorite == b.is_favorite, a.restart_chance == b.restart_chance
+  require a.favorite_weights == b.favorite_weights, a.restart_chance == b.restart_chance
 
   claim if is_permutation(a.links, b.links) {
     a.scores_after(round) == b.scores_after(round) and a.change_in(round) == b.change_in(round)

@@ -1,8 +1,9 @@
 // The nodes that a walk restarts at.
-import ./fixed_point { Score, Split }
+import parallel
+import ./fixed_point { Score, Split, Weight, exact_part, weighted_part }
 import ./graph { Node }
 import ./problem { Problem }
-import ./rules { favorites_before, restart_part }
+import ./rules { favorites_before, left_over, restart_part }
 
 part proofs/restart
 
@@ -13,9 +14,9 @@ internal spec fn Favorites.are_refused(self, node_count: Int) -> Bool {
   self is :only(nodes) and (nodes.is_empty() or nodes.any(node => node >= node_count))
 }
 
-// Whether each of the nodes is one of these.
-internal spec fn Favorites.flags(self, node_count: Int) -> [Bool] {
-  range_list(0, node_count).map(node => @has(node))
+// What each node weighs: 1 if it's one of these, and otherwise 0.
+internal spec fn Favorites.weights(self, node_count: Int) -> [Int] {
+  range_list(0, node_count).map(node => Int(@has(node)))
 }
 
 spec fn Favorites.has(self, node: Int) -> Bool {
@@ -25,43 +26,127 @@ spec fn Favorites.has(self, node: Int) -> Bool {
   }
 }
 
-// Favorites that have been checked. A list is in order, and has no repeats.
-pub type Restart { favorites: Favorites, count: Size where it > 0, pub readonly node_count: Size }
+// A node that's listed more than once has its weights added.
+pub data WeightedFavorite { node: Node, weight: Weight }
+
+internal spec fn are_refused(favorites: [WeightedFavorite], node_count: Int) -> Bool {
+  favorites.all(favorite => favorite.weight == 0)
+    or favorites.any(favorite => favorite.node >= node_count)
+}
+
+// What each node weighs in all.
+internal spec fn weights_of(favorites: [WeightedFavorite], node_count: Int) -> [Int] {
+  range_list(0, node_count).map(node => weight_of(favorites, node))
+}
+
+spec fn weight_of(favorites: [WeightedFavorite], node: Int) -> Int {
+  favorites.sum(favorite => if favorite.node == node { Int(favorite.weight) } else { 0 })
+}
+
+// Favorites that have been checked. A list is in order, and has no repeats and none of weight 0.
+pub type Restart {
+  favorites: Favorites,
+  count: Size where it > 0,
+
+  // The weight of each node in the list. This is empty if the caller gave none.
+  weights: List<Int> = [],
+  total_weight: Int,
+  pub readonly node_count: Size,
+  pub readonly node_weights: ProofOnly<List<Int>>,
+}
   claim match @favorites {
-    :everyone => @count == @node_count
+    :everyone => @count == @node_count and @weights.is_empty()
     :only(nodes) => {
       @count == nodes.size
         and nodes.sorted((a, b) => a <= b)
         and nodes.all(node => node < @node_count)
     }
   }
-
-pub spec fn Restart.flags(self) -> [Bool] { @favorites.flags(@node_count) }
+  claim @node_weights.size == @node_count
 
 pub fn Restart.new(node_count: Size, favorites: Favorites) -> Restart fails Problem {
   claim if succeeds { result.node_count == node_count }
-  claim if succeeds { result.flags() == favorites.flags(node_count) }
+  claim if succeeds { result.node_weights == favorites.weights(node_count) }
 
-  :only(nodes) = favorites
-    else return Restart { favorites: :everyone, count: node_count, node_count }
+  node_weights: ProofOnly<List<Int>> = proof_only(favorites.weights(node_count))
+  :only(nodes) = favorites else {
+    count = node_count
+    return Restart { favorites: :everyone, count, total_weight: count, node_count, node_weights }
+  }
+
   if nodes.is_empty() { fail :no_favorites }
   if nodes.first_where(node => node >= node_count) is some(node) { fail :bad_favorite(node) }
 
   var in_order = nodes.sorted()
   in_order.dedup()
   prove every node in 0..node_count { Favorites.only(in_order).has(node) == favorites.has(node) }
-  Restart { count: in_order.size, favorites: :only(in_order), node_count }
+  count = in_order.size
+  Restart { favorites: :only(in_order), count, total_weight: count, node_count, node_weights }
 }
 
-// Returns what each of the nodes `start..end` gets of `amount`, and then a spare 0.
-pub fn Restart.parts(self, amount: Score, start: Size, end: Size) -> List<Int> {
+pub fn Restart.weighted(node_count: Size, favorites: [WeightedFavorite]) -> Restart fails Problem {
+  claim fails == are_refused(favorites, node_count)
+  claim if succeeds { result.node_count == node_count }
+  claim if succeeds { result.node_weights == weights_of(favorites, node_count) }
+
+  var by_node = List.filled(node_count, 0)
+  for favorite in favorites {
+    if favorite.node >= node_count { fail :bad_favorite(favorite.node) }
+    by_node[favorite.node] += favorite.weight
+  }
+
+  var nodes = List<Node>(), weights = List<Int>()
+  for node, weight in by_node {
+    if weight == 0 { continue }
+    nodes.push(u32(node))
+    weights.push(weight)
+  }
+
+  if nodes.is_empty() { fail :no_favorites }
+  Restart {
+    count: nodes.size,
+    favorites: :only(nodes),
+    total_weight: weights.sum(),
+    weights,
+    node_count,
+    node_weights: proof_only(by_node),
+  }
+}
+
+// An amount for the favorites, and how many units are left over when their parts are rounded down.
+pub data Payout { amount: Score, left_over: Int }
+
+// Fewer weights than this aren't worth handing to another thread.
+const weights_at_once = 1 << 14
+
+pub fn Restart.payout(self, amount: Score) -> Payout {
+  claim result.amount == amount and result.left_over == left_over(@node_weights, amount)
+
+  if @weights.is_empty() { return Payout { amount, left_over: amount % @count } }
+  paid = parallel.filled_by(@weights.size.ceil_div(weights_at_once), k => {
+    @weights.chunk_up_to(k, weights_at_once)
+      .sum(weight => Int(weighted_part(amount, weight, @total_weight)))
+  })
+
+  Payout { amount, left_over: amount - paid.sum() }
+}
+
+// Returns what each of the nodes `start..end` gets of a payout, and then a spare 0.
+pub fn Restart.parts(self, payout: Payout, start: Size, end: Size) -> List<Int> {
   require start <= end <= @node_count
+  proved require payout.left_over == left_over(@node_weights, payout.amount)
 
   claim result.size == end - start + 1 and result[end - start] == 0
-  claim every i in 0..end - start { result[i] == restart_part(@flags(), amount, start + i) }
+  claim every i in 0..end - start {
+    result[i] == restart_part(@node_weights, payout.amount, start + i)
+  }
 
+  amount = payout.amount
   proof places_count_favorites(self)
-  prove every node in start..end { @part(amount, node) == restart_part(@flags(), amount, node) }
+  prove every node in start..end {
+    @part(amount, node) == restart_part(@node_weights, amount, node)
+  }
+
   split = Split.new(amount, @count)
   match @favorites {
     :everyone => {
@@ -85,7 +170,11 @@ pub fn Restart.parts(self, amount: Score, start: Size, end: Size) -> List<Int> {
             }
         }
 
-        parts[Int(nodes[place]) - start] = split.part(place)
+        parts[Int(nodes[place]) - start] = if @weights.is_empty() {
+          split.part(place)
+        } else {
+          weighted_part(amount, @weights[place], @total_weight) + Int(place < payout.left_over)
+        }
       }
 
       parts

@@ -176,7 +176,7 @@ fn set_shares(
 fn collect_shares(
   graph: Graph,
   restart: Restart,
-  restarted: Score,
+  restarted: Payout,
   shares: [Score],
   outboxes: [Outbox],
   edit portions: [Portion],
@@ -187,8 +187,11 @@ fn collect_shares(
     and are_sent(round.shares, graph, shares, outboxes)
   proved require round.after.size == graph.node_count() and every node, score in round.after {
     score
-      == inflow(graph.links, round.shares, node) + restart_part(restart.flags(), restarted, node)
+      == inflow(graph.links, round.shares, node)
+        + restart_part(restart.node_weights, restarted.amount, node)
   }
+
+  proved require restarted.left_over == left_over(restart.node_weights, restarted.amount)
 
   claim every k, portion in portions { portion.is_collected(round, k) }
 
@@ -251,13 +254,16 @@ inline fn add_inflows(
   }
 }
 
-fn Portion.new(band: Band, restart: Restart) -> Portion {
+fn Portion.new(band: Band, restart: Restart, whole: Payout) -> Portion {
+  proved require whole.amount == total_score
+    and whole.left_over == left_over(restart.node_weights, total_score)
+
   claim result.scores.size == band.end.nodes - band.start.nodes
   claim every i, score in result.scores {
-    score == restart_part(restart.flags(), total_score, band.start.nodes + i)
+    score == restart_part(restart.node_weights, total_score, band.start.nodes + i)
   }
 
-  parts = restart.parts(total_score, band.start.nodes, band.end.nodes)
+  parts = restart.parts(whole, band.start.nodes, band.end.nodes)
   Portion { scores: parts[..parts.size - 1].map(part => Score(part)) }
 }
 

@@ -1,30 +1,32 @@
 // The random walk, as plainly as it can be said. None of this is compiled. A Walk is proved to give
 // these scores, and they make no mention of pieces, blocks or threads.
-import ./fixed_point { exact_share, total_score }
+import ./fixed_point { exact_part, exact_share, total_score }
 import ./graph { Link }
 
 part proofs/rules
 
-// All that a walk's scores depend on. There's an item in `is_favorite` for each node.
-pub spec data Rules { links: List<Link>, is_favorite: List<Bool>, restart_chance: Int }
+// All that a walk's scores depend on. Each node has an item in `favorite_weights`, which is 0
+// unless it's a favorite.
+pub spec data Rules { links: List<Link>, favorite_weights: List<Int>, restart_chance: Int }
 
 pub spec fn Rules.scores_after(self, rounds: Int) -> [Int] {
-  claim result.size == @is_favorite.size
+  claim result.size == @favorite_weights.size
 
   if rounds > 0 { return @next_scores(@scores_after(rounds - 1)) }
-  range_list(0, @is_favorite.size).map(node => restart_part(@is_favorite, total_score, node))
+  range_list(0, @favorite_weights.size)
+    .map(node => restart_part(@favorite_weights, total_score, node))
 }
 
 // A node gets the shares that its incoming links carry, and its part of all that wasn't sent.
 pub spec fn Rules.next_scores(self, scores: [Int]) -> [Int] {
   opaque
 
-  claim result.size == @is_favorite.size
+  claim result.size == @favorite_weights.size
 
   shares = shares_of(@links, @restart_chance, scores)
   restarted = total_score - flow(@links, shares)
-  range_list(0, @is_favorite.size)
-    .map(node => inflow(@links, shares, node) + restart_part(@is_favorite, restarted, node))
+  range_list(0, @favorite_weights.size)
+    .map(node => inflow(@links, shares, node) + restart_part(@favorite_weights, restarted, node))
 }
 
 // What each node sends along each of its links.
@@ -49,15 +51,20 @@ pub spec fn inflow(links: [Link], shares: [Int], node: Int) -> Int {
   links.sum(link => if link.to == node { shares.get(link.from) else 0 } else { 0 })
 }
 
-// The favorites divide an amount equally, and the lowest get the units that are left over.
-pub spec fn restart_part(is_favorite: [Bool], amount: Int, node: Int) -> Int {
-  count = favorites_before(is_favorite, is_favorite.size)
-  if count == 0 or is_favorite.get(node) != true { return 0 }
-  amount / count + Int(favorites_before(is_favorite, node) < amount % count)
+// The favorites divide an amount by their weights, and the lowest get the units that are left over.
+pub spec fn restart_part(weights: [Int], amount: Int, node: Int) -> Int {
+  weight = weights.get(node) else 0
+  if weight <= 0 { return 0 }
+  exact_part(amount, weight, weights.sum())
+    + Int(favorites_before(weights, node) < left_over(weights, amount))
 }
 
-pub spec fn favorites_before(is_favorite: [Bool], node: Int) -> Int {
-  range_list(0, node).count(earlier => is_favorite.get(earlier) == true)
+pub spec fn left_over(weights: [Int], amount: Int) -> Int {
+  amount - weights.sum(weight => exact_part(amount, weight, weights.sum()))
+}
+
+pub spec fn favorites_before(weights: [Int], node: Int) -> Int {
+  range_list(0, node).count(earlier => (weights.get(earlier) else 0) > 0)
 }
 
 // A round's total change. The first round is number 1.
@@ -76,9 +83,10 @@ pub spec fn move_of(node: Int, before: [Int], after: [Int]) -> Int {
 
 // Whether there's a favorite, and every link is between two nodes.
 pub spec fn Rules.are_valid(self) -> Bool {
-  favorites_before(@is_favorite, @is_favorite.size) > 0
+  @favorite_weights.sum() > 0
+    and (every weight in @favorite_weights { weight >= 0 })
     and 0 <= @restart_chance <= fixed_point.million
-    and every link in @links { max(link.from, link.to) < @is_favorite.size }
+    and every link in @links { max(link.from, link.to) < @favorite_weights.size }
 }
 
 // No importance is ever lost or made up.
@@ -89,7 +97,7 @@ pub proof fn total_is_kept(rules: Rules, rounds: Int) {
   claim every score in rules.scores_after(rounds) { score >= 0 }
 
   if rounds <= 0 {
-    parts_add_up(rules.is_favorite, total_score, rules.is_favorite.size)
+    parts_add_up(rules.favorite_weights, total_score, rules.favorite_weights.size)
   } else {
     total_is_kept(rules, rounds - 1)
     round_keeps_total(rules, rules.scores_after(rounds - 1))
@@ -99,7 +107,7 @@ pub proof fn total_is_kept(rules: Rules, rounds: Int) {
 // The scores don't depend on the order that the links are listed in.
 pub proof fn link_order_is_ignored(a: Rules, b: Rules, rounds: Int) {
   require is_permutation(a.links, b.links)
-  require a.is_favorite == b.is_favorite, a.restart_chance == b.restart_chance
+  require a.favorite_weights == b.favorite_weights, a.restart_chance == b.restart_chance
 
   claim a.scores_after(rounds) == b.scores_after(rounds)
 

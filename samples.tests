@@ -1,10 +1,17 @@
 // Graphs for the tests.
 import random
 import ./bundles { block_size }
+import ./fixed_point { Weight }
 import ./graph { Link }
+import ./restart { WeightedFavorite }
 
 pub fn links_of(pairs: [(Int, Int)]) -> List<Link> {
   pairs.map(((from, to)) => Link { from: u32(from), to: u32(to) })
+}
+
+// Each pair is a node and its weight.
+pub fn favorites_of(pairs: [(Int, Int)]) -> List<WeightedFavorite> {
+  pairs.map(((node, weight)) => WeightedFavorite { node: u32(node), weight: Weight(u32(weight)) })
 }
 
 // Every other node links to the hub, which links back to each.

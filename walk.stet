@@ -5,15 +5,22 @@ import ./bundles { block_size, is_block_of }
 import ./fixed_point { Millionths, Score, Sharer, total_score }
 import ./graph { Graph, Link, Relay, many_links, relayed_at }
 import ./problem { Problem }
-import ./restart { Favorites, Restart, has_a_favorite }
+import ./restart {
+  Favorites, Payout, Restart, WeightedFavorite, are_refused, has_a_favorite, weights_of,
+}
 import ./rules {
-  Rules, all_is_sent, distance, flow, inflow, move_of, out_degree, restart_part, sent_by, shares_of,
-  total_is_kept,
+  Rules, all_is_sent, distance, flow, inflow, left_over, move_of, out_degree, restart_part, sent_by,
+  shares_of, total_is_kept,
 }
 
 part round, proofs/walk
 
-pub data Options { restart_chance: Millionths = 150_000, favorites: Favorites = :everyone }
+pub const usual_restart_chance = 150_000
+
+pub data Options {
+  restart_chance: Millionths = usual_restart_chance,
+  favorites: Favorites = :everyone,
+}
 
 // When to stop. The tolerance is in the scores' own units, and is a billionth of their total unless
 // it's given.
@@ -52,8 +59,20 @@ pub type Walk {
 internal spec fn rules_for(graph: Graph, options: Options) -> Rules {
   Rules {
     links: graph.links,
-    is_favorite: options.favorites.flags(graph.node_count()),
+    favorite_weights: options.favorites.weights(graph.node_count()),
     restart_chance: options.restart_chance,
+  }
+}
+
+internal spec fn rules_favoring(
+  graph: Graph,
+  favorites: [WeightedFavorite],
+  restart_chance: Int,
+) -> Rules {
+  Rules {
+    links: graph.links,
+    favorite_weights: weights_of(favorites, graph.node_count()),
+    restart_chance,
   }
 }
 
@@ -65,10 +84,40 @@ pub fn Walk.new(graph: Graph, options: Options = Options {}) -> Walk fails Probl
   claim if succeeds { result.rounds == 0 and identical(result.graph, graph) }
   claim if succeeds { identical(result.rules(), rules_for(graph, options)) }
 
-  restart = Restart.new(graph.node_count(), options.favorites)
-  portions = parallel.map(graph.bands, band => Portion.new(band, restart))
-  sharer = Sharer.new(options.restart_chance)
-  proof portions_join(portions, graph, rules_for(graph, options).scores_after(0), portions.size)
+  Walk.start(graph, Restart.new(graph.node_count(), options.favorites), options.restart_chance)
+}
+
+// The same, for favorites that have weights. They aren't a case of Favorites or a field of Options,
+// since a new one would break any caller that matches on those.
+pub fn Walk.favoring(
+  graph: Graph,
+  favorites: [WeightedFavorite],
+  restart_chance: Millionths = usual_restart_chance,
+) -> Walk fails Problem {
+  claim fails == are_refused(favorites, graph.node_count())
+  claim if succeeds { result.rounds == 0 and identical(result.graph, graph) }
+  claim if succeeds {
+    identical(result.rules(), rules_favoring(graph, favorites, restart_chance))
+  }
+
+  Walk.start(graph, Restart.weighted(graph.node_count(), favorites), restart_chance)
+}
+
+fn Walk.start(graph: Graph, take restart: Restart, restart_chance: Millionths) -> Walk {
+  proved require restart.node_count == graph.node_count()
+
+  spec rules = Rules {
+    links: graph.links,
+    favorite_weights: (old restart).node_weights,
+    restart_chance,
+  }
+
+  claim result.rounds == 0 and identical(result.graph, graph) and identical(result.rules(), rules)
+
+  whole = restart.payout(total_score)
+  portions = parallel.map(graph.bands, band => Portion.new(band, restart, whole))
+  sharer = Sharer.new(restart_chance)
+  proof portions_join(portions, graph, rules.scores_after(0), portions.size)
 
   shares = List<Score>.filled(graph.node_count(), 0)
   outboxes =
@@ -109,7 +158,8 @@ pub fn Walk.step(edit self) -> Int {
 
   // Whatever isn't sent restarts. That one subtraction covers the chance of restarting, dead ends
   // and rounding, so that none of them can lose a unit.
-  restarted = total_score - @send_shares()
+  sent = @send_shares()
+  restarted = @restart.payout(total_score - sent)
   collect_shares(@graph, @restart, restarted, @shares, @outboxes, edit @portions, proof_only(round))
   tally = settle_first_nodes(edit @portions, proof_only(round))
   proof portions_join(@portions, @graph, round.after, @portions.size)

@@ -1,9 +1,10 @@
 import random
 import ./band { min_direct_links }
 import ./bundles { max_run_links }
+import ./fixed_point { Weight }
 import ./graph { Link }
 import ./model { Model, total_change }
-import ./samples { Sample, edge_nodes, from_block, links_of, scattered, star }
+import ./samples { Sample, edge_nodes, favorites_of, from_block, links_of, scattered, star }
 
 fn scores_of(walk: Walk) -> List<Int> { walk.scores().map(score => Int(score)) }
 
@@ -22,13 +23,20 @@ fn expect_same_as_model(
   restart_chance: Millionths = 150_000,
   rounds: Int = 3,
 ) {
-  var is_favorite = List.filled(graph.node_count(), favorites.is_empty())
-  for node in favorites { is_favorite[node] = true }
-  model = Model { links, is_favorite, restart_chance }
+  var favorite_weights = List.filled(graph.node_count(), Int(favorites.is_empty()))
+  for node in favorites { favorite_weights[node] = 1 }
 
   var options = Options { restart_chance }
   if not favorites.is_empty() { options.favorites = :only(favorites.map(node => u32(node))) }
-  var walk = Walk.new(graph, options), scores = model.first_scores()
+  expect_rounds_of(
+    Model { links, favorite_weights, restart_chance },
+    Walk.new(graph, options),
+    rounds,
+  )
+}
+
+fn expect_rounds_of(model: Model, take walk: Walk, rounds: Int = 3) {
+  var scores = model.first_scores()
   expect scores_of(walk) == scores
 
   for round in 1..=rounds {
@@ -184,4 +192,52 @@ test "generated graphs of several blocks agree with the model" (
   links = scattered(node_count, 20_000, seed) + from_block(0, 40_000, [node_count - 1])
   favorites = picks.map(pick => Int(pick) % node_count)
   expect_same_as_model(Graph.new(node_count, links, pieces), links, favorites, restart_chance)
+}
+
+test "weighted favorites divide the score at the start, and in a round" {
+  graph = Graph.new(4, [])
+  var walk = Walk.favoring(graph, favorites_of([(3, 2), (0, 0), (1, 1), (2, 2), (3, 2)]))
+  expected = [0, 142_857_142_857_142_858, 285_714_285_714_285_714, 571_428_571_428_571_428]
+  expect scores_of(walk) == expected
+  expect walk.step() == 0
+  expect scores_of(walk) == expected
+}
+
+test "weighted favorites have to be nodes, and one has to weigh something" {
+  graph = Graph.new(3, [])
+  expect Walk.favoring(graph, []) fails :no_favorites
+  expect Walk.favoring(graph, favorites_of([(0, 0), (1, 0)])) fails :no_favorites
+  expect Walk.favoring(graph, favorites_of([(0, 4), (3, 0)])) fails :bad_favorite(3)
+  expect Walk.favoring(graph, favorites_of([(3, 0)])) fails :bad_favorite(3)
+}
+
+test "every round with weighted favorites agrees with the model" (
+  sample: Sample,
+  picks: List<(u8, Weight)>,
+  restart_chance: Millionths,
+  pieces: SomePieces,
+) {
+  favorites =
+    favorites_of(picks.map(((pick, weight)) => (Int(pick) % sample.node_count, Int(weight))))
+  graph = Graph.new(sample.node_count, sample.links(), pieces)
+  if favorites.all(favorite => favorite.weight == 0) {
+    expect Walk.favoring(graph, favorites, restart_chance) fails :no_favorites
+    return
+  }
+
+  var favorite_weights = List.filled(sample.node_count, 0)
+  for favorite in favorites { favorite_weights[favorite.node] += favorite.weight }
+  model = Model { links: sample.links(), favorite_weights, restart_chance }
+  expect_rounds_of(model, Walk.favoring(graph, favorites, restart_chance), rounds: 6)
+}
+
+test "weighted favorites all over several blocks agree with the model" {
+  set_time_limit(120s)
+  node_count = 2 * block_size + 1
+  links = scattered(node_count, 20_000, 6)
+  favorite_weights = List.filled_by(node_count, node => node % 3 * (node * 7919 % 500_001))
+  favorites = favorites_of(List.filled_by(node_count, node => (node, favorite_weights[node])))
+  graph = Graph.new(node_count, links, 7)
+  model = Model { links, favorite_weights, restart_chance: 150_000 }
+  expect_rounds_of(model, Walk.favoring(graph, favorites.reversed()))
 }

@@ -17,7 +17,7 @@ spec fn Restart.part(self, amount: Int, node: Int) -> Int {
 }
 
 pub proof fn has_a_favorite(restart: Restart) {
-  claim favorites_before(restart.flags(), restart.node_count) > 0
+  claim favorites_before(restart.node_weights, restart.node_count) > 0
 
   places_count_favorites(restart)
 }
@@ -25,11 +25,11 @@ pub proof fn has_a_favorite(restart: Restart) {
 proof fn places_count_favorites(restart: Restart) {
   claim restart.place(restart.node_count) == restart.count
   claim every node in 0..=restart.node_count {
-    restart.place(node) == favorites_before(restart.flags(), node)
+    restart.place(node) == favorites_before(restart.node_weights, node)
   }
 
   prove every node in 0..=restart.node_count {
-    restart.place(node) == favorites_before(restart.flags(), node)
+    restart.place(node) == favorites_before(restart.node_weights, node)
   } by {
     if node > 0 { next_place(restart, node - 1) }
   }

@@ -2,7 +2,7 @@
 part of rules
 
 proof fn round_keeps_total(rules: Rules, scores: [Int]) {
-  require rules.are_valid(), scores.size == rules.is_favorite.size
+  require rules.are_valid(), scores.size == rules.favorite_weights.size
   require scores.sum() == total_score, every score in scores { score >= 0 }
 
   claim rules.next_scores(scores).sum() == total_score
@@ -17,7 +17,7 @@ proof fn round_keeps_total(rules: Rules, scores: [Int]) {
   prove every n in 0..=scores.size { sent_by(rules.links, shares, 0, n) <= scores[..n].sum() }
   all_is_sent(rules.links, shares, scores.size)
   all_arrives(rules.links, shares, scores.size)
-  parts_add_up(rules.is_favorite, restarted, scores.size)
+  parts_add_up(rules.favorite_weights, restarted, scores.size)
   prove every node in 0..scores.size { inflow(rules.links, shares, node) >= 0 }
 }
 
@@ -62,15 +62,15 @@ proof fn all_arrives(links: [Link], shares: [Int], node_count: Int) {
 }
 
 // What the first n nodes get of an amount. Once that's all of them, it's the whole amount.
-proof fn parts_add_up(is_favorite: [Bool], amount: Int, n: Int) {
-  require amount >= 0, n >= 0, favorites_before(is_favorite, is_favorite.size) > 0
+proof fn parts_add_up(favorite_weights: [Int], amount: Int, n: Int) {
+  require amount >= 0, n >= 0, favorites_before(favorite_weights, favorite_weights.size) > 0
 
-  spec count = favorites_before(is_favorite, is_favorite.size)
-  spec taken = favorites_before(is_favorite, n)
-  claim range_list(0, n).sum(node => restart_part(is_favorite, amount, node))
+  spec count = favorites_before(favorite_weights, favorite_weights.size)
+  spec taken = favorites_before(favorite_weights, n)
+  claim range_list(0, n).sum(node => restart_part(favorite_weights, amount, node))
     == taken * (amount / count) + min(taken, amount % count)
 
-  if n > 0 { parts_add_up(is_favorite, amount, n - 1) }
+  if n > 0 { parts_add_up(favorite_weights, amount, n - 1) }
 }
 
 pub proof fn inflow_ignores_order(a: [Link], b: [Link], shares: [Int], node: Int) {
@@ -81,7 +81,7 @@ pub proof fn inflow_ignores_order(a: [Link], b: [Link], shares: [Int], node: Int
 
 proof fn round_ignores_order(a: Rules, b: Rules, scores: [Int]) {
   require is_permutation(a.links, b.links)
-  require a.is_favorite == b.is_favorite, a.restart_chance == b.restart_chance
+  require a.favorite_weights == b.favorite_weights, a.restart_chance == b.restart_chance
 
   claim a.next_scores(scores) == b.next_scores(scores)
 

@@ -31,7 +31,11 @@ proof fn count_scores(portions: [Portion], graph: Graph, n: Size) {
 }
 
 spec fn rules_of(graph: Graph, restart: Restart, sharer: Sharer) -> Rules {
-  Rules { links: graph.links, is_favorite: restart.flags(), restart_chance: sharer.restart_chance }
+  Rules {
+    links: graph.links,
+    favorite_weights: restart.node_weights,
+    restart_chance: sharer.restart_chance,
+  }
 }
 
 // Whether `part` has the numbers that `all` has from `first` on.
