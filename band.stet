@@ -2,7 +2,7 @@
 import parallel
 import ./buckets { Buckets, are_starts_of, divides }
 import ./bundles { Bundler, Bundles, Run, ShortLink, block_size, max_run_links, stand_for }
-import ./graph { Link }
+import ./link { AnyLink, WeightedLink, with_weights }
 import ./merge_path { Cut, is_on_path, position }
 import ./sorter { Sorted, Sorter }
 
@@ -20,7 +20,7 @@ pub data Band {
   bundles: Bundles,
   direct: List<Run>,
   relayed: List<Relayed>,
-  links: ProofOnly<List<Link>>,
+  links: ProofOnly<List<WeightedLink>>,
 }
 
 pub spec fn Band.runs(self) -> [Run] { @direct + @relayed.map(relayed => relayed.run) }
@@ -33,14 +33,17 @@ pub spec fn Band.holds_links(self) -> Bool {
     and @has_runs_of(@links)
 }
 
-pub spec fn Band.has_runs_of(self, links: [Link]) -> Bool {
+pub spec fn Band.has_runs_of(self, links: [WeightedLink]) -> Bool {
   @bundles.first_node == @start.nodes
     and (every run in @runs() { @bundles.holds(run) })
     and is_permutation(links_of_runs(@runs()), links)
 }
 
-pub spec fn links_of_runs(runs: [Run]) -> [Link] { runs.flat_map(run => run.contents.links) }
-pub spec fn links_of_bands(bands: [Band]) -> [Link] { bands.flat_map(band => band.links) }
+pub spec fn links_of_runs(runs: [Run]) -> [WeightedLink] {
+  runs.flat_map(run => run.contents.links)
+}
+
+pub spec fn links_of_bands(bands: [Band]) -> [WeightedLink] { bands.flat_map(band => band.links) }
 
 // Whether the bands follow one another from the first cut to the last, each within one piece and
 // one block.
@@ -58,10 +61,10 @@ pub spec fn is_uncut(start: Cut, end: Cut, cuts: [Cut]) -> Bool {
 }
 
 // Lays out the links between the merge path's `cuts`, which are cut again where a block starts.
-pub fn lay_out(take links: List<Link>, starts: [Size], cuts: [Cut]) -> List<Band> {
-  proved require span_path(cuts, starts) and are_starts_of(starts, links)
+pub fn lay_out<L: AnyLink>(take links: List<L>, starts: [Size], cuts: [Cut]) -> List<Band> {
+  proved require span_path(cuts, starts) and are_starts_of(starts, with_weights(links))
   claim cover_path(result, cuts) and every band in result { band.holds_links() }
-  claim is_permutation(links_of_bands(result), old links)
+  claim is_permutation(links_of_bands(result), with_weights(old links))
 
   edges = band_edges(starts, cuts)
   buckets = Buckets.new(links, starts, edges)
@@ -103,7 +106,7 @@ fn band_edges(starts: [Size], cuts: [Cut]) -> List<Cut> {
   edges
 }
 
-fn Band.new(buckets: Buckets, starts: [Size], start: Cut, end: Cut) -> Band {
+fn Band.new<L: AnyLink>(buckets: Buckets<L>, starts: [Size], start: Cut, end: Cut) -> Band {
   proved require is_stretch(start, end, buckets, starts)
 
   claim result.start == start and result.end == end
@@ -152,7 +155,7 @@ fn Band.add_run(
   links: [ShortLink],
   is_direct: Bool,
   edit bundler: Bundler,
-  whole: ProofOnly<List<Link>>,
+  whole: ProofOnly<List<WeightedLink>>,
 ) {
   proved require bundler.is_clear() and stand_for(links, whole, block, @bundles.first_node)
   proved require every run in @runs() { @bundles.holds(run) }
@@ -167,7 +170,7 @@ fn Band.add_run(
   if is_direct { @direct.push(run) } else { @relayed.push(Relayed { run }) }
 }
 
-fn sort_links(buckets: Buckets, starts: [Size], start: Cut, end: Cut) -> Sorted {
+fn sort_links<L: AnyLink>(buckets: Buckets<L>, starts: [Size], start: Cut, end: Cut) -> Sorted {
   require start.links <= end.links
   proved require is_stretch(start, end, buckets, starts)
 

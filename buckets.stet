@@ -1,7 +1,7 @@
 // Puts the links roughly in order of their targets, so that each band can find its own.
 import parallel
 import ./counting_sort { group_start, grouped, place, seen }
-import ./graph { Link }
+import ./link { AnyLink, WeightedLink, with_weights }
 import ./merge_path { Cut, is_on_path }
 import ./sorter { Sorter }
 
@@ -9,32 +9,32 @@ part proofs/buckets
 
 // The links, with each chunk sorted in place into buckets by target. A node that's cut has a bucket
 // to itself, so reading the buckets in turn puts each band's links where the merge path has them.
-pub type Buckets {
-  links: List<Link>,
+pub type Buckets<L: AnyLink> {
+  links: List<L>,
   first_nodes: List<Int>,
   first_links: List<Int>,
   offsets: List<List<Int>>,
 
   // The links in the order that they're read.
-  pub readonly path: ProofOnly<List<Link>>,
+  pub readonly path: ProofOnly<List<WeightedLink>>,
 }
   claim @first_nodes.sorted((a, b) => a <= b) and @first_links.size == @first_nodes.size
   claim @first_links.last() == @path.size
   claim every bucket in 0..@first_links.size - 1 {
     0 <= @first_links[bucket] <= @first_links[bucket + 1] <= @path.size
-      and in_bucket(@links, @offsets, bucket)
+      and with_weights(in_bucket(@links, @offsets, bucket))
         == @path[@first_links[bucket]..@first_links[bucket + 1]]
   }
 
 // Whether these are where each node's incoming links start, and every link is between two nodes.
-pub spec fn are_starts_of(starts: [Size], links: [Link]) -> Bool {
+pub spec fn are_starts_of(starts: [Size], links: [WeightedLink]) -> Bool {
   (every link in links { max(link.from, link.to) < starts.size - 1 })
     and every node, start in starts { start == links.count(link => link.to < node) }
 }
 
 // Whether the links before a cut go to its node or an earlier one, and the rest to it or a later
 // one.
-pub spec fn divides(cut: Cut, path: [Link]) -> Bool {
+pub spec fn divides(cut: Cut, path: [WeightedLink]) -> Bool {
   cut.links <= path.size and every at, link in path {
     if at < cut.links { link.to <= cut.nodes } else { link.to >= cut.nodes }
   }
@@ -46,13 +46,14 @@ pub spec fn Buckets.has_edge(self, cut: Cut) -> Bool {
     and any bucket, node in @first_nodes { node == cut.nodes and @first_links[bucket] <= cut.links }
 }
 
-pub fn Buckets.new(take links: List<Link>, starts: [Size], edges: [Cut]) -> Buckets {
-  proved require are_starts_of(starts, links) and every edge in edges { is_on_path(starts, edge) }
+pub fn Buckets.new(take links: List<L>, starts: [Size], edges: [Cut]) -> Buckets<L> {
+  proved require are_starts_of(starts, with_weights(links))
+    and every edge in edges { is_on_path(starts, edge) }
   proved require edges.size > 1
     and edges[0].nodes == 0
     and edges[edges.size - 1].nodes == starts.size - 1
 
-  claim is_permutation(result.path, old links)
+  claim is_permutation(result.path, with_weights(old links))
   claim every edge in edges { result.has_edge(edge) }
 
   node_count = starts.size - 1
@@ -83,7 +84,7 @@ pub fn Buckets.new(take links: List<Link>, starts: [Size], edges: [Cut]) -> Buck
     )
   }
 
-  Buckets { links, first_links, first_nodes, offsets, path: proof_only(path) }
+  Buckets { links, first_links, first_nodes, offsets, path: proof_only(with_weights(path)) }
 }
 
 // Returns each bucket's first node, and then the number of nodes.
@@ -122,7 +123,7 @@ fn index_buckets(first_nodes: [Int], node_count: Size) -> List<u32> {
 }
 
 // Returns where each bucket starts in each chunk.
-fn sort_chunks(edit links: [Link], bucket_of: [u32], size: Size) -> List<List<Int>> {
+fn sort_chunks<L: AnyLink>(edit links: [L], bucket_of: [u32], size: Size) -> List<List<Int>> {
   proved require size > 0 and every bucket in bucket_of { bucket < size }
 
   claim every bucket in 0..size - 1 {
@@ -168,14 +169,14 @@ fn sort_chunks(edit links: [Link], bucket_of: [u32], size: Size) -> List<List<In
 }
 
 // Returns where each bucket starts.
-fn sort_chunk(edit chunk: [Link], bucket_of: [u32], size: Size) -> List<Int> {
+fn sort_chunk<L: AnyLink>(edit chunk: [L], bucket_of: [u32], size: Size) -> List<Int> {
   proved require size > 0 and every bucket in bucket_of { bucket < size }
 
   claim chunk == by_bucket(old chunk, bucket_of, size)
     and are_offsets(result, 0, old chunk, bucket_of, size)
 
   unsorted = copy chunk
-  keys = unsorted.map(link => bucket_of[link.to])
+  keys = unsorted.map(link => bucket_of[link.target()])
   var next = List.filled(size, 0)
   for i, key in keys {
     invariant every k, count in next {
@@ -235,7 +236,7 @@ pub inline fn Buckets.feed(self, start: Cut, end: Cut, edit sorter: Sorter) {
 
       if @offsets.get(k + 2) is some(later) { @links.prefetch(later[bucket]) }
       links = @links[offsets[bucket]..offsets[bucket + 1]]
-      prove at + links.size <= @path.size and links == @path[at..at + links.size] by {
+      prove at + links.size <= @path.size and with_weights(links) == @path[at..at + links.size] by {
         chunk_is_in_bucket(@links, @offsets, bucket, k)
       }
 

@@ -2,7 +2,7 @@
 // are stored together, so adding them up takes no branch that depends on the data.
 import ./counting_sort { grouped }
 import ./fixed_point { Score }
-import ./graph { Link }
+import ./link { WeightedLink }
 import ./rules { flow, inflow }
 
 part proofs/bundles
@@ -107,7 +107,7 @@ pub fn Bundles.add(
   block: Size,
   links: [ShortLink],
   edit bundler: Bundler,
-  whole: ProofOnly<List<Link>>,
+  whole: ProofOnly<List<WeightedLink>>,
 ) -> Run {
   require 0 < links.size <= max_run_links
   proved require bundler.is_clear() and stand_for(links, whole, block, @first_node)

@@ -1,6 +1,6 @@
 // Counts the links that leave and enter each node.
 import parallel
-import ./graph { Link }
+import ./link { AnyLink, WeightedLink, with_weights }
 
 part proofs/degrees
 
@@ -13,27 +13,28 @@ data Degree { outgoing: u32 = 0, incoming: u32 = 0 }
 pub type Degrees {
   tables: List<List<Degree>>,
   pub readonly node_count: Size,
-  pub readonly links: ProofOnly<List<Link>>,
+  pub readonly links: ProofOnly<List<WeightedLink>>,
 }
   claim @tables.size > 0 and every table in @tables { table.size == @node_count }
   claim every node in 0..@node_count { are_counted(@tables, @links, node) }
 
-pub fn Degrees.new(node_count: Size, links: [Link]) -> Degrees {
+pub fn Degrees.new<L: AnyLink>(node_count: Size, links: [L]) -> Degrees {
   require node_count > 0
 
-  claim result.node_count == node_count and result.links == links
+  claim result.node_count == node_count and result.links == with_weights(links)
 
   // No part has so many links that a count could overflow.
   worthwhile = (links.size / max(2 * node_count, 1 << 14)).clamp(1, usual_tables)
   parts = max(worthwhile, links.size.ceil_div(u32.max_value()))
   part_size = links.size.ceil_div(parts)
   tables = parallel.filled_by(parts, k => count(node_count, links.chunk_up_to(k, part_size)))
+  spec whole = with_weights(links)
   prove parts * part_size >= links.size
-  prove every node in 0..node_count { are_counted(tables, links, node) } by {
-    tables_add_up(tables, links, part_size, node)
+  prove every node in 0..node_count { are_counted(tables, whole, node) } by {
+    tables_add_up(tables, whole, part_size, node)
   }
 
-  Degrees { tables, node_count, links: proof_only(links) }
+  Degrees { tables, node_count, links: proof_only(whole) }
 }
 
 pub fn Degrees.outgoing(self, node: Int) -> Size {
@@ -68,18 +69,18 @@ pub fn Degrees.starts(self) -> List<Size> {
   starts
 }
 
-fn count(node_count: Size, links: [Link]) -> List<Degree> {
-  claim result.size == node_count and is_table_of(result, links)
+fn count<L: AnyLink>(node_count: Size, links: [L]) -> List<Degree> {
+  claim result.size == node_count and is_table_of(result, with_weights(links))
 
   var table = List.filled(node_count, Degree {})
   for at, link in links {
     if links.get(at + 32) is some(later) {
-      table.prefetch(later.from)
-      table.prefetch(later.to)
+      table.prefetch(later.source())
+      table.prefetch(later.target())
     }
 
-    table[link.from].outgoing += 1
-    table[link.to].incoming += 1
+    table[link.source()].outgoing += 1
+    table[link.target()].incoming += 1
   }
 
   table

@@ -3,15 +3,13 @@ import parallel
 import ./band { Band, Relayed, cover_path, is_uncut, lay_out, links_of_bands }
 import ./bundles { block_size, max_run_links }
 import ./degrees { Degrees }
+import ./link { Link, WeightedLink, with_weights }
 import ./merge_path { Cut, position }
 import ./problem { Problem }
 import ./rules { out_degree }
 
 part proofs/graph
 
-// Nodes are numbered from 0.
-pub type Node = u32
-pub data Link { from: Node, to: Node }
 pub type PieceCount = Size where it > 0
 
 // A smaller piece isn't worth handing to another thread.
@@ -40,7 +38,7 @@ pub type Graph {
   internal readonly cuts: List<Cut>,
 
   // The links, as the caller listed them.
-  internal readonly links: ProofOnly<List<Link>>,
+  internal readonly links: ProofOnly<List<WeightedLink>>,
 }
   claim @cuts.size > 1 and @cuts[@cuts.size - 1].nodes == @out_degrees.size
   claim merge_path.are_even(@cuts)
@@ -76,7 +74,7 @@ pub fn Graph.new(node_count: Int, take links: List<Link>, pieces: PieceCount? = 
     result.node_count() == node_count and result.link_count() == (old links).size
   }
 
-  claim if succeeds { result.links == old links }
+  claim if succeeds { result.links == with_weights(old links) }
   claim if succeeds and pieces is some(asked) {
     result.piece_count() == min(asked, node_count + (old links).size)
   }
@@ -94,7 +92,7 @@ pub fn Graph.new(node_count: Int, take links: List<Link>, pieces: PieceCount? = 
     invariant every done in 0..node {
       out_degrees[done] < many_links
         or large_degrees.get(done) is some(stored)
-          and stored == links.count(link => link.from == done)
+          and stored == degrees.links.count(link => link.from == done)
     }
 
     if degree == many_links { large_degrees[node] = degrees.outgoing(node) }
@@ -111,7 +109,14 @@ pub fn Graph.new(node_count: Int, take links: List<Link>, pieces: PieceCount? = 
   relays = plan_relays(node_count, max_relay_links, edit bands)
   proof flat_map_same(bands, band => band.links, laid_out, band => band.links)
   proof bands_are_fair(bands, cuts)
-  Graph { out_degrees, large_degrees, bands, relays, cuts, links: proof_only(old links) }
+  Graph {
+    out_degrees,
+    large_degrees,
+    bands,
+    relays,
+    cuts,
+    links: proof_only(with_weights(old links)),
+  }
 }
 
 pub fn Graph.node_count(self) -> Size { @out_degrees.size }

@@ -8,6 +8,7 @@ pub module
 
 import ./fixed_point
 import ./graph as graphs
+import ./link
 import ./order
 import ./problem
 import ./restart
@@ -21,8 +22,8 @@ pub const total_score = fixed_point.total_score
 pub type Score = fixed_point.Score
 pub type Millionths = fixed_point.Millionths
 pub type Weight = fixed_point.Weight
-pub type Node = graphs.Node
-pub type Link = graphs.Link
+pub type Node = link.Node
+pub type Link = link.Link
 pub type Graph = graphs.Graph
 pub type Problem = problem.Problem
 pub type Favorites = restart.Favorites

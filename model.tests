@@ -1,5 +1,5 @@
 // A slow and obvious version of the walk, which shares no code with the package.
-import ./graph { Link }
+import ./link { Link }
 
 const whole = 1_000_000_000_000_000_000
 

@@ -1,7 +1,7 @@
 // The nodes that a walk restarts at.
 import parallel
 import ./fixed_point { Score, Split, Weight, exact_part, weighted_part }
-import ./graph { Node }
+import ./link { Node }
 import ./problem { Problem }
 import ./rules { favorites_before, left_over, restart_part }
 

@@ -1,13 +1,13 @@
 // The random walk, as plainly as it can be said. None of this is compiled. A Walk is proved to give
 // these scores, and they make no mention of pieces, blocks or threads.
 import ./fixed_point { exact_part, exact_share, total_score }
-import ./graph { Link }
+import ./link { WeightedLink }
 
 part proofs/rules
 
 // All that a walk's scores depend on. Each node has an item in `favorite_weights`, which is 0
 // unless it's a favorite.
-pub spec data Rules { links: List<Link>, favorite_weights: List<Int>, restart_chance: Int }
+pub spec data Rules { links: List<WeightedLink>, favorite_weights: List<Int>, restart_chance: Int }
 
 pub spec fn Rules.scores_after(self, rounds: Int) -> [Int] {
   claim result.size == @favorite_weights.size
@@ -30,7 +30,7 @@ pub spec fn Rules.next_scores(self, scores: [Int]) -> [Int] {
 }
 
 // What each node sends along each of its links.
-pub spec fn shares_of(links: [Link], restart_chance: Int, scores: [Int]) -> [Int] {
+pub spec fn shares_of(links: [WeightedLink], restart_chance: Int, scores: [Int]) -> [Int] {
   opaque
 
   claim result.size == scores.size
@@ -39,15 +39,17 @@ pub spec fn shares_of(links: [Link], restart_chance: Int, scores: [Int]) -> [Int
     .map(node => exact_share(scores.get(node) else 0, restart_chance, out_degree(links, node)))
 }
 
-pub spec fn out_degree(links: [Link], node: Int) -> Int { links.count(link => link.from == node) }
+pub spec fn out_degree(links: [WeightedLink], node: Int) -> Int {
+  links.count(link => link.from == node)
+}
 
 // What some links carry in all.
-pub spec fn flow(links: [Link], shares: [Int]) -> Int {
+pub spec fn flow(links: [WeightedLink], shares: [Int]) -> Int {
   links.sum(link => shares.get(link.from) else 0)
 }
 
 // What they carry to one node.
-pub spec fn inflow(links: [Link], shares: [Int], node: Int) -> Int {
+pub spec fn inflow(links: [WeightedLink], shares: [Int], node: Int) -> Int {
   links.sum(link => if link.to == node { shares.get(link.from) else 0 } else { 0 })
 }
 

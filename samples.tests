@@ -2,7 +2,7 @@
 import random
 import ./bundles { block_size }
 import ./fixed_point { Weight }
-import ./graph { Link }
+import ./link { Link }
 import ./restart { WeightedFavorite }
 
 pub fn links_of(pairs: [(Int, Int)]) -> List<Link> {

@@ -1,7 +1,7 @@
 // Two counting sorts put a band's links in order of their source's block, and then of their target.
 import ./bundles { ShortLink, block_size }
 import ./counting_sort { group_start, grouped, place, seen }
-import ./graph { Link }
+import ./link { AnyLink, WeightedLink, with_weights }
 
 part proofs/sorter
 
@@ -17,7 +17,7 @@ pub type Sorter {
   block_counts: List<Int>,
 
   // The links that it's waiting for, and how many of them it has had.
-  pub readonly expected: ProofOnly<List<Link>>,
+  pub readonly expected: ProofOnly<List<WeightedLink>>,
   pub readonly added: ProofOnly<Int>,
 }
   claim 0 <= @added <= @expected.size and @sources.size == @expected.size
@@ -29,7 +29,7 @@ pub type Sorter {
   }
 
 // The sorted links, and where each block's end. `whole` has them by their nodes' full numbers.
-pub data Sorted { links: List<ShortLink>, ends: List<Int>, whole: ProofOnly<List<Link>> }
+pub data Sorted { links: List<ShortLink>, ends: List<Int>, whole: ProofOnly<List<WeightedLink>> }
 
 pub spec fn Sorted.is_by_block(self, first_node: Int) -> Bool {
   @links.size == @whole.size and @ends.last() == @links.size and every block, end in @ends {
@@ -40,7 +40,7 @@ pub spec fn Sorted.is_by_block(self, first_node: Int) -> Bool {
 }
 
 // Whether each target has a bound, which is the number of links that go to earlier nodes.
-pub spec fn are_bounds_of(bounds: [Int], links: [Link], first_node: Int) -> Bool {
+pub spec fn are_bounds_of(bounds: [Int], links: [WeightedLink], first_node: Int) -> Bool {
   (every link in links { 0 <= link.to - first_node < bounds.size })
     and every to, bound in bounds { bound == target_start(links, first_node, to) }
 }
@@ -50,7 +50,7 @@ pub fn Sorter.new(
   take bounds: List<Int>,
   link_count: Size,
   node_count: Size,
-  expected: ProofOnly<List<Link>>,
+  expected: ProofOnly<List<WeightedLink>>,
 ) -> Sorter {
   proved require expected.size == link_count and are_bounds_of(bounds, expected, first_node)
   proved require every link in expected { link.from < node_count }
@@ -70,17 +70,17 @@ pub fn Sorter.new(
 }
 
 // Files the next few links under their targets.
-pub inline fn Sorter.add(edit self, links: [Link]) {
-  proved require links.is_prefix_of(@expected[@added..])
+pub inline fn Sorter.add<L: AnyLink>(edit self, links: [L]) {
+  proved require with_weights(links).is_prefix_of(@expected[@added..])
 
   claim @expected == old @expected and @added == old @added + links.size
 
   for i, link in links {
     proof files_next(@expected, @added + i, @sources, @next, @first_node)
-    edit at = @next[Int(link.to) - @first_node]
-    @sources[at] = link.from
+    edit at = @next[Int(link.target()) - @first_node]
+    @sources[at] = link.source()
     at += 1
-    @block_counts[Int(link.from) / block_size + 1] += 1
+    @block_counts[Int(link.source()) / block_size + 1] += 1
   }
 
   @added = proof_only(@added + links.size)

@@ -3,7 +3,8 @@ import parallel
 import ./band { Band, links_of_bands, links_of_runs }
 import ./bundles { block_size, is_block_of }
 import ./fixed_point { Millionths, Score, Sharer, total_score }
-import ./graph { Graph, Link, Relay, many_links, relayed_at }
+import ./graph { Graph, Relay, many_links, relayed_at }
+import ./link { WeightedLink }
 import ./problem { Problem }
 import ./restart {
   Favorites, Payout, Restart, WeightedFavorite, are_refused, has_a_favorite, weights_of,

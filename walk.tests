@@ -2,7 +2,7 @@ import random
 import ./band { min_direct_links }
 import ./bundles { max_run_links }
 import ./fixed_point { Weight }
-import ./graph { Link }
+import ./link { Link }
 import ./model { Model, total_change }
 import ./samples { Sample, edge_nodes, favorites_of, from_block, links_of, scattered, star }
 

@@ -16,13 +16,13 @@ spec fn starts_node(cut: Cut, node: Int, starts: [Size]) -> Bool {
 }
 
 // Whether the buckets can be read from one of these cuts to the other.
-spec fn is_stretch(start: Cut, end: Cut, buckets: Buckets, starts: [Size]) -> Bool {
+spec fn is_stretch<L: AnyLink>(start: Cut, end: Cut, buckets: Buckets<L>, starts: [Size]) -> Bool {
   buckets.has_edge(start) and buckets.has_edge(end) and are_starts_of(starts, buckets.path)
 }
 
 // A band's links to its first `i` nodes are the path's links to earlier nodes, less those before
 // it.
-proof fn count_between(path: [Link], start: Cut, end: Cut, i: Int) {
+proof fn count_between(path: [WeightedLink], start: Cut, end: Cut, i: Int) {
   require divides(start, path), divides(end, path), start.links <= end.links
   require 0 <= i <= end.nodes - start.nodes
 

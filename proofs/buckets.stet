@@ -1,28 +1,28 @@
 // The terms and lemmas that tie the sorted chunks to the one path that they're read as.
 part of buckets
 
-spec fn key_of(link: Link, bucket_of: [u32]) -> Int { bucket_of.get(link.to) else 0 }
+spec fn key_of<L: AnyLink>(link: L, bucket_of: [u32]) -> Int { bucket_of.get(link.target()) else 0 }
 
-spec fn by_bucket(links: [Link], bucket_of: [u32], size: Int) -> [Link] {
+spec fn by_bucket<L: AnyLink>(links: [L], bucket_of: [u32], size: Int) -> [L] {
   grouped(links, link => key_of(link, bucket_of), size)
 }
 
-spec fn bucket_start(links: [Link], bucket_of: [u32], bucket: Int) -> Int {
+spec fn bucket_start<L: AnyLink>(links: [L], bucket_of: [u32], bucket: Int) -> Int {
   group_start(links, link => key_of(link, bucket_of), bucket)
 }
 
 // The links that belong in a bucket.
-spec fn members(links: [Link], bucket_of: [u32], bucket: Int) -> [Link] {
+spec fn members<L: AnyLink>(links: [L], bucket_of: [u32], bucket: Int) -> [L] {
   links.filter(link => key_of(link, bucket_of) == bucket)
 }
 
 // The links that the chunks have in a bucket.
-spec fn in_bucket(links: [Link], offsets: [List<Int>], bucket: Int) -> [Link] {
+spec fn in_bucket<L: AnyLink>(links: [L], offsets: [List<Int>], bucket: Int) -> [L] {
   offsets.flat_map(starts => part_of(links, starts, bucket))
 }
 
 // The links between bounds k and k + 1.
-spec fn part_of(links: [Link], bounds: [Int], k: Int) -> [Link] {
+spec fn part_of<L: AnyLink>(links: [L], bounds: [Int], k: Int) -> [L] {
   if 0 <= k < bounds.size - 1 and 0 <= bounds[k] <= bounds[k + 1] <= links.size {
     links[bounds[k]..bounds[k + 1]]
   } else {
@@ -36,33 +36,44 @@ spec fn is_index(bucket_of: [u32], first_nodes: [Int]) -> Bool {
   }
 }
 
-spec fn are_offsets(starts: [Int], first: Int, chunk: [Link], bucket_of: [u32], size: Int) -> Bool {
+spec fn are_offsets<L: AnyLink>(
+  starts: [Int],
+  first: Int,
+  chunk: [L],
+  bucket_of: [u32],
+  size: Int,
+) -> Bool {
   starts.size == size
     and every bucket, start in starts { start == first + bucket_start(chunk, bucket_of, bucket) }
 }
 
 // Whether the links before `start` are just those that go to earlier nodes.
-spec fn starts_node(path: [Link], start: Int, node: Int) -> Bool {
-  start <= path.size and every at, link in path { (at < start) == (link.to < node) }
+spec fn starts_node<L: AnyLink>(path: [L], start: Int, node: Int) -> Bool {
+  start <= path.size and every at, link in path { (at < start) == (link.target() < node) }
 }
 
-proof fn bucket_starts_node(links: [Link], first_nodes: [Int], bucket_of: [u32], bucket: Int) {
+proof fn bucket_starts_node<L: AnyLink>(
+  links: [L],
+  first_nodes: [Int],
+  bucket_of: [u32],
+  bucket: Int,
+) {
   require first_nodes.sorted((a, b) => a <= b), is_index(bucket_of, first_nodes)
-  require 0 <= bucket < first_nodes.size, every link in links { link.to < bucket_of.size }
+  require 0 <= bucket < first_nodes.size, every link in links { link.target() < bucket_of.size }
 
   spec node = first_nodes[bucket]
   spec start = bucket_start(links, bucket_of, bucket)
-  claim start == links.count(link => link.to < node)
+  claim start == links.count(link => link.target() < node)
   claim starts_node(by_bucket(links, bucket_of, first_nodes.size), start, node)
 
   counting_sort.groups_all(links, link => key_of(link, bucket_of), first_nodes.size)
   counting_sort.start_divides(links, link => key_of(link, bucket_of), first_nodes.size, bucket)
 }
 
-proof fn chunks_join(
-  links: [Link],
+proof fn chunks_join<L: AnyLink>(
+  links: [L],
   offsets: [List<Int>],
-  unsorted: [Link],
+  unsorted: [L],
   bounds: [Int],
   bucket_of: [u32],
   bucket: Int,
@@ -84,7 +95,7 @@ proof fn chunks_join(
   }
 }
 
-proof fn chunk_is_in_bucket(links: [Link], offsets: [List<Int>], bucket: Int, k: Int) {
+proof fn chunk_is_in_bucket<L: AnyLink>(links: [L], offsets: [List<Int>], bucket: Int, k: Int) {
   require 0 <= k < offsets.size
 
   spec all = in_bucket(links, offsets, bucket)

@@ -5,13 +5,18 @@ part of bundles
 pub spec data Span { at: Int, size: Int }
 
 // A run's links, and its bundles, both in the links' order and as they're stored.
-pub spec data Contents { links: List<Link>, in_order: List<Span>, stored: List<Span> }
+pub spec data Contents { links: List<WeightedLink>, in_order: List<Span>, stored: List<Span> }
 
-pub spec fn ShortLink.stands_for(self, link: Link, block: Int, first_node: Int) -> Bool {
+pub spec fn ShortLink.stands_for(self, link: WeightedLink, block: Int, first_node: Int) -> Bool {
   link.from == block * block_size + @from and link.to == first_node + @to
 }
 
-pub spec fn stand_for(links: [ShortLink], whole: [Link], block: Int, first_node: Int) -> Bool {
+pub spec fn stand_for(
+  links: [ShortLink],
+  whole: [WeightedLink],
+  block: Int,
+  first_node: Int,
+) -> Bool {
   links.size == whole.size
     and every i, link in links { link.stands_for(whole[i], block, first_node) }
 }
@@ -135,7 +140,7 @@ pub spec fn is_block_of(shares: [Score], all_shares: [Int], block: Int) -> Bool 
   }
 }
 
-spec fn Span.links_in(self, links: [Link]) -> [Link] {
+spec fn Span.links_in(self, links: [WeightedLink]) -> [WeightedLink] {
   if 0 <= @at <= @at + @size <= links.size { links[@at..@at + @size] } else { [] }
 }
 
@@ -226,7 +231,7 @@ proof fn sum_is_flow(
 }
 
 // What some bundles carry to a node.
-spec fn inflow_by(spans: [Span], links: [Link], shares: [Int], node: Int) -> Int {
+spec fn inflow_by(spans: [Span], links: [WeightedLink], shares: [Int], node: Int) -> Int {
   spans.sum(span => inflow(span.links_in(links), shares, node))
 }
 
@@ -258,7 +263,7 @@ proof fn bundles_carry_all(stored: Bundles, run: Run, shares: [Int], node: Int) 
   tiles_carry_all(run.contents.in_order, links, shares, node, run.contents.in_order.size)
 }
 
-proof fn tiles_carry_all(spans: [Span], links: [Link], shares: [Int], node: Int, n: Int) {
+proof fn tiles_carry_all(spans: [Span], links: [WeightedLink], shares: [Int], node: Int, n: Int) {
   require tile(spans, links.size), 0 <= n <= spans.size
 
   claim inflow_by(spans[..n], links, shares, node)

@@ -2,7 +2,7 @@
 part of degrees
 
 // Whether the tables together count each of a node's links once.
-spec fn are_counted(tables: [List<Degree>], links: [Link], node: Int) -> Bool {
+spec fn are_counted(tables: [List<Degree>], links: [WeightedLink], node: Int) -> Bool {
   tables.sum(table => outgoing_in(table, node)) == links.count(link => link.from == node)
     and tables.sum(table => incoming_in(table, node)) == links.count(link => link.to == node)
 }
@@ -10,14 +10,14 @@ spec fn are_counted(tables: [List<Degree>], links: [Link], node: Int) -> Bool {
 spec fn outgoing_in(table: [Degree], node: Int) -> Int { table.get(node)?.outgoing else 0 }
 spec fn incoming_in(table: [Degree], node: Int) -> Int { table.get(node)?.incoming else 0 }
 
-spec fn is_table_of(table: [Degree], links: [Link]) -> Bool {
+spec fn is_table_of(table: [Degree], links: [WeightedLink]) -> Bool {
   every node in 0..table.size {
     table[node].outgoing == links.count(link => link.from == node)
       and table[node].incoming == links.count(link => link.to == node)
   }
 }
 
-proof fn tables_add_up(tables: [List<Degree>], links: [Link], part_size: Size, node: Size) {
+proof fn tables_add_up(tables: [List<Degree>], links: [WeightedLink], part_size: Size, node: Size) {
   require every k, table in tables {
     node < table.size
       and is_table_of(
@@ -33,7 +33,7 @@ proof fn tables_add_up(tables: [List<Degree>], links: [Link], part_size: Size, n
   }
 }
 
-proof fn one_more_target(links: [Link], node: Int) {
+proof fn one_more_target(links: [WeightedLink], node: Int) {
   claim links.count(link => link.to < node + 1)
     == links.count(link => link.to < node) + links.count(link => link.to == node)
 }

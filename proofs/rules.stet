@@ -22,12 +22,12 @@ proof fn round_keeps_total(rules: Rules, scores: [Int]) {
 }
 
 // What the nodes `start..end` send in all.
-pub spec fn sent_by(links: [Link], shares: [Int], start: Int, end: Int) -> Int {
+pub spec fn sent_by(links: [WeightedLink], shares: [Int], start: Int, end: Int) -> Int {
   range_list(start, end).sum(node => (shares.get(node) else 0) * out_degree(links, node))
 }
 
 // The links carry just what their sources send.
-pub proof fn all_is_sent(links: [Link], shares: [Int], node_count: Int) {
+pub proof fn all_is_sent(links: [WeightedLink], shares: [Int], node_count: Int) {
   require every link in links { link.from < node_count }
 
   claim sent_by(links, shares, 0, node_count) == flow(links, shares)
@@ -44,7 +44,7 @@ pub proof fn all_is_sent(links: [Link], shares: [Int], node_count: Int) {
 }
 
 // All that the links carry arrives at some node.
-proof fn all_arrives(links: [Link], shares: [Int], node_count: Int) {
+proof fn all_arrives(links: [WeightedLink], shares: [Int], node_count: Int) {
   require every link in links { link.to < node_count }
 
   claim range_list(0, node_count).sum(node => inflow(links, shares, node)) == flow(links, shares)
@@ -73,7 +73,7 @@ proof fn parts_add_up(favorite_weights: [Int], amount: Int, n: Int) {
   if n > 0 { parts_add_up(favorite_weights, amount, n - 1) }
 }
 
-pub proof fn inflow_ignores_order(a: [Link], b: [Link], shares: [Int], node: Int) {
+pub proof fn inflow_ignores_order(a: [WeightedLink], b: [WeightedLink], shares: [Int], node: Int) {
   require is_permutation(a, b)
 
   claim inflow(a, shares, node) == inflow(b, shares, node)

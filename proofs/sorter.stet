@@ -1,19 +1,19 @@
 // How far each of the sorter's two sorts has got.
 part of sorter
 
-spec fn block_of(link: Link) -> Int { link.from / block_size }
+spec fn block_of(link: WeightedLink) -> Int { link.from / block_size }
 
-spec fn by_target(links: [Link], first_node: Int, targets: Int) -> [Link] {
+spec fn by_target(links: [WeightedLink], first_node: Int, targets: Int) -> [WeightedLink] {
   grouped(links, link => link.to - first_node, targets)
 }
 
-spec fn target_start(links: [Link], first_node: Int, to: Int) -> Int {
+spec fn target_start(links: [WeightedLink], first_node: Int, to: Int) -> Int {
   group_start(links, link => link.to - first_node, to)
 }
 
 // Whether the first `done` of the unsorted links are in their places.
 spec fn are_moved(
-  unsorted: [Link],
+  unsorted: [WeightedLink],
   done: Int,
   links: [ShortLink],
   ends: [Int],
@@ -27,14 +27,26 @@ spec fn are_moved(
 }
 
 // Whether the sources of the first `done` links are in their places.
-spec fn are_filed(links: [Link], done: Int, sources: [u32], next: [Int], first_node: Int) -> Bool {
+spec fn are_filed(
+  links: [WeightedLink],
+  done: Int,
+  sources: [u32],
+  next: [Int],
+  first_node: Int,
+) -> Bool {
   (every to, at in next { at == place(links, link => link.to - first_node, to, done) })
     and every at, link in by_target(links, first_node, next.size) {
       at >= (next.get(link.to - first_node) else 0) or sources.get(at) == link.from
     }
 }
 
-proof fn files_next(links: [Link], done: Int, sources: [u32], next: [Int], first_node: Int) {
+proof fn files_next(
+  links: [WeightedLink],
+  done: Int,
+  sources: [u32],
+  next: [Int],
+  first_node: Int,
+) {
   require 0 <= done < links.size, sources.size == links.size
   require every link in links { 0 <= link.to - first_node < next.size }
   require are_filed(links, done, sources, next, first_node)
@@ -53,7 +65,7 @@ proof fn files_next(links: [Link], done: Int, sources: [u32], next: [Int], first
   counting_sort.item_is_placed(links, link => link.to - first_node, next.size, done)
 }
 
-proof fn by_target_has_all(links: [Link], first_node: Int, targets: Int) {
+proof fn by_target_has_all(links: [WeightedLink], first_node: Int, targets: Int) {
   require every link in links { 0 <= link.to - first_node < targets }
 
   spec sorted = by_target(links, first_node, targets)
@@ -66,7 +78,13 @@ proof fn by_target_has_all(links: [Link], first_node: Int, targets: Int) {
 }
 
 // Once all the links are filed, each target's sources lie between its bound and its `next`.
-proof fn target_is_together(links: [Link], sources: [u32], next: [Int], first_node: Int, to: Int) {
+proof fn target_is_together(
+  links: [WeightedLink],
+  sources: [u32],
+  next: [Int],
+  first_node: Int,
+  to: Int,
+) {
   require 0 <= to < next.size, every link in links { 0 <= link.to - first_node < next.size }
   require are_filed(links, links.size, sources, next, first_node)
 

@@ -132,7 +132,7 @@ spec fn Portion.is_collected(self, round: Round, k: Int) -> Bool {
 spec fn have_grown_by(
   sums: [Int],
   before: [Int],
-  links: [Link],
+  links: [WeightedLink],
   shares: [Int],
   first_node: Int,
 ) -> Bool {
