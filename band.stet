@@ -2,7 +2,7 @@
 import parallel
 import ./buckets { Buckets, are_starts_of, divides }
 import ./bundles { Bundler, Bundles, Run, ShortLink, block_size, max_run_links, stand_for }
-import ./link { AnyLink, WeightedLink, with_weights }
+import ./link { AnyLink, KeptWeight, WeightedLink, with_weights }
 import ./merge_path { Cut, is_on_path, position }
 import ./sorter { Sorted, Sorter }
 
@@ -31,6 +31,11 @@ pub spec fn Band.holds_links(self) -> Bool {
   @links.size == @end.links - @start.links
     and (every link in @links { @start.nodes <= link.to <= @end.nodes })
     and @has_runs_of(@links)
+}
+
+// Whether the band has weights and no direct runs, or else no weights.
+pub spec fn Band.is_weighted(self, has_weights: Bool) -> Bool {
+  @bundles.has_weights == has_weights and if has_weights { @direct.is_empty() }
 }
 
 pub spec fn Band.has_runs_of(self, links: [WeightedLink]) -> Bool {
@@ -65,6 +70,7 @@ pub fn lay_out<L: AnyLink>(take links: List<L>, starts: [Size], cuts: [Cut]) -> 
   proved require span_path(cuts, starts) and are_starts_of(starts, with_weights(links))
   claim cover_path(result, cuts) and every band in result { band.holds_links() }
   claim is_permutation(links_of_bands(result), with_weights(old links))
+  claim every band in result { band.is_weighted(L.Kept.is_given) }
 
   edges = band_edges(starts, cuts)
   buckets = Buckets.new(links, starts, edges)
@@ -111,13 +117,17 @@ fn Band.new<L: AnyLink>(buckets: Buckets<L>, starts: [Size], start: Cut, end: Cu
 
   claim result.start == start and result.end == end
   claim result.links == buckets.path[start.links..end.links] and result.holds_links()
+  claim result.is_weighted(L.Kept.is_given)
 
   sorted = sort_links(buckets, starts, start, end)
   link_count = sorted.links.size
   var band = Band {
     start,
     end,
-    bundles: Bundles { first_node: proof_only(start.nodes) },
+    bundles: Bundles {
+      first_node: proof_only(start.nodes),
+      has_weights: proof_only(L.Kept.is_given),
+    },
     direct: [],
     relayed: [],
     links: proof_only(buckets.path[start.links..end.links]),
@@ -125,12 +135,16 @@ fn Band.new<L: AnyLink>(buckets: Buckets<L>, starts: [Size], start: Cut, end: Cu
 
   var bundler = Bundler.new(link_count), first = 0
   band.bundles.sources.reserve_exact(link_count)
+  if L.Kept.is_given { band.bundles.weights.reserve_exact(link_count) }
   for block, last in sorted.ends {
     invariant first == (sorted.ends.get(block - 1) else 0) and 0 <= first <= link_count
 
-    is_direct = block == start.nodes / block_size or last - first >= min_direct_links
+    // Weighted links are all relayed, since what's sent in all is only known once they're added up.
+    is_direct = not L.Kept.is_given
+      and (block == start.nodes / block_size or last - first >= min_direct_links)
     while first < last {
       invariant bundler.is_clear() and band.has_runs_of(sorted.whole[..first])
+      invariant band.is_weighted(L.Kept.is_given)
       decreases last - first
 
       next = min(first + max_run_links, last)
@@ -149,18 +163,20 @@ fn Band.new<L: AnyLink>(buckets: Buckets<L>, starts: [Size], start: Cut, end: Cu
   band
 }
 
-fn Band.add_run(
+fn Band.add_run<W: KeptWeight>(
   edit self,
   block: Size,
-  links: [ShortLink],
+  links: [ShortLink<W>],
   is_direct: Bool,
   edit bundler: Bundler,
   whole: ProofOnly<List<WeightedLink>>,
 ) {
   proved require bundler.is_clear() and stand_for(links, whole, block, @bundles.first_node)
   proved require every run in @runs() { @bundles.holds(run) }
+  proved require @is_weighted(W.is_given) and not (W.is_given and is_direct)
 
   claim bundler.is_clear() and @bundles.first_node == old @bundles.first_node
+  claim @is_weighted(W.is_given)
   claim every run in @runs() { @bundles.holds(run) }
   claim is_permutation(links_of_runs(@runs()), links_of_runs((old self).runs()) + whole)
 
@@ -170,7 +186,12 @@ fn Band.add_run(
   if is_direct { @direct.push(run) } else { @relayed.push(Relayed { run }) }
 }
 
-fn sort_links<L: AnyLink>(buckets: Buckets<L>, starts: [Size], start: Cut, end: Cut) -> Sorted {
+fn sort_links<L: AnyLink>(
+  buckets: Buckets<L>,
+  starts: [Size],
+  start: Cut,
+  end: Cut,
+) -> Sorted<L.Kept> {
   require start.links <= end.links
   proved require is_stretch(start, end, buckets, starts)
 
@@ -183,8 +204,13 @@ fn sort_links<L: AnyLink>(buckets: Buckets<L>, starts: [Size], start: Cut, end: 
     count_between(buckets.path, start, end, i)
   }
 
-  var sorter =
-    Sorter.new(start.nodes, bounds, end.links - start.links, starts.size - 1, proof_only(own))
+  var sorter = Sorter<L.Kept>.new(
+    start.nodes,
+    bounds,
+    end.links - start.links,
+    starts.size - 1,
+    proof_only(own),
+  )
   buckets.feed(start, end, edit sorter)
   sorter.finish()
 }

@@ -219,7 +219,7 @@ fn sort_chunk<L: AnyLink>(edit chunk: [L], bucket_of: [u32], size: Size) -> List
 }
 
 // Gives the sorter the links between two cuts, some at a time.
-pub inline fn Buckets.feed(self, start: Cut, end: Cut, edit sorter: Sorter) {
+pub inline fn Buckets.feed(self, start: Cut, end: Cut, edit sorter: Sorter<L.Kept>) {
   proved require @has_edge(start) and start.links <= end.links <= @path.size
   proved require sorter.expected == @path[start.links..end.links] and sorter.added == 0
 

@@ -1,8 +1,8 @@
 // A bundle is up to eight links that go from one block of nodes to one target. Bundles of one size
 // are stored together, so adding them up takes no branch that depends on the data.
 import ./counting_sort { grouped }
-import ./fixed_point { Score }
-import ./link { WeightedLink }
+import ./fixed_point { Score, Weight }
+import ./link { KeptWeight, WeightedLink }
 import ./rules { flow, inflow }
 
 part proofs/bundles
@@ -14,7 +14,7 @@ pub const block_size = 1 << 16
 const full = 8
 
 // A link, by its source's place in a block and its target's place in a band.
-pub data ShortLink { from: u16, to: u16 }
+pub data ShortLink<W: KeptWeight> { from: u16, to: u16, weight: W }
 
 // Some bundles from one block. `counts[k]` of them have k + 1 links, and the smallest come first.
 pub type Run {
@@ -28,8 +28,14 @@ pub type Run {
 }
   claim @contents.links.size == @link_count <= max_run_links
 
-// Each link's source, and each bundle's target, which counts from `first_node`.
-pub data Bundles { sources: List<u16> = [], targets: List<u16> = [], first_node: ProofOnly<Int> }
+// Each link's source and any weight, and each bundle's target, which counts from `first_node`.
+pub data Bundles {
+  sources: List<u16> = [],
+  weights: List<Weight> = [],
+  targets: List<u16> = [],
+  first_node: ProofOnly<Int>,
+  has_weights: ProofOnly<Bool>,
+}
 
 // Few enough that a run in one site reads its shares from the fastest cache.
 pub const max_run_links = 1 << 14
@@ -47,7 +53,7 @@ pub fn Bundler.new(link_count: Size) -> Bundler {
 }
 
 // Notes where each target's links start and end, and returns the number of targets.
-inline fn find_rows(links: [ShortLink], edit rows: [u16]) -> Int {
+inline fn find_rows<W: KeptWeight>(links: [ShortLink<W>], edit rows: [u16]) -> Int {
   require 0 < links.size <= max_run_links
 
   proved require rows.first() == 0
@@ -69,7 +75,7 @@ inline fn find_rows(links: [ShortLink], edit rows: [u16]) -> Int {
 }
 
 // Cuts links into bundles, and lists where those of each size start.
-inline fn Bundler.cut(edit self, links: [ShortLink]) -> ProofOnly<List<Span>> {
+inline fn Bundler.cut<W: KeptWeight>(edit self, links: [ShortLink<W>]) -> ProofOnly<List<Span>> {
   require 0 < links.size <= max_run_links
   proved require @is_clear()
 
@@ -102,15 +108,16 @@ inline fn Bundler.cut(edit self, links: [ShortLink]) -> ProofOnly<List<Span>> {
 }
 
 // Adds links that are sorted by target, as one run. `whole` has them by their nodes' full numbers.
-pub fn Bundles.add(
+pub fn Bundles.add<W: KeptWeight>(
   edit self,
   block: Size,
-  links: [ShortLink],
+  links: [ShortLink<W>],
   edit bundler: Bundler,
   whole: ProofOnly<List<WeightedLink>>,
 ) -> Run {
   require 0 < links.size <= max_run_links
   proved require bundler.is_clear() and stand_for(links, whole, block, @first_node)
+  proved require @has_weights == W.is_given
 
   claim bundler.is_clear() and @extends(old self)
   claim @holds(result) and result.contents.links == whole
@@ -157,7 +164,13 @@ pub fn Bundles.add(
 }
 
 // Stores the bundles of one size, which begin at `starts` in the links.
-inline fn Bundles.store(edit self, size: BundleSize, starts: [u16], links: [ShortLink]) {
+inline fn Bundles.store<W: KeptWeight>(
+  edit self,
+  size: BundleSize,
+  starts: [u16],
+  links: [ShortLink<W>],
+) {
+  require @weights.size == if W.is_given { @sources.size } else { 0 }
   proved require every at in starts { at + size <= links.size }
 
   claim @extends(old self)
@@ -166,6 +179,14 @@ inline fn Bundles.store(edit self, size: BundleSize, starts: [u16], links: [Shor
   claim every i, at in starts {
     @targets[old @targets.size + i] == links[at].to and every j in 0..size {
       @sources[source_at(old @sources.size, i, size, j)] == links[at + j].from
+    }
+  }
+
+  claim if W.is_given {
+    every i, at in starts {
+      every j in 0..size {
+        @weights.get(source_at(old @sources.size, i, size, j)) == links[at + j].weight.value()
+      }
     }
   }
 
@@ -184,6 +205,19 @@ inline fn Bundles.store(edit self, size: BundleSize, starts: [u16], links: [Shor
   }
 
   for at in starts { @targets.push(links[at].to) }
+  if not W.is_given { return }
+
+  @weights.grow_by(starts.size * size, 0)
+  edit weights = @weights[first..]
+  for j in 0..size {
+    invariant every i, at in starts {
+      every done in 0..j {
+        weights[source_at(0, i, size, done)] == links[at + done].weight.value()
+      }
+    }
+
+    for i, at in starts { weights[i * size + j] = links[Int(at) + j].weight.value() }
+  }
 }
 
 // Sets each item of `totals` to the sum of one bundle's shares. `shares` are those of its block.

@@ -1,6 +1,7 @@
-// Counts the links that leave and enter each node.
+// Counts the links that leave and enter each node, and weighs those that leave it.
 import parallel
 import ./link { AnyLink, WeightedLink, with_weights }
+import ./rules { out_weight }
 
 part proofs/degrees
 
@@ -24,8 +25,7 @@ pub fn Degrees.new<L: AnyLink>(node_count: Size, links: [L]) -> Degrees {
   claim result.node_count == node_count and result.links == with_weights(links)
 
   // No part has so many links that a count could overflow.
-  worthwhile = (links.size / max(2 * node_count, 1 << 14)).clamp(1, usual_tables)
-  parts = max(worthwhile, links.size.ceil_div(u32.max_value()))
+  parts = max(worthwhile_tables(node_count, links.size), links.size.ceil_div(u32.max_value()))
   part_size = links.size.ceil_div(parts)
   tables = parallel.filled_by(parts, k => count(node_count, links.chunk_up_to(k, part_size)))
   spec whole = with_weights(links)
@@ -35,6 +35,10 @@ pub fn Degrees.new<L: AnyLink>(node_count: Size, links: [L]) -> Degrees {
   }
 
   Degrees { tables, node_count, links: proof_only(whole) }
+}
+
+fn worthwhile_tables(node_count: Size, link_count: Size) -> Int {
+  (link_count / max(2 * node_count, 1 << 14)).clamp(1, usual_tables)
 }
 
 pub fn Degrees.outgoing(self, node: Int) -> Size {
@@ -81,6 +85,30 @@ fn count<L: AnyLink>(node_count: Size, links: [L]) -> List<Degree> {
 
     table[link.source()].outgoing += 1
     table[link.target()].incoming += 1
+  }
+
+  table
+}
+
+// Returns the total weight of the links that leave each node.
+pub fn weigh_outgoing<L: AnyLink>(node_count: Size, links: [L]) -> List<Int> {
+  claim result.size == node_count
+  claim every node, total in result { total == out_weight(with_weights(links), node) }
+
+  parts = worthwhile_tables(node_count, links.size)
+  part_size = links.size.ceil_div(parts)
+  tables = parallel.filled_by(parts, k => weigh(node_count, links.chunk_up_to(k, part_size)))
+  parallel.filled_by(node_count, node => tables.sum(table => table[node]))
+}
+
+fn weigh<L: AnyLink>(node_count: Size, links: [L]) -> List<Int> {
+  claim result.size == node_count
+  claim every node, total in result { total == out_weight(with_weights(links), node) }
+
+  var table = List.filled(node_count, 0)
+  for at, link in links {
+    if links.get(at + 32) is some(later) { table.prefetch(later.source()) }
+    table[link.source()] += link.kept().value()
   }
 
   table

@@ -2,11 +2,11 @@
 import parallel
 import ./band { Band, Relayed, cover_path, is_uncut, lay_out, links_of_bands }
 import ./bundles { block_size, max_run_links }
-import ./degrees { Degrees }
-import ./link { Link, WeightedLink, with_weights }
+import ./degrees { Degrees, weigh_outgoing }
+import ./link { AnyLink, Link, WeightedLink, with_weights }
 import ./merge_path { Cut, position }
 import ./problem { Problem }
-import ./rules { out_degree }
+import ./rules { out_degree, out_weight }
 
 part proofs/graph
 
@@ -27,6 +27,9 @@ pub type Graph {
   // How many links leave each node. A node with `many_links` or more is in `large_degrees` too.
   internal readonly out_degrees: List<u8>,
   internal readonly large_degrees: Map<Int, Size>,
+
+  // What the links that leave each node weigh in all. This is empty if the links have no weights.
+  internal readonly out_weights: List<Int>,
 
   // The links, by target. Each piece is one or more bands.
   internal readonly bands: List<Band>,
@@ -50,6 +53,13 @@ pub type Graph {
   claim every node in 0..@out_degrees.size {
     stored_degree(@out_degrees, @large_degrees, node) == out_degree(@links, node)
   }
+  claim if @out_weights.is_empty() {
+    every link in @links { link.weight == 1 }
+  } else {
+    @out_weights.size == @out_degrees.size
+      and every node, total in @out_weights { total == out_weight(@links, node) }
+  }
+  claim every band in @bands { band.is_weighted(not @out_weights.is_empty()) }
   claim @relays.size == @out_degrees.size.ceil_div(block_size)
     and are_planned(@relays, @bands, @bands.size, 0)
   // A round hands its threads bands and relays, and none has more than a fair share of the links.
@@ -79,12 +89,55 @@ pub fn Graph.new(node_count: Int, take links: List<Link>, pieces: PieceCount? = 
     result.piece_count() == min(asked, node_count + (old links).size)
   }
 
+  prepare(node_count, links, pieces)
+}
+
+// The same, for links that have weights.
+internal fn Graph.weighted(
+  node_count: Int,
+  take links: List<WeightedLink>,
+  pieces: PieceCount? = none,
+) -> Graph fails Problem {
+  claim succeeds
+    == (1 <= node_count < 1 << 32
+      and every link in old links { link.from < node_count and link.to < node_count })
+
+  claim if succeeds {
+    result.node_count() == node_count and result.link_count() == (old links).size
+  }
+
+  claim if succeeds { result.links == old links }
+  claim if succeeds and pieces is some(asked) {
+    result.piece_count() == min(asked, node_count + (old links).size)
+  }
+
+  prepare(node_count, links, pieces)
+}
+
+fn prepare<L: AnyLink>(node_count: Int, take links: List<L>, pieces: PieceCount?) -> Graph
+    fails Problem {
+  claim succeeds
+    == (1 <= node_count < 1 << 32
+      and every link in old links { link.source() < node_count and link.target() < node_count })
+
+  claim if succeeds {
+    result.node_count() == node_count
+      and result.link_count() == (old links).size
+      and result.links == with_weights(old links)
+  }
+
+  claim if succeeds and pieces is some(asked) {
+    result.piece_count() == min(asked, node_count + (old links).size)
+  }
+
   if node_count < 1 { fail :no_nodes }
   if node_count > u32.max_value() { fail :too_many_nodes(node_count) }
-  if parallel.find_where(links, link => max(link.from, link.to) >= node_count) is some(at) {
+  if parallel.find_where(links, link => max(link.source(), link.target()) >= node_count)
+      is some(at) {
     fail :bad_link(at)
   }
 
+  out_weights = if L.Kept.is_given { weigh_outgoing(node_count, links) } else { List<Int>() }
   degrees = Degrees.new(node_count, links)
   out_degrees = parallel.filled_by(node_count, node => u8(min(degrees.outgoing(node), many_links)))
   var large_degrees = Map<Int, Size>()
@@ -112,6 +165,7 @@ pub fn Graph.new(node_count: Int, take links: List<Link>, pieces: PieceCount? = 
   Graph {
     out_degrees,
     large_degrees,
+    out_weights,
     bands,
     relays,
     cuts,

@@ -1,6 +1,9 @@
 import ./band { min_direct_links }
 import ./bundles { Run, max_run_links }
-import ./samples { Few, Sample, from_block, links_of, scattered, star }
+import ./samples {
+  Few, Sample, all_weighing, from_block, links_of, scattered, star, weighted_links_of,
+  with_any_weights,
+}
 
 test "a graph needs a number of nodes that 32 bits can hold" {
   expect Graph.new(each(0, -1, Int.min_value()), []) fails :no_nodes
@@ -29,14 +32,17 @@ test default_pieces {
   1 << 30 => 2048
 }
 
-// Reads a run's links back, each as its target and then its source.
-fn links_in(band: Band, run: Run) -> List<(Int, Int)> {
-  var found = List<(Int, Int)>(), source = Int(run.first_source), target = Int(run.first_target)
+// Reads a run's links back, each as its target, its source and its weight.
+fn links_in(band: Band, run: Run) -> List<(Int, Int, Int)> {
+  var found = List<(Int, Int, Int)>()
+  var source = Int(run.first_source)
+  var target = Int(run.first_target)
   for size, count in run.counts {
     for _ in 0..count {
       to = band.start.nodes + band.bundles.targets[target]
-      for from in band.bundles.sources[source..source + size + 1] {
-        found.push((to, run.block * block_size + from))
+      for at in source..source + size + 1 {
+        weight = if band.bundles.weights.is_empty() { 1 } else { Int(band.bundles.weights[at]) }
+        found.push((to, run.block * block_size + band.bundles.sources[at], weight))
       }
 
       (source, target) = (source + size + 1, target + 1)
@@ -47,9 +53,9 @@ fn links_in(band: Band, run: Run) -> List<(Int, Int)> {
   found
 }
 
-fn expect_each_link_in_one_piece(graph: Graph, node_count: Int, links: [Link]) {
-  on_path = links.map(link => (Int(link.to), Int(link.from))).sorted()
-  var found = List<(Int, Int)>(), reached = Cut { nodes: 0, links: 0 }
+fn expect_each_link_in_one_piece(graph: Graph, node_count: Int, links: [WeightedLink]) {
+  on_path = links.map(link => (Int(link.to), Int(link.from), Int(link.weight))).sorted()
+  var found = List<(Int, Int, Int)>(), reached = Cut { nodes: 0, links: 0 }
   for band in graph.bands {
     // The bands follow one another, and are only cut where a piece or a block starts.
     expect band.start == reached
@@ -81,7 +87,7 @@ test "each link is in one piece, along with its target" (sample: Sample, pieces:
     expect band.start == graph.cuts[k] and band.end == graph.cuts[k + 1] and band.relayed.is_empty()
   }
 
-  expect_each_link_in_one_piece(graph, sample.node_count, sample.links())
+  expect_each_link_in_one_piece(graph, sample.node_count, all_weighing(1, sample.links()))
 }
 
 test "each link between blocks is in one piece, whether it's direct or relayed" {
@@ -91,7 +97,38 @@ test "each link between blocks is in one piece, whether it's direct or relayed" 
   links = scattered(node_count, 20_000, 4) + from_block(0, min_direct_links, [giant])
   graph = Graph.new(node_count, links, each(1, 25))
   expect graph.bands.any(band => not band.relayed.is_empty())
-  expect_each_link_in_one_piece(graph, node_count, links)
+  expect_each_link_in_one_piece(graph, node_count, all_weighing(1, links))
+}
+
+test "each weighted link is in one piece, with its own weight" (
+  sample: Sample,
+  seed: u64,
+  pieces: Few,
+) {
+  links = with_any_weights(sample.links(), seed)
+  graph = Graph.weighted(sample.node_count, links, pieces)
+  expect_each_link_in_one_piece(graph, sample.node_count, links)
+}
+
+test "weighted links are divided evenly, when a few giants send or receive most of them" {
+  set_time_limit(120s)
+  node_count = 2 * block_size + 1
+  ends = scattered(node_count, 20_000, 4)
+    + from_block(0, 60_000, [block_size])
+    + links_of(List.filled_by(100_000, k => (k % 3, 40_503 * k % node_count)))
+  links = with_any_weights(ends, 1)
+  expect_each_link_in_one_piece(Graph.weighted(node_count, links, each(1, 25)), node_count, links)
+}
+
+test "a link that names no node is refused, even at weight 0" {
+  expect Graph.weighted(3, weighted_links_of([(0, 1, 5), (1, 3, 0)])) fails :bad_link(1)
+  expect Graph.weighted(3, weighted_links_of([(3, 1, 0)])) fails :bad_link(0)
+  expect Graph.weighted(0, []) fails :no_nodes
+}
+
+test "a graph without weights stores none" {
+  graph = Graph.new(101, star(101, 0), 7)
+  expect graph.out_weights.is_empty() and graph.bands.all(band => band.bundles.weights.is_empty())
 }
 
 // How many links each relay adds up, as read back from its bundles.

@@ -43,6 +43,10 @@ pub spec fn out_degree(links: [WeightedLink], node: Int) -> Int {
   links.count(link => link.from == node)
 }
 
+pub spec fn out_weight(links: [WeightedLink], node: Int) -> Int {
+  links.sum(link => if link.from == node { Int(link.weight) } else { 0 })
+}
+
 // What some links carry in all.
 pub spec fn flow(links: [WeightedLink], shares: [Int]) -> Int {
   links.sum(link => shares.get(link.from) else 0)

@@ -2,11 +2,33 @@
 import random
 import ./bundles { block_size }
 import ./fixed_point { Weight }
-import ./link { Link }
+import ./link { Link, WeightedLink }
 import ./restart { WeightedFavorite }
 
 pub fn links_of(pairs: [(Int, Int)]) -> List<Link> {
   pairs.map(((from, to)) => Link { from: u32(from), to: u32(to) })
+}
+
+// Each item is a source, a target and a weight.
+pub fn weighted_links_of(items: [(Int, Int, Int)]) -> List<WeightedLink> {
+  items.map(((from, to, weight)) => {
+    WeightedLink { from: u32(from), to: u32(to), weight: Weight(u32(weight)) }
+  })
+}
+
+pub fn all_weighing(weight: Weight, links: [Link]) -> List<WeightedLink> {
+  links.map(link => WeightedLink { from: link.from, to: link.to, weight })
+}
+
+// Random weights. Each is at or beside an end of the range half of the time.
+pub fn with_any_weights(links: [Link], seed: u64) -> List<WeightedLink> {
+  var rng = random.new(seed), weighted = all_weighing(0, links)
+  for edit link in weighted {
+    ends = [0, 1, 999_999, 1_000_000]
+    link.weight = u32(if rng.below(2) == 0 { ends[rng.below(4)] } else { rng.below(1_000_001) })
+  }
+
+  weighted
 }
 
 // Each pair is a node and its weight.

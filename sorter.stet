@@ -1,15 +1,17 @@
 // Two counting sorts put a band's links in order of their source's block, and then of their target.
 import ./bundles { ShortLink, block_size }
 import ./counting_sort { group_start, grouped, place, seen }
-import ./link { AnyLink, WeightedLink, with_weights }
+import ./link { AnyLink, KeptWeight, Node, WeightedLink, with_weights }
 
 part proofs/sorter
 
-pub type Sorter {
+data Source<W: KeptWeight> { node: Node, weight: W }
+
+pub type Sorter<W: KeptWeight> {
   pub readonly first_node: Size,
 
   // The sources, by target. Each target's start at its bound, and its next one goes at `next`.
-  sources: List<u32>,
+  sources: List<Source<W>>,
   bounds: List<Int>,
   next: List<Int>,
 
@@ -29,7 +31,11 @@ pub type Sorter {
   }
 
 // The sorted links, and where each block's end. `whole` has them by their nodes' full numbers.
-pub data Sorted { links: List<ShortLink>, ends: List<Int>, whole: ProofOnly<List<WeightedLink>> }
+pub data Sorted<W: KeptWeight> {
+  links: List<ShortLink<W>>,
+  ends: List<Int>,
+  whole: ProofOnly<List<WeightedLink>>,
+}
 
 pub spec fn Sorted.is_by_block(self, first_node: Int) -> Bool {
   @links.size == @whole.size and @ends.last() == @links.size and every block, end in @ends {
@@ -51,7 +57,7 @@ pub fn Sorter.new(
   link_count: Size,
   node_count: Size,
   expected: ProofOnly<List<WeightedLink>>,
-) -> Sorter {
+) -> Sorter<W> {
   proved require expected.size == link_count and are_bounds_of(bounds, expected, first_node)
   proved require every link in expected { link.from < node_count }
 
@@ -60,7 +66,7 @@ pub fn Sorter.new(
   proof by_target_has_all(expected, first_node, bounds.size)
   Sorter {
     first_node,
-    sources: List.filled(link_count, 0),
+    sources: List.filled(link_count, Source { node: 0, weight: W.blank }),
     next: copy bounds,
     bounds,
     block_counts: List.filled(node_count / block_size + 2, 0),
@@ -70,15 +76,16 @@ pub fn Sorter.new(
 }
 
 // Files the next few links under their targets.
-pub inline fn Sorter.add<L: AnyLink>(edit self, links: [L]) {
+pub inline fn Sorter.add<W: KeptWeight, L: AnyLink of W>(edit self, links: [L]) {
   proved require with_weights(links).is_prefix_of(@expected[@added..])
 
   claim @expected == old @expected and @added == old @added + links.size
 
   for i, link in links {
-    proof files_next(@expected, @added + i, @sources, @next, @first_node)
+    source = Source { node: link.source(), weight: link.kept() }
+    proof files_next(@expected, @added + i, @sources, @next, @first_node, source)
     edit at = @next[Int(link.target()) - @first_node]
-    @sources[at] = link.source()
+    @sources[at] = source
     at += 1
     @block_counts[Int(link.source()) / block_size + 1] += 1
   }
@@ -87,7 +94,7 @@ pub inline fn Sorter.add<L: AnyLink>(edit self, links: [L]) {
 }
 
 // Sorts the links by block, which keeps each block's in order of their targets.
-pub fn Sorter.finish(self) -> Sorted {
+pub fn Sorter.finish(self) -> Sorted<W> {
   proved require @added == @expected.size
 
   claim result.is_by_block(@first_node) and is_permutation(result.whole, @expected)
@@ -113,7 +120,7 @@ pub fn Sorter.finish(self) -> Sorted {
     ends[block] += ends[block - 1]
   }
 
-  var links = List.filled(@sources.size, ShortLink { from: 0, to: 0 })
+  var links = List.filled(@sources.size, ShortLink { from: 0, to: 0, weight: W.blank })
   for to, first in @bounds {
     invariant are_moved(
       unsorted,
@@ -124,13 +131,18 @@ pub fn Sorter.finish(self) -> Sorted {
     )
 
     proof target_is_together(@expected, @sources, @next, @first_node, to)
-    for i, from in @sources[first..@next[to]] {
+    for i, source in @sources[first..@next[to]] {
       invariant are_moved(unsorted, first + i, links, ends, @first_node)
 
-      prove unsorted[first + i].to == @first_node + to and unsorted[first + i].from == from
+      prove unsorted[first + i].to == @first_node + to and source.is_of(unsorted[first + i])
       proof counting_sort.item_is_placed(unsorted, block_of, ends.size, first + i)
-      edit at = ends[Int(from) / block_size]
-      links[at] = ShortLink { from: u16(from % block_size), to: u16(to) }
+      edit at = ends[Int(source.node) / block_size]
+      links[at] = ShortLink {
+        from: u16(source.node % block_size),
+        to: u16(to),
+        weight: source.weight,
+      }
+
       at += 1
     }
   }

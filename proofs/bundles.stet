@@ -8,11 +8,13 @@ pub spec data Span { at: Int, size: Int }
 pub spec data Contents { links: List<WeightedLink>, in_order: List<Span>, stored: List<Span> }
 
 pub spec fn ShortLink.stands_for(self, link: WeightedLink, block: Int, first_node: Int) -> Bool {
-  link.from == block * block_size + @from and link.to == first_node + @to
+  link.from == block * block_size + @from
+    and link.to == first_node + @to
+    and link.weight == @weight.value()
 }
 
-pub spec fn stand_for(
-  links: [ShortLink],
+pub spec fn stand_for<W: KeptWeight>(
+  links: [ShortLink<W>],
   whole: [WeightedLink],
   block: Int,
   first_node: Int,
@@ -21,7 +23,7 @@ pub spec fn stand_for(
     and every i, link in links { link.stands_for(whole[i], block, first_node) }
 }
 
-// Whether each of the run's links is in just one bundle, with its source and target stored.
+// Whether each of the run's links is in just one bundle, with its source, weight and target stored.
 pub spec fn Bundles.holds(self, run: Run) -> Bool {
   opaque
 
@@ -43,16 +45,24 @@ spec fn Bundles.holds_class(self, run: Run, k: Int) -> Bool {
       and every at in span.at..span.at + span.size {
         run.contents.links.get(at) is some(link)
           and @sources.get(source_at(first_source, n - first, k + 1, at - span.at)) is some(from)
-          and ShortLink { from, to }.stands_for(link, run.block, @first_node)
+          and link.from == run.block * block_size + from
+          and link.to == @first_node + to
+          and @weight_at(source_at(first_source, n - first, k + 1, at - span.at)) == link.weight
       }
   }
+}
+
+spec fn Bundles.weight_at(self, at: Int) -> Weight? {
+  if @has_weights { @weights.get(at) } else { 1 }
 }
 
 // Whether these are the earlier bundles, and perhaps more.
 pub spec fn Bundles.extends(self, earlier: Bundles) -> Bool {
   earlier.sources.is_prefix_of(@sources)
     and earlier.targets.is_prefix_of(@targets)
+    and earlier.weights.is_prefix_of(@weights)
     and @first_node == earlier.first_node
+    and @has_weights == earlier.has_weights
 }
 
 // Where a link's source is, among bundles of one size that begin at `first`.
@@ -88,7 +98,7 @@ spec fn end_of(spans: [Span], count: Int) -> Int {
 }
 
 // Whether there are links in `start..end`, and they all have one target.
-spec fn is_row(links: [ShortLink], start: Int, end: Int) -> Bool {
+spec fn is_row<W: KeptWeight>(links: [ShortLink<W>], start: Int, end: Int) -> Bool {
   0 <= start < end <= links.size and every at in start..end { links[at].to == links[start].to }
 }
 

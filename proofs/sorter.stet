@@ -3,6 +3,10 @@ part of sorter
 
 spec fn block_of(link: WeightedLink) -> Int { link.from / block_size }
 
+spec fn Source.is_of(self, link: WeightedLink) -> Bool {
+  @node == link.from and @weight.value() == link.weight
+}
+
 spec fn by_target(links: [WeightedLink], first_node: Int, targets: Int) -> [WeightedLink] {
   grouped(links, link => link.to - first_node, targets)
 }
@@ -12,10 +16,10 @@ spec fn target_start(links: [WeightedLink], first_node: Int, to: Int) -> Int {
 }
 
 // Whether the first `done` of the unsorted links are in their places.
-spec fn are_moved(
+spec fn are_moved<W: KeptWeight>(
   unsorted: [WeightedLink],
   done: Int,
-  links: [ShortLink],
+  links: [ShortLink<W>],
   ends: [Int],
   first_node: Int,
 ) -> Bool {
@@ -27,36 +31,38 @@ spec fn are_moved(
 }
 
 // Whether the sources of the first `done` links are in their places.
-spec fn are_filed(
+spec fn are_filed<W: KeptWeight>(
   links: [WeightedLink],
   done: Int,
-  sources: [u32],
+  sources: [Source<W>],
   next: [Int],
   first_node: Int,
 ) -> Bool {
   (every to, at in next { at == place(links, link => link.to - first_node, to, done) })
     and every at, link in by_target(links, first_node, next.size) {
-      at >= (next.get(link.to - first_node) else 0) or sources.get(at) == link.from
+      at >= (next.get(link.to - first_node) else 0)
+        or sources.get(at) is some(source) and source.is_of(link)
     }
 }
 
-proof fn files_next(
+proof fn files_next<W: KeptWeight>(
   links: [WeightedLink],
   done: Int,
-  sources: [u32],
+  sources: [Source<W>],
   next: [Int],
   first_node: Int,
+  source: Source<W>,
 ) {
   require 0 <= done < links.size, sources.size == links.size
   require every link in links { 0 <= link.to - first_node < next.size }
-  require are_filed(links, done, sources, next, first_node)
+  require are_filed(links, done, sources, next, first_node), source.is_of(links[done])
 
   spec to = links[done].to - first_node
   claim 0 <= next[to] < sources.size
   claim are_filed(
     links,
     done + 1,
-    sources.with_item_at(next[to], links[done].from),
+    sources.with_item_at(next[to], source),
     next.with_item_at(to, next[to] + 1),
     first_node,
   )
@@ -78,9 +84,9 @@ proof fn by_target_has_all(links: [WeightedLink], first_node: Int, targets: Int)
 }
 
 // Once all the links are filed, each target's sources lie between its bound and its `next`.
-proof fn target_is_together(
+proof fn target_is_together<W: KeptWeight>(
   links: [WeightedLink],
-  sources: [u32],
+  sources: [Source<W>],
   next: [Int],
   first_node: Int,
   to: Int,
@@ -91,7 +97,9 @@ proof fn target_is_together(
   spec sorted = by_target(links, first_node, next.size)
   claim next[to] == target_start(links, first_node, to + 1) and next[to] <= sorted.size
   claim every at in target_start(links, first_node, to)..next[to] {
-    sorted[at].to == first_node + to and sources.get(at) == sorted[at].from
+    sorted[at].to == first_node + to
+      and sources.get(at) is some(source)
+      and source.is_of(sorted[at])
   }
 
   counting_sort.groups_all(links, link => link.to - first_node, next.size)
