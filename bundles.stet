@@ -3,7 +3,8 @@
 import ./counting_sort { grouped }
 import ./fixed_point { Score, Weight }
 import ./link { KeptWeight, WeightedLink }
-import ./rules { flow, inflow }
+import ./rate { Rate }
+import ./rules { Sender, flow, inflow, share_of }
 
 part proofs/bundles
 
@@ -226,10 +227,10 @@ pub fn Bundles.add_up(
   run: Run,
   shares: [Score],
   edit totals: [Int],
-  all_shares: ProofOnly<List<Int>>,
+  senders: ProofOnly<List<Sender>>,
 ) {
-  claim if @holds(run) and is_block_of(shares, all_shares, run.block) {
-    run.has_totals(totals, 0, all_shares)
+  claim if not @has_weights and @holds(run) and is_block_of(shares, senders, run.block) {
+    run.has_totals(totals, 0, senders)
   }
 
   sources = @sources[run.first_source..]
@@ -241,11 +242,41 @@ pub fn Bundles.add_up(
     add_up_sizes(run.counts, sources, shares, edit totals)
   }
 
-  prove if @holds(run) and is_block_of(shares, all_shares, run.block) {
-    run.has_totals(totals, 0, all_shares)
+  prove if not @has_weights and @holds(run) and is_block_of(shares, senders, run.block) {
+    run.has_totals(totals, 0, senders)
   } by {
-    totals_are_flows(self, run, shares, totals, all_shares, full)
+    totals_are_flows(self, run, shares, totals, senders, full)
   }
+}
+
+// The same for links that have weights, from their block's rates. Returns what they carry in all.
+pub fn Bundles.add_up_by_weight(
+  self,
+  run: Run,
+  rates: [Rate],
+  edit totals: [Int],
+  senders: ProofOnly<List<Sender>>,
+) -> Int {
+  proved require @has_weights
+    and @holds(run)
+    and are_rates_of(rates, senders, run.block * block_size)
+
+  claim run.has_totals(totals, 0, senders) and result == flow(run.contents.links, senders)
+
+  sources = @sources[run.first_source..][..run.link_count]
+  weights = @weights[run.first_source..][..run.link_count]
+  var at = 0, bundle = 0, sent = 0
+  for k, count in run.counts {
+    for _ in 0..count {
+      var total = 0
+      for link in at..at + k + 1 { total += rates[sources[link]].times(weights[link]) }
+      totals[bundle] = total
+      sent += total
+      (at, bundle) = (at + k + 1, bundle + 1)
+    }
+  }
+
+  sent
 }
 
 // Starts to fetch a run's first sources.
@@ -259,12 +290,12 @@ pub fn Bundles.deliver(
   run: Run,
   totals: [Int],
   edit sums: [Int],
-  shares: ProofOnly<List<Int>>,
+  senders: ProofOnly<List<Sender>>,
 ) {
-  proved require @holds(run) and totals.size == run.size and run.has_totals(totals, 0, shares)
+  proved require @holds(run) and totals.size == run.size and run.has_totals(totals, 0, senders)
 
   claim every to, sum in sums {
-    sum == (old sums)[to] + inflow(run.contents.links, shares, @first_node + to)
+    sum == (old sums)[to] + inflow(run.contents.links, senders, @first_node + to)
   }
 
   targets = @targets[run.first_target..][..totals.size]
@@ -272,14 +303,14 @@ pub fn Bundles.deliver(
     invariant every each, sum in sums {
       sum
         == (old sums)[each]
-          + inflow_by(run.contents.stored[..i], run.contents.links, shares, @first_node + each)
+          + inflow_by(run.contents.stored[..i], run.contents.links, senders, @first_node + each)
     }
 
     prove every each in 0..sums.size {
-      inflow(run.contents.stored[i].links_in(run.contents.links), shares, @first_node + each)
+      inflow(run.contents.stored[i].links_in(run.contents.links), senders, @first_node + each)
         == if each == to { totals[i] } else { 0 }
     } by {
-      has_one_target(self, run, shares, i, @first_node + each, full)
+      has_one_target(self, run, senders, i, @first_node + each, full)
     }
 
     totals.prefetch(i + 96)
@@ -288,9 +319,9 @@ pub fn Bundles.deliver(
   }
 
   prove every to, sum in sums {
-    sum == (old sums)[to] + inflow(run.contents.links, shares, @first_node + to)
+    sum == (old sums)[to] + inflow(run.contents.links, senders, @first_node + to)
   } by {
-    bundles_carry_all(self, run, shares, @first_node + to)
+    bundles_carry_all(self, run, senders, @first_node + to)
   }
 }
 

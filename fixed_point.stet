@@ -13,9 +13,11 @@ pub type Millionths = Int where 0 <= it <= million
 // How much a link or a favorite counts for, compared with the others.
 pub type Weight = u32 where it <= million
 
-// What a node should pass along each of its links. A dead end passes on nothing.
-pub spec fn exact_share(score: Int, restart_chance: Int, link_count: Int) -> Int {
-  if link_count == 0 { 0 } else { score * (million - restart_chance) / million / link_count }
+// What a node should pass along a link, if all its links weigh `total_weight`. A dead end passes on
+// nothing.
+pub spec fn exact_share(score: Int, restart_chance: Int, weight: Int, total_weight: Int) -> Int {
+  if total_weight <= 0 { return 0 }
+  score * (million - restart_chance) * weight / (million * total_weight)
 }
 
 // Returns what a node passes along each of its links, rounded down.
@@ -57,7 +59,7 @@ pub fn Sharer.new(restart_chance: Millionths) -> Sharer {
 
 // Returns what `link_share` does, or 0 for a dead end.
 pub inline fn Sharer.share(self, score: Score, link_count: Size) -> Score {
-  claim result == exact_share(score, @restart_chance, link_count)
+  claim result == exact_share(score, @restart_chance, 1, link_count)
   claim result * link_count <= score
   claim never panics
 

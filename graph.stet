@@ -93,7 +93,7 @@ pub fn Graph.new(node_count: Int, take links: List<Link>, pieces: PieceCount? = 
 }
 
 // The same, for links that have weights.
-internal fn Graph.weighted(
+pub fn Graph.weighted(
   node_count: Int,
   take links: List<WeightedLink>,
   pieces: PieceCount? = none,
@@ -188,6 +188,8 @@ pub fn Graph.piece_sizes(self) -> List<Int> {
   prove every k in 0..=sizes.size { sizes[..k].sum() == @cuts[k].nodes + @cuts[k].links }
   sizes
 }
+
+internal fn Graph.has_weights(self) -> Bool { not @out_weights.is_empty() }
 
 internal fn Graph.large_degree(self, node: Int) -> Size {
   @large_degrees.get(node) else panic("every large degree was stored")

@@ -24,6 +24,7 @@ pub type Millionths = fixed_point.Millionths
 pub type Weight = fixed_point.Weight
 pub type Node = link.Node
 pub type Link = link.Link
+pub type WeightedLink = link.WeightedLink
 pub type Graph = graphs.Graph
 pub type Problem = problem.Problem
 pub type Favorites = restart.Favorites

@@ -1,6 +1,6 @@
 import random
 import ./model { Model, total_change }
-import ./samples { Sample, favorites_of, links_of, star }
+import ./samples { Sample, all_weighing, favorites_of, links_of, star, weighted_links_of }
 
 // The example in Wikipedia's article on PageRank, whose nodes A to K are 0 to 10 here.
 test "the scores match a published example" {
@@ -75,6 +75,17 @@ test "favorites of equal weight rank as plain ones do" {
   expect rank_favoring(graph, favorites, limits: Limits { max_rounds: 2 }) fails NotConverged { .. }
 }
 
+test "a ranking can have weights on both its links and its favorites" {
+  links = weighted_links_of([(0, 1, 1), (0, 2, 10), (1, 2, 1), (2, 0, 3), (2, 3, 2)])
+  ranking = rank_favoring(Graph.weighted(4, links), favorites_of([(0, 3), (1, 1)]))
+  expect ranking.rounds == 35 and ranking.change == 620_459_434
+  expect ranking.scores == [
+    391_031_086_389_240_442, 95_406_263_456_387_174, 383_255_709_123_971_027,
+    130_306_941_030_401_357,
+  ]
+  expect best_first(ranking.scores) == [0, 2, 3, 1]
+}
+
 test "a weight is from 0 to a million" {
   expect Weight.of(0) == 0 and Weight.of(1_000_000) == 1_000_000
   expect Weight.of(each(-1, 1_000_001, 1 << 32)) is none
@@ -89,7 +100,7 @@ test "it stops at the model's first round that's within the tolerance" (
 ) {
   limits = Limits { tolerance: (1 << bits) - 1, max_rounds: 12 }
   favorite_weights = List.filled(sample.node_count, 1)
-  model = Model { links: sample.links(), favorite_weights, restart_chance }
+  model = Model { links: all_weighing(1, sample.links()), favorite_weights, restart_chance }
   graph = Graph.new(sample.node_count, sample.links(), 3)
   var scores = model.first_scores()
   for round in 1..=limits.max_rounds {

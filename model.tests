@@ -1,9 +1,9 @@
 // A slow and obvious version of the walk, which shares no code with the package.
-import ./link { Link }
+import ./link { WeightedLink }
 
 const whole = 1_000_000_000_000_000_000
 
-pub data Model { links: List<Link>, favorite_weights: List<Int>, restart_chance: Int }
+pub data Model { links: List<WeightedLink>, favorite_weights: List<Int>, restart_chance: Int }
 
 pub fn Model.first_scores(self) -> List<Int> {
   var scores = List.filled(@favorite_weights.size, 0)
@@ -12,13 +12,14 @@ pub fn Model.first_scores(self) -> List<Int> {
 }
 
 pub fn Model.next_scores(self, scores: [Int]) -> List<Int> {
-  var link_counts = List.filled(scores.size, 0)
-  for link in @links { link_counts[link.from] += 1 }
+  var total_weights = List.filled(scores.size, 0)
+  for link in @links { total_weights[link.from] += link.weight }
 
   var next = List.filled(scores.size, 0), kept = scores.sum()
   for link in @links {
+    if link.weight == 0 { continue }
     followed = i128(scores[link.from]) * (1_000_000 - @restart_chance)
-    share = Int(followed / (1_000_000 * link_counts[link.from]))
+    share = Int(followed * link.weight / (i128(1_000_000) * total_weights[link.from]))
     next[link.to] += share
     kept -= share
   }

@@ -1,16 +1,26 @@
 // What a node sends for each unit of its links' weight. With this, a weighted link's exact share
 // takes three multiplications and no branch, whatever the weights are.
-import ./fixed_point { Millionths, Score, Weight, million }
+import ./fixed_point { Millionths, Score, Weight, exact_share, million }
 
 // A number with 128 bits after the point. It's a little too high, but never by enough to change
 // what a weight's multiple of it rounds down to.
 pub data Rate { whole: Score = 0, high: u64 = 0, low: u64 = 0 }
+
+pub spec fn Rate.multiple(self, weight: Int) -> Int {
+  opaque
+
+  (@whole * (1 << 128) + @high * (1 << 64) + @low) * weight / (1 << 128)
+}
 
 // A millionth, in units of 2^-64, rounded up.
 const millionth = 18_446_744_073_710
 
 pub fn Rate.new(score: Score, restart_chance: Millionths, total_weight: Int) -> Rate {
   require total_weight >= 0
+
+  claim every weight: Weight {
+    result.multiple(weight) == exact_share(score, restart_chance, weight, total_weight)
+  }
 
   if total_weight == 0 { return Rate {} }
 
@@ -27,6 +37,8 @@ pub fn Rate.new(score: Score, restart_chance: Millionths, total_weight: Int) -> 
 
 // Returns what a link of this weight carries.
 pub inline fn Rate.times(self, weight: Weight) -> Int {
+  claim result == @multiple(weight)
+
   fraction = i128(@high) * weight + @low.mul_high(weight)
   @whole * weight + Int(fraction >> 64)
 }

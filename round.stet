@@ -1,6 +1,7 @@
 // A round has three steps:
 // 1. Each node works out the share that it sends along each of its links. Each block of nodes
-//    then has its relays add up their bundles, while its shares are in the cache.
+//    then has its relays add up their bundles, while its shares are in the cache. If the links
+//    have weights, this step is the one in weighted_round.stet.
 // 2. Each band adds up its direct bundles and the relayed totals, and sets its nodes' scores.
 // 3. A node whose links were cut gets its score, from the sums of all the bands that have them.
 //
@@ -29,6 +30,8 @@ data Tally { total: Int = 0, change: Int = 0 }
 
 // Sets each node's share, and returns the total that's sent along all links.
 fn Walk.send_shares(edit self) -> Int {
+  proved require not @graph.has_weights()
+
   spec due = shares_due(old @graph, old @portions, old @sharer)
   claim are_sent(due, @graph, @shares, @outboxes) and result == flow(@graph.links, due)
 
@@ -36,10 +39,10 @@ fn Walk.send_shares(edit self) -> Int {
   edit outboxes = @outboxes[..]
   (graph, portions, sharer) = (@graph, @portions[..], @sharer)
   proof count_scores(portions, graph, portions.size)
-  due_for_proofs: ProofOnly<List<Int>> = proof_only(due)
+  due_for_proofs: ProofOnly<List<Sender>> = proof_only(due)
   parallel.each_index(outboxes.size, block => {
     invariant every node in 0..min(block * block_size, all_shares.size) {
-      all_shares[node] == due[node]
+      all_shares[node] == share_of(due, node, 1)
     }
 
     invariant outboxes[..block].sum(outbox => outbox.sent)
@@ -60,9 +63,15 @@ fn Walk.send_shares(edit self) -> Int {
 
 // Adds up a block's relayed bundles. Idle threads join in, so a block whose nodes have most of the
 // links isn't left to one of them.
-fn Outbox.fill(edit self, graph: Graph, block: Size, shares: [Score], due: ProofOnly<List<Int>>) {
+fn Outbox.fill(
+  edit self,
+  graph: Graph,
+  block: Size,
+  shares: [Score],
+  due: ProofOnly<List<Sender>>,
+) {
   require @totals.size == graph.relays[block].size
-  proved require is_block_of(shares, due, block)
+  proved require not graph.has_weights() and is_block_of(shares, due, block)
 
   claim @has_totals(graph.relays[block], graph.bands, due)
 
@@ -78,9 +87,9 @@ fn add_up_relay(
   number: Size,
   shares: [Score],
   edit totals: [Int],
-  due: ProofOnly<List<Int>>,
+  due: ProofOnly<List<Sender>>,
 ) {
-  proved require is_block_of(shares, due, block)
+  proved require not graph.has_weights() and is_block_of(shares, due, block)
 
   claim are_totals_of(totals, graph.relays[block][number].runs, graph.bands, due)
 
@@ -89,16 +98,20 @@ fn add_up_relay(
   for at, (k, i) in runs {
     invariant are_totals_of(totals, runs[..at], bands, due)
 
-    if runs.get(at + 2) is some(later) { bands[later.0].relayed.prefetch(later.1) }
-    if runs.get(at + 1) is some(next) {
-      bands[next.0].bundles.prefetch(bands[next.0].relayed[next.1].run)
-    }
-
+    prefetch_after(at, runs, bands)
     relayed = bands[k].relayed[i]
     prove identical(bands[k].runs()[bands[k].direct.size + i], relayed.run)
     prove bands[k].bundles.holds(relayed.run) and relayed.run.block == block
     bands[k].bundles.add_up(relayed.run, shares, edit totals[relayed.at..], due)
     prove relayed.run.has_totals(totals, relayed.at, due)
+  }
+}
+
+// Starts to fetch the runs that a relay will come to next.
+inline fn prefetch_after(at: Size, runs: [(Int, Int)], bands: [Band]) {
+  if runs.get(at + 2) is some(later) { bands[later.0].relayed.prefetch(later.1) }
+  if runs.get(at + 1) is some(next) {
+    bands[next.0].bundles.prefetch(bands[next.0].relayed[next.1].run)
   }
 }
 
@@ -109,19 +122,19 @@ fn set_block_shares(
   sharer: Sharer,
   edit shares: [Score],
 ) -> Int {
-  proved require fit_bands(portions, graph.bands)
+  proved require not graph.has_weights() and fit_bands(portions, graph.bands)
   proved require shares.size > 0
     and shares.size == min(block_size, graph.node_count() - block * block_size)
 
   spec due = shares_due(graph, portions, sharer)
-  claim is_part_of(shares, due, block * block_size)
+  claim are_shares_of(shares, due, block * block_size)
   claim result == sent_by(graph.links, due, block * block_size, block * block_size + shares.size)
 
   first = block * block_size
   proof bands_rise(graph)
   var sent = 0
   for k in graph.bands.partition_point(band => band.start.nodes < first)..graph.bands.size {
-    invariant is_part_of(shares[..first_node_of(graph, k) - first], due, first)
+    invariant are_shares_of(shares[..first_node_of(graph, k) - first], due, first)
     invariant sent == sent_by(graph.links, due, first, first_node_of(graph, k))
 
     (start, end) = (graph.bands[k].start.nodes, graph.bands[k].end.nodes)
@@ -149,21 +162,22 @@ fn set_shares(
   all_scores: ProofOnly<List<Score>>,
 ) -> Int {
   require shares.size == scores.size
-  proved require is_part_of(scores, all_scores, first_node)
+  proved require not graph.has_weights() and is_part_of(scores, all_scores, first_node)
 
-  spec due = shares_of(graph.links, sharer.restart_chance, all_scores)
-  claim is_part_of(shares, due, first_node)
+  spec due = senders_of(graph.links, sharer.restart_chance, all_scores)
+  claim are_shares_of(shares, due, first_node)
   claim result == sent_by(graph.links, due, first_node, first_node + shares.size)
 
   var sent = 0
   for i, stored in graph.out_degrees[first_node..][..scores.size] {
-    invariant is_part_of(shares[..i], due, first_node)
+    invariant are_shares_of(shares[..i], due, first_node)
     invariant sent == sent_by(graph.links, due, first_node, first_node + i)
 
     scores.prefetch(i + 128)
     degree: Size = if stored < many_links { stored } else { graph.large_degree(first_node + i) }
     share = sharer.share(scores[i], degree)
-    prove degree == out_degree(graph.links, first_node + i) and share == due[first_node + i]
+    prove degree == out_degree(graph.links, first_node + i)
+      and share == share_of(due, first_node + i, 1)
     shares[i] = share
     sent += share * degree
   }
@@ -184,10 +198,10 @@ fn collect_shares(
 ) {
   proved require identical(round.bands, graph.bands) and identical(round.before, portions)
   proved require fit_bands(portions, graph.bands)
-    and are_sent(round.shares, graph, shares, outboxes)
+    and are_sent(round.senders, graph, shares, outboxes)
   proved require round.after.size == graph.node_count() and every node, score in round.after {
     score
-      == inflow(graph.links, round.shares, node)
+      == inflow(graph.links, round.senders, node)
         + restart_part(restart.node_weights, restarted.amount, node)
   }
 
@@ -195,7 +209,7 @@ fn collect_shares(
 
   claim every k, portion in portions { portion.is_collected(round, k) }
 
-  due: ProofOnly<List<Int>> = proof_only(round.shares)
+  due: ProofOnly<List<Sender>> = proof_only(round.senders)
   portions.parallel_each((k, edit portion) => {
     invariant every done in 0..k { portions[done].is_collected(round, done) }
 
@@ -216,7 +230,7 @@ inline fn add_inflows(
   shares: [Score],
   outboxes: [Outbox],
   edit sums: [Int],
-  due: ProofOnly<List<Int>>,
+  due: ProofOnly<List<Sender>>,
 ) {
   proved require k < graph.bands.size and are_sent(due, graph, shares, outboxes)
 

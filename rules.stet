@@ -23,20 +23,31 @@ pub spec fn Rules.next_scores(self, scores: [Int]) -> [Int] {
 
   claim result.size == @favorite_weights.size
 
-  shares = shares_of(@links, @restart_chance, scores)
-  restarted = total_score - flow(@links, shares)
+  senders = senders_of(@links, @restart_chance, scores)
+  restarted = total_score - flow(@links, senders)
   range_list(0, @favorite_weights.size)
-    .map(node => inflow(@links, shares, node) + restart_part(@favorite_weights, restarted, node))
+    .map(node => inflow(@links, senders, node) + restart_part(@favorite_weights, restarted, node))
 }
 
-// What each node sends along each of its links.
-pub spec fn shares_of(links: [WeightedLink], restart_chance: Int, scores: [Int]) -> [Int] {
+// All that a node's shares depend on.
+pub spec data Sender { score: Int, restart_chance: Int, total_weight: Int }
+
+pub spec fn senders_of(links: [WeightedLink], restart_chance: Int, scores: [Int]) -> [Sender] {
   opaque
 
   claim result.size == scores.size
 
-  range_list(0, scores.size)
-    .map(node => exact_share(scores.get(node) else 0, restart_chance, out_degree(links, node)))
+  range_list(0, scores.size).map(node => {
+    Sender { score: scores.get(node) else 0, restart_chance, total_weight: out_weight(links, node) }
+  })
+}
+
+// What a node sends along a link of this weight.
+pub spec fn share_of(senders: [Sender], node: Int, weight: Int) -> Int {
+  opaque
+
+  sender = senders.get(node) else return 0
+  exact_share(sender.score, sender.restart_chance, weight, sender.total_weight)
 }
 
 pub spec fn out_degree(links: [WeightedLink], node: Int) -> Int {
@@ -48,13 +59,13 @@ pub spec fn out_weight(links: [WeightedLink], node: Int) -> Int {
 }
 
 // What some links carry in all.
-pub spec fn flow(links: [WeightedLink], shares: [Int]) -> Int {
-  links.sum(link => shares.get(link.from) else 0)
+pub spec fn flow(links: [WeightedLink], senders: [Sender]) -> Int {
+  links.sum(link => share_of(senders, link.from, link.weight))
 }
 
 // What they carry to one node.
-pub spec fn inflow(links: [WeightedLink], shares: [Int], node: Int) -> Int {
-  links.sum(link => if link.to == node { shares.get(link.from) else 0 } else { 0 })
+pub spec fn inflow(links: [WeightedLink], senders: [Sender], node: Int) -> Int {
+  links.sum(link => if link.to == node { share_of(senders, link.from, link.weight) } else { 0 })
 }
 
 // The favorites divide an amount by their weights, and the lowest get the units that are left over.

@@ -1,20 +1,21 @@
 // The random walk, a round at a time. The steps of a round are in round.stet.
 import parallel
 import ./band { Band, links_of_bands, links_of_runs }
-import ./bundles { block_size, is_block_of }
+import ./bundles { are_rates_of, block_size, is_block_of }
 import ./fixed_point { Millionths, Score, Sharer, total_score }
 import ./graph { Graph, Relay, many_links, relayed_at }
 import ./link { WeightedLink }
 import ./problem { Problem }
+import ./rate { Rate }
 import ./restart {
   Favorites, Payout, Restart, WeightedFavorite, are_refused, has_a_favorite, weights_of,
 }
 import ./rules {
-  Rules, all_is_sent, distance, flow, inflow, left_over, move_of, out_degree, restart_part, sent_by,
-  shares_of, total_is_kept,
+  Rules, Sender, all_is_sent, distance, flow, inflow, left_over, move_of, out_degree, restart_part,
+  sent_by, senders_of, share_of, total_is_kept,
 }
 
-part round, proofs/walk
+part round, weighted_round, proofs/walk
 
 pub const usual_restart_chance = 150_000
 
@@ -45,7 +46,8 @@ pub type Walk {
   sharer: Sharer,
   restart: Restart,
 
-  // What each node sends along each link. It's only kept between rounds to save allocating it.
+  // What each node sends along each link, unless the links have weights. It's only kept between
+  // rounds to save allocating it.
   shares: List<Score>,
   outboxes: List<Outbox>,
   portions: List<Portion>,
@@ -54,7 +56,8 @@ pub type Walk {
   // The scores are always those that the rules give.
   claim scores_in(@portions) == rules_of(@graph, @restart, @sharer).scores_after(@rounds)
   claim fit_bands(@portions, @graph.bands)
-  claim @shares.size == @graph.node_count() and @outboxes.size == @graph.relays.size
+  claim @graph.has_weights() or @shares.size == @graph.node_count()
+  claim @outboxes.size == @graph.relays.size
   claim @restart.node_count == @graph.node_count()
 
 internal spec fn rules_for(graph: Graph, options: Options) -> Rules {
@@ -120,7 +123,7 @@ fn Walk.start(graph: Graph, take restart: Restart, restart_chance: Millionths) -
   sharer = Sharer.new(restart_chance)
   proof portions_join(portions, graph, rules.scores_after(0), portions.size)
 
-  shares = List<Score>.filled(graph.node_count(), 0)
+  shares = List<Score>.filled(if graph.has_weights() { 0 } else { graph.node_count() }, 0)
   outboxes =
     graph.relays.map(own => Outbox { totals: own.map(relay => List.filled(relay.size, 0)) })
   Walk { graph, sharer, restart, shares, outboxes, portions }
@@ -153,13 +156,13 @@ pub fn Walk.step(edit self) -> Int {
   spec round = Round {
     bands: @graph.bands,
     before: @portions,
-    shares: shares_due(@graph, @portions, @sharer),
+    senders: shares_due(@graph, @portions, @sharer),
     after: @rules().scores_after(@rounds + 1),
   }
 
   // Whatever isn't sent restarts. That one subtraction covers the chance of restarting, dead ends
   // and rounding, so that none of them can lose a unit.
-  sent = @send_shares()
+  sent = if @graph.has_weights() { @send_by_weight() } else { @send_shares() }
   restarted = @restart.payout(total_score - sent)
   collect_shares(@graph, @restart, restarted, @shares, @outboxes, edit @portions, proof_only(round))
   tally = settle_first_nodes(edit @portions, proof_only(round))

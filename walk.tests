@@ -4,7 +4,10 @@ import ./bundles { max_run_links }
 import ./fixed_point { Weight }
 import ./link { Link }
 import ./model { Model, total_change }
-import ./samples { Sample, edge_nodes, favorites_of, from_block, links_of, scattered, star }
+import ./samples {
+  Sample, all_weighing, edge_nodes, favorites_of, from_block, links_of, scattered, star,
+  weighted_links_of, with_any_weights,
+}
 
 fn scores_of(walk: Walk) -> List<Int> { walk.scores().map(score => Int(score)) }
 
@@ -29,7 +32,7 @@ fn expect_same_as_model(
   var options = Options { restart_chance }
   if not favorites.is_empty() { options.favorites = :only(favorites.map(node => u32(node))) }
   expect_rounds_of(
-    Model { links, favorite_weights, restart_chance },
+    Model { links: all_weighing(1, links), favorite_weights, restart_chance },
     Walk.new(graph, options),
     rounds,
   )
@@ -227,7 +230,7 @@ test "every round with weighted favorites agrees with the model" (
 
   var favorite_weights = List.filled(sample.node_count, 0)
   for favorite in favorites { favorite_weights[favorite.node] += favorite.weight }
-  model = Model { links: sample.links(), favorite_weights, restart_chance }
+  model = Model { links: all_weighing(1, sample.links()), favorite_weights, restart_chance }
   expect_rounds_of(model, Walk.favoring(graph, favorites, restart_chance), rounds: 6)
 }
 
@@ -238,6 +241,67 @@ test "weighted favorites all over several blocks agree with the model" {
   favorite_weights = List.filled_by(node_count, node => node % 3 * (node * 7919 % 500_001))
   favorites = favorites_of(List.filled_by(node_count, node => (node, favorite_weights[node])))
   graph = Graph.new(node_count, links, 7)
-  model = Model { links, favorite_weights, restart_chance: 150_000 }
+  model = Model { links: all_weighing(1, links), favorite_weights, restart_chance: 150_000 }
   expect_rounds_of(model, Walk.favoring(graph, favorites.reversed()))
+}
+
+// The scores after one round on three nodes, with node 0 as the only favorite.
+fn first_round(links: [(Int, Int, Int)]) -> List<Int> {
+  scores_after(1, Graph.weighted(3, weighted_links_of(links)), Options { favorites: :only([0]) })
+}
+
+test "a round divides a score by its links' weights" {
+  graph = Graph.weighted(3, weighted_links_of([(0, 1, 3), (0, 2, 1)]))
+  var walk = Walk.new(graph, Options { restart_chance: 200_000, favorites: :only([0]) })
+  expect walk.step() == 1_600_000_000_000_000_000
+  expect scores_of(walk) == [2, 6, 2].map(tenths => tenths * (total_score / 10))
+}
+
+test "each weighted link is rounded once, by itself" {
+  expected = [150_000_000_000_000_001, 242_857_142_857_142_857, 607_142_857_142_857_142]
+  expect first_round([(0, 1, 2), (0, 2, 5)]) == expected
+  expect first_round([(0, 1, 400_000), (0, 2, 1_000_000)]) == expected
+  expect first_round([(0, 1, 1), (0, 1, 1), (0, 2, 5)])
+    == [150_000_000_000_000_002, 242_857_142_857_142_856, 607_142_857_142_857_142]
+}
+
+test "a link of weight 0 is counted, and carries nothing" {
+  graph = Graph.weighted(3, weighted_links_of([(0, 1, 0), (1, 0, 7), (1, 2, 0)]))
+  expect graph.link_count() == 3 and graph.piece_sizes().sum() == 6
+  expect scores_after(1, graph)
+    == [522_222_222_222_222_222, 238_888_888_888_888_889, 238_888_888_888_888_889]
+}
+
+test "a node's links can weigh more than 32 bits hold" {
+  links = weighted_links_of([(0, 1, 1_000_000)]).repeat(5000) + weighted_links_of([(0, 2, 1)])
+  expect scores_after(1, Graph.weighted(3, links, each(1, 7)), Options { favorites: :only([0]) })
+    == [150_000_000_000_000_001, 849_999_999_830_000_000, 169_999_999]
+}
+
+test "every round with weighted links agrees with the model" (
+  sample: Sample,
+  seed: u64,
+  favorite: (u8, Weight),
+  restart_chance: Millionths,
+  pieces: SomePieces,
+) {
+  links = with_any_weights(sample.links(), seed)
+  graph = Graph.weighted(sample.node_count, links, pieces)
+  var model = Model { links, favorite_weights: List.filled(sample.node_count, 1), restart_chance }
+  expect_rounds_of(model, Walk.new(graph, Options { restart_chance }), rounds: 6)
+
+  model.favorite_weights[Int(favorite.0) % sample.node_count] = max(favorite.1, 1)
+  favorites =
+    favorites_of(List.filled_by(sample.node_count, node => (node, model.favorite_weights[node])))
+  expect_rounds_of(model, Walk.favoring(graph, favorites, restart_chance), rounds: 6)
+}
+
+test "weighted graphs of several blocks agree with the model, with a giant at a block's edge" {
+  set_time_limit(120s)
+  node_count = 2 * block_size + each(-1, 0, 1)
+  hub = each(block_size - 1, block_size)
+  links = with_any_weights(star(node_count, hub) + scattered(node_count, 20_000, 7), 8)
+  graph = Graph.weighted(node_count, links, each(1, 16))
+  model = Model { links, favorite_weights: List.filled(node_count, 1), restart_chance: 150_000 }
+  expect_rounds_of(model, Walk.new(graph))
 }

@@ -143,10 +143,19 @@ proof fn keeps_class(earlier: Bundles, later: Bundles, run: Run, k: Int) {
   claim later.holds_class(run, k)
 }
 
-// Whether `shares` begins with a block's part of them all.
-pub spec fn is_block_of(shares: [Score], all_shares: [Int], block: Int) -> Bool {
+// Whether `shares` begins with what a block's nodes send along a link of weight 1.
+pub spec fn is_block_of(shares: [Score], senders: [Sender], block: Int) -> Bool {
   every i in 0..block_size {
-    Int(shares.get(i) else 0) == (all_shares.get(block * block_size + i) else 0)
+    Int(shares.get(i) else 0) == share_of(senders, block * block_size + i, 1)
+  }
+}
+
+// Whether these are the rates of the nodes from `first` on.
+pub spec fn are_rates_of(rates: [Rate], senders: [Sender], first: Int) -> Bool {
+  every i, rate in rates {
+    every weight: Weight {
+      rate.multiple(weight) == share_of(senders, first + i, weight)
+    }
   }
 }
 
@@ -155,9 +164,9 @@ spec fn Span.links_in(self, links: [WeightedLink]) -> [WeightedLink] {
 }
 
 // Whether the totals from `first` on are what each of the run's bundles carries.
-pub spec fn Run.has_totals(self, totals: [Int], first: Int, shares: [Int]) -> Bool {
+pub spec fn Run.has_totals(self, totals: [Int], first: Int, senders: [Sender]) -> Bool {
   @size == @contents.stored.size and every n, span in @contents.stored {
-    totals.get(first + n) == flow(span.links_in(@contents.links), shares)
+    totals.get(first + n) == flow(span.links_in(@contents.links), senders)
   }
 }
 
@@ -188,10 +197,10 @@ proof fn totals_are_flows(
   run: Run,
   shares: [Score],
   totals: [Int],
-  all_shares: [Int],
+  senders: [Sender],
   classes: Int,
 ) {
-  require stored.holds(run), is_block_of(shares, all_shares, run.block)
+  require not stored.has_weights, stored.holds(run), is_block_of(shares, senders, run.block)
   require 0 <= classes <= full, run.first_source <= stored.sources.size
   require every k in 0..full {
     is_added_up(k, run.counts, stored.sources[run.first_source..], shares, totals)
@@ -199,17 +208,17 @@ proof fn totals_are_flows(
 
   claim every n, span in run.contents.stored {
     n >= bundles_before(run.counts, classes)
-      or totals.get(n) == flow(span.links_in(run.contents.links), all_shares)
+      or totals.get(n) == flow(span.links_in(run.contents.links), senders)
   }
 
   if classes > 0 {
-    totals_are_flows(stored, run, shares, totals, all_shares, classes - 1)
+    totals_are_flows(stored, run, shares, totals, senders, classes - 1)
     prove every n, span in run.contents.stored {
       if bundles_before(run.counts, classes - 1) <= n < bundles_before(run.counts, classes) {
-        totals.get(n) == flow(span.links_in(run.contents.links), all_shares)
+        totals.get(n) == flow(span.links_in(run.contents.links), senders)
       }
     } by {
-      sum_is_flow(stored, run, shares, all_shares, classes - 1, n, classes)
+      sum_is_flow(stored, run, shares, senders, classes - 1, n, classes)
     }
   }
 }
@@ -219,44 +228,53 @@ proof fn sum_is_flow(
   stored: Bundles,
   run: Run,
   shares: [Score],
-  all_shares: [Int],
+  senders: [Sender],
   k: Int,
   n: Int,
   count: Int,
 ) {
-  require stored.holds_class(run, k), is_block_of(shares, all_shares, run.block)
+  require not stored.has_weights,
+    stored.holds_class(run, k),
+    is_block_of(shares, senders, run.block)
   require bundles_before(run.counts, k) <= n < bundles_before(run.counts, k + 1)
   require 0 <= count <= k + 1, run.first_source <= stored.sources.size, n < run.contents.stored.size
 
   spec first = source_at(links_before(run.counts, k), n - bundles_before(run.counts, k), k + 1, 0)
   spec at = run.contents.stored[n].at
   claim sum_of(stored.sources[run.first_source..], shares, first, count)
-    == flow(Span { at, size: count }.links_in(run.contents.links), all_shares)
+    == flow(Span { at, size: count }.links_in(run.contents.links), senders)
 
   if count > 0 {
-    sum_is_flow(stored, run, shares, all_shares, k, n, count - 1)
+    sum_is_flow(stored, run, shares, senders, k, n, count - 1)
     prove run.contents.links[at + count - 1].from
       == run.block * block_size + stored.sources[run.first_source + first + count - 1]
   }
 }
 
 // What some bundles carry to a node.
-spec fn inflow_by(spans: [Span], links: [WeightedLink], shares: [Int], node: Int) -> Int {
-  spans.sum(span => inflow(span.links_in(links), shares, node))
+spec fn inflow_by(spans: [Span], links: [WeightedLink], senders: [Sender], node: Int) -> Int {
+  spans.sum(span => inflow(span.links_in(links), senders, node))
 }
 
 // All that bundle n carries goes to its stored target.
-proof fn has_one_target(stored: Bundles, run: Run, shares: [Int], n: Int, node: Int, classes: Int) {
+proof fn has_one_target(
+  stored: Bundles,
+  run: Run,
+  senders: [Sender],
+  n: Int,
+  node: Int,
+  classes: Int,
+) {
   require stored.holds(run), 0 <= n < run.contents.stored.size
   require 0 <= classes <= full, n < bundles_before(run.counts, classes)
 
   spec links = run.contents.stored[n].links_in(run.contents.links)
   claim stored.targets.get(run.first_target + n) is some(to)
-    and inflow(links, shares, node)
-      == if node == stored.first_node + to { flow(links, shares) } else { 0 }
+    and inflow(links, senders, node)
+      == if node == stored.first_node + to { flow(links, senders) } else { 0 }
 
   if n < bundles_before(run.counts, classes - 1) {
-    has_one_target(stored, run, shares, n, node, classes - 1)
+    has_one_target(stored, run, senders, n, node, classes - 1)
   } else {
     prove every link in links {
       link.to == stored.first_node + stored.targets[run.first_target + n]
@@ -264,20 +282,26 @@ proof fn has_one_target(stored: Bundles, run: Run, shares: [Int], n: Int, node: 
   }
 }
 
-proof fn bundles_carry_all(stored: Bundles, run: Run, shares: [Int], node: Int) {
+proof fn bundles_carry_all(stored: Bundles, run: Run, senders: [Sender], node: Int) {
   require stored.holds(run)
 
   spec links = run.contents.links
-  claim inflow_by(run.contents.stored, links, shares, node) == inflow(links, shares, node)
+  claim inflow_by(run.contents.stored, links, senders, node) == inflow(links, senders, node)
 
-  tiles_carry_all(run.contents.in_order, links, shares, node, run.contents.in_order.size)
+  tiles_carry_all(run.contents.in_order, links, senders, node, run.contents.in_order.size)
 }
 
-proof fn tiles_carry_all(spans: [Span], links: [WeightedLink], shares: [Int], node: Int, n: Int) {
+proof fn tiles_carry_all(
+  spans: [Span],
+  links: [WeightedLink],
+  senders: [Sender],
+  node: Int,
+  n: Int,
+) {
   require tile(spans, links.size), 0 <= n <= spans.size
 
-  claim inflow_by(spans[..n], links, shares, node)
-    == inflow(links[..end_of(spans, n)], shares, node)
+  claim inflow_by(spans[..n], links, senders, node)
+    == inflow(links[..end_of(spans, n)], senders, node)
 
-  if n > 0 { tiles_carry_all(spans, links, shares, node, n - 1) }
+  if n > 0 { tiles_carry_all(spans, links, senders, node, n - 1) }
 }

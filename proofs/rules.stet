@@ -8,55 +8,57 @@ proof fn round_keeps_total(rules: Rules, scores: [Int]) {
   claim rules.next_scores(scores).sum() == total_score
   claim every score in rules.next_scores(scores) { score >= 0 }
 
-  spec shares = shares_of(rules.links, rules.restart_chance, scores)
-  spec restarted = total_score - flow(rules.links, shares)
-  prove every node, share in shares {
-    share >= 0 and share * out_degree(rules.links, node) <= scores[node]
-  }
+  spec senders = senders_of(rules.links, rules.restart_chance, scores)
+  spec restarted = total_score - flow(rules.links, senders)
+  prove every node, score in scores { outflow(rules.links, senders, node) <= score }
 
-  prove every n in 0..=scores.size { sent_by(rules.links, shares, 0, n) <= scores[..n].sum() }
-  all_is_sent(rules.links, shares, scores.size)
-  all_arrives(rules.links, shares, scores.size)
+  prove every n in 0..=scores.size { sent_by(rules.links, senders, 0, n) <= scores[..n].sum() }
+  all_is_sent(rules.links, senders, scores.size)
+  all_arrives(rules.links, senders, scores.size)
   parts_add_up(rules.favorite_weights, restarted, scores.size)
-  prove every node in 0..scores.size { inflow(rules.links, shares, node) >= 0 }
+  prove every node in 0..scores.size { inflow(rules.links, senders, node) >= 0 }
 }
 
 // What the nodes `start..end` send in all.
-pub spec fn sent_by(links: [WeightedLink], shares: [Int], start: Int, end: Int) -> Int {
-  range_list(start, end).sum(node => (shares.get(node) else 0) * out_degree(links, node))
+pub spec fn sent_by(links: [WeightedLink], senders: [Sender], start: Int, end: Int) -> Int {
+  range_list(start, end).sum(node => outflow(links, senders, node))
+}
+
+pub spec fn outflow(links: [WeightedLink], senders: [Sender], node: Int) -> Int {
+  links.sum(link => if link.from == node { share_of(senders, link.from, link.weight) } else { 0 })
 }
 
 // The links carry just what their sources send.
-pub proof fn all_is_sent(links: [WeightedLink], shares: [Int], node_count: Int) {
+pub proof fn all_is_sent(links: [WeightedLink], senders: [Sender], node_count: Int) {
   require every link in links { link.from < node_count }
 
-  claim sent_by(links, shares, 0, node_count) == flow(links, shares)
+  claim sent_by(links, senders, 0, node_count) == flow(links, senders)
 
   if links.last() is some(last) {
     spec rest = links[..links.size - 1]
-    all_is_sent(rest, shares, node_count)
+    all_is_sent(rest, senders, node_count)
     prove every n in 0..=node_count {
-      sent_by(links, shares, 0, n)
-        == sent_by(rest, shares, 0, n)
-          + if last.from < n { shares.get(last.from) else 0 } else { 0 }
+      sent_by(links, senders, 0, n)
+        == sent_by(rest, senders, 0, n)
+          + if last.from < n { share_of(senders, last.from, last.weight) } else { 0 }
     }
   }
 }
 
 // All that the links carry arrives at some node.
-proof fn all_arrives(links: [WeightedLink], shares: [Int], node_count: Int) {
+proof fn all_arrives(links: [WeightedLink], senders: [Sender], node_count: Int) {
   require every link in links { link.to < node_count }
 
-  claim range_list(0, node_count).sum(node => inflow(links, shares, node)) == flow(links, shares)
+  claim range_list(0, node_count).sum(node => inflow(links, senders, node)) == flow(links, senders)
 
   if links.last() is some(last) {
     spec rest = links[..links.size - 1]
-    all_arrives(rest, shares, node_count)
+    all_arrives(rest, senders, node_count)
     sum_differs_at(
       range_list(0, node_count),
       last.to,
-      node => inflow(links, shares, node),
-      node => inflow(rest, shares, node),
+      node => inflow(links, senders, node),
+      node => inflow(rest, senders, node),
     )
   }
 }
@@ -73,10 +75,15 @@ proof fn parts_add_up(favorite_weights: [Int], amount: Int, n: Int) {
   if n > 0 { parts_add_up(favorite_weights, amount, n - 1) }
 }
 
-pub proof fn inflow_ignores_order(a: [WeightedLink], b: [WeightedLink], shares: [Int], node: Int) {
+pub proof fn inflow_ignores_order(
+  a: [WeightedLink],
+  b: [WeightedLink],
+  senders: [Sender],
+  node: Int,
+) {
   require is_permutation(a, b)
 
-  claim inflow(a, shares, node) == inflow(b, shares, node)
+  claim inflow(a, senders, node) == inflow(b, senders, node)
 }
 
 proof fn round_ignores_order(a: Rules, b: Rules, scores: [Int]) {
@@ -85,6 +92,6 @@ proof fn round_ignores_order(a: Rules, b: Rules, scores: [Int]) {
 
   claim a.next_scores(scores) == b.next_scores(scores)
 
-  spec shares = shares_of(a.links, a.restart_chance, scores)
-  prove shares == shares_of(b.links, b.restart_chance, scores)
+  spec senders = senders_of(a.links, a.restart_chance, scores)
+  prove identical(senders, senders_of(b.links, b.restart_chance, scores))
 }

@@ -67,9 +67,14 @@ proof fn portion_is_part(portions: [Portion], graph: Graph, k: Size, n: Size) {
   if k < n - 1 { portion_is_part(portions, graph, k, n - 1) }
 }
 
-// What each node should send along each of its links in the next round.
-spec fn shares_due(graph: Graph, portions: [Portion], sharer: Sharer) -> [Int] {
-  shares_of(graph.links, sharer.restart_chance, scores_in(portions))
+// What decides each node's shares in the next round.
+spec fn shares_due(graph: Graph, portions: [Portion], sharer: Sharer) -> [Sender] {
+  senders_of(graph.links, sharer.restart_chance, scores_in(portions))
+}
+
+// Whether these are what the nodes from `first` on send along a link of weight 1.
+spec fn are_shares_of(shares: [Score], senders: [Sender], first: Int) -> Bool {
+  every i, share in shares { share == share_of(senders, first + i, 1) }
 }
 
 // Band k's first node, or the number of nodes if it's past the last band.
@@ -87,32 +92,38 @@ proof fn bands_rise(graph: Graph) {
 }
 
 // Whether the outbox has the totals of each of these relays.
-spec fn Outbox.has_totals(self, relays: [Relay], bands: [Band], shares: [Int]) -> Bool {
+spec fn Outbox.has_totals(self, relays: [Relay], bands: [Band], senders: [Sender]) -> Bool {
   @totals.size == relays.size
-    and every number, relay in relays { are_totals_of(@totals[number], relay.runs, bands, shares) }
+    and every number, relay in relays { are_totals_of(@totals[number], relay.runs, bands, senders) }
 }
 
 // Whether these are what each bundle of these runs carries.
-spec fn are_totals_of(totals: [Int], runs: [(Int, Int)], bands: [Band], shares: [Int]) -> Bool {
+spec fn are_totals_of(totals: [Int], runs: [(Int, Int)], bands: [Band], senders: [Sender]) -> Bool {
   every place in runs {
-    relayed_at(bands, place) is some(relayed) and relayed.run.has_totals(totals, relayed.at, shares)
+    relayed_at(bands, place) is some(relayed)
+      and relayed.run.has_totals(totals, relayed.at, senders)
   }
 }
 
 // Whether the shares are those that are due, and the outboxes have their totals.
-spec fn are_sent(due: [Int], graph: Graph, shares: [Score], outboxes: [Outbox]) -> Bool {
-  shares == due
+spec fn are_sent(due: [Sender], graph: Graph, shares: [Score], outboxes: [Outbox]) -> Bool {
+  (graph.has_weights() or are_shares_of(shares, due, 0) and shares.size == due.size)
     and outboxes.size == graph.relays.size
     and every block, outbox in outboxes { outbox.has_totals(graph.relays[block], graph.bands, due) }
 }
 
 // A round that's under way: where it started, and the shares and scores that the rules give it.
-spec data Round { bands: List<Band>, before: List<Portion>, shares: List<Int>, after: List<Int> }
+spec data Round {
+  bands: List<Band>,
+  before: List<Portion>,
+  senders: List<Sender>,
+  after: List<Int>,
+}
 
 // What the bands before k carry to band k's first node.
 spec fn Round.carried_into(self, k: Int) -> Int {
   previous = @bands.get(k - 1) else return 0
-  inflow(links_of_bands(@bands[..k]), @shares, previous.end.nodes)
+  inflow(links_of_bands(@bands[..k]), @senders, previous.end.nodes)
 }
 
 // Whether portion k lacks only its first node's score, and has what's needed to work that out.
@@ -133,18 +144,18 @@ spec fn have_grown_by(
   sums: [Int],
   before: [Int],
   links: [WeightedLink],
-  shares: [Int],
+  senders: [Sender],
   first_node: Int,
 ) -> Bool {
   sums.size == before.size
-    and every i, sum in sums { sum == before[i] + inflow(links, shares, first_node + i) }
+    and every i, sum in sums { sum == before[i] + inflow(links, senders, first_node + i) }
 }
 
 proof fn is_in_outbox(
   graph: Graph,
   k: Size,
   i: Size,
-  due: [Int],
+  due: [Sender],
   shares: [Score],
   outboxes: [Outbox],
 ) {
@@ -167,36 +178,36 @@ proof fn only_first_is_carried(graph: Graph, round: Round, k: Size) {
 
   spec band = graph.bands[k]
   claim every node in band.start.nodes..band.end.nodes {
-    inflow(graph.links, round.shares, node)
-      == inflow(band.links, round.shares, node)
+    inflow(graph.links, round.senders, node)
+      == inflow(band.links, round.senders, node)
         + if node == band.start.nodes { round.carried_into(k) } else { 0 }
   } by {
-    inflow_by_bands(graph, round.shares, k, node, graph.bands.size)
+    inflow_by_bands(graph, round.senders, k, node, graph.bands.size)
   }
 }
 
 // A node that ends in band k has no links in later bands, and none in earlier ones unless it's
 // first.
-proof fn inflow_by_bands(graph: Graph, shares: [Int], k: Int, node: Int, n: Int) {
+proof fn inflow_by_bands(graph: Graph, senders: [Sender], k: Int, node: Int, n: Int) {
   require 0 <= k < n <= graph.bands.size,
     graph.bands[k].start.nodes <= node < graph.bands[k].end.nodes
 
-  spec earlier = inflow(links_of_bands(graph.bands[..k]), shares, node)
-  claim inflow(links_of_bands(graph.bands[..n]), shares, node)
-    == earlier + inflow(graph.bands[k].links, shares, node)
+  spec earlier = inflow(links_of_bands(graph.bands[..k]), senders, node)
+  claim inflow(links_of_bands(graph.bands[..n]), senders, node)
+    == earlier + inflow(graph.bands[k].links, senders, node)
   claim earlier == 0 or node == graph.bands[k].start.nodes
 
   bands_rise(graph)
-  if node > graph.bands[k].start.nodes { none_arrives_early(graph, shares, k, node) }
-  if n > k + 1 { inflow_by_bands(graph, shares, k, node, n - 1) }
+  if node > graph.bands[k].start.nodes { none_arrives_early(graph, senders, k, node) }
+  if n > k + 1 { inflow_by_bands(graph, senders, k, node, n - 1) }
 }
 
-proof fn none_arrives_early(graph: Graph, shares: [Int], k: Int, node: Int) {
+proof fn none_arrives_early(graph: Graph, senders: [Sender], k: Int, node: Int) {
   require 0 <= k < graph.bands.size, node > graph.bands[k].start.nodes
 
-  claim inflow(links_of_bands(graph.bands[..k]), shares, node) == 0
+  claim inflow(links_of_bands(graph.bands[..k]), senders, node) == 0
 
-  if k > 0 { none_arrives_early(graph, shares, k - 1, node) }
+  if k > 0 { none_arrives_early(graph, senders, k - 1, node) }
 }
 
 // Only a band with no nodes passes on what was carried into it.
@@ -205,11 +216,11 @@ proof fn carries_on(graph: Graph, round: Round, k: Int) {
 
   spec band = graph.bands[k]
   claim round.carried_into(k + 1)
-    == inflow(band.links, round.shares, band.end.nodes)
+    == inflow(band.links, round.senders, band.end.nodes)
       + if band.start.nodes == band.end.nodes { round.carried_into(k) } else { 0 }
 
   if band.start.nodes < band.end.nodes {
-    none_arrives_early(graph, round.shares, k, band.end.nodes)
+    none_arrives_early(graph, round.senders, k, band.end.nodes)
   }
 }
 

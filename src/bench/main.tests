@@ -1,4 +1,5 @@
 import /model { Model, total_change }
+import /samples { all_weighing }
 
 const saved_rounds: [u8] = embed "../../test/expected/rounds.txt"
 
@@ -9,7 +10,12 @@ test "the rounds that are saved for the built program are the model's" {
   var lines = ""
   for shape in Shape.all {
     links = shapes.make_links(shape, node_count, 1_500_000)
-    model = Model { links, favorite_weights: List.filled(node_count, 1), restart_chance: 150_000 }
+    model = Model {
+      links: all_weighing(1, links),
+      favorite_weights: List.filled(node_count, 1),
+      restart_chance: 150_000,
+    }
+
     var scores = model.first_scores()
     for round in 1..=3 {
       before = replace(edit scores, model.next_scores(scores))
