@@ -2,12 +2,14 @@
 // on every run. The times go to standard error.
 //
 // With ROUNDS it runs that many rounds. Without, it does a search team's whole job: it ranks the
-// graph for everyone and then for 200 favorites, and puts each ranking in order.
-import linkrank { Graph, Options, PieceCount, Walk }
+// graph for everyone and then for 200 favorites, and puts each ranking in order. A first word
+// before the shape gives the graph weights.
+import linkrank { Graph, Options, PieceCount, Ranking, Walk }
 import random
-import ./shapes { Shape }
+import ./shapes { Shape, Weights }
 
-const usage = "usage: bench crawl|web|giants|even|hub NODES LINKS [ROUNDS [PIECES]]"
+const usage =
+  "usage: bench [two|mixed|both] crawl|web|giants|even|hub NODES LINKS [ROUNDS [PIECES]]"
 
 data BadUsage {}
 
@@ -24,8 +26,27 @@ fn checksum<T: Any>(items: [T], bits: fn(T) -> u64) -> Text {
   hash.hex(16)
 }
 
-fn run_rounds(graph: Graph, rounds: Int) {
-  var walk = Walk.new(graph), times = List<Duration>()
+// Returns the graph, and how long the package took.
+fn prepare(
+  shape: Shape,
+  node_count: Int,
+  link_count: Size,
+  weights: Weights?,
+  pieces: PieceCount?,
+) -> (Graph, Duration) {
+  if weights is some(kind) {
+    links = shapes.make_weighted_links(shape, node_count, link_count, kind)
+    start = Clock.monotonic()
+    return (Graph.weighted(node_count, links, pieces), Clock.monotonic() - start)
+  }
+
+  links = shapes.make_links(shape, node_count, link_count)
+  start = Clock.monotonic()
+  (Graph.new(node_count, links, pieces), Clock.monotonic() - start)
+}
+
+fn run_rounds(take walk: Walk, rounds: Int) {
+  var times = List<Duration>()
   for round in 1..=rounds {
     start = Clock.monotonic()
     change = walk.step()
@@ -39,9 +60,9 @@ fn run_rounds(graph: Graph, rounds: Int) {
 }
 
 // Returns how long the package took.
-fn rank_and_order(graph: Graph, options: Options) -> Duration {
+fn rank_and_order<E>(rank: fn() -> Ranking fails E) -> Duration {
   start = Clock.monotonic()
-  ranking = linkrank.rank(graph, options)
+  ranking = rank()
   ranked = Clock.monotonic()
   best = linkrank.best_first(ranking.scores)
   end = Clock.monotonic()
@@ -54,26 +75,33 @@ fn rank_and_order(graph: Graph, options: Options) -> Duration {
 }
 
 fn main() {
-  args = Env.args()
+  words = Env.args()
+  weights = Weights.from_name(words.first()?.utf8_lossy() else "")
+  args = words[Int(weights is not none)..]
   if args.size is not 3..=5 { fail BadUsage {} }
   shape = Shape.from_name(args[0].utf8_lossy()) else fail BadUsage {}
   numbers = args[1..].map(arg => PieceCount.of(arg.to_int() else 0) else fail BadUsage {})
   node_count = numbers[0]
   if node_count > u32.max_value() { fail BadUsage {} }
 
-  links = shapes.make_links(shape, node_count, numbers[1])
-  start = Clock.monotonic()
-  graph = Graph.new(node_count, links, numbers.get(3))
-  preparing = Clock.monotonic() - start
+  (graph, preparing) = prepare(shape, node_count, numbers[1], weights, numbers.get(3))
+  weighted = if weights == :both { shapes.make_favorites(node_count) } else { [] }
   Log.line("prepared {graph.piece_sizes().size} pieces in {preparing}")
 
   if numbers.get(2) is some(rounds) {
-    run_rounds(graph, rounds)
+    run_rounds(
+      if weights == :both { Walk.favoring(graph, weighted) } else { Walk.new(graph) },
+      rounds,
+    )
   } else {
     var rng = random.new(2)
     favorites = List.filled_by(200, _ => u32(rng.below(node_count)))
-    for_everyone = rank_and_order(graph, Options {})
-    for_favorites = rank_and_order(graph, Options { favorites: :only(favorites) })
+    for_everyone = rank_and_order(() => {
+      if weights == :both { linkrank.rank_favoring(graph, weighted) } else { linkrank.rank(graph) }
+    })
+
+    for_favorites =
+      rank_and_order(() => linkrank.rank(graph, Options { favorites: :only(favorites) }))
     Log.line("the whole job took {preparing + for_everyone + for_favorites}")
   }
 }
