@@ -3,7 +3,7 @@
 import ./counting_sort { grouped }
 import ./fixed_point { Score, Weight }
 import ./link { KeptWeight, WeightedLink }
-import ./rate { Rate }
+import ./rate { Rate, Share }
 import ./rules { Sender, flow, inflow, share_of }
 
 part proofs/bundles
@@ -265,18 +265,13 @@ pub fn Bundles.add_up_by_weight(
 
   sources = @sources[run.first_source..][..run.link_count]
   weights = @weights[run.first_source..][..run.link_count]
-  var at = 0, bundle = 0, sent = 0
-  for k, count in run.counts {
-    for _ in 0..count {
-      var total = 0
-      for link in at..at + k + 1 { total += rates[sources[link]].times(weights[link]) }
-      totals[bundle] = total
-      sent += total
-      (at, bundle) = (at + k + 1, bundle + 1)
-    }
+  if rates.size >= block_size {
+    weigh_sizes(run.counts, sources, weights, rates[..block_size], edit totals)
+  } else {
+    weigh_sizes(run.counts, sources, weights, rates, edit totals)
   }
 
-  sent
+  totals[..run.size].sum()
 }
 
 // Starts to fetch a run's first sources.
@@ -383,4 +378,64 @@ inline fn share_at(
   shares: [Score],
 ) -> Score {
   if link < size { shares[sources[bundle * size + link]] } else { 0 }
+}
+
+inline fn weigh_sizes(
+  counts: [u16; 8],
+  sources: [u16],
+  weights: [Weight],
+  rates: [Rate],
+  edit totals: [Int],
+) {
+  var at = (0, 0)
+  weigh_size(1, counts[0], sources, weights, rates, edit totals, edit at)
+  weigh_size(2, counts[1], sources, weights, rates, edit totals, edit at)
+  weigh_size(3, counts[2], sources, weights, rates, edit totals, edit at)
+  weigh_size(4, counts[3], sources, weights, rates, edit totals, edit at)
+  weigh_size(5, counts[4], sources, weights, rates, edit totals, edit at)
+  weigh_size(6, counts[5], sources, weights, rates, edit totals, edit at)
+  weigh_size(7, counts[6], sources, weights, rates, edit totals, edit at)
+  weigh_size(8, counts[7], sources, weights, rates, edit totals, edit at)
+}
+
+// `add_up_size`, for links that have weights.
+inline fn weigh_size(
+  size: BundleSize,
+  count: u16,
+  sources: [u16],
+  weights: [Weight],
+  rates: [Rate],
+  edit totals: [Int],
+  edit at: (Int, Int),
+) {
+  own = sources[at.0..][..Int(count) * size]
+  own_weights = weights[at.0..][..own.size]
+  edit out = totals[at.1..][..count]
+  for i in 0..Int(count) {
+    if size > 2 { own.prefetch(i * size + 512) }
+    own_weights.prefetch(i * size + 512)
+    total = weighted_share_at(0, i, size, own, own_weights, rates)
+      + weighted_share_at(1, i, size, own, own_weights, rates)
+      + weighted_share_at(2, i, size, own, own_weights, rates)
+      + weighted_share_at(3, i, size, own, own_weights, rates)
+      + weighted_share_at(4, i, size, own, own_weights, rates)
+      + weighted_share_at(5, i, size, own, own_weights, rates)
+      + weighted_share_at(6, i, size, own, own_weights, rates)
+      + weighted_share_at(7, i, size, own, own_weights, rates)
+    out[i] = Int(total)
+  }
+
+  at = (at.0 + own.size, at.1 + count)
+}
+
+inline fn weighted_share_at(
+  link: Size,
+  bundle: Int,
+  size: BundleSize,
+  sources: [u16],
+  weights: [Weight],
+  rates: [Rate],
+) -> Share {
+  at = bundle * size + link
+  if link < size { rates[sources[at]].times(weights[at]) } else { 0 }
 }

@@ -1,7 +1,7 @@
 import ./fixed_point { total_score }
 
 fn share(score: Score, restart_chance: Millionths, weight: Weight, total_weight: Int) -> Int {
-  Rate.new(score, restart_chance, total_weight).times(weight)
+  Int(Rate.new(score, restart_chance, total_weight).times(weight))
 }
 
 fn divided(score: Score, restart_chance: Millionths, weight: Weight, total_weight: Int) -> Int {
