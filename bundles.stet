@@ -1,12 +1,12 @@
 // A bundle is up to eight links that go from one block of nodes to one target. Bundles of one size
 // are stored together, so adding them up takes no branch that depends on the data.
 import ./counting_sort { grouped }
-import ./fixed_point { Score, Weight }
+import ./fixed_point { Score, Weight, million }
 import ./link { KeptWeight, WeightedLink }
 import ./rate { Rate, Share }
 import ./rules { Sender, flow, inflow, share_of }
 
-part proofs/bundles
+part proofs/bundles, proofs/weighted_bundles
 
 // A node's place in its block fits in 16 bits, and a block's shares fit in a core's own cache.
 pub const block_size = 1 << 16
@@ -257,20 +257,21 @@ pub fn Bundles.add_up_by_weight(
   edit totals: [Int],
   senders: ProofOnly<List<Sender>>,
 ) -> Int {
-  proved require @has_weights
-    and @holds(run)
-    and are_rates_of(rates, senders, run.block * block_size)
+  proved require @has_weights and @holds(run) and are_rates_of(rates, senders, run.block)
+  proved require are_within(run.contents.links, senders)
 
   claim run.has_totals(totals, 0, senders) and result == flow(run.contents.links, senders)
 
-  sources = @sources[run.first_source..][..run.link_count]
-  weights = @weights[run.first_source..][..run.link_count]
+  sources = @sources[run.first_source..]
+  weights = @weights[run.first_source..]
   if rates.size >= block_size {
     weigh_sizes(run.counts, sources, weights, rates[..block_size], edit totals)
   } else {
     weigh_sizes(run.counts, sources, weights, rates, edit totals)
   }
 
+  proof weighed_totals_are_flows(self, run, rates, totals, senders, full)
+  proof totals_carry_all(self, run, totals, senders)
   totals[..run.size].sum()
 }
 
@@ -387,6 +388,8 @@ inline fn weigh_sizes(
   rates: [Rate],
   edit totals: [Int],
 ) {
+  claim every k in 0..full { is_weighed(k, counts, sources, weights, rates, totals) }
+
   var at = (0, 0)
   weigh_size(1, counts[0], sources, weights, rates, edit totals, edit at)
   weigh_size(2, counts[1], sources, weights, rates, edit totals, edit at)
@@ -408,10 +411,21 @@ inline fn weigh_size(
   edit totals: [Int],
   edit at: (Int, Int),
 ) {
+  claim at.0 == (old at).0 + count * size and at.1 == (old at).1 + count and at.1 <= totals.size
+  claim every n in 0..(old at).1 { totals[n] == (old totals)[n] }
+  claim every n in (old at).1..at.1 {
+    totals[n]
+      == weighed_sum(sources, weights, rates, source_at((old at).0, n - (old at).1, size, 0), size)
+  }
+
   own = sources[at.0..][..Int(count) * size]
   own_weights = weights[at.0..][..own.size]
   edit out = totals[at.1..][..count]
   for i in 0..Int(count) {
+    invariant every n in 0..i {
+      out[n] == weighed_sum(sources, weights, rates, source_at(at.0, n, size, 0), size)
+    }
+
     if size > 2 { own.prefetch(i * size + 512) }
     own_weights.prefetch(i * size + 512)
     total = weighted_share_at(0, i, size, own, own_weights, rates)
@@ -422,6 +436,10 @@ inline fn weigh_size(
       + weighted_share_at(5, i, size, own, own_weights, rates)
       + weighted_share_at(6, i, size, own, own_weights, rates)
       + weighted_share_at(7, i, size, own, own_weights, rates)
+    prove total == weighed_sum(sources, weights, rates, source_at(at.0, i, size, 0), size) by {
+      cases size
+    }
+
     out[i] = Int(total)
   }
 
@@ -436,6 +454,13 @@ inline fn weighted_share_at(
   weights: [Weight],
   rates: [Rate],
 ) -> Share {
+  claim result
+    == if link < size {
+      weighed_share(sources, weights, rates, source_at(0, bundle, size, link))
+    } else {
+      0
+    }
+
   at = bundle * size + link
   if link < size { rates[sources[at]].times(weights[at]) } else { 0 }
 }

@@ -98,15 +98,23 @@ pub fn weigh_outgoing<L: AnyLink>(node_count: Size, links: [L]) -> List<Int> {
   parts = worthwhile_tables(node_count, links.size)
   part_size = links.size.ceil_div(parts)
   tables = parallel.filled_by(parts, k => weigh(node_count, links.chunk_up_to(k, part_size)))
+  prove parts * part_size >= links.size
+  prove every node in 0..node_count {
+    tables.sum(table => table.get(node) else 0) == out_weight(with_weights(links), node)
+  } by {
+    weights_add_up(tables, with_weights(links), part_size, node)
+  }
+
   parallel.filled_by(node_count, node => tables.sum(table => table[node]))
 }
 
 fn weigh<L: AnyLink>(node_count: Size, links: [L]) -> List<Int> {
-  claim result.size == node_count
-  claim every node, total in result { total == out_weight(with_weights(links), node) }
+  claim result.size == node_count and are_weights_of(result, with_weights(links))
 
   var table = List.filled(node_count, 0)
   for at, link in links {
+    invariant are_weights_of(table, with_weights(links)[..at])
+
     if links.get(at + 32) is some(later) { table.prefetch(later.source()) }
     table[link.source()] += link.kept().value()
   }

@@ -6,7 +6,7 @@ import ./degrees { Degrees, weigh_outgoing }
 import ./link { AnyLink, Link, WeightedLink, with_weights }
 import ./merge_path { Cut, position }
 import ./problem { Problem }
-import ./rules { out_degree, out_weight }
+import ./rules { Sender, flow, out_degree, out_weight }
 
 part proofs/graph
 
@@ -62,6 +62,10 @@ pub type Graph {
   claim every band in @bands { band.is_weighted(not @out_weights.is_empty()) }
   claim @relays.size == @out_degrees.size.ceil_div(block_size)
     and are_planned(@relays, @bands, @bands.size, 0)
+  // Each relayed run is added up once.
+  claim every senders: List<Sender> {
+    flow_of_relays(@relays, @bands, senders) == relayed_flow(@bands, senders)
+  }
   // A round hands its threads bands and relays, and none has more than a fair share of the links.
   claim every band in @bands { band.links.size <= fair_share(@cuts) }
   claim every own in @relays {
@@ -84,7 +88,11 @@ pub fn Graph.new(node_count: Int, take links: List<Link>, pieces: PieceCount? = 
     result.node_count() == node_count and result.link_count() == (old links).size
   }
 
-  claim if succeeds { result.links == with_weights(old links) }
+  claim if succeeds {
+    result.links
+      == (old links).map(link => WeightedLink { from: link.from, to: link.to, weight: 1 })
+  }
+
   claim if succeeds and pieces is some(asked) {
     result.piece_count() == min(asked, node_count + (old links).size)
   }
@@ -211,15 +219,20 @@ fn plan_relays(node_count: Size, max_links: Size, edit bands: [Band]) -> List<Li
   }
 
   claim every k, band in bands { are_alike(band, (old bands)[k]) }
+  claim every senders: List<Sender> {
+    flow_of_relays(result, bands, senders) == relayed_flow(bands, senders)
+  }
 
   var relays = List.filled(node_count.ceil_div(block_size), List<Relay>())
   for k in 0..bands.size {
     invariant every j, band in bands { are_alike(band, (old bands)[j]) }
     invariant are_planned(relays, bands, k, 0) and are_counted(relays, old bands, max_links)
+    invariant have_flows(relays, old bands, k, 0)
 
     for i in 0..bands[k].relayed.size {
       invariant every j, band in bands { are_alike(band, (old bands)[j]) }
       invariant are_planned(relays, bands, k, i) and are_counted(relays, old bands, max_links)
+      invariant have_flows(relays, old bands, k, i)
 
       edit relayed = bands[k].relayed[i]
       edit own = relays[relayed.run.block]
@@ -233,6 +246,12 @@ fn plan_relays(node_count: Size, max_links: Size, edit bands: [Band]) -> List<Li
       relay.link_count += relayed.run.link_count
       relay.runs.push((k, i))
     }
+  }
+
+  prove every senders: List<Sender> {
+    flow_of_relays(relays, bands, senders) == relayed_flow(bands, senders)
+  } by {
+    flows_are_alike(relays, bands, old bands, senders)
   }
 
   relays

@@ -1,7 +1,11 @@
-// The package's promise about two rankings.
-import ./linkrank { Graph, Limits, Link, Options, PieceCount, Ranking, rank }
-import ./rules { Rules, link_order_is_ignored }
-import ./walk { rules_for }
+// The package's promises about two rankings.
+import ./linkrank {
+  Graph, Limits, Link, Millionths, Node, Options, PieceCount, Ranking, Weight, WeightedFavorite,
+  WeightedLink, rank, rank_favoring,
+}
+import ./restart { are_refused, weight_of, weights_of }
+import ./rules { Rules, are_scaled, link_order_is_ignored, scale_is_ignored }
+import ./walk { rules_favoring, rules_for }
 
 // The same nodes and links get the same ranking, or else none both times. That's whatever the
 // number of pieces, and whatever order the links are listed in.
@@ -16,6 +20,12 @@ pub fn rankings_repeat(
 
   a = Graph.new(node_count, links.0, pieces.0)
   b = Graph.new(node_count, links.1, pieces.1)
+  proof permutation_map(links.0, links.1, link => WeightedLink {
+    from: link.from,
+    to: link.to,
+    weight: 1,
+  })
+
   first = ranking_of(a, options, limits)
   second = ranking_of(b, options, limits)
   proof same_round(rules_for(a, options), rules_for(b, options), first?.rounds else 0)
@@ -23,16 +33,149 @@ pub fn rankings_repeat(
   first == second
 }
 
+// The same with weights, whatever order the favorites are listed in too.
+pub fn weighted_rankings_repeat(
+  node_count: Int,
+  links: (List<WeightedLink>, List<WeightedLink>),
+  favorites: (List<WeightedFavorite>, List<WeightedFavorite>),
+  pieces: (PieceCount?, PieceCount?),
+  restart_chance: Millionths,
+  limits: Limits,
+) -> Bool {
+  claim if succeeds
+      and is_permutation(links.0, links.1)
+      and is_permutation(favorites.0, favorites.1) {
+    result
+  }
+
+  a = Graph.weighted(node_count, links.0, pieces.0)
+  b = Graph.weighted(node_count, links.1, pieces.1)
+  first = ranking_favoring(a, favorites.0, restart_chance, limits)
+  second = ranking_favoring(b, favorites.1, restart_chance, limits)
+  spec of_a = rules_favoring(a, favorites.0, restart_chance)
+  spec of_b = rules_favoring(b, favorites.1, restart_chance)
+  proof favorite_order_is_ignored(favorites.0, favorites.1, node_count)
+  proof same_round(of_a, of_b, first?.rounds else 0)
+  proof same_round(of_a, of_b, second?.rounds else 0)
+  first == second
+}
+
+// No score changes in any round if the weights of each node's links are multiplied by a positive
+// factor of its own, and those of all the favorites by another.
+pub proof fn only_proportions_matter(
+  graphs: (Graph, Graph),
+  favorites: (List<WeightedFavorite>, List<WeightedFavorite>),
+  link_factors: [Int],
+  factor: Int,
+  restart_chance: Millionths,
+  rounds: Int,
+) {
+  require graphs.0.node_count() == graphs.1.node_count()
+  require are_scaled(graphs.0.links, graphs.1.links, link_factors)
+  require factor > 0, are_multiplied(favorites.0, favorites.1, factor)
+
+  spec a = rules_favoring(graphs.0, favorites.0, restart_chance)
+  spec b = rules_favoring(graphs.1, favorites.1, restart_chance)
+  claim a.scores_after(rounds) == b.scores_after(rounds)
+
+  prove every node, weight in a.favorite_weights {
+    b.favorite_weights[node] == factor * weight
+  } by {
+    weight_is_multiplied(favorites.0, favorites.1, factor, node)
+  }
+
+  scale_is_ignored(a, b, link_factors, factor, rounds)
+}
+
+// Equal weights, with each favorite listed once, give the scores of no weights in every round.
+pub proof fn equal_weights_are_none(
+  plain: Graph,
+  weighted: Graph,
+  nodes: List<Node>,
+  weights: (Weight, Weight),
+  restart_chance: Millionths,
+  rounds: Int,
+) {
+  require weights.0 > 0, weights.1 > 0, nodes.all_distinct(node => node)
+  require not plain.has_weights(), weighted.node_count() == plain.node_count()
+  require weighted.links == plain.links.map(link => WeightedLink { ..link, weight: weights.0 })
+
+  spec favorites = nodes.map(node => WeightedFavorite { node, weight: weights.1 })
+  spec a = rules_for(plain, Options { restart_chance, favorites: :only(nodes) })
+  spec b = rules_favoring(weighted, favorites, restart_chance)
+  claim a.scores_after(rounds) == b.scores_after(rounds)
+
+  prove every node, weight in a.favorite_weights {
+    b.favorite_weights[node] == weights.1 * weight
+  } by {
+    is_weighed_once(nodes, weights.1, node)
+  }
+
+  scale_is_ignored(
+    a,
+    b,
+    range_list(0, plain.node_count()).map(_ => Int(weights.0)),
+    weights.1,
+    rounds,
+  )
+}
+
+spec fn are_multiplied(a: [WeightedFavorite], b: [WeightedFavorite], factor: Int) -> Bool {
+  a.size == b.size and every i, favorite in a {
+    b[i].node == favorite.node and b[i].weight == factor * favorite.weight
+  }
+}
+
+fn ranking_favoring(
+  graph: Graph,
+  favorites: [WeightedFavorite],
+  restart_chance: Millionths,
+  limits: Limits,
+) -> Ranking? {
+  rank_favoring(graph, favorites, restart_chance, limits) catch _ { return none }
+}
+
 fn ranking_of(graph: Graph, options: Options, limits: Limits) -> Ranking? {
   rank(graph, options, limits) catch _ { return none }
 }
 
 proof fn same_round(a: Rules, b: Rules, round: Int) {
-  require a.favorite_weights == b.favorite_weights, a.restart_chance == b.restart_chance
+  require a.restart_chance == b.restart_chance
 
-  claim if is_permutation(a.links, b.links) {
+  claim if is_permutation(a.links, b.links) and a.favorite_weights == b.favorite_weights {
     a.scores_after(round) == b.scores_after(round) and a.change_in(round) == b.change_in(round)
   } by {
     link_order_is_ignored(a, b, round - 1)
   }
+}
+
+proof fn favorite_order_is_ignored(a: [WeightedFavorite], b: [WeightedFavorite], node_count: Int) {
+  claim if is_permutation(a, b) {
+    weights_of(a, node_count) == weights_of(b, node_count)
+      and are_refused(a, node_count) == are_refused(b, node_count)
+  }
+}
+
+proof fn weight_is_multiplied(
+  a: [WeightedFavorite],
+  b: [WeightedFavorite],
+  factor: Int,
+  node: Int,
+) {
+  require are_multiplied(a, b, factor)
+
+  claim weight_of(b, node) == factor * weight_of(a, node)
+
+  if a.size > 0 {
+    weight_is_multiplied(a[..a.size - 1], b[..a.size - 1], factor, node)
+  }
+}
+
+proof fn is_weighed_once(nodes: [Node], weight: Weight, favorite: Int) {
+  require nodes.all_distinct(node => node)
+
+  claim weight_of(nodes.map(node => WeightedFavorite { node, weight }), favorite)
+    == if nodes.any(node => node == favorite) { Int(weight) } else { 0 }
+
+  if nodes.size > 0 { is_weighed_once(nodes[..nodes.size - 1], weight, favorite) }
 }

@@ -2,6 +2,8 @@
 // takes two multiplications and a shift, whatever the weights are.
 import ./fixed_point { Millionths, Score, Weight, exact_share, million, total_score }
 
+part proofs/rate
+
 // A floating number of 128 bits. It has 64 bits after the point, and as many more as its lowest six
 // bits say. It's a little too high, but never by enough to change what a link's share rounds to.
 pub data Rate { high: u64, low: u64 }
@@ -9,12 +11,11 @@ pub data Rate { high: u64, low: u64 }
 // This takes one test to make, where a Score would take two.
 pub type Share = u64 where it <= total_score
 
-// The rate times a weight, rounded down, or none if `times` couldn't work that out.
-pub spec fn Rate.multiple(self, weight: Int) -> Int? {
+// What `times` works out.
+pub spec fn Rate.multiple(self, weight: Int) -> Int {
   opaque
 
-  shifted = (@high * (1 << 64) + @low) * weight / (1 << 64)
-  if shifted < 1 << 64 { shifted >> Int(@low % 64) } else { none }
+  (@value() * weight / word() % word()) >> Int(@low % 64)
 }
 
 // A millionth, in units of 2^-64, rounded up.
@@ -46,14 +47,29 @@ pub fn Rate.new(score: Score, restart_chance: Millionths, total_weight: Int) -> 
   // This is long division of those two words times the scale, which makes three.
   middle = followed *% scale + fraction.mul_high(scale)
   (high, rest) = followed.mul_high(scale).div_wide(middle, divisor)
-  low = rest.div_wide(fraction *% scale, divisor).0
-  Rate { high, low: low - low % 64 + u64(shift) }
+  (low, dropped) = rest.div_wide(fraction *% scale, divisor)
+  rate = Rate { high, low: low - low % 64 + u64(shift) }
+
+  spec amount = followed * word() + fraction
+  prove is_scale_for(divisor, scale) and scale == 1 << Int(rate.low % 64)
+  prove is_just_above(amount, score * follow_chance)
+  prove amount * scale
+    == followed.mul_high(scale) * word() * word() + middle * word() + fraction *% scale
+  prove (high * word() + low) * divisor + dropped == amount * scale
+  proof is_near(rate.value(), high * word() + low, amount, score * follow_chance, divisor, scale)
+  prove every weight in 0..=min(total_weight, million) {
+    rate.multiple(weight) == exact_share(score, restart_chance, weight, total_weight)
+  } by {
+    is_exact(rate, score, restart_chance, weight, total_weight, scale)
+  }
+
+  rate
 }
 
-// Returns what a link of this weight carries. Guards here would take a fifth of a round's time, so
-// the callers prove that each link has a `multiple`.
+// Returns what a link of this weight carries. Nothing wraps for a weight that's within the rate's
+// total, as `Rate.new` proves, and guards here would slow a round by about a fifth.
 pub inline fn Rate.times(self, weight: Weight) -> Share {
-  claim if @multiple(weight) is some(share) { result == share }
+  claim result == @multiple(weight)
 
   (@high *% u64(weight) +% @low.mul_high(weight)) >> Int(@low % 64)
 }

@@ -39,7 +39,7 @@ internal spec fn weights_of(favorites: [WeightedFavorite], node_count: Int) -> [
   range_list(0, node_count).map(node => weight_of(favorites, node))
 }
 
-spec fn weight_of(favorites: [WeightedFavorite], node: Int) -> Int {
+internal spec fn weight_of(favorites: [WeightedFavorite], node: Int) -> Int {
   favorites.sum(favorite => if favorite.node == node { Int(favorite.weight) } else { 0 })
 }
 
@@ -48,9 +48,10 @@ pub type Restart {
   favorites: Favorites,
   count: Size where it > 0,
 
-  // The weight of each node in the list. This is empty if the caller gave none.
+  // The weight of each node in the list, and their sum, if the caller gave weights.
   weights: List<Int> = [],
-  total_weight: Int,
+  total_weight: Int = 0,
+
   pub readonly node_count: Size,
   pub readonly node_weights: ProofOnly<List<Int>>,
 }
@@ -62,26 +63,30 @@ pub type Restart {
         and nodes.all(node => node < @node_count)
     }
   }
-  claim @node_weights.size == @node_count
+  claim @node_weights.size == @node_count and every node, weight in @node_weights {
+    weight >= 0
+      and (weight > 0) == @favorites.has(node)
+      and (weight <= 1 or not @weights.is_empty())
+  }
+  claim @weights.is_empty()
+    or @favorites is :only(nodes)
+      and are_listed(nodes, @weights, @node_weights)
+      and @total_weight == @node_weights.sum()
 
 pub fn Restart.new(node_count: Size, favorites: Favorites) -> Restart fails Problem {
   claim if succeeds { result.node_count == node_count }
   claim if succeeds { result.node_weights == favorites.weights(node_count) }
 
   node_weights: ProofOnly<List<Int>> = proof_only(favorites.weights(node_count))
-  :only(nodes) = favorites else {
-    count = node_count
-    return Restart { favorites: :everyone, count, total_weight: count, node_count, node_weights }
-  }
-
+  :only(nodes) = favorites
+    else return Restart { favorites: :everyone, count: node_count, node_count, node_weights }
   if nodes.is_empty() { fail :no_favorites }
   if nodes.first_where(node => node >= node_count) is some(node) { fail :bad_favorite(node) }
 
   var in_order = nodes.sorted()
   in_order.dedup()
   prove every node in 0..node_count { Favorites.only(in_order).has(node) == favorites.has(node) }
-  count = in_order.size
-  Restart { favorites: :only(in_order), count, total_weight: count, node_count, node_weights }
+  Restart { count: in_order.size, favorites: :only(in_order), node_count, node_weights }
 }
 
 pub fn Restart.weighted(node_count: Size, favorites: [WeightedFavorite]) -> Restart fails Problem {
@@ -90,19 +95,34 @@ pub fn Restart.weighted(node_count: Size, favorites: [WeightedFavorite]) -> Rest
   claim if succeeds { result.node_weights == weights_of(favorites, node_count) }
 
   var by_node = List.filled(node_count, 0)
-  for favorite in favorites {
+  for at, favorite in favorites {
+    invariant by_node.size == node_count and favorites[..at].all(done => done.node < node_count)
+    invariant every node, weight in by_node { weight == weight_of(favorites[..at], node) }
+
     if favorite.node >= node_count { fail :bad_favorite(favorite.node) }
     by_node[favorite.node] += favorite.weight
   }
 
+  prove every node, weight in by_node {
+    weight >= 0 and (weight > 0) == favorites.any(each => each.node == node and each.weight > 0)
+  } by {
+    has_weight(favorites, node)
+  }
+
   var nodes = List<Node>(), weights = List<Int>()
   for node, weight in by_node {
+    invariant nodes.sorted((a, b) => a <= b) and are_listed(nodes, weights, by_node[..node])
+    invariant every done in 0..node { (by_node[done] > 0) == nodes.any(each => each == done) }
+
     if weight == 0 { continue }
     nodes.push(u32(node))
     weights.push(weight)
   }
 
+  prove every favorite in favorites { favorite.weight == 0 or by_node[favorite.node] > 0 }
   if nodes.is_empty() { fail :no_favorites }
+  prove by_node[nodes[0]] > 0
+  proof filter_sum(by_node, weight => weight > 0, weight => weight)
   Restart {
     count: nodes.size,
     favorites: :only(nodes),
@@ -122,12 +142,23 @@ const weights_at_once = 1 << 14
 pub fn Restart.payout(self, amount: Score) -> Payout {
   claim result.amount == amount and result.left_over == left_over(@node_weights, amount)
 
+  proof places_count_favorites(self)
+  prove if @weights.is_empty() { left_over(@node_weights, amount) == amount % @count } by {
+    equal_parts(@node_weights, amount)
+  }
+
   if @weights.is_empty() { return Payout { amount, left_over: amount % @count } }
   paid = parallel.filled_by(@weights.size.ceil_div(weights_at_once), k => {
     @weights.chunk_up_to(k, weights_at_once)
       .sum(weight => Int(weighted_part(amount, weight, @total_weight)))
   })
 
+  proof chunks_add_up(paid, @weights, amount, @total_weight)
+  proof filter_sum(
+    @node_weights,
+    weight => weight > 0,
+    weight => exact_part(amount, weight, @total_weight),
+  )
   Payout { amount, left_over: amount - paid.sum() }
 }
 
@@ -145,6 +176,8 @@ pub fn Restart.parts(self, payout: Payout, start: Size, end: Size) -> List<Int> 
   proof places_count_favorites(self)
   prove every node in start..end {
     @part(amount, node) == restart_part(@node_weights, amount, node)
+  } by {
+    if @weights.is_empty() { equal_parts(@node_weights, amount) }
   }
 
   split = Split.new(amount, @count)

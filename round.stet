@@ -176,8 +176,10 @@ fn set_shares(
     scores.prefetch(i + 128)
     degree: Size = if stored < many_links { stored } else { graph.large_degree(first_node + i) }
     share = sharer.share(scores[i], degree)
-    prove degree == out_degree(graph.links, first_node + i)
+    proof shares_are_equal(graph.links, due, first_node + i)
+    prove degree == out_weight(graph.links, first_node + i)
       and share == share_of(due, first_node + i, 1)
+    prove share * degree == outflow(graph.links, due, first_node + i)
     shares[i] = share
     sent += share * degree
   }

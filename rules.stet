@@ -1,6 +1,6 @@
 // The random walk, as plainly as it can be said. None of this is compiled. A Walk is proved to give
 // these scores, and they make no mention of pieces, blocks or threads.
-import ./fixed_point { exact_part, exact_share, total_score }
+import ./fixed_point { exact_part, exact_share, million, total_score }
 import ./link { WeightedLink }
 
 part proofs/rules
@@ -102,7 +102,7 @@ pub spec fn move_of(node: Int, before: [Int], after: [Int]) -> Int {
 pub spec fn Rules.are_valid(self) -> Bool {
   @favorite_weights.sum() > 0
     and (every weight in @favorite_weights { weight >= 0 })
-    and 0 <= @restart_chance <= fixed_point.million
+    and 0 <= @restart_chance <= million
     and every link in @links { max(link.from, link.to) < @favorite_weights.size }
 }
 
@@ -114,7 +114,7 @@ pub proof fn total_is_kept(rules: Rules, rounds: Int) {
   claim every score in rules.scores_after(rounds) { score >= 0 }
 
   if rounds <= 0 {
-    parts_add_up(rules.favorite_weights, total_score, rules.favorite_weights.size)
+    parts_add_up(rules.favorite_weights, total_score)
   } else {
     total_is_kept(rules, rounds - 1)
     round_keeps_total(rules, rules.scores_after(rounds - 1))
@@ -131,5 +131,38 @@ pub proof fn link_order_is_ignored(a: Rules, b: Rules, rounds: Int) {
   if rounds > 0 {
     link_order_is_ignored(a, b, rounds - 1)
     round_ignores_order(a, b, a.scores_after(rounds - 1))
+  }
+}
+
+// Whether `b` is `a` with the weights of each node's links multiplied by that node's factor.
+pub spec fn are_scaled(a: [WeightedLink], b: [WeightedLink], factors: [Int]) -> Bool {
+  a.size == b.size and every i, link in a {
+    factors.get(link.from) is some(factor)
+      and factor > 0
+      and b[i].from == link.from
+      and b[i].to == link.to
+      and b[i].weight == factor * link.weight
+  }
+}
+
+// The same for a whole walk, whose favorites' weights are all multiplied by `factor`.
+pub spec fn Rules.is_scaled_from(self, other: Rules, factors: [Int], factor: Int) -> Bool {
+  are_scaled(other.links, @links, factors)
+    and factor > 0
+    and @favorite_weights == other.favorite_weights.map(weight => factor * weight)
+    and @restart_chance == other.restart_chance
+}
+
+// Only the weights' proportions matter.
+pub proof fn scale_is_ignored(a: Rules, b: Rules, factors: [Int], factor: Int, rounds: Int) {
+  require b.is_scaled_from(a, factors, factor)
+
+  claim a.scores_after(rounds) == b.scores_after(rounds)
+
+  if rounds <= 0 {
+    restart_ignores_scale(a.favorite_weights, b.favorite_weights, factor, total_score)
+  } else {
+    scale_is_ignored(a, b, factors, factor, rounds - 1)
+    round_ignores_scale(a, b, factors, factor, a.scores_after(rounds - 1))
   }
 }

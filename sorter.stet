@@ -76,7 +76,7 @@ pub fn Sorter.new(
 }
 
 // Files the next few links under their targets.
-pub inline fn Sorter.add<W: KeptWeight, L: AnyLink of W>(edit self, links: [L]) {
+internal inline fn Sorter.add<W: KeptWeight, L: AnyLink of W>(edit self, links: [L]) {
   proved require with_weights(links).is_prefix_of(@expected[@added..])
 
   claim @expected == old @expected and @added == old @added + links.size

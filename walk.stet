@@ -1,9 +1,12 @@
 // The random walk, a round at a time. The steps of a round are in round.stet.
 import parallel
 import ./band { Band, links_of_bands, links_of_runs }
-import ./bundles { are_rates_of, block_size, is_block_of }
-import ./fixed_point { Millionths, Score, Sharer, total_score }
-import ./graph { Graph, Relay, many_links, relayed_at }
+import ./bundles { are_rates_of, are_within, is_rate_of, block_size, is_block_of }
+import ./fixed_point { Millionths, Score, Sharer, exact_share, million, total_score }
+import ./graph {
+  Graph, Relay, flow_at, flow_before, flow_in_band, flow_of_block, flow_of_relays, flow_of_runs,
+  many_links, relayed_at,
+}
 import ./link { WeightedLink }
 import ./problem { Problem }
 import ./rate { Rate }
@@ -11,11 +14,11 @@ import ./restart {
   Favorites, Payout, Restart, WeightedFavorite, are_refused, has_a_favorite, weights_of,
 }
 import ./rules {
-  Rules, Sender, all_is_sent, distance, flow, inflow, left_over, move_of, out_degree, restart_part,
-  sent_by, senders_of, share_of, total_is_kept,
+  Rules, Sender, all_is_sent, distance, flow, inflow, left_over, move_of, out_degree, out_weight,
+  outflow, restart_part, sent_by, senders_of, share_of, total_is_kept,
 }
 
-part round, weighted_round, proofs/walk
+part round, weighted_round, proofs/walk, proofs/weighted_round
 
 pub const usual_restart_chance = 150_000
 

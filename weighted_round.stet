@@ -12,28 +12,47 @@ fn Walk.send_by_weight(edit self) -> Int {
   edit outboxes = @outboxes[..]
   (graph, portions, sharer) = (@graph, @portions[..], @sharer)
   due_for_proofs: ProofOnly<List<Sender>> = proof_only(due)
+  proof count_scores(portions, graph, portions.size)
+  proof weights_are_within(graph, sharer.restart_chance, scores_in(portions))
   outboxes.parallel_each((block, edit outbox) => {
+    invariant every done in 0..block {
+      outboxes[done].is_filled(graph.relays[done], graph.bands, due)
+    }
+
     rates = block_rates(graph, block, portions, sharer)
     outbox.fill_by_weight(graph, block, rates, due_for_proofs)
   })
 
+  proof outboxes_have_all(graph, @outboxes, due)
   @outboxes.sum(outbox => outbox.sent)
 }
 
 fn block_rates(graph: Graph, block: Size, portions: [Portion], sharer: Sharer) -> List<Rate> {
   proved require graph.has_weights() and fit_bands(portions, graph.bands)
+  proved require block * block_size < graph.node_count()
 
   spec due = shares_due(graph, portions, sharer)
-  claim are_rates_of(result, due, block * block_size)
+  claim are_rates_of(result, due, block)
 
   first = block * block_size
+  proof bands_rise(graph)
+  proof count_scores(portions, graph, portions.size)
   var rates = List<Rate>()
   rates.reserve_exact(min(block_size, graph.node_count() - first))
   for k in graph.bands.partition_point(band => band.start.nodes < first)..graph.bands.size {
+    invariant rates.size == first_node_of(graph, k) - first and rates.size <= block_size
+    invariant every i, rate in rates { is_rate_of(rate, due, first + i) }
+
     start = graph.bands[k].start.nodes
     if start >= first + block_size { break }
+    proof portion_is_part(portions, graph, k, portions.size)
     for i, score in portions[k].scores {
-      rates.push(Rate.new(score, sharer.restart_chance, graph.out_weights[start + i]))
+      invariant rates.size == start - first + i
+      invariant every done, rate in rates { is_rate_of(rate, due, first + done) }
+
+      rate = Rate.new(score, sharer.restart_chance, graph.out_weights[start + i])
+      proof rate_is_right(graph, sharer.restart_chance, scores_in(portions), start + i, rate)
+      rates.push(rate)
     }
   }
 
@@ -49,13 +68,21 @@ fn Outbox.fill_by_weight(
   due: ProofOnly<List<Sender>>,
 ) {
   require @totals.size == graph.relays[block].size
-  proved require graph.has_weights() and are_rates_of(rates, due, block * block_size)
+  proved require graph.has_weights()
+    and are_rates_of(rates, due, block)
+    and are_within(graph.links, due)
 
-  claim @has_totals(graph.relays[block], graph.bands, due)
+  claim @is_filled(graph.relays[block], graph.bands, due)
 
   var sent = List.filled(@totals.size, 0)
   edit totals = @totals[..]
   parallel.each_index(totals.size, number => {
+    invariant every done in 0..number {
+      are_totals_of(totals[done], graph.relays[block][done].runs, graph.bands, due)
+    }
+
+    invariant sent[..number].sum() == flow_of_block(graph.relays[block][..number], graph.bands, due)
+
     sent[number] = add_up_relay_by_weight(graph, block, number, rates, edit totals[number], due)
   })
 
@@ -71,17 +98,27 @@ fn add_up_relay_by_weight(
   edit totals: [Int],
   due: ProofOnly<List<Sender>>,
 ) -> Int {
-  proved require graph.has_weights() and are_rates_of(rates, due, block * block_size)
+  proved require graph.has_weights()
+    and are_rates_of(rates, due, block)
+    and are_within(graph.links, due)
 
   claim are_totals_of(totals, graph.relays[block][number].runs, graph.bands, due)
+  claim result == flow_of_runs(graph.relays[block][number].runs, graph.bands, due)
 
   bands = graph.bands[..]
   runs = graph.relays[block][number].runs[..]
   var sent = 0
   for at, (k, i) in runs {
+    invariant are_totals_of(totals, runs[..at], bands, due)
+    invariant sent == flow_of_runs(runs[..at], bands, due)
+
     prefetch_after(at, runs, bands)
     relayed = bands[k].relayed[i]
+    proof run_is_within(graph, k, i, due)
+    prove relayed.run.block == block
+      and flow_at(bands, (k, i), due) == flow(relayed.run.contents.links, due)
     sent += bands[k].bundles.add_up_by_weight(relayed.run, rates, edit totals[relayed.at..], due)
+    prove relayed.run.has_totals(totals, relayed.at, due)
   }
 
   sent

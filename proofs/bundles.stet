@@ -150,15 +150,6 @@ pub spec fn is_block_of(shares: [Score], senders: [Sender], block: Int) -> Bool 
   }
 }
 
-// Whether these are the rates of the nodes from `first` on.
-pub spec fn are_rates_of(rates: [Rate], senders: [Sender], first: Int) -> Bool {
-  every i, rate in rates {
-    every weight: Weight {
-      rate.multiple(weight) == share_of(senders, first + i, weight)
-    }
-  }
-}
-
 spec fn Span.links_in(self, links: [WeightedLink]) -> [WeightedLink] {
   if 0 <= @at <= @at + @size <= links.size { links[@at..@at + @size] } else { [] }
 }

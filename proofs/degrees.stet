@@ -37,3 +37,24 @@ proof fn one_more_target(links: [WeightedLink], node: Int) {
   claim links.count(link => link.to < node + 1)
     == links.count(link => link.to < node) + links.count(link => link.to == node)
 }
+
+spec fn are_weights_of(table: [Int], links: [WeightedLink]) -> Bool {
+  every node, total in table { total == out_weight(links, node) }
+}
+
+proof fn weights_add_up(tables: [List<Int>], links: [WeightedLink], part_size: Size, node: Size) {
+  require every k, table in tables {
+    node < table.size
+      and are_weights_of(
+        table,
+        links[min(k * part_size, links.size)..min((k + 1) * part_size, links.size)],
+      )
+  }
+
+  claim tables.sum(table => table.get(node) else 0)
+    == out_weight(links[..min(tables.size * part_size, links.size)], node)
+
+  if tables.size > 0 {
+    weights_add_up(tables[..tables.size - 1], links, part_size, node)
+  }
+}

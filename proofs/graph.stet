@@ -89,3 +89,82 @@ proof fn is_in_one_piece(band: Band, cuts: [Cut], n: Int) {
 
   if n > 1 and position(band.end) <= position(cuts[n - 1]) { is_in_one_piece(band, cuts, n - 1) }
 }
+
+// What a relayed run carries.
+internal spec fn flow_at(bands: [Band], place: (Int, Int), senders: [Sender]) -> Int {
+  opaque
+
+  if relayed_at(bands, place) is some(relayed) {
+    flow(relayed.run.contents.links, senders)
+  } else {
+    0
+  }
+}
+
+internal spec fn flow_of_runs(runs: [(Int, Int)], bands: [Band], senders: [Sender]) -> Int {
+  runs.sum(place => flow_at(bands, place, senders))
+}
+
+internal spec fn flow_of_block(relays: [Relay], bands: [Band], senders: [Sender]) -> Int {
+  relays.sum(relay => flow_of_runs(relay.runs, bands, senders))
+}
+
+internal spec fn flow_of_relays(relays: [List<Relay>], bands: [Band], senders: [Sender]) -> Int {
+  relays.sum(own => flow_of_block(own, bands, senders))
+}
+
+// What band k's first n relayed runs carry.
+internal spec fn flow_in_band(bands: [Band], k: Int, n: Int, senders: [Sender]) -> Int {
+  if n <= 0 {
+    0
+  } else {
+    flow_in_band(bands, k, n - 1, senders) + flow_at(bands, (k, n - 1), senders)
+  }
+}
+
+// What the relayed runs of the first k bands carry.
+internal spec fn flow_before(bands: [Band], k: Int, senders: [Sender]) -> Int {
+  if k <= 0 { return 0 }
+  band = bands.get(k - 1) else return 0
+  flow_before(bands, k - 1, senders) + flow_in_band(bands, k - 1, band.relayed.size, senders)
+}
+
+spec fn relayed_flow(bands: [Band], senders: [Sender]) -> Int {
+  flow_before(bands, bands.size, senders)
+}
+
+// Whether the relays carry what the runs before run i of band k do.
+spec fn have_flows(relays: [List<Relay>], bands: [Band], k: Int, i: Int) -> Bool {
+  every senders: List<Sender> {
+    flow_of_relays(relays, bands, senders)
+      == flow_before(bands, k, senders) + flow_in_band(bands, k, i, senders)
+  }
+}
+
+proof fn flows_are_alike(relays: [List<Relay>], bands: [Band], others: [Band], senders: [Sender]) {
+  require bands.size == others.size, every k, band in bands { are_alike(band, others[k]) }
+
+  claim flow_of_relays(relays, bands, senders) == flow_of_relays(relays, others, senders)
+  claim relayed_flow(bands, senders) == relayed_flow(others, senders)
+
+  prove every k, band in bands {
+    band.relayed.size == others[k].relayed.size and every i, relayed in band.relayed {
+      identical(relayed.run, band.runs()[band.direct.size + i])
+        and identical(relayed.run, others[k].relayed[i].run)
+    }
+  }
+
+  prove every place: (Int, Int) {
+    flow_at(bands, place, senders) == flow_at(others, place, senders)
+  }
+
+  prove every k, band in bands {
+    every n in 0..=band.relayed.size {
+      flow_in_band(bands, k, n, senders) == flow_in_band(others, k, n, senders)
+    }
+  }
+
+  prove every k in 0..=bands.size {
+    flow_before(bands, k, senders) == flow_before(others, k, senders)
+  }
+}

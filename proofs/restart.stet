@@ -13,13 +13,70 @@ spec fn Restart.place(self, node: Int) -> Int {
 
 // `restart_part`, in terms of the sorted list.
 spec fn Restart.part(self, amount: Int, node: Int) -> Int {
-  if @favorites.has(node) { amount / @count + Int(@place(node) < amount % @count) } else { 0 }
+  if not @favorites.has(node) { return 0 }
+  if @weights.is_empty() { return amount / @count + Int(@place(node) < amount % @count) }
+  exact_part(amount, @node_weights.get(node) else 0, @total_weight)
+    + Int(@place(node) < left_over(@node_weights, amount))
+}
+
+// Whether `weights` are those of the listed nodes, and are all that aren't 0.
+spec fn are_listed(nodes: [Node], weights: [Int], by_node: [Int]) -> Bool {
+  nodes.size == weights.size
+    and weights == by_node.filter(weight => weight > 0)
+    and every place, node in nodes { by_node.get(node) == weights[place] and weights[place] > 0 }
+}
+
+proof fn has_weight(favorites: [WeightedFavorite], node: Int) {
+  claim weight_of(favorites, node) >= 0
+  claim (weight_of(favorites, node) > 0)
+    == favorites.any(each => each.node == node and each.weight > 0)
+
+  if favorites.size > 0 { has_weight(favorites[..favorites.size - 1], node) }
+}
+
+// Favorites that all weigh 1 divide an amount by their number.
+proof fn equal_parts(weights: [Int], amount: Int) {
+  require amount >= 0, favorites_before(weights, weights.size) > 0
+  require every weight in weights { 0 <= weight <= 1 }
+
+  spec count = favorites_before(weights, weights.size)
+  claim weights.sum() == count and left_over(weights, amount) == amount % count
+
+  prove every n in 0..=weights.size { weights[..n].sum() == favorites_before(weights, n) }
+  prove weights.sum() == count
+  sum_scaled(
+    weights,
+    amount / count,
+    weight => weight,
+    weight => exact_part(amount, weight, weights.sum()),
+  )
+}
+
+spec fn paid_to(weights: [Int], start: Int, end: Int, amount: Int, total_weight: Int) -> Int {
+  weights[max(0, min(start, weights.size))..max(0, min(max(start, end), weights.size))].sum(
+    weight => exact_part(amount, weight, total_weight)
+  )
+}
+
+proof fn chunks_add_up(paid: [Int], weights: [Int], amount: Int, total_weight: Int) {
+  require every k, sum in paid {
+    sum == paid_to(weights, k * weights_at_once, (k + 1) * weights_at_once, amount, total_weight)
+  }
+
+  claim paid.sum() == paid_to(weights, 0, paid.size * weights_at_once, amount, total_weight)
+
+  if paid.size > 0 {
+    chunks_add_up(paid[..paid.size - 1], weights, amount, total_weight)
+  }
 }
 
 pub proof fn has_a_favorite(restart: Restart) {
-  claim favorites_before(restart.node_weights, restart.node_count) > 0
+  claim restart.node_weights.sum() > 0
 
   places_count_favorites(restart)
+  prove every n in 0..=restart.node_count {
+    restart.node_weights[..n].sum() >= favorites_before(restart.node_weights, n)
+  }
 }
 
 proof fn places_count_favorites(restart: Restart) {

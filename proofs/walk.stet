@@ -262,3 +262,13 @@ proof fn distance_after_setting(before: [Score], now: [Score], node: Int, score:
     )
   }
 }
+
+// Links that all weigh 1 carry equal shares.
+proof fn shares_are_equal(links: [WeightedLink], senders: [Sender], node: Int) {
+  require every link in links { link.weight == 1 }
+
+  claim out_weight(links, node) == out_degree(links, node)
+  claim outflow(links, senders, node) == share_of(senders, node, 1) * out_degree(links, node)
+
+  if links.size > 0 { shares_are_equal(links[..links.size - 1], senders, node) }
+}
