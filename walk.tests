@@ -305,3 +305,54 @@ test "weighted graphs of several blocks agree with the model, with a giant at a 
   model = Model { links, favorite_weights: List.filled(node_count, 1), restart_chance: 150_000 }
   expect_rounds_of(model, Walk.new(graph))
 }
+
+// The scores at the start and after each of four rounds.
+fn early_scores(take walk: Walk) -> List<List<Int>> {
+  var found: List<List<Int>> = [scores_of(walk)]
+  for _ in 0..4 {
+    _ = walk.step()
+    found.push(scores_of(walk))
+  }
+
+  found
+}
+
+type Factor = u32 where 1 <= it <= 1000
+
+test "only proportions matter, and not the order of links or favorites" (
+  sample: Sample,
+  seed: u64,
+  factors: (Factor, Factor),
+  pieces: SomePieces,
+) {
+  var rng = random.new(seed), links = all_weighing(0, sample.links())
+  for edit link in links { link.weight = u32(rng.below(1001)) }
+  var favorites =
+    favorites_of(List.filled_by(5, _ => (rng.below(sample.node_count), 1 + rng.below(1000))))
+  expected = early_scores(Walk.favoring(Graph.weighted(sample.node_count, links), favorites))
+
+  node = rng.below(sample.node_count)
+  for edit link in links {
+    if link.from == node { link.weight *= factors.0 }
+  }
+
+  for edit favorite in favorites { favorite.weight *= factors.1 }
+  rng.shuffle(edit links)
+  rng.shuffle(edit favorites)
+  expect early_scores(Walk.favoring(Graph.weighted(sample.node_count, links, pieces), favorites))
+    == expected
+}
+
+test "equal weights give the scores of no weights" (
+  sample: Sample,
+  weight: Weight,
+  restart_chance: Millionths,
+) {
+  equal = each(max(weight, 1), 1_000_000)
+  graph = Graph.weighted(sample.node_count, all_weighing(equal, sample.links()))
+  favorites = favorites_of(List.filled_by(sample.node_count, node => (node, Int(equal))))
+  expect early_scores(Walk.favoring(graph, favorites, restart_chance))
+    == early_scores(Walk.new(Graph.new(sample.node_count, sample.links()), Options {
+      restart_chance,
+    }))
+}

@@ -9,5 +9,9 @@ for threads in 1 4; do
     for shape in crawl web giants even hub; do
       STET_CORES=$threads "$PROGRAM" $shape 196608 1500000 3 $pieces
     done | diff test/expected/rounds.txt -
+
+    for shape in crawl web giants even hub; do
+      STET_CORES=$threads "$PROGRAM" both $shape 196608 1500000 3 $pieces
+    done | diff test/expected/weighted_rounds.txt -
   done
 done

@@ -3,7 +3,7 @@
 # has to give the same scores, with the same total, on any number of threads and pieces.
 set -e
 
-for shape in crawl web giants even hub; do
+for shape in crawl web giants even hub "two crawl" "mixed hub" "both giants"; do
   expected=$(STET_CORES=1 "$PROGRAM" $shape 100003 1000000 12 1)
   test "$(echo "$expected" | grep -c 'total 1000000000000000000,')" = 12
 

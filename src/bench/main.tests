@@ -2,28 +2,43 @@ import /model { Model, total_change }
 import /samples { all_weighing }
 
 const saved_rounds: [u8] = embed "../../test/expected/rounds.txt"
+const saved_weighted_rounds: [u8] = embed "../../test/expected/weighted_rounds.txt"
+const node_count = 196_608
+
+// What the benchmark should print for three rounds.
+fn rounds_of(model: Model) -> Text {
+  var scores = model.first_scores(), lines = ""
+  for round in 1..=3 {
+    before = replace(edit scores, model.next_scores(scores))
+    change = total_change(before, scores)
+    hash = checksum(scores, score => u64(score))
+    lines.add("round {round}: total {scores.sum()}, change {change}, {hash}\n")
+  }
+
+  lines
+}
 
 // test/model.sh expects these lines of the built program, so this ties real threads to the model.
 test "the rounds that are saved for the built program are the model's" {
   set_time_limit(120s)
-  node_count = 196_608
   var lines = ""
   for shape in Shape.all {
-    links = shapes.make_links(shape, node_count, 1_500_000)
-    model = Model {
-      links: all_weighing(1, links),
-      favorite_weights: List.filled(node_count, 1),
-      restart_chance: 150_000,
-    }
-
-    var scores = model.first_scores()
-    for round in 1..=3 {
-      before = replace(edit scores, model.next_scores(scores))
-      change = total_change(before, scores)
-      hash = checksum(scores, score => u64(score))
-      lines.add("round {round}: total {scores.sum()}, change {change}, {hash}\n")
-    }
+    links = all_weighing(1, shapes.make_links(shape, node_count, 1_500_000))
+    favorite_weights = List.filled(node_count, 1)
+    lines.add(rounds_of(Model { links, favorite_weights, restart_chance: 150_000 }))
   }
 
   expect lines == saved_rounds.utf8_lossy()
+}
+
+test "the weighted rounds that are saved for the built program are the model's" {
+  set_time_limit(120s)
+  favorite_weights = shapes.make_favorites(node_count).map(favorite => Int(favorite.weight))
+  var lines = ""
+  for shape in Shape.all {
+    links = shapes.make_weighted_links(shape, node_count, 1_500_000, :both)
+    lines.add(rounds_of(Model { links, favorite_weights, restart_chance: 150_000 }))
+  }
+
+  expect lines == saved_weighted_rounds.utf8_lossy()
 }
