@@ -144,7 +144,6 @@ fn Band.new<L: AnyLink>(buckets: Buckets<L>, starts: [Size], start: Cut, end: Cu
       and (block == start.nodes / block_size or last - first >= min_direct_links)
     while first < last {
       invariant bundler.is_clear() and band.has_runs_of(sorted.whole[..first])
-      invariant band.is_weighted(L.Kept.is_given)
       decreases last - first
 
       next = min(first + max_run_links, last)

@@ -436,9 +436,6 @@ inline fn weigh_size(
       + weighted_share_at(5, i, size, own, own_weights, rates)
       + weighted_share_at(6, i, size, own, own_weights, rates)
       + weighted_share_at(7, i, size, own, own_weights, rates)
-    prove total == weighed_sum(sources, weights, rates, source_at(at.0, i, size, 0), size) by {
-      cases size
-    }
 
     out[i] = Int(total)
   }

@@ -113,8 +113,6 @@ fn weigh<L: AnyLink>(node_count: Size, links: [L]) -> List<Int> {
 
   var table = List.filled(node_count, 0)
   for at, link in links {
-    invariant are_weights_of(table, with_weights(links)[..at])
-
     if links.get(at + 32) is some(later) { table.prefetch(later.source()) }
     table[link.source()] += link.kept().value()
   }

@@ -227,7 +227,6 @@ fn plan_relays(node_count: Size, max_links: Size, edit bands: [Band]) -> List<Li
   for k in 0..bands.size {
     invariant every j, band in bands { are_alike(band, (old bands)[j]) }
     invariant are_planned(relays, bands, k, 0) and are_counted(relays, old bands, max_links)
-    invariant have_flows(relays, old bands, k, 0)
 
     for i in 0..bands[k].relayed.size {
       invariant every j, band in bands { are_alike(band, (old bands)[j]) }

@@ -20,12 +20,6 @@ pub fn rankings_repeat(
 
   a = Graph.new(node_count, links.0, pieces.0)
   b = Graph.new(node_count, links.1, pieces.1)
-  proof permutation_map(links.0, links.1, link => WeightedLink {
-    from: link.from,
-    to: link.to,
-    weight: 1,
-  })
-
   first = ranking_of(a, options, limits)
   second = ranking_of(b, options, limits)
   proof same_round(rules_for(a, options), rules_for(b, options), first?.rounds else 0)

@@ -96,23 +96,15 @@ pub fn Restart.weighted(node_count: Size, favorites: [WeightedFavorite]) -> Rest
 
   var by_node = List.filled(node_count, 0)
   for at, favorite in favorites {
-    invariant by_node.size == node_count and favorites[..at].all(done => done.node < node_count)
     invariant every node, weight in by_node { weight == weight_of(favorites[..at], node) }
 
     if favorite.node >= node_count { fail :bad_favorite(favorite.node) }
     by_node[favorite.node] += favorite.weight
   }
 
-  prove every node, weight in by_node {
-    weight >= 0 and (weight > 0) == favorites.any(each => each.node == node and each.weight > 0)
-  } by {
-    has_weight(favorites, node)
-  }
-
   var nodes = List<Node>(), weights = List<Int>()
   for node, weight in by_node {
     invariant nodes.sorted((a, b) => a <= b) and are_listed(nodes, weights, by_node[..node])
-    invariant every done in 0..node { (by_node[done] > 0) == nodes.any(each => each == done) }
 
     if weight == 0 { continue }
     nodes.push(u32(node))
@@ -121,8 +113,6 @@ pub fn Restart.weighted(node_count: Size, favorites: [WeightedFavorite]) -> Rest
 
   prove every favorite in favorites { favorite.weight == 0 or by_node[favorite.node] > 0 }
   if nodes.is_empty() { fail :no_favorites }
-  prove by_node[nodes[0]] > 0
-  proof filter_sum(by_node, weight => weight > 0, weight => weight)
   Restart {
     count: nodes.size,
     favorites: :only(nodes),
@@ -193,7 +183,6 @@ pub fn Restart.parts(self, payout: Payout, start: Size, end: Size) -> List<Int> 
       prove every place, node in nodes { @place(node) == place } by { place_in_list(nodes, place) }
       first = nodes.partition_point(node => node < start)
       for place in first..nodes.partition_point(node => node < end) {
-        invariant parts.size == end - start + 1
         invariant every i in 0..parts.size {
           parts[i]
             == if i < end - start and @place(start + i) < place {

@@ -12,7 +12,6 @@ fn Walk.send_by_weight(edit self) -> Int {
   edit outboxes = @outboxes[..]
   (graph, portions, sharer) = (@graph, @portions[..], @sharer)
   due_for_proofs: ProofOnly<List<Sender>> = proof_only(due)
-  proof count_scores(portions, graph, portions.size)
   proof weights_are_within(graph, sharer.restart_chance, scores_in(portions))
   outboxes.parallel_each((block, edit outbox) => {
     invariant every done in 0..block {
@@ -48,7 +47,6 @@ fn block_rates(graph: Graph, block: Size, portions: [Portion], sharer: Sharer) -
     proof portion_is_part(portions, graph, k, portions.size)
     for i, score in portions[k].scores {
       invariant rates.size == start - first + i
-      invariant every done, rate in rates { is_rate_of(rate, due, first + done) }
 
       rate = Rate.new(score, sharer.restart_chance, graph.out_weights[start + i])
       proof rate_is_right(graph, sharer.restart_chance, scores_in(portions), start + i, rate)
@@ -77,12 +75,6 @@ fn Outbox.fill_by_weight(
   var sent = List.filled(@totals.size, 0)
   edit totals = @totals[..]
   parallel.each_index(totals.size, number => {
-    invariant every done in 0..number {
-      are_totals_of(totals[done], graph.relays[block][done].runs, graph.bands, due)
-    }
-
-    invariant sent[..number].sum() == flow_of_block(graph.relays[block][..number], graph.bands, due)
-
     sent[number] = add_up_relay_by_weight(graph, block, number, rates, edit totals[number], due)
   })
 
@@ -110,7 +102,6 @@ fn add_up_relay_by_weight(
   var sent = 0
   for at, (k, i) in runs {
     invariant are_totals_of(totals, runs[..at], bands, due)
-    invariant sent == flow_of_runs(runs[..at], bands, due)
 
     prefetch_after(at, runs, bands)
     relayed = bands[k].relayed[i]

@@ -266,10 +266,6 @@ proof fn has_one_target(
 
   if n < bundles_before(run.counts, classes - 1) {
     has_one_target(stored, run, senders, n, node, classes - 1)
-  } else {
-    prove every link in links {
-      link.to == stored.first_node + stored.targets[run.first_target + n]
-    }
   }
 }
 

@@ -163,8 +163,4 @@ proof fn flows_are_alike(relays: [List<Relay>], bands: [Band], others: [Band], s
       flow_in_band(bands, k, n, senders) == flow_in_band(others, k, n, senders)
     }
   }
-
-  prove every k in 0..=bands.size {
-    flow_before(bands, k, senders) == flow_before(others, k, senders)
-  }
 }

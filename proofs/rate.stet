@@ -28,9 +28,6 @@ proof fn is_near(value: Int, quotient: Int, amount: Int, top: Int, total: Int, s
   claim is_close(value, top, total, scale)
 
   prove (quotient - 63) * total <= value * total <= (quotient + 63) * total
-  prove (amount - (1 << 23)) * scale <= value * total <= (amount + (1 << 23)) * scale
-  prove top * word() * scale <= (amount - (1 << 23)) * scale * million
-  prove (amount + (1 << 23)) * scale * million <= (top * word() + 18_000_000_000_000) * scale
 }
 
 // The exact rate is `top / bottom`. A multiple of it that isn't whole is at least `1 / bottom`
@@ -48,9 +45,6 @@ proof fn rounds_alike(value: Int, top: Int, weight: Int, total: Int, scale: Int)
   prove share * bottom * (word() * scale) <= top * weight * (word() * scale)
   prove top * word() * scale * weight <= value * bottom * weight
   prove value * bottom * weight <= (top * word() + 18_000_000_000_000) * scale * weight
-  prove (top * weight * word() + 18_000_000_000_000 * weight) < (share + 1) * bottom * word()
-  prove (top * weight * word() + 18_000_000_000_000 * weight) * scale
-    < (share + 1) * bottom * word() * scale
   prove share * scale * word() * bottom
     <= value * weight * bottom
     < (share + 1) * scale * word() * bottom
@@ -83,9 +77,7 @@ proof fn is_exact(
   claim rate.multiple(weight) == exact_share(score, restart_chance, weight, total)
 
   spec top = score * (million - restart_chance)
-  if total == 0 {
-    has_multiple(rate, 0, 0, scale)
-  } else {
+  if total > 0 {
     rounds_alike(rate.value(), top, weight, total, scale)
     has_multiple(rate, weight, top * weight / (million * total), scale)
   }

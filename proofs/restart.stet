@@ -26,14 +26,6 @@ spec fn are_listed(nodes: [Node], weights: [Int], by_node: [Int]) -> Bool {
     and every place, node in nodes { by_node.get(node) == weights[place] and weights[place] > 0 }
 }
 
-proof fn has_weight(favorites: [WeightedFavorite], node: Int) {
-  claim weight_of(favorites, node) >= 0
-  claim (weight_of(favorites, node) > 0)
-    == favorites.any(each => each.node == node and each.weight > 0)
-
-  if favorites.size > 0 { has_weight(favorites[..favorites.size - 1], node) }
-}
-
 // Favorites that all weigh 1 divide an amount by their number.
 proof fn equal_parts(weights: [Int], amount: Int) {
   require amount >= 0, favorites_before(weights, weights.size) > 0
@@ -42,8 +34,6 @@ proof fn equal_parts(weights: [Int], amount: Int) {
   spec count = favorites_before(weights, weights.size)
   claim weights.sum() == count and left_over(weights, amount) == amount % count
 
-  prove every n in 0..=weights.size { weights[..n].sum() == favorites_before(weights, n) }
-  prove weights.sum() == count
   sum_scaled(
     weights,
     amount / count,

@@ -80,17 +80,7 @@ proof fn shares_fit(links: [WeightedLink], senders: [Sender], node: Int) {
     outflow(links, senders, node) * sender.total_weight <= sender.score * out_weight(links, node)
   }
 
-  if links.last() is some(last) {
-    shares_fit(links[..links.size - 1], senders, node)
-    share_fits(sender.score, sender.restart_chance, last.weight, sender.total_weight)
-  }
-}
-
-pub proof fn share_fits(score: Int, restart_chance: Int, weight: Int, total_weight: Int) {
-  require score >= 0, 0 <= restart_chance <= million, weight >= 0
-
-  spec share = exact_share(score, restart_chance, weight, total_weight)
-  claim 0 <= share and share * total_weight <= score * weight
+  if links.last() is some(last) { shares_fit(links[..links.size - 1], senders, node) }
 }
 
 // The favorites get the whole of an amount, and no more.
@@ -199,14 +189,6 @@ proof fn flows_alike(
   }
 }
 
-proof fn scaled_part(amount: Int, weight: Int, total: Int, factor: Int) {
-  require factor > 0
-
-  claim exact_part(amount, factor * weight, factor * total) == exact_part(amount, weight, total)
-
-  if total > 0 { scaled_quotient(amount * weight, total, factor) }
-}
-
 proof fn restart_ignores_scale(a: [Int], b: [Int], factor: Int, amount: Int) {
   require factor > 0, b == a.map(weight => factor * weight)
 
@@ -219,17 +201,7 @@ proof fn restart_ignores_scale(a: [Int], b: [Int], factor: Int, amount: Int) {
   prove every i, weight in a {
     exact_part(amount, b[i], b.sum()) == exact_part(amount, weight, a.sum())
       and (b[i] > 0) == (weight > 0)
-  } by {
-    scaled_part(amount, weight, a.sum(), factor)
   }
-
-  prove every n in 0..=a.size {
-    b[..n].sum(weight => exact_part(amount, weight, b.sum()))
-      == a[..n].sum(weight => exact_part(amount, weight, a.sum()))
-  }
-
-  prove left_over(a, amount) == left_over(b, amount)
-  prove every n in 0..=a.size { favorites_before(a, n) == favorites_before(b, n) }
 }
 
 proof fn round_ignores_scale(a: Rules, b: Rules, factors: [Int], factor: Int, scores: [Int]) {
@@ -253,11 +225,6 @@ proof fn round_ignores_scale(a: Rules, b: Rules, factors: [Int], factor: Int, sc
   }
 
   flows_alike(a.links, of_a, b.links, of_b, 0)
-  prove every node in 0..a.favorite_weights.size {
-    inflow(a.links, of_a, node) == inflow(b.links, of_b, node)
-  } by {
-    flows_alike(a.links, of_a, b.links, of_b, node)
-  }
 
   restart_ignores_scale(
     a.favorite_weights,

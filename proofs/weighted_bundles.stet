@@ -135,7 +135,6 @@ proof fn weighed_sum_is_flow(
     spec last = first + count - 1
     prove link.from == run.block * block_size + sources[last] and link.weight == weights[last]
     prove is_rate_of(rates[sources[last]], senders, link.from)
-    prove weighed_share(sources, weights, rates, last) == share_of(senders, link.from, link.weight)
   }
 }
 

@@ -27,8 +27,6 @@ proof fn weights_are_within(graph: Graph, restart_chance: Int, scores: [Int]) {
     } else {
       0
     })
-
-    prove out_weight(graph.links.without(at), link.from) >= 0
   }
 }
 
@@ -43,7 +41,6 @@ proof fn run_is_within(graph: Graph, k: Int, i: Int, senders: [Sender]) {
     and band.bundles.holds(run)
     and are_within(run.contents.links, senders)
 
-  prove identical(run, band.runs()[i])
   prove are_within(links_of_bands(graph.bands), senders)
   prove are_within(band.links, senders)
   prove are_within(links_of_runs(band.runs()), senders)
@@ -57,13 +54,7 @@ proof fn outboxes_have_all(graph: Graph, outboxes: [Outbox], senders: [Sender]) 
 
   claim outboxes.sum(outbox => outbox.sent) == flow(graph.links, senders)
 
-  prove every n in 0..=outboxes.size {
-    outboxes[..n].sum(outbox => outbox.sent)
-      == flow_of_relays(graph.relays[..n], graph.bands, senders)
-  }
-
   all_are_relayed(graph, senders, graph.bands.size)
-  flow_ignores_order(links_of_bands(graph.bands), graph.links, senders)
 }
 
 proof fn all_are_relayed(graph: Graph, senders: [Sender], k: Int) {
