@@ -75,6 +75,13 @@ fn Outbox.fill_by_weight(
   var sent = List.filled(@totals.size, 0)
   edit totals = @totals[..]
   parallel.each_index(totals.size, number => {
+    // The proof takes far longer without these.
+    invariant every done in 0..number {
+      are_totals_of(totals[done], graph.relays[block][done].runs, graph.bands, due)
+    }
+
+    invariant sent[..number].sum() == flow_of_block(graph.relays[block][..number], graph.bands, due)
+
     sent[number] = add_up_relay_by_weight(graph, block, number, rates, edit totals[number], due)
   })
 
