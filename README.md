@@ -21,12 +21,39 @@ fn main() {
 
 demo/main.stet is a longer example.
 
+Links, favorites or both can have weights:
+
+```stet
+import search/linkrank { Graph, WeightedFavorite, WeightedLink }
+
+fn main() {
+  graph = Graph.weighted(4, [
+    WeightedLink { from: 0, to: 1, weight: 1 },   // This is in the site's own menu.
+    WeightedLink { from: 0, to: 2, weight: 30 },  // This goes to another site.
+    WeightedLink { from: 2, to: 3, weight: 0 },   // This was paid for, and passes on nothing.
+  ])
+
+  // Restart at node 0 three times as often as at node 1.
+  ranking = linkrank.rank_favoring(graph, [
+    WeightedFavorite { node: 0, weight: 3 },
+    WeightedFavorite { node: 1, weight: 1 },
+  ])
+
+  Console.print("{linkrank.best_first(ranking.scores)}")  // This prints [0, 2, 1, 3].
+}
+```
+
+A `Weight` is a `u32` from 0 to 1,000,000, and only proportions matter. Any other constant doesn't compile. For a number from outside, use `Weight.of(n)`, which returns none if it's out of range. Passing such a number as it is panics.
+
 | Call | What it does |
 |-|-|
 | `Graph.new(node_count, links, pieces)` | Prepares a graph, which can be ranked many times. `pieces` is optional, and only affects speed and memory. |
+| `Graph.weighted(node_count, links, pieces)` | The same for weighted links. Every call below takes either kind of graph. |
 | `rank(graph, options, limits)` | Returns the `scores`, the number of `rounds` and the last `change`, or fails with `NotConverged`. |
+| `rank_favoring(graph, favorites, restart_chance, limits)` | The same for weighted favorites. A node that's listed more than once has its weights added. The last two arguments are optional. |
 | `best_first(scores)` | Returns the nodes by falling score. In a tie, the lower number comes first. |
 | `Walk.new(graph, options)` | Starts a walk that you run yourself. `step()` runs a round and returns its change, `converge(limits)` runs many, and `scores()` reads the scores at any point, converged or not. |
+| `Walk.favoring(graph, favorites, restart_chance)` | The same for weighted favorites. |
 
 | Setting | Default | Meaning |
 |-|-|-|
@@ -36,7 +63,7 @@ demo/main.stet is a longer example.
 | `Limits.max_rounds` | `1000` | When to give up |
 
 ## A round
-Each node takes its score, less the chance of restarting, and sends an equal share of that along each of its links, rounded down. Everything that wasn't sent, including all that dead ends had, is divided equally among the favorites. The units that are left over go one each to the favorites with the lowest numbers. A round's *total change* is the sum of how far each score moved.
+Each node takes its score, less the chance of restarting, and divides that among its links by their weights. Each link's share is worked out exactly, and rounded down once. A node with no links, or whose links all weigh 0, is a dead end. Everything that wasn't sent, including all that dead ends had, is divided among the favorites by their weights, and rounded down. The units that are left over go one each to the lowest-numbered favorites whose weight isn't 0. If no weights are given, each link or favorite weighs 1. A round's *total change* is the sum of how far each score moved.
 
 Rounding can keep the change from ever reaching 0, and then more rounds don't help. It settled below 4,000 on two generated graphs of 64 million links. But where pages link to a hub and back, even in small sites, it can stay at several units for every link, and higher if restarts are rare. So a large graph may never meet the default tolerance: 320,000 sites of 100 pages don't, with a 5% chance of restarting. Give such a graph a tolerance above the `change` in its `NotConverged`. With no chance of restarting, a walk may swing forever.
 
@@ -55,18 +82,30 @@ Each graph has 4 million nodes and 64 million links. The whole job prepares it, 
 
 The peak includes the caller's list of links, which is 512 MB and is freed once the graph is prepared. A graph takes 2 bytes a link, 2 a bundle and 1 a node, and about 100 for each block that each part has links from. That last cost only shows with hundreds of millions of nodes or far too many pieces: a million pieces took a graph of this size to 7 GB. A walk takes 16 more for each node, and 8 for each relayed bundle. To time your own machine, build the benchmark with `stet build src/bench/main.stet -o tmp/bench`, and run `tmp/bench crawl 4000000 64000000`.
 
+Weighted links take about twice as long, and the size of the weights makes no difference. These are medians of three runs on the same crawl. The machine was slower that day, so the first row is there to compare with.
+
+| The crawl's weights | Word before `crawl` | Preparing | A round | The whole job | Peak memory |
+|-|-|-:|-:|-:|-:|
+| None | | 1.0 s | 46 ms | 7.9 s | 715 MB |
+| 30 for a link to a distant page, and otherwise 1 | `two` | 1.4 s | 97 ms | 16 s | 1,265 MB |
+| Drawn from 0 to 1,000,000 | `mixed` | 1.4 s | 97 ms | 16 s | 1,270 MB |
+| The same, with every node a weighted favorite for the first ranking | `both` | 1.4 s | 120 ms | 17 s | 1,270 MB |
+
+The caller's list of weighted links is 768 MB of that. A weighted graph takes 4 more bytes a link and 8 more a node. All its bundles are relayed, so its walk takes 8 bytes for each bundle, and only 8 for each node. Weighted favorites take 12 bytes each, and 8 for each node while the walk is set up.
+
 ## How sure it is
-rules.stet says what "A round" does in a page of plain definitions, with no pieces, blocks or threads. The tuned code is proved against those, from the caller's list of links to the scores that come back. So to check the proofs, read that file, `exact_share` in fixed_point.stet, and the claims on the public calls.
+rules.stet says what "A round" does in a page of plain definitions, with no pieces, blocks or threads. The tuned code is proved against those, from the caller's list of links to the scores that come back. So to check the proofs, read that file, `exact_share` and `exact_part` in fixed_point.stet, and the claims on the public calls.
 
 **Proved**
-- The scores of a `Walk` or a `Ranking` are exactly those that the rules give, at the start and after every round, for everyone or for any list of favorites.
+- The scores of a `Walk` or a `Ranking` are exactly those that the rules give, at the start and after every round, for everyone or for any list of favorites, with or without weights on the links or the favorites. That's so however much a node's links weigh in all.
 - There's one score for each node, and they add up to 10^18. A round still checks its total, but the proof doesn't rely on that check, and shows that it never fails.
 - The change that `step` returns is the sum of how far the scores moved. `rank` and `converge` stop at the first round whose change is within the tolerance, and give up only if none of their `max_rounds` rounds was.
-- The same nodes and links get the same ranking, or none both times, whatever the order of the links and the number of pieces (proved.stet).
+- The same nodes and links get the same ranking, or none both times, whatever the order of the links or of weighted favorites, and the number of pieces (proved.stet).
+- Multiplying the weights of a node's links, or of all the favorites, by a positive whole number changes no score in any round. Equal weights above 0, with each favorite listed once, give the scores of no weights (proved.stet).
 - Every node and link is in exactly one piece, and the pieces are equal to within one item. A graph gets as many pieces as were asked for, unless it has fewer items than that.
 - A round's links are divided into jobs that are no larger than a piece, to within one link, even if a few nodes send or receive them all. If pieces are tiny, a job may have up to 16,384 links.
 - `best_first` returns each node once, by falling score and then by rising number, at any size.
-- A graph is refused exactly when it has no nodes, has 2^32 or more, or has a link that names no node. A list of favorites is refused exactly when it's empty or has a number that isn't below the graph's `node_count()`.
+- A graph is refused exactly when it has no nodes, has 2^32 or more, or has a link that names no node. A list of favorites is refused exactly when it's empty or has a number that isn't below the graph's `node_count()`. A weighted list is also refused if its weights are all 0.
 
 **Where the proofs stop**
 - They cover the calls that return. They don't say that a call never panics, or how much time or memory it takes. Indexes and sums that aren't proved safe are checked as they run, so a bug there would be a panic, and not a wrong score.
@@ -75,6 +114,7 @@ rules.stet says what "A round" does in a page of plain definitions, with no piec
 - They don't say that a walk will converge, or how near a converged one is to the exact answer.
 
 **Only tested**
-- That valid input runs without a panic, and that the rules are the ones that were meant. Each round's scores and change are compared with a separate plain model (model.tests), on generated graphs of one to three blocks, with giants and favorites at a block's edge, and with runs at their limits. The converged scores match a published example.
+- That valid input runs without a panic, and that the rules are the ones that were meant. Each round's scores and change are compared with a separate plain model (model.tests), on generated graphs of one to three blocks, with giants and favorites at a block's edge, and with runs at their limits, and with weights from the whole range. test/heavy.stet tries a node whose links weigh 2 × 10^13. The converged scores match a published example.
 - Real threads. test/threads.sh compares every round on 1 to 8 of them, and whole rankings with those of an earlier, plainer version. test/model.sh compares their rounds with the model's.
+- That a constant weight out of range doesn't compile, and that a caller who gives no weights still does (test/callers.sh).
 - Which `Problem` a refusal names, the numbers in a `NotConverged`, and how many pieces a graph gets by default.
