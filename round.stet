@@ -76,6 +76,11 @@ fn Outbox.fill(
   claim @has_totals(graph.relays[block], graph.bands, due)
 
   @totals.parallel_each((number, edit totals) => {
+    // The proof takes far longer without this.
+    invariant every done in 0..number {
+      are_totals_of(@totals[done], graph.relays[block][done].runs, graph.bands, due)
+    }
+
     add_up_relay(graph, block, number, shares, edit totals, due)
   })
 }

@@ -99,6 +99,8 @@ spec fn Outbox.has_totals(self, relays: [Relay], bands: [Band], senders: [Sender
 
 // Whether these are what each bundle of these runs carries.
 spec fn are_totals_of(totals: [Int], runs: [(Int, Int)], bands: [Band], senders: [Sender]) -> Bool {
+  opaque
+
   every place in runs {
     relayed_at(bands, place) is some(relayed)
       and relayed.run.has_totals(totals, relayed.at, senders)

@@ -18,6 +18,8 @@ pub spec fn are_rates_of(rates: [Rate], senders: [Sender], block: Int) -> Bool {
 
 // Whether no link weighs more than its source's total.
 pub spec fn are_within(links: [WeightedLink], senders: [Sender]) -> Bool {
+  opaque
+
   every link in links {
     senders.get(link.from) is some(sender) and link.weight <= sender.total_weight
   }
