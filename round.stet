@@ -76,7 +76,7 @@ fn Outbox.fill(
   claim @has_totals(graph.relays[block], graph.bands, due)
 
   @totals.parallel_each((number, edit totals) => {
-    // The proof takes far longer without this.
+    // Each pass finishes its own relay, and leaves the earlier ones alone.
     invariant every done in 0..number {
       are_totals_of(@totals[done], graph.relays[block][done].runs, graph.bands, due)
     }

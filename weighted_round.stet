@@ -75,7 +75,7 @@ fn Outbox.fill_by_weight(
   var sent = List.filled(@totals.size, 0)
   edit totals = @totals[..]
   parallel.each_index(totals.size, number => {
-    // The proof takes far longer without these.
+    // Each pass finishes its own relay, and leaves the earlier ones alone.
     invariant every done in 0..number {
       are_totals_of(totals[done], graph.relays[block][done].runs, graph.bands, due)
     }
