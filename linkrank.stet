@@ -12,6 +12,7 @@ import ./link
 import ./order
 import ./problem
 import ./restart
+import ./saved as saved_scores
 import ./walk as walks
 
 pub type PieceCount = graphs.PieceCount
@@ -27,6 +28,7 @@ pub type Link = link.Link
 pub type WeightedLink = link.WeightedLink
 pub type Graph = graphs.Graph
 pub type Problem = problem.Problem
+pub type BadSavedScores = saved_scores.BadSavedScores
 pub type Favorites = restart.Favorites
 pub type WeightedFavorite = restart.WeightedFavorite
 pub type Options = walks.Options
@@ -40,7 +42,7 @@ pub data Ranking { scores: List<Score>, rounds: Size, change: Int }
 // Runs a walk until it converges. To see the scores of one that doesn't, use a Walk.
 pub fn rank(graph: Graph, options: Options = Options {}, limits: Limits = Limits {}) -> Ranking
     fails Problem | NotConverged {
-  spec rules = walks.rules_for(graph, options)
+  spec rules = walks.rules_for(graph, [], options)
   claim if succeeds {
     result.scores.size == graph.node_count() and result.scores.sum() == total_score
   }
@@ -76,7 +78,7 @@ pub fn rank_favoring(
   restart_chance: Millionths = walks.usual_restart_chance,
   limits: Limits = Limits {},
 ) -> Ranking fails Problem | NotConverged {
-  spec rules = walks.rules_favoring(graph, favorites, restart_chance)
+  spec rules = walks.rules_favoring(graph, [], favorites, restart_chance)
   claim if succeeds {
     result.scores.size == graph.node_count() and result.scores.sum() == total_score
   }

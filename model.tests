@@ -3,11 +3,17 @@ import ./link { WeightedLink }
 
 const whole = 1_000_000_000_000_000_000
 
-pub data Model { links: List<WeightedLink>, favorite_weights: List<Int>, restart_chance: Int }
+pub data Model {
+  links: List<WeightedLink>,
+  favorite_weights: List<Int>,
+  restart_chance: Int,
+  saved: List<Int> = [],
+}
 
 pub fn Model.first_scores(self) -> List<Int> {
   var scores = List.filled(@favorite_weights.size, 0)
-  @restart(whole, edit scores)
+  for node, score in @saved { scores[node] = score }
+  @restart(whole - @saved.sum(), edit scores)
   scores
 }
 

@@ -22,8 +22,8 @@ pub fn rankings_repeat(
   b = Graph.new(node_count, links.1, pieces.1)
   first = ranking_of(a, options, limits)
   second = ranking_of(b, options, limits)
-  proof same_round(rules_for(a, options), rules_for(b, options), first?.rounds else 0)
-  proof same_round(rules_for(a, options), rules_for(b, options), second?.rounds else 0)
+  proof same_round(rules_for(a, [], options), rules_for(b, [], options), first?.rounds else 0)
+  proof same_round(rules_for(a, [], options), rules_for(b, [], options), second?.rounds else 0)
   first == second
 }
 
@@ -46,8 +46,8 @@ pub fn weighted_rankings_repeat(
   b = Graph.weighted(node_count, links.1, pieces.1)
   first = ranking_favoring(a, favorites.0, restart_chance, limits)
   second = ranking_favoring(b, favorites.1, restart_chance, limits)
-  spec of_a = rules_favoring(a, favorites.0, restart_chance)
-  spec of_b = rules_favoring(b, favorites.1, restart_chance)
+  spec of_a = rules_favoring(a, [], favorites.0, restart_chance)
+  spec of_b = rules_favoring(b, [], favorites.1, restart_chance)
   proof favorite_order_is_ignored(favorites.0, favorites.1, node_count)
   proof same_round(of_a, of_b, first?.rounds else 0)
   proof same_round(of_a, of_b, second?.rounds else 0)
@@ -68,8 +68,8 @@ pub proof fn only_proportions_matter(
   require are_scaled(graphs.0.links, graphs.1.links, link_factors)
   require factor > 0, are_multiplied(favorites.0, favorites.1, factor)
 
-  spec a = rules_favoring(graphs.0, favorites.0, restart_chance)
-  spec b = rules_favoring(graphs.1, favorites.1, restart_chance)
+  spec a = rules_favoring(graphs.0, [], favorites.0, restart_chance)
+  spec b = rules_favoring(graphs.1, [], favorites.1, restart_chance)
   claim a.scores_after(rounds) == b.scores_after(rounds)
 
   prove every node, weight in a.favorite_weights {
@@ -95,8 +95,8 @@ pub proof fn equal_weights_are_none(
   require weighted.links == plain.links.map(link => WeightedLink { ..link, weight: weights.0 })
 
   spec favorites = nodes.map(node => WeightedFavorite { node, weight: weights.1 })
-  spec a = rules_for(plain, Options { restart_chance, favorites: :only(nodes) })
-  spec b = rules_favoring(weighted, favorites, restart_chance)
+  spec a = rules_for(plain, [], Options { restart_chance, favorites: :only(nodes) })
+  spec b = rules_favoring(weighted, [], favorites, restart_chance)
   claim a.scores_after(rounds) == b.scores_after(rounds)
 
   prove every node, weight in a.favorite_weights {
@@ -134,7 +134,7 @@ fn ranking_of(graph: Graph, options: Options, limits: Limits) -> Ranking? {
 }
 
 proof fn same_round(a: Rules, b: Rules, round: Int) {
-  require a.restart_chance == b.restart_chance
+  require a.restart_chance == b.restart_chance, a.saved == b.saved
 
   claim if is_permutation(a.links, b.links) and a.favorite_weights == b.favorite_weights {
     a.scores_after(round) == b.scores_after(round) and a.change_in(round) == b.change_in(round)

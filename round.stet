@@ -275,16 +275,18 @@ inline fn add_inflows(
   }
 }
 
-fn Portion.new(band: Band, restart: Restart, whole: Payout) -> Portion {
-  proved require whole.amount == total_score
-    and whole.left_over == left_over(restart.node_weights, total_score)
+fn Portion.new(band: Band, saved: [Score], restart: Restart, rest: Payout) -> Portion {
+  proved require rest.amount == total_score - saved.sum()
+    and rest.left_over == left_over(restart.node_weights, rest.amount)
 
   claim result.scores.size == band.end.nodes - band.start.nodes
   claim every i, score in result.scores {
-    score == restart_part(restart.node_weights, total_score, band.start.nodes + i)
+    score == first_score(restart.node_weights, saved, band.start.nodes + i)
   }
 
-  parts = restart.parts(whole, band.start.nodes, band.end.nodes)
+  (start, end) = (band.start.nodes, band.end.nodes)
+  var parts = restart.parts(rest, start, end)
+  for node in start..min(end, saved.size) { parts[node - start] += saved[node] }
   Portion { scores: parts[..parts.size - 1].map(part => Score(part)) }
 }
 

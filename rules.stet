@@ -6,15 +6,24 @@ import ./link { WeightedLink }
 part proofs/rules
 
 // All that a walk's scores depend on. Each node has an item in `favorite_weights`, which is 0
-// unless it's a favorite.
-pub spec data Rules { links: List<WeightedLink>, favorite_weights: List<Int>, restart_chance: Int }
+// unless it's a favorite. The usual start has no saved scores.
+pub spec data Rules {
+  links: List<WeightedLink>,
+  favorite_weights: List<Int>,
+  restart_chance: Int,
+  saved: List<Int>,
+}
 
 pub spec fn Rules.scores_after(self, rounds: Int) -> [Int] {
   claim result.size == @favorite_weights.size
 
   if rounds > 0 { return @next_scores(@scores_after(rounds - 1)) }
-  range_list(0, @favorite_weights.size)
-    .map(node => restart_part(@favorite_weights, total_score, node))
+  range_list(0, @favorite_weights.size).map(node => first_score(@favorite_weights, @saved, node))
+}
+
+// A node starts with its saved score, and its part of whatever the saved scores lack.
+pub spec fn first_score(favorite_weights: [Int], saved: [Int], node: Int) -> Int {
+  (saved.get(node) else 0) + restart_part(favorite_weights, total_score - saved.sum(), node)
 }
 
 // A node gets the shares that its incoming links carry, and its part of all that wasn't sent.
@@ -98,12 +107,15 @@ pub spec fn move_of(node: Int, before: [Int], after: [Int]) -> Int {
   ((after.get(node) else 0) - (before.get(node) else 0)).abs()
 }
 
-// Whether there's a favorite, and every link is between two nodes.
+// Whether there's a favorite, every link is between two nodes, and the saved scores fit.
 pub spec fn Rules.are_valid(self) -> Bool {
   @favorite_weights.sum() > 0
     and (every weight in @favorite_weights { weight >= 0 })
     and 0 <= @restart_chance <= million
-    and every link in @links { max(link.from, link.to) < @favorite_weights.size }
+    and (every link in @links { max(link.from, link.to) < @favorite_weights.size })
+    and @saved.size <= @favorite_weights.size
+    and @saved.sum() <= total_score
+    and every score in @saved { score >= 0 }
 }
 
 // No importance is ever lost or made up.
@@ -114,7 +126,7 @@ pub proof fn total_is_kept(rules: Rules, rounds: Int) {
   claim every score in rules.scores_after(rounds) { score >= 0 }
 
   if rounds <= 0 {
-    parts_add_up(rules.favorite_weights, total_score)
+    parts_add_up(rules.favorite_weights, total_score - rules.saved.sum())
   } else {
     total_is_kept(rules, rounds - 1)
     round_keeps_total(rules, rules.scores_after(rounds - 1))
@@ -125,6 +137,7 @@ pub proof fn total_is_kept(rules: Rules, rounds: Int) {
 pub proof fn link_order_is_ignored(a: Rules, b: Rules, rounds: Int) {
   require is_permutation(a.links, b.links)
   require a.favorite_weights == b.favorite_weights, a.restart_chance == b.restart_chance
+  require a.saved == b.saved
 
   claim a.scores_after(rounds) == b.scores_after(rounds)
 
@@ -151,6 +164,7 @@ pub spec fn Rules.is_scaled_from(self, other: Rules, factors: [Int], factor: Int
     and factor > 0
     and @favorite_weights == other.favorite_weights.map(weight => factor * weight)
     and @restart_chance == other.restart_chance
+    and @saved == other.saved
 }
 
 // Only the weights' proportions matter.
@@ -160,7 +174,12 @@ pub proof fn scale_is_ignored(a: Rules, b: Rules, factors: [Int], factor: Int, r
   claim a.scores_after(rounds) == b.scores_after(rounds)
 
   if rounds <= 0 {
-    restart_ignores_scale(a.favorite_weights, b.favorite_weights, factor, total_score)
+    restart_ignores_scale(
+      a.favorite_weights,
+      b.favorite_weights,
+      factor,
+      total_score - a.saved.sum(),
+    )
   } else {
     scale_is_ignored(a, b, factors, factor, rounds - 1)
     round_ignores_scale(a, b, factors, factor, a.scores_after(rounds - 1))

@@ -1,7 +1,7 @@
 // Graphs for the tests.
 import random
 import ./bundles { block_size }
-import ./fixed_point { Weight }
+import ./fixed_point { Score, Weight, total_score }
 import ./link { Link, WeightedLink }
 import ./restart { WeightedFavorite }
 
@@ -74,4 +74,15 @@ pub fn from_block(block: Int, link_count: Size, targets: [Int]) -> List<Link> {
   links_of(List.filled_by(link_count, k => {
     (block * block_size + 40_503 * k % block_size, targets[k % targets.size])
   }))
+}
+
+pub fn percents(numbers: [Int]) -> List<Score> { numbers.map(n => Score(n * (total_score / 100))) }
+
+// Random scores that add up to the total, if there are any.
+pub fn any_scores(count: Size, seed: u64) -> List<Score> {
+  if count == 0 { return [] }
+  var rng = random.new(seed)
+  cuts = [0, total_score] + List.filled_by(count - 1, _ => rng.below(total_score + 1))
+  in_order = cuts.sorted()
+  List.filled_by(count, k => Score(in_order[k + 1] - in_order[k]))
 }

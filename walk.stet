@@ -14,9 +14,10 @@ import ./restart {
   Favorites, Payout, Restart, WeightedFavorite, are_refused, has_a_favorite, weights_of,
 }
 import ./rules {
-  Rules, Sender, all_is_sent, distance, flow, inflow, left_over, move_of, out_degree, out_weight,
-  outflow, restart_part, sent_by, senders_of, share_of, total_is_kept,
+  Rules, Sender, all_is_sent, distance, first_score, flow, inflow, left_over, move_of, out_degree,
+  out_weight, outflow, restart_part, sent_by, senders_of, share_of, total_is_kept,
 }
+import ./saved { BadSavedScores, can_start_from, shortfall_of }
 
 part round, weighted_round, proofs/walk, proofs/weighted_round
 
@@ -48,6 +49,7 @@ pub type Walk {
   internal readonly graph: read Graph,
   sharer: Sharer,
   restart: Restart,
+  saved: ProofOnly<List<Score>>,
 
   // What each node sends along each link, unless the links have weights. It's only kept between
   // rounds to save allocating it.
@@ -57,22 +59,25 @@ pub type Walk {
   pub readonly rounds: Size = 0,
 }
   // The scores are always those that the rules give.
-  claim scores_in(@portions) == rules_of(@graph, @restart, @sharer).scores_after(@rounds)
+  claim scores_in(@portions) == rules_of(@graph, @restart, @sharer, @saved).scores_after(@rounds)
   claim fit_bands(@portions, @graph.bands)
   claim @graph.has_weights() or @shares.size == @graph.node_count()
   claim @outboxes.size == @graph.relays.size
   claim @restart.node_count == @graph.node_count()
+  claim can_start_from(@saved, @graph.node_count())
 
-internal spec fn rules_for(graph: Graph, options: Options) -> Rules {
+internal spec fn rules_for(graph: Graph, saved: [Score], options: Options) -> Rules {
   Rules {
     links: graph.links,
     favorite_weights: options.favorites.weights(graph.node_count()),
     restart_chance: options.restart_chance,
+    saved,
   }
 }
 
 internal spec fn rules_favoring(
   graph: Graph,
+  saved: [Score],
   favorites: [WeightedFavorite],
   restart_chance: Int,
 ) -> Rules {
@@ -80,18 +85,20 @@ internal spec fn rules_favoring(
     links: graph.links,
     favorite_weights: weights_of(favorites, graph.node_count()),
     restart_chance,
+    saved,
   }
 }
 
-internal spec fn Walk.rules(self) -> Rules { rules_of(@graph, @restart, @sharer) }
+internal spec fn Walk.rules(self) -> Rules { rules_of(@graph, @restart, @sharer, @saved) }
 
 // Starts a walk, with the whole score divided among the favorites.
 pub fn Walk.new(graph: Graph, options: Options = Options {}) -> Walk fails Problem {
   claim fails == options.favorites.are_refused(graph.node_count())
   claim if succeeds { result.rounds == 0 and identical(result.graph, graph) }
-  claim if succeeds { identical(result.rules(), rules_for(graph, options)) }
+  claim if succeeds { identical(result.rules(), rules_for(graph, [], options)) }
 
-  Walk.start(graph, Restart.new(graph.node_count(), options.favorites), options.restart_chance)
+  restart = Restart.new(graph.node_count(), options.favorites)
+  Walk.start(graph, [], total_score, restart, options.restart_chance)
 }
 
 // The same, for favorites that have weights. They aren't a case of Favorites or a field of Options,
@@ -104,32 +111,74 @@ pub fn Walk.favoring(
   claim fails == are_refused(favorites, graph.node_count())
   claim if succeeds { result.rounds == 0 and identical(result.graph, graph) }
   claim if succeeds {
-    identical(result.rules(), rules_favoring(graph, favorites, restart_chance))
+    identical(result.rules(), rules_favoring(graph, [], favorites, restart_chance))
   }
 
-  Walk.start(graph, Restart.weighted(graph.node_count(), favorites), restart_chance)
+  restart = Restart.weighted(graph.node_count(), favorites)
+  Walk.start(graph, [], total_score, restart, restart_chance)
 }
 
-fn Walk.start(graph: Graph, take restart: Restart, restart_chance: Millionths) -> Walk {
+// Starts a walk from saved scores, which are listed by node. A node past the list's end has a saved
+// score of 0. Whatever they lack of the whole score is divided among the favorites.
+pub fn Walk.new_from(graph: Graph, saved: [Score], options: Options = Options {}) -> Walk
+    fails Problem | BadSavedScores {
+  claim (fails Problem) == options.favorites.are_refused(graph.node_count())
+  claim if not (fails Problem) { succeeds == can_start_from(saved, graph.node_count()) }
+  claim if succeeds { result.rounds == 0 and identical(result.graph, graph) }
+  claim if succeeds { identical(result.rules(), rules_for(graph, saved, options)) }
+
+  restart = Restart.new(graph.node_count(), options.favorites)
+  shortfall = shortfall_of(saved, graph.node_count())
+  Walk.start(graph, saved, shortfall, restart, options.restart_chance)
+}
+
+// The same, for favorites that have weights.
+pub fn Walk.favoring_from(
+  graph: Graph,
+  saved: [Score],
+  favorites: [WeightedFavorite],
+  restart_chance: Millionths = usual_restart_chance,
+) -> Walk fails Problem | BadSavedScores {
+  claim (fails Problem) == are_refused(favorites, graph.node_count())
+  claim if not (fails Problem) { succeeds == can_start_from(saved, graph.node_count()) }
+  claim if succeeds { result.rounds == 0 and identical(result.graph, graph) }
+  claim if succeeds {
+    identical(result.rules(), rules_favoring(graph, saved, favorites, restart_chance))
+  }
+
+  restart = Restart.weighted(graph.node_count(), favorites)
+  shortfall = shortfall_of(saved, graph.node_count())
+  Walk.start(graph, saved, shortfall, restart, restart_chance)
+}
+
+fn Walk.start(
+  graph: Graph,
+  saved: [Score],
+  shortfall: Score,
+  take restart: Restart,
+  restart_chance: Millionths,
+) -> Walk {
   proved require restart.node_count == graph.node_count()
+  proved require saved.size <= graph.node_count() and shortfall == total_score - saved.sum()
 
   spec rules = Rules {
     links: graph.links,
     favorite_weights: (old restart).node_weights,
     restart_chance,
+    saved,
   }
 
   claim result.rounds == 0 and identical(result.graph, graph) and identical(result.rules(), rules)
 
-  whole = restart.payout(total_score)
-  portions = parallel.map(graph.bands, band => Portion.new(band, restart, whole))
+  rest = restart.payout(shortfall)
+  portions = parallel.map(graph.bands, band => Portion.new(band, saved, restart, rest))
   sharer = Sharer.new(restart_chance)
   proof portions_join(portions, graph, rules.scores_after(0), portions.size)
 
   shares = List<Score>.filled(if graph.has_weights() { 0 } else { graph.node_count() }, 0)
   outboxes =
     graph.relays.map(own => Outbox { totals: own.map(relay => List.filled(relay.size, 0)) })
-  Walk { graph, sharer, restart, shares, outboxes, portions }
+  Walk { graph, sharer, restart, saved: proof_only(saved), shares, outboxes, portions }
 }
 
 // Returns each node's score, by its number.

@@ -5,8 +5,8 @@ import ./fixed_point { Weight }
 import ./link { Link }
 import ./model { Model, total_change }
 import ./samples {
-  Sample, all_weighing, edge_nodes, favorites_of, from_block, links_of, scattered, star,
-  weighted_links_of, with_any_weights,
+  Sample, all_weighing, any_scores, edge_nodes, favorites_of, from_block, links_of, percents,
+  scattered, star, weighted_links_of, with_any_weights,
 }
 
 fn scores_of(walk: Walk) -> List<Int> { walk.scores().map(score => Int(score)) }
@@ -355,4 +355,151 @@ test "equal weights give the scores of no weights" (
     == early_scores(Walk.new(Graph.new(sample.node_count, sample.links()), Options {
       restart_chance,
     }))
+}
+
+test "saved scores take the place of the usual start" {
+  graph = Graph.new(3, links_of([(0, 1), (1, 2), (2, 0)]))
+  options = Options { restart_chance: 200_000, favorites: :only([0]) }
+  var walk = Walk.new_from(graph, percents([50, 30, 20]), options)
+  expect walk.scores() == percents([50, 30, 20]) and walk.rounds == 0
+  expect walk.step() == 280_000_000_000_000_000
+  expect walk.scores() == percents([36, 40, 24])
+}
+
+test "a node past the end of the saved scores starts at 0" {
+  graph = Graph.new(3, links_of([(0, 1), (1, 2)]))
+  var walk = Walk.new_from(graph, percents([60, 40]))
+  expect walk.scores() == percents([60, 40, 0])
+  expect walk.step() == 1_100_000_000_000_000_000
+  expect walk.scores() == percents([5, 56, 39])
+}
+
+test "saved scores work with weighted links and favorites" {
+  graph = Graph.weighted(3, weighted_links_of([(0, 1, 3), (0, 2, 1), (1, 0, 0)]))
+  favorites = favorites_of([(0, 1), (2, 3)])
+  var walk = Walk.favoring_from(graph, percents([40, 60, 0]), favorites, 200_000)
+  expect walk.step() == 1_180_000_000_000_000_000
+  expect walk.scores() == percents([17, 24, 59])
+}
+
+test "the favorites get the score of a page that was taken down" {
+  graph = Graph.new(4, links_of([(0, 2), (2, 0)]))
+  saved = percents([50, 0, 30])
+  expect Walk.new_from(graph, saved).scores() == percents([55, 5, 35, 5])
+  expect Walk.new_from(graph, saved, Options { favorites: :only([2]) }).scores()
+    == percents([50, 0, 50, 0])
+  expect Walk.favoring_from(graph, saved, favorites_of([(0, 1), (3, 3)])).scores()
+    == percents([55, 0, 30, 15])
+}
+
+test "saved scores that are empty, or all 0, give the usual start" {
+  graph = Graph.new(3, star(3, 1))
+  saved = List<Score>.filled(each(0..=3), 0)
+  expect early_scores(Walk.new_from(graph, saved)) == early_scores(Walk.new(graph))
+}
+
+test "more saved scores than nodes are refused, but bad favorites come first" {
+  graph = Graph.new(2, [])
+  saved = percents([50, 50, each(0, 1)])
+  expect Walk.new_from(graph, saved) fails :too_long
+  expect Walk.new_from(graph, saved, Options { favorites: :only([2]) }) fails :bad_favorite(2)
+  expect Walk.new_from(graph, saved, Options { favorites: :only([]) }) fails :no_favorites
+  expect Walk.favoring_from(graph, saved, favorites_of([(0, 1)])) fails :too_long
+  expect Walk.favoring_from(graph, saved, favorites_of([(2, 1)])) fails :bad_favorite(2)
+  expect Walk.favoring_from(graph, saved, favorites_of([(0, 0)])) fails :no_favorites
+}
+
+test "saved scores that add up to too much are refused, even if their sum would overflow" {
+  graph = Graph.new(20, [])
+  saved: List<Score> = each([total_score, 0, 1], List<Score>.filled(20, total_score))
+  expect Walk.new_from(graph, saved) fails :over_total
+  expect Walk.favoring_from(graph, saved, favorites_of([(0, 1)])) fails :over_total
+  expect Walk.new_from(graph, saved, Options { favorites: :only([20]) }) fails :bad_favorite(20)
+}
+
+test "every round from saved scores agrees with the model" (
+  sample: Sample,
+  seed: u64,
+  saved_count: u8,
+  taken_down: List<u8>,
+  restart_chance: Millionths,
+  pieces: SomePieces,
+) {
+  node_count = sample.node_count
+  var saved = any_scores(Int(saved_count) % (node_count + 1), seed)
+  for node in taken_down.filter(node => node < saved.size) { saved[node] = 0 }
+
+  graph = each(
+    Graph.new(node_count, sample.links(), pieces),
+    Graph.weighted(node_count, with_any_weights(sample.links(), seed), pieces),
+  )
+  var model = Model {
+    links: if graph.has_weights() {
+      with_any_weights(sample.links(), seed)
+    } else {
+      all_weighing(1, sample.links())
+    },
+    favorite_weights: List.filled(node_count, 1),
+    restart_chance,
+    saved: saved.map(score => Int(score)),
+  }
+
+  expect_rounds_of(model, Walk.new_from(graph, saved, Options { restart_chance }))
+
+  model.favorite_weights = List.filled_by(node_count, node => (node + 1) % 3)
+  favorites = favorites_of(List.filled_by(node_count, node => (node, model.favorite_weights[node])))
+  expect_rounds_of(model, Walk.favoring_from(graph, saved, favorites, restart_chance))
+}
+
+test "saved scores that end at or beside a giant at a block's edge agree with the model" {
+  set_time_limit(120s)
+  node_count = 2 * block_size
+  var saved = any_scores(block_size + each(-1, 0, 1, block_size), 9)
+  saved[7] = 0
+  links = star(node_count, block_size)
+  model = Model {
+    links: all_weighing(1, links),
+    favorite_weights: List.filled(node_count, 1),
+    restart_chance: 150_000,
+    saved: saved.map(score => Int(score)),
+  }
+
+  graph = Graph.new(node_count, links, 16)
+  expect_rounds_of(model, Walk.new_from(graph, saved), rounds: 1)
+}
+
+fn expect_same_rounds(take a: Walk, take b: Walk) {
+  for _ in 0..4 {
+    expect a.scores() == b.scores()
+    expect a.step() == b.step()
+  }
+}
+
+type SomeRounds = Int where 0 <= it <= 8
+
+test "saving and starting again changes nothing" (
+  sample: Sample,
+  seed: u64,
+  rounds: SomeRounds,
+  restart_chance: Millionths,
+  pieces: SomePieces,
+) {
+  graph = each(
+    Graph.new(sample.node_count, sample.links(), pieces),
+    Graph.weighted(sample.node_count, with_any_weights(sample.links(), seed), pieces),
+  )
+  last = sample.node_count - 1
+  options = Options { restart_chance, favorites: each(Favorites.everyone, :only([u32(last)])) }
+  favorites = favorites_of([(0, 2), (last, 5)])
+  var plain = Walk.new(graph, options), weighted = Walk.favoring(graph, favorites, restart_chance)
+  for _ in 0..rounds {
+    _ = plain.step()
+    _ = weighted.step()
+  }
+
+  expect_same_rounds(plain, Walk.new_from(graph, plain.scores(), options))
+  expect_same_rounds(
+    weighted,
+    Walk.favoring_from(graph, weighted.scores(), favorites, restart_chance),
+  )
 }

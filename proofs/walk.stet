@@ -30,11 +30,12 @@ proof fn count_scores(portions: [Portion], graph: Graph, n: Size) {
   if n > 1 { count_scores(portions, graph, n - 1) }
 }
 
-spec fn rules_of(graph: Graph, restart: Restart, sharer: Sharer) -> Rules {
+spec fn rules_of(graph: Graph, restart: Restart, sharer: Sharer, saved: [Score]) -> Rules {
   Rules {
     links: graph.links,
     favorite_weights: restart.node_weights,
     restart_chance: sharer.restart_chance,
+    saved,
   }
 }
 
