@@ -12,6 +12,7 @@ import ./link
 import ./order
 import ./problem
 import ./restart
+import ./rules { Rules }
 import ./saved as saved_scores
 import ./walk as walks
 
@@ -39,6 +40,14 @@ pub type NotConverged = walks.NotConverged
 // Each node's score, by its number, along with the rounds that it took and the last one's change.
 pub data Ranking { scores: List<Score>, rounds: Size, change: Int }
 
+// Whether the scores are the random walk's, from its first round that's within the tolerance.
+spec fn Ranking.is_first_within(self, limits: Limits, rules: Rules) -> Bool {
+  @scores == rules.scores_after(@rounds)
+    and @change == rules.change_in(@rounds) <= limits.tolerance
+    and 1 <= @rounds <= limits.max_rounds
+    and every round in 1..@rounds { rules.change_in(round) > limits.tolerance }
+}
+
 // Runs a walk until it converges. To see the scores of one that doesn't, use a Walk.
 pub fn rank(graph: Graph, options: Options = Options {}, limits: Limits = Limits {}) -> Ranking
     fails Problem | NotConverged {
@@ -52,23 +61,14 @@ pub fn rank(graph: Graph, options: Options = Options {}, limits: Limits = Limits
     last Walk.converge returned change and change == result.change
   }
 
-  // The scores are the random walk's, from its first round that's within the tolerance.
-  claim if succeeds {
-    result.scores == rules.scores_after(result.rounds)
-      and result.change == rules.change_in(result.rounds)
-      and 1 <= result.rounds <= limits.max_rounds
-      and every round in 1..result.rounds { rules.change_in(round) > limits.tolerance }
-  }
-
+  claim if succeeds { result.is_first_within(limits, rules) }
   claim if fails NotConverged(_) {
     every round in 1..=limits.max_rounds { rules.change_in(round) > limits.tolerance }
   }
 
   claim (fails Problem) == options.favorites.are_refused(graph.node_count())
 
-  var walk = Walk.new(graph, options)
-  change = walk.converge(limits)
-  Ranking { scores: walk.scores(), rounds: walk.rounds, change }
+  run(Walk.new(graph, options), limits)
 }
 
 // The same, for favorites that have weights.
@@ -83,20 +83,69 @@ pub fn rank_favoring(
     result.scores.size == graph.node_count() and result.scores.sum() == total_score
   }
 
-  claim if succeeds {
-    result.scores == rules.scores_after(result.rounds)
-      and result.change == rules.change_in(result.rounds) <= limits.tolerance
-      and 1 <= result.rounds <= limits.max_rounds
-      and every round in 1..result.rounds { rules.change_in(round) > limits.tolerance }
-  }
-
+  claim if succeeds { result.is_first_within(limits, rules) }
   claim if fails NotConverged(_) {
     every round in 1..=limits.max_rounds { rules.change_in(round) > limits.tolerance }
   }
 
   claim (fails Problem) == restart.are_refused(favorites, graph.node_count())
 
-  var walk = Walk.favoring(graph, favorites, restart_chance)
+  run(Walk.favoring(graph, favorites, restart_chance), limits)
+}
+
+// Ranks a graph from saved scores, such as an earlier ranking's, as `Walk.new_from` takes them. The
+// rounds are counted from there, and there's at least one.
+pub fn rank_from(
+  graph: Graph,
+  saved: [Score],
+  options: Options = Options {},
+  limits: Limits = Limits {},
+) -> Ranking fails Problem | BadSavedScores | NotConverged {
+  spec rules = walks.rules_for(graph, saved, options)
+  claim if succeeds {
+    result.scores.size == graph.node_count() and result.scores.sum() == total_score
+  }
+
+  claim if succeeds { result.is_first_within(limits, rules) }
+  claim if fails NotConverged(_) {
+    every round in 1..=limits.max_rounds { rules.change_in(round) > limits.tolerance }
+  }
+
+  claim (fails Problem) == options.favorites.are_refused(graph.node_count())
+  claim if not (fails Problem) {
+    (fails BadSavedScores) != saved_scores.can_start_from(saved, graph.node_count())
+  }
+
+  run(Walk.new_from(graph, saved, options), limits)
+}
+
+// The same, for favorites that have weights.
+pub fn rank_favoring_from(
+  graph: Graph,
+  saved: [Score],
+  favorites: [WeightedFavorite],
+  restart_chance: Millionths = walks.usual_restart_chance,
+  limits: Limits = Limits {},
+) -> Ranking fails Problem | BadSavedScores | NotConverged {
+  spec rules = walks.rules_favoring(graph, saved, favorites, restart_chance)
+  claim if succeeds {
+    result.scores.size == graph.node_count() and result.scores.sum() == total_score
+  }
+
+  claim if succeeds { result.is_first_within(limits, rules) }
+  claim if fails NotConverged(_) {
+    every round in 1..=limits.max_rounds { rules.change_in(round) > limits.tolerance }
+  }
+
+  claim (fails Problem) == restart.are_refused(favorites, graph.node_count())
+  claim if not (fails Problem) {
+    (fails BadSavedScores) != saved_scores.can_start_from(saved, graph.node_count())
+  }
+
+  run(Walk.favoring_from(graph, saved, favorites, restart_chance), limits)
+}
+
+fn run(take walk: Walk, limits: Limits) -> Ranking fails NotConverged {
   change = walk.converge(limits)
   Ranking { scores: walk.scores(), rounds: walk.rounds, change }
 }

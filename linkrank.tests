@@ -1,6 +1,6 @@
 import random
 import ./model { Model, total_change }
-import ./samples { Sample, all_weighing, favorites_of, links_of, star, weighted_links_of }
+import ./samples { Sample, all_weighing, favorites_of, links_of, percents, star, weighted_links_of }
 
 // The example in Wikipedia's article on PageRank, whose nodes A to K are 0 to 10 here.
 test "the scores match a published example" {
@@ -89,6 +89,83 @@ test "a ranking can have weights on both its links and its favorites" {
 test "a weight is from 0 to a million" {
   expect Weight.of(0) == 0 and Weight.of(1_000_000) == 1_000_000
   expect Weight.of(each(-1, 1_000_001, 1 << 32)) is none
+}
+
+fn four_pages(pieces: PieceCount) -> Graph {
+  Graph.new(4, links_of([(0, 1), (0, 2), (1, 2), (2, 0), (2, 3)]), pieces)
+}
+
+const four_pages_ranked: List<Score> = [
+  233_993_777_656_834_778, 186_671_033_344_370_354, 345_341_411_341_960_091,
+  233_993_777_656_834_777,
+]
+
+test "a ranking from an interrupted walk's scores runs only the rounds that were left" {
+  graph = four_pages(each(1, 3))
+  var walk = Walk.new(graph)
+  for _ in 0..10 { _ = walk.step() }
+  saved = walk.scores()
+  expect saved == [
+    234_005_874_741_485_797, 186_550_284_404_539_418, 345_437_966_112_488_989,
+    234_005_874_741_485_796,
+  ]
+
+  expected = Ranking { scores: four_pages_ranked, rounds: 21, change: 812_058_972 }
+  expect rank_from(graph, saved) == expected
+  expect rank(graph) == Ranking { ..expected, rounds: 31 }
+}
+
+test "a ranking from scores that have converged still runs a round" {
+  ranking = rank_from(four_pages(1), four_pages_ranked)
+  expect ranking.rounds == 1 and ranking.change == 513_973_760
+  expect ranking.scores == [
+    233_993_777_572_410_429, 186_671_033_256_232_171, 345_341_411_598_946_971,
+    233_993_777_572_410_429,
+  ]
+}
+
+test "a node that no favorite leads to can keep a little of its saved score" {
+  graph = Graph.new(2, links_of([(1, 1)]))
+  saved = percents([0, 100])
+  options = Options { restart_chance: 500_000, favorites: :only([0]) }
+  favorites = favorites_of([(0, 7)])
+  ranking = rank_from(graph, saved, options)
+  expect ranking.rounds == 31 and ranking.change == 931_322_574
+  expect ranking.scores == [999_999_999_534_338_713, 465_661_287]
+  expect rank_favoring_from(graph, saved, favorites, 500_000) == ranking
+
+  limits = Limits { max_rounds: 3 }
+  expect rank_from(graph, saved, options, limits) fails NotConverged {
+    change: 250_000_000_000_000_000,
+    ..,
+  }
+
+  expect rank_favoring_from(graph, saved, favorites, 500_000, limits) fails NotConverged {
+    change: 250_000_000_000_000_000,
+    ..,
+  }
+}
+
+test "a ranking refuses bad favorites, and then bad saved scores" {
+  graph = Graph.new(2, [])
+  saved = percents([50, 50, 0])
+  expect rank_from(graph, saved) fails :too_long
+  expect rank_from(graph, saved, Options { favorites: :only([2]) }) fails :bad_favorite(2)
+  expect rank_from(graph, percents([50, 51])) fails :over_total
+  expect rank_favoring_from(graph, saved, favorites_of([(0, 1)])) fails :too_long
+  expect rank_favoring_from(graph, saved, favorites_of([(2, 1)])) fails :bad_favorite(2)
+}
+
+// Page 1 was taken down, and page 4 is new. Each ranking is within 85 / 15 tolerances of the exact
+// scores.
+test "a ranking from the night before's scores is close to one from the usual start" {
+  var saved = four_pages_ranked
+  saved[1] = 0
+  graph = Graph.new(5, links_of([(0, 2), (2, 0), (2, 3), (3, 4), (4, 0)]))
+  scores = rank_from(graph, saved).scores.map(score => Int(score))
+  usual = rank(graph).scores.map(score => Int(score))
+  expect scores.sum() == total_score
+  expect total_change(scores, usual) <= 2 * Limits {}.tolerance * 85 / 15
 }
 
 type ToleranceBits = Int where 0 <= it <= 61

@@ -3,9 +3,10 @@
 set -e
 mkdir -p tmp
 
-# A program from before there were weights, which names every case and field, still compiles.
+# A program from before there were weights or saved scores, which names every case, field and
+# failure, still compiles.
 cat > tmp/plain_caller.stet <<'END'
-import linkrank { Link, Options, Problem }
+import linkrank { Graph, Link, NotConverged, Options, Problem, Ranking, Walk }
 
 pub fn count(link: Link, options: Options, problem: Problem) -> Int {
   Link { from, to } = link
@@ -19,6 +20,14 @@ pub fn count(link: Link, options: Options, problem: Problem) -> Int {
     :no_nodes | :no_favorites => listed
     :too_many_nodes(_) | :bad_link(_) | :bad_favorite(_) => max(from, to)
   }
+}
+
+pub fn start(graph: Graph, options: Options, has_weights: Bool) -> Walk fails Problem {
+  if has_weights { Walk.favoring(graph, []) } else { Walk.new(graph, options) }
+}
+
+pub fn finish(graph: Graph, has_weights: Bool) -> Ranking fails Problem | NotConverged {
+  if has_weights { linkrank.rank_favoring(graph, []) } else { linkrank.rank(graph) }
 }
 END
 stet check tmp/plain_caller.stet
