@@ -119,9 +119,12 @@ pub fn Walk.favoring(
 }
 
 // Starts a walk from saved scores, which are listed by node. A node past the list's end has a saved
-// score of 0. Whatever they lack of the whole score is divided among the favorites.
+// score of 0. Whatever they lack of the whole score is divided among the favorites. The walk
+// doesn't hold on to the list.
 pub fn Walk.new_from(graph: Graph, saved: [Score], options: Options = Options {}) -> Walk
     fails Problem | BadSavedScores {
+  from graph
+
   claim (fails Problem) == options.favorites.are_refused(graph.node_count())
   claim if not (fails Problem) { succeeds == can_start_from(saved, graph.node_count()) }
   claim if succeeds { result.rounds == 0 and identical(result.graph, graph) }
@@ -139,6 +142,8 @@ pub fn Walk.favoring_from(
   favorites: [WeightedFavorite],
   restart_chance: Millionths = usual_restart_chance,
 ) -> Walk fails Problem | BadSavedScores {
+  from graph
+
   claim (fails Problem) == are_refused(favorites, graph.node_count())
   claim if not (fails Problem) { succeeds == can_start_from(saved, graph.node_count()) }
   claim if succeeds { result.rounds == 0 and identical(result.graph, graph) }
@@ -158,6 +163,8 @@ fn Walk.start(
   take restart: Restart,
   restart_chance: Millionths,
 ) -> Walk {
+  from graph
+
   proved require restart.node_count == graph.node_count()
   proved require saved.size <= graph.node_count() and shortfall == total_score - saved.sum()
 

@@ -503,3 +503,11 @@ test "saving and starting again changes nothing" (
     Walk.favoring_from(graph, weighted.scores(), favorites, restart_chance),
   )
 }
+
+test "a walk outlives the list that it started from" {
+  graph = Graph.new(2, [])
+  var walk = Walk.new_from(graph, percents([30, 70]))
+  walk = Walk.favoring_from(graph, walk.scores(), favorites_of([(0, 1)]))
+  walk = Walk.new_from(graph, walk.scores())
+  expect walk.scores() == percents([30, 70])
+}
