@@ -1,18 +1,20 @@
-// The package's promises about two rankings.
+// The package's promises about two rankings or walks.
 import ./linkrank {
-  Graph, Limits, Link, Millionths, Node, Options, PieceCount, Ranking, Weight, WeightedFavorite,
-  WeightedLink, rank, rank_favoring,
+  Graph, Limits, Link, Millionths, Node, Options, PieceCount, Ranking, Score, Walk, Weight,
+  WeightedFavorite, WeightedLink, rank, rank_favoring, rank_favoring_from, rank_from,
 }
 import ./restart { are_refused, weight_of, weights_of }
-import ./rules { Rules, are_scaled, link_order_is_ignored, scale_is_ignored }
+import ./rules { Rules, are_scaled, link_order_is_ignored, saving_is_ignored, scale_is_ignored }
 import ./walk { rules_favoring, rules_for }
 
 // The same nodes and links get the same ranking, or else none both times. That's whatever the
-// number of pieces, and whatever order the links are listed in.
+// number of pieces, and whatever order the links are listed in, from the usual start or from the
+// same saved scores.
 pub fn rankings_repeat(
   node_count: Int,
   links: (List<Link>, List<Link>),
   pieces: (PieceCount?, PieceCount?),
+  saved: List<Score>?,
   options: Options,
   limits: Limits,
 ) -> Bool {
@@ -20,10 +22,12 @@ pub fn rankings_repeat(
 
   a = Graph.new(node_count, links.0, pieces.0)
   b = Graph.new(node_count, links.1, pieces.1)
-  first = ranking_of(a, options, limits)
-  second = ranking_of(b, options, limits)
-  proof same_round(rules_for(a, [], options), rules_for(b, [], options), first?.rounds else 0)
-  proof same_round(rules_for(a, [], options), rules_for(b, [], options), second?.rounds else 0)
+  first = ranking_of(a, saved, options, limits)
+  second = ranking_of(b, saved, options, limits)
+  spec of_a = rules_for(a, saved else [], options)
+  spec of_b = rules_for(b, saved else [], options)
+  proof same_round(of_a, of_b, first?.rounds else 0)
+  proof same_round(of_a, of_b, second?.rounds else 0)
   first == second
 }
 
@@ -33,6 +37,7 @@ pub fn weighted_rankings_repeat(
   links: (List<WeightedLink>, List<WeightedLink>),
   favorites: (List<WeightedFavorite>, List<WeightedFavorite>),
   pieces: (PieceCount?, PieceCount?),
+  saved: List<Score>?,
   restart_chance: Millionths,
   limits: Limits,
 ) -> Bool {
@@ -44,20 +49,69 @@ pub fn weighted_rankings_repeat(
 
   a = Graph.weighted(node_count, links.0, pieces.0)
   b = Graph.weighted(node_count, links.1, pieces.1)
-  first = ranking_favoring(a, favorites.0, restart_chance, limits)
-  second = ranking_favoring(b, favorites.1, restart_chance, limits)
-  spec of_a = rules_favoring(a, [], favorites.0, restart_chance)
-  spec of_b = rules_favoring(b, [], favorites.1, restart_chance)
+  first = ranking_favoring(a, saved, favorites.0, restart_chance, limits)
+  second = ranking_favoring(b, saved, favorites.1, restart_chance, limits)
+  spec of_a = rules_favoring(a, saved else [], favorites.0, restart_chance)
+  spec of_b = rules_favoring(b, saved else [], favorites.1, restart_chance)
   proof favorite_order_is_ignored(favorites.0, favorites.1, node_count)
   proof same_round(of_a, of_b, first?.rounds else 0)
   proof same_round(of_a, of_b, second?.rounds else 0)
   first == second
 }
 
+// A walk's scores can be saved after any number of rounds, and are never refused. A walk that
+// starts from them gives the scores and changes that the first goes on to give, even if the first
+// started from saved scores itself.
+pub fn saving_changes_nothing(
+  graph: Graph,
+  earlier: List<Score>?,
+  options: Options,
+  rounds_before: Size,
+  rounds_after: Size,
+) -> Bool {
+  claim if succeeds { result }
+
+  var first = if earlier is some(scores) {
+    Walk.new_from(graph, scores, options)
+  } else {
+    Walk.new(graph, options)
+  }
+
+  run_rounds(edit first, rounds_before)
+  resumed = Walk.new_from(graph, first.scores(), options) catch _ { return false }
+  go_on_alike(first, resumed, rounds_after)
+}
+
+// The same, for favorites that have weights.
+pub fn saving_changes_nothing_favoring(
+  graph: Graph,
+  earlier: List<Score>?,
+  favorites: [WeightedFavorite],
+  restart_chance: Millionths,
+  rounds_before: Size,
+  rounds_after: Size,
+) -> Bool {
+  claim if succeeds { result }
+
+  var first = if earlier is some(scores) {
+    Walk.favoring_from(graph, scores, favorites, restart_chance)
+  } else {
+    Walk.favoring(graph, favorites, restart_chance)
+  }
+
+  run_rounds(edit first, rounds_before)
+  resumed = Walk.favoring_from(graph, first.scores(), favorites, restart_chance) catch _ {
+    return false
+  }
+
+  go_on_alike(first, resumed, rounds_after)
+}
+
 // No score changes in any round if the weights of each node's links are multiplied by a positive
 // factor of its own, and those of all the favorites by another.
 pub proof fn only_proportions_matter(
   graphs: (Graph, Graph),
+  saved: [Score],
   favorites: (List<WeightedFavorite>, List<WeightedFavorite>),
   link_factors: [Int],
   factor: Int,
@@ -68,8 +122,8 @@ pub proof fn only_proportions_matter(
   require are_scaled(graphs.0.links, graphs.1.links, link_factors)
   require factor > 0, are_multiplied(favorites.0, favorites.1, factor)
 
-  spec a = rules_favoring(graphs.0, [], favorites.0, restart_chance)
-  spec b = rules_favoring(graphs.1, [], favorites.1, restart_chance)
+  spec a = rules_favoring(graphs.0, saved, favorites.0, restart_chance)
+  spec b = rules_favoring(graphs.1, saved, favorites.1, restart_chance)
   claim a.scores_after(rounds) == b.scores_after(rounds)
 
   prove every node, weight in a.favorite_weights {
@@ -85,6 +139,7 @@ pub proof fn only_proportions_matter(
 pub proof fn equal_weights_are_none(
   plain: Graph,
   weighted: Graph,
+  saved: [Score],
   nodes: List<Node>,
   weights: (Weight, Weight),
   restart_chance: Millionths,
@@ -95,8 +150,8 @@ pub proof fn equal_weights_are_none(
   require weighted.links == plain.links.map(link => WeightedLink { ..link, weight: weights.0 })
 
   spec favorites = nodes.map(node => WeightedFavorite { node, weight: weights.1 })
-  spec a = rules_for(plain, [], Options { restart_chance, favorites: :only(nodes) })
-  spec b = rules_favoring(weighted, [], favorites, restart_chance)
+  spec a = rules_for(plain, saved, Options { restart_chance, favorites: :only(nodes) })
+  spec b = rules_favoring(weighted, saved, favorites, restart_chance)
   claim a.scores_after(rounds) == b.scores_after(rounds)
 
   prove every node, weight in a.favorite_weights {
@@ -120,16 +175,58 @@ spec fn are_multiplied(a: [WeightedFavorite], b: [WeightedFavorite], factor: Int
   }
 }
 
+fn run_rounds(edit walk: Walk, rounds: Size) {
+  claim identical(walk.rules(), (old walk).rules())
+
+  for _ in 0..rounds {
+    invariant identical(walk.rules(), (old walk).rules())
+
+    _ = walk.step()
+  }
+}
+
+// Whether two walks have the same scores now, and the same scores and change in each further round.
+fn go_on_alike(take first: Walk, take resumed: Walk, rounds: Size) -> Bool {
+  proved require resumed.rounds == 0 and resumed.rules().is_saved_from(first.rules(), first.rounds)
+
+  claim result
+
+  spec (of_first, of_resumed, saved_at) = (first.rules(), resumed.rules(), first.rounds)
+  proof saving_is_ignored(of_first, of_resumed, saved_at, 0)
+  if first.scores() != resumed.scores() { return false }
+  for done in 0..rounds {
+    invariant identical(first.rules(), of_first) and first.rounds == saved_at + done
+    invariant identical(resumed.rules(), of_resumed) and resumed.rounds == done
+
+    proof saving_is_ignored(of_first, of_resumed, saved_at, done)
+    proof saving_is_ignored(of_first, of_resumed, saved_at, done + 1)
+    if first.step() != resumed.step() or first.scores() != resumed.scores() { return false }
+  }
+
+  true
+}
+
 fn ranking_favoring(
   graph: Graph,
+  saved: List<Score>?,
   favorites: [WeightedFavorite],
   restart_chance: Millionths,
   limits: Limits,
 ) -> Ranking? {
+  if saved is some(scores) {
+    return rank_favoring_from(graph, scores, favorites, restart_chance, limits) catch _ {
+      return none
+    }
+  }
+
   rank_favoring(graph, favorites, restart_chance, limits) catch _ { return none }
 }
 
-fn ranking_of(graph: Graph, options: Options, limits: Limits) -> Ranking? {
+fn ranking_of(graph: Graph, saved: List<Score>?, options: Options, limits: Limits) -> Ranking? {
+  if saved is some(scores) {
+    return rank_from(graph, scores, options, limits) catch _ { return none }
+  }
+
   rank(graph, options, limits) catch _ { return none }
 }
 

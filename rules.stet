@@ -127,9 +127,37 @@ pub proof fn total_is_kept(rules: Rules, rounds: Int) {
 
   if rounds <= 0 {
     parts_add_up(rules.favorite_weights, total_score - rules.saved.sum())
+    first_scores_add_up(rules.favorite_weights, rules.saved, rules.favorite_weights.size)
   } else {
     total_is_kept(rules, rounds - 1)
     round_keeps_total(rules, rules.scores_after(rounds - 1))
+  }
+}
+
+// Saved scores that add up to the total are the start, just as they are.
+pub proof fn whole_scores_are_kept(rules: Rules) {
+  require rules.saved.sum() == total_score
+
+  claim every node, score in rules.scores_after(0) { score == (rules.saved.get(node) else 0) }
+}
+
+// Whether this is the other walk, but started from the scores that it has after some rounds.
+pub spec fn Rules.is_saved_from(self, other: Rules, rounds: Int) -> Bool {
+  identical(self, Rules { ..other, saved: other.scores_after(rounds) })
+    and @saved.sum() == total_score
+}
+
+// Saving and starting again changes nothing.
+pub proof fn saving_is_ignored(first: Rules, resumed: Rules, saved_at: Int, rounds: Int) {
+  require resumed.is_saved_from(first, saved_at), saved_at >= 0, rounds >= 0
+
+  claim resumed.scores_after(rounds) == first.scores_after(saved_at + rounds)
+
+  if rounds == 0 {
+    whole_scores_are_kept(resumed)
+  } else {
+    saving_is_ignored(first, resumed, saved_at, rounds - 1)
+    round_ignores_order(first, resumed, resumed.scores_after(rounds - 1))
   }
 }
 

@@ -23,6 +23,18 @@ proof fn round_keeps_total(rules: Rules, scores: [Int]) {
   prove every node in 0..scores.size { inflow(rules.links, senders, node) >= 0 }
 }
 
+// The first n nodes start with their saved scores and their parts of the rest.
+proof fn first_scores_add_up(weights: [Int], saved: [Int], n: Int) {
+  require n >= 0
+
+  spec rest = total_score - saved.sum()
+  claim range_list(0, n).sum(node => first_score(weights, saved, node))
+    == saved[..min(n, saved.size)].sum()
+      + range_list(0, n).sum(node => restart_part(weights, rest, node))
+
+  if n > 0 { first_scores_add_up(weights, saved, n - 1) }
+}
+
 // What the nodes `start..end` send in all.
 pub spec fn sent_by(links: [WeightedLink], senders: [Sender], start: Int, end: Int) -> Int {
   range_list(start, end).sum(node => outflow(links, senders, node))
