@@ -178,11 +178,7 @@ spec fn are_multiplied(a: [WeightedFavorite], b: [WeightedFavorite], factor: Int
 fn run_rounds(edit walk: Walk, rounds: Size) {
   claim identical(walk.rules(), (old walk).rules())
 
-  for _ in 0..rounds {
-    invariant identical(walk.rules(), (old walk).rules())
-
-    _ = walk.step()
-  }
+  for _ in 0..rounds { _ = walk.step() }
 }
 
 // Whether two walks have the same scores now, and the same scores and change in each further round.
@@ -199,7 +195,6 @@ fn go_on_alike(take first: Walk, take resumed: Walk, rounds: Size) -> Bool {
     invariant identical(resumed.rules(), of_resumed) and resumed.rounds == done
 
     proof saving_is_ignored(of_first, of_resumed, saved_at, done)
-    proof saving_is_ignored(of_first, of_resumed, saved_at, done + 1)
     if first.step() != resumed.step() or first.scores() != resumed.scores() { return false }
   }
 

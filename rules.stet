@@ -157,7 +157,6 @@ pub proof fn saving_is_ignored(first: Rules, resumed: Rules, saved_at: Int, roun
     whole_scores_are_kept(resumed)
   } else {
     saving_is_ignored(first, resumed, saved_at, rounds - 1)
-    round_ignores_order(first, resumed, resumed.scores_after(rounds - 1))
   }
 }
 
