@@ -45,6 +45,27 @@ fn main() {
 
 A `Weight` is a `u32` from 0 to 1,000,000, and only proportions matter. Any other constant doesn't compile. For a number from outside, use `Weight.of(n)`, which returns none if it's out of range. Passing such a number as it is panics.
 
+A ranking or a walk can start from saved scores, which saves rounds if the graph has changed little:
+
+```stet
+import search/linkrank { Graph, Link }
+
+fn main() {
+  last_night = Graph.new(3, [Link { from: 0, to: 1 }, Link { from: 1, to: 2 }])
+  var saved = linkrank.rank(last_night).scores
+
+  // Page 1 has been taken down, and page 3 is new.
+  saved[1] = 0
+  tonight = Graph.new(4, [Link { from: 0, to: 2 }, Link { from: 3, to: 2 }])
+  ranking = linkrank.rank_from(tonight, saved)
+  Console.print("{linkrank.best_first(ranking.scores)}")  // This prints [2, 0, 1, 3].
+}
+```
+
+Saved scores are a list of `Score` by node number, and may come from another graph or other options. For a number from outside, use `Score.of(n)`. A node past the list's end has a saved score of 0. If they add up to less than 10^18, as they do here, the rest is divided among the favorites before the first round. A list is refused with a `BadSavedScores`, which is `:too_long` if it's longer than the graph, and otherwise `:over_total` if it adds up to more than 10^18. Bad favorites are refused first, with a `Problem`.
+
+A ranking that starts this way may differ slightly from one that doesn't, and a page that no favorite leads to may end with a little of its saved score. If restarts are rare the difference is larger, and with no chance of restarting it may never fade. But an interrupted walk loses nothing: with the same graph and options, a walk that starts from its scores goes on exactly as it would have.
+
 | Call | What it does |
 |-|-|
 | `Graph.new(node_count, links, pieces)` | Prepares a graph, which can be ranked many times. `pieces` is optional, and only affects speed and memory. |
@@ -54,6 +75,7 @@ A `Weight` is a `u32` from 0 to 1,000,000, and only proportions matter. Any othe
 | `best_first(scores)` | Returns the nodes by falling score. In a tie, the lower number comes first. |
 | `Walk.new(graph, options)` | Starts a walk that you run yourself. `step()` runs a round and returns its change, `converge(limits)` runs many, and `scores()` reads the scores at any point, converged or not. |
 | `Walk.favoring(graph, favorites, restart_chance)` | The same for weighted favorites. |
+| `rank_from`, `rank_favoring_from`, `Walk.new_from`, `Walk.favoring_from` | The same four calls, with saved scores as the argument after `graph`. Rounds are counted from those scores, and a ranking runs at least one. A walk doesn't keep the list. |
 
 | Setting | Default | Meaning |
 |-|-|-|
@@ -93,19 +115,22 @@ Weighted links take about twice as long, and the size of the weights makes no di
 
 The caller's list of weighted links is 768 MB of that. A weighted graph takes 4 more bytes a link and 8 more a node. All its bundles are relayed, so its walk takes 8 bytes for each bundle, and only 8 for each node. Weighted favorites take 12 bytes each, and 8 for each node while the walk is set up.
 
+Saved scores add a few milliseconds to starting a walk on the crawl, and nothing to a round. After one page in a hundred got new links, and 1,000 pages were added and 1,000 taken down, it took 59 rounds from the earlier scores, and 74 from the usual start.
+
 ## How sure it is
 rules.stet says what "A round" does in a page of plain definitions, with no pieces, blocks or threads. The tuned code is proved against those, from the caller's list of links to the scores that come back. So to check the proofs, read that file, `exact_share` and `exact_part` in fixed_point.stet, and the claims on the public calls.
 
 **Proved**
-- The scores of a `Walk` or a `Ranking` are exactly those that the rules give, at the start and after every round, for everyone or for any list of favorites, with or without weights on the links or the favorites. That's so however much a node's links weigh in all.
-- There's one score for each node, and they add up to 10^18. A round still checks its total, but the proof doesn't rely on that check, and shows that it never fails.
-- The change that `step` returns is the sum of how far the scores moved. `rank` and `converge` stop at the first round whose change is within the tolerance, and give up only if none of their `max_rounds` rounds was.
-- The same nodes and links get the same ranking, or none both times, whatever the order of the links or of weighted favorites, and the number of pieces (proved.stet).
+- The scores of a `Walk` or a `Ranking` are exactly those that the rules give, at the start and after every round, for everyone or for any list of favorites, with or without weights on the links or the favorites, and with or without saved scores. That's so however much a node's links weigh in all.
+- There's one score for each node, and they add up to 10^18, even at a start from saved scores that fall short. A round still checks its total, but the proof doesn't rely on that check, and shows that it never fails.
+- The change that `step` returns is the sum of how far the scores moved. The ranking calls and `converge` stop at the first round whose change is within the tolerance, and give up only if none of their `max_rounds` rounds was.
+- Saved scores that add up to 10^18 are the start, just as they are. A walk's own scores are never refused, and a walk that starts from them, with the same graph and options, gives the scores and changes that the first would have, round for round (proved.stet).
+- The same nodes, links and any saved scores get the same ranking, or none both times, whatever the order of the links or of weighted favorites, and the number of pieces (proved.stet).
 - Multiplying the weights of a node's links, or of all the favorites, by a positive whole number changes no score in any round. Equal weights above 0, with each favorite listed once, give the scores of no weights (proved.stet).
 - Every node and link is in exactly one piece, and the pieces are equal to within one item. A graph gets as many pieces as were asked for, unless it has fewer items than that.
 - A round's links are divided into jobs that are no larger than a piece, to within one link, even if a few nodes send or receive them all. If pieces are tiny, a job may have up to 16,384 links.
 - `best_first` returns each node once, by falling score and then by rising number, at any size.
-- A graph is refused exactly when it has no nodes, has 2^32 or more, or has a link that names no node. A list of favorites is refused exactly when it's empty or has a number that isn't below the graph's `node_count()`. A weighted list is also refused if its weights are all 0.
+- A graph is refused exactly when it has no nodes, has 2^32 or more, or has a link that names no node. A list of favorites is refused exactly when it's empty or has a number that isn't below the graph's `node_count()`. A weighted list is also refused if its weights are all 0. If the favorites are good, saved scores are refused exactly when there are more of them than nodes, or they add up to more than 10^18.
 
 **Where the proofs stop**
 - They cover the calls that return. They don't say that a call never panics, or how much time or memory it takes. Indexes and sums that aren't proved safe are checked as they run, so a bug there would be a panic, and not a wrong score.
@@ -115,6 +140,6 @@ rules.stet says what "A round" does in a page of plain definitions, with no piec
 
 **Only tested**
 - That valid input runs without a panic, and that the rules are the ones that were meant. Each round's scores and change are compared with a separate plain model (model.tests), on generated graphs of one to three blocks, with giants and favorites at a block's edge, and with runs at their limits, and with weights from the whole range. test/heavy.stet tries a node whose links weigh 2 × 10^13. The converged scores match a published example.
-- Real threads. test/threads.sh compares every round on 1 to 8 of them, and whole rankings with those of an earlier, plainer version. test/model.sh compares their rounds with the model's.
-- That a constant weight out of range doesn't compile, and that a caller who gives no weights still does (test/callers.sh).
-- Which `Problem` a refusal names, the numbers in a `NotConverged`, and how many pieces a graph gets by default.
+- Real threads. test/threads.sh compares every round on 1 to 8 of them, and whole rankings with those of an earlier, plainer version. test/model.sh compares their rounds with the model's, and test/resume.stet saves a large walk and starts it again.
+- That a constant weight out of range doesn't compile, and that a caller who gives no weights or saved scores still does (test/callers.sh).
+- Which `Problem` or `BadSavedScores` a refusal names, the numbers in a `NotConverged`, and how many pieces a graph gets by default.
