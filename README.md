@@ -118,24 +118,27 @@ The caller's list of weighted links is 768 MB of that. A weighted graph takes 4 
 Saved scores add a few milliseconds to starting a walk on the crawl, and nothing to a round. After one page in a hundred got new links, and 1,000 pages were added and 1,000 taken down, it took 59 rounds from the earlier scores, and 74 from the usual start.
 
 ## How sure it is
-rules.stet says what "A round" does in a page of plain definitions, with no pieces, blocks or threads. The tuned code is proved against those, from the caller's list of links to the scores that come back. So to check the proofs, read that file, `exact_share` and `exact_part` in fixed_point.stet, and the claims on the public calls.
+rules.stet says what "A round" does in a page of plain definitions, with no pieces, blocks or threads. The tuned code is proved against those, from the caller's list of links to the scores that come back. So to check the proofs, read that file, `exact_share` and `exact_part` in fixed_point.stet, and the claims on the public calls. Read the definitions that those claims name too, such as `rules_for` in walk.stet, which turns a caller's options into rules. The claims that compare two walks are in proved.stet.
 
 **Proved**
-- The scores of a `Walk` or a `Ranking` are exactly those that the rules give, at the start and after every round, for everyone or for any list of favorites, with or without weights on the links or the favorites, and with or without saved scores. That's so however much a node's links weigh in all.
-- There's one score for each node, and they add up to 10^18, even at a start from saved scores that fall short. A round still checks its total, but the proof doesn't rely on that check, and shows that it never fails.
+- The scores of a `Walk` or a `Ranking` are exactly those that the rules give, at the start and after every round. That holds for any favorites, weights and saved scores.
+- There's one score for each node, and they add up to 10^18, even at a start from saved scores that fall short.
 - The change that `step` returns is the sum of how far the scores moved. The ranking calls and `converge` stop at the first round whose change is within the tolerance, and give up only if none of their `max_rounds` rounds was.
-- Saved scores that add up to 10^18 are the start, just as they are. A walk's own scores are never refused, and a walk that starts from them, with the same graph and options, gives the scores and changes that the first would have, round for round (proved.stet).
-- The same nodes, links and any saved scores get the same ranking, or none both times, whatever the order of the links or of weighted favorites, and the number of pieces (proved.stet).
-- Multiplying the weights of a node's links, or of all the favorites, by a positive whole number changes no score in any round. Equal weights above 0, with each favorite listed once, give the scores of no weights (proved.stet).
-- Every node and link is in exactly one piece, and the pieces are equal to within one item. A graph gets as many pieces as were asked for, unless it has fewer items than that.
-- A round's links are divided into jobs that are no larger than a piece, to within one link, even if a few nodes send or receive them all. If pieces are tiny, a job may have up to 16,384 links.
-- `best_first` returns each node once, by falling score and then by rising number, at any size.
-- A graph is refused exactly when it has no nodes, has 2^32 or more, or has a link that names no node. A list of favorites is refused exactly when it's empty or has a number that isn't below the graph's `node_count()`. A weighted list is also refused if its weights are all 0. If the favorites are good, saved scores are refused exactly when there are more of them than nodes, or they add up to more than 10^18.
+- If saved scores add up to 10^18, a walk starts with exactly those.
+- Saving and starting again changes nothing. A walk's own scores are never refused, and with the same graph and options, a walk that starts from them gives the scores and changes that the first would have, round for round.
+- A ranking doesn't depend on the number of pieces, or on the order that the links or weighted favorites are listed in. Nor does whether it converges.
+- Multiplying the weights of a node's links, or of all the favorites, by a positive whole number changes no score in any round. Equal weights above 0, with each favorite listed once, give the scores of no weights.
+- Every node and link is in exactly one piece. Counting both, the pieces are the same size to within one. A graph gets as many pieces as were asked for, but no more than it has nodes and links together.
+- A graph divides its links into jobs for the threads, and no job is more than one link larger than a piece, even if a few nodes send or receive them all. If pieces are tiny, the limit is a constant that the claim takes from the code, which is now 16,384 links.
+- `best_first` returns each node once, by falling score and then by rising number.
+- A graph is refused exactly when it has no nodes, has 2^32 or more, or has a link that names no node.
+- A list of favorites is refused exactly when it's empty, names a node that isn't in the graph, or has weights that are all 0.
+- If the favorites are good, saved scores are refused exactly when there are more of them than nodes, or they add up to more than 10^18.
 
 **Where the proofs stop**
 - They cover the calls that return. They don't say that a call never panics, or how much time or memory it takes. Indexes and sums that aren't proved safe are checked as they run, so a bug there would be a panic, and not a wrong score.
 - They take a parallel loop to give what its passes would give in order. That's Stet's guarantee, and it's why the number of threads can't matter.
-- They limit a job's size, but don't say that the jobs run side by side. That's only been timed by hand.
+- They limit the jobs that a graph prepares. They don't say that a round hands those out one by one, or that they run side by side. That's only been timed by hand.
 - They don't say that a walk will converge, or how near a converged one is to the exact answer.
 
 **Only tested**
