@@ -1,5 +1,39 @@
 # Reviews
 
+## 2027-01-07, at b8db69a
+This second review looked where the one below didn't. It found one bug, and no wrong score.
+
+### Bug: a program that ranks a graph can't be released
+**Input.** With stet 20270105-b000e3838, run `stet new app tool`, empty its src/ and test/, and in it run `stet add PATH search/linkrank`. Save README.md's first example as src/main.stet, and run `stet release`.
+
+**The right answer** is a release in out/. SPEC.md asks for a package that other programs import, README.md says to add it this way, and `stet release` is how a Stet program ships.
+
+**What it did.** It built nothing, and printed:
+```
+deps/search.linkrank/round.stet:315: not proved: no proof was found of what it needs from `Seq.map`. The cause may be a type, a function or a provider that's given to that.
+  This may be a gap in Stet, so please report it, with the program. If it's a claim, `tested claim` can stand in.
+84 more claims weren't tried, since they depend on deps/search.linkrank/round.stet:315.
+…
+release: FAILED: the claim at deps/search.linkrank/round.stet:315 isn't proved.
+```
+- README.md's other two examples fail in the same way, and so does a program that only runs one `step` on one node. One that only calls `best_first` is released.
+- The caller's `stet prove` fails too, even with `--thorough`. Releasing with `--fresh` or `--no-tests`, or with this project's proofs/found copied in, doesn't help.
+- The caller's `stet build` and `stet prove deps` pass, and so do this project's own `stet release` and a release of its demo. So nothing that's run here shows the failure.
+- The first example also fails against the package as it was at 147050c, before saved scores. Against f5e7183 it's released.
+
+### What else I tried
+All of it went through the benchmark, or separate programs that added the package.
+- **Callers at once.** 24 rankings shared one graph, plain and then weighted, through `parallel.map`, `cores.map` and `cores.compute`, on 1, 4 and 16 threads. They matched those run one by one, as did rankings in an isolated or canceled task, or after one was stopped by a limit on time or memory. A copy of a walk goes on independently of the original.
+- **Other builds.** JavaScript, Wasm and native builds gave the same scores and order on 140,000 nodes, with and without weights. A small ranking that's worked out in a `const` matches the one at run time.
+- **The ticket's promise to older programs.** On three graphs of 64 million links, 147050c and this version gave the same scores, and the same times and memory to within the noise. Each of 13 small callers compiles against both, or against neither.
+- **Shapes that might be slow.** I tried 17 graphs of 64 million links, on 2 to 64 million nodes, including sorted links, one link repeated, node numbers that are multiples of 4,096 or 65,536, and nodes with 255 or 256 links. With or without weights, each was prepared in under 4 s, and a round took under 0.4 s.
+- **Night after night.** Over 200 nights of adding and taking down pages, each started from the last, the scores kept their total and stayed within 6 × 10^8 in all of a fresh ranking's. Preparing and ranking 400 graphs in one process peaked at 90 MB, against 69 MB for 10.
+
+### For the owner to decide
+Both follow the rules as they're written, so they aren't bugs, but each could hurt a user.
+1. **The default options can fail to converge too.** Take 200,000 sites of 500 pages, in which the first page links to the other 499 and they link back. `rank(graph)` runs for four minutes, and fails with a change of 1,170,210,596. README.md's advice works: with a tolerance just above that, it takes 141 rounds. But its example, like the first question below, has a 5% chance of restarting, so a reader may think that the defaults are safe.
+2. **Saved scores can cost rounds, or the whole ranking, after one link changes.** Take a million pages with 16 million random links, the favorite 0, and one more page that links only to itself. Save a ranking in which page 0 links to that page, and then drop that link. `rank` takes 20 rounds, and `rank_from` takes 103. With a 1% chance of restarting, `rank` takes 22, and `rank_from` fails with `NotConverged`. README.md says that starting from saved scores "saves rounds if the graph has changed little".
+
 ## 2027-01-07, at bf17fad
 No bug was found.
 
