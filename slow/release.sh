@@ -1,6 +1,7 @@
 #!/bin/sh
 # A caller's release proves the package's claims again, and can fail where the package's own proof
-# passes. This takes a few minutes, so the gate doesn't run it.
+# passes. Which claims it proves depends on the calls that it makes, so each is tried by itself. This
+# takes a few minutes, so the gate doesn't run it.
 set -e
 . test/helpers/release.sh
 
@@ -22,4 +23,56 @@ fn main() {
   Console.print("{walk.step()}")
   Console.print("{walk.scores()}")
 }
+END
+
+# Releases a program that prints one expression, for each kind of graph.
+expect_call() {
+  echo "$1" >> "$scratch/calls"
+  for make in Graph.new Graph.weighted; do
+    expect_release "$2" <<END
+import search/linkrank
+
+fn main() {
+  graph = linkrank.$make(1, [])
+  ${3:-}
+  Console.print("{$1}")
+}
+END
+  done
+}
+
+whole='[1000000000000000000]'
+favorites='[linkrank.WeightedFavorite { node: 0, weight: 2 }]'
+expect_call 'graph.node_count()' 1
+expect_call 'graph.link_count()' 0
+expect_call 'graph.piece_sizes()' '[1]'
+expect_call 'linkrank.best_first([graph.node_count(), 7])' '[1, 0]'
+expect_call 'linkrank.rank(graph).scores' "$whole"
+expect_call 'linkrank.rank_from(graph, [7]).scores' "$whole"
+expect_call "linkrank.rank_favoring(graph, $favorites).scores" "$whole"
+expect_call "linkrank.rank_favoring_from(graph, [7], $favorites).scores" "$whole"
+expect_call 'linkrank.Walk.new(graph).rounds' 0
+expect_call 'linkrank.Walk.new_from(graph, [7]).rounds' 0
+expect_call "linkrank.Walk.favoring(graph, $favorites).rounds" 0
+expect_call "linkrank.Walk.favoring_from(graph, [7], $favorites).rounds" 0
+expect_call 'walk.scores()' "$whole" 'walk = linkrank.Walk.new(graph)'
+expect_call 'walk.step()' 0 'var walk = linkrank.Walk.new(graph)'
+expect_call 'walk.converge()' 0 'var walk = linkrank.Walk.new(graph)'
+
+# A public call that's added later has to be added above too.
+echo 'Graph.new( Graph.weighted(' >> "$scratch/calls"
+for name in $(sed -n 's/^pub fn \([A-Za-z_.]*\)(.*/\1/p' linkrank.stet graph.stet walk.stet); do
+  if ! grep -qiF "$name(" "$scratch/calls"; then
+    echo "no release calls $name" >&2
+    exit 1
+  fi
+done
+
+# A function that main never calls is proved too, and knows nothing of where its graph came from.
+expect_release unused <<'END'
+import search/linkrank { Graph, Ranking }
+
+pub fn ranking_of(graph: Graph) -> Ranking { linkrank.rank(graph) }
+
+fn main() { Console.print("unused") }
 END
