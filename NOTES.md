@@ -14,6 +14,7 @@ The ticket on saved scores doesn't say what to do if they don't add up to 10^18.
 6. A link or a favorite that names no node is refused, and never skipped, even at weight 0. A weight outside 0 to 1,000,000 is never clamped.
 7. Only proportions matter. Multiplying the weights of one node's links, or of all the favorites, by the same positive whole number changes no score in any round. Equal weights above 0, with each favorite listed once, give exactly the scores of no weights.
 8. Saving and starting again changes nothing. With the same graph and options, a walk that starts from another's scores gives, round for round, exactly the scores and changes that the other would have gone on to give.
+9. A program that adds the package as README.md says can be released, whichever of the public calls it uses, with no special steps.
 
 ## Other rules
 - A walk starts with any saved scores, and the rest of the whole score is divided among the favorites, as in a restart. A node past the end of the saved list has a saved score of 0, so an empty list gives the usual start.

@@ -1,7 +1,7 @@
 # linkrank
 Scores a graph's nodes by how often a random walk visits them, as PageRank does. The scores are whole numbers that add up to exactly 10^18 after every round. They're the same on every run, on any number of threads, and in whatever order the links are listed.
 
-Add the package to your project with `stet add PATH search/linkrank`, where PATH is this folder.
+Add the package to your project with `stet add PATH search/linkrank`, where PATH is this folder. Your first `stet release` proves the package's claims again, which can take a few minutes.
 
 ```stet
 import search/linkrank { Graph, Link, Options }
@@ -144,5 +144,6 @@ rules.stet says what "A round" does in a page of plain definitions, with no piec
 **Only tested**
 - That valid input runs without a panic, and that the rules are the ones that were meant. Each round's scores and change are compared with a separate plain model (model.tests), on generated graphs of one to three blocks, with giants and favorites at a block's edge, and with runs at their limits, and with weights from the whole range. test/heavy.stet tries a node whose links weigh 2 × 10^13. The converged scores match a published example.
 - Real threads. test/threads.sh compares every round on 1 to 8 of them, and whole rankings with those of an earlier, plainer version. test/model.sh compares their rounds with the model's, and test/resume.stet saves a large walk and starts it again.
+- That a program which adds the package can be released. test/release.sh releases one that starts a walk in each way. slow/release.sh releases the examples above, and each public call by itself. It's too slow for `stet test --scripts`, so run it by hand after a change to the code or its proofs.
 - That a constant weight out of range doesn't compile, and that a caller who gives no weights or saved scores still does (test/callers.sh).
 - Which `Problem` or `BadSavedScores` a refusal names, the numbers in a `NotConverged`, and how many pieces a graph gets by default.

@@ -178,8 +178,20 @@ fn Walk.start(
   claim result.rounds == 0 and identical(result.graph, graph) and identical(result.rules(), rules)
 
   rest = restart.payout(shortfall)
-  portions = parallel.map(graph.bands, band => Portion.new(band, saved, restart, rest))
+
+  // With `parallel.map`, this is proved here but not in a caller's release, which would have to
+  // meet `Portion.new`'s requirements for any values that the closure could have captured.
+  portions =
+    parallel.filled_by(graph.bands.size, k => Portion.new(graph.bands[k], saved, restart, rest))
   sharer = Sharer.new(restart_chance)
+
+  // This keeps the search short, since a caller's release doesn't get our saved proofs.
+  prove every k, band in graph.bands {
+    is_part_of(portions[k].scores, rules.scores_after(0), band.start.nodes)
+  } by {
+    bands_rise(graph)
+  }
+
   proof portions_join(portions, graph, rules.scores_after(0), portions.size)
 
   shares = List<Score>.filled(if graph.has_weights() { 0 } else { graph.node_count() }, 0)
