@@ -232,3 +232,38 @@ test "a refusal says what was wrong" {
   expect NotConverged { limits: Limits { tolerance: 5, max_rounds: 2 }, change: 6 }.text()
     == "the scores didn't converge in max_rounds (2): the last change was 6, and the tolerance is 5"
 }
+
+fn three_in_a_row() -> Graph { Graph.new(3, links_of([(0, 1), (1, 2)])) }
+
+fn usual_walk(graph: Graph) -> Walk { Walk.new(graph) }
+
+test "a helper can return a walk with the default options" {
+  graph = three_in_a_row()
+  var walk = usual_walk(graph)
+  expect walk.step() == 377_777_777_777_777_778
+  expect walk.scores()
+    == [144_444_444_444_444_445, 427_777_777_777_777_778, 427_777_777_777_777_777]
+}
+
+fn walk_around(graph: Graph, node: Node) -> Walk {
+  options = Options { restart_chance: 200_000, favorites: :only([node]) }
+  Walk.new(graph, options)
+}
+
+test "a helper can return a walk with options of its own" {
+  graph = three_in_a_row()
+  var walk = walk_around(graph, 0)
+  _ = walk.step()
+  expect walk.scores() == percents([20, 80, 0])
+}
+
+test "a walk goes on as it started after its options are changed" {
+  graph = three_in_a_row()
+  var options = Options { favorites: :only([0]) }
+  var first = Walk.new(graph, options)
+  options.favorites = :only([1])
+  var second = Walk.new(graph, options)
+  _ = first.step()
+  _ = second.step()
+  expect first.scores() == percents([15, 85, 0]) and second.scores() == percents([0, 15, 85])
+}
