@@ -511,3 +511,42 @@ test "a walk outlives the list that it started from" {
   walk = Walk.new_from(graph, walk.scores())
   expect walk.scores() == percents([30, 70])
 }
+
+type Start = new | new_from | favoring | favoring_from
+
+// Everything but the graph ends with this call, so it only compiles if no walk borrows anything
+// else.
+fn walk_from(graph: Graph, start: Start, model: Model, favorite: u32) -> Walk {
+  from graph
+
+  restart_chance = Millionths(model.restart_chance)
+  options = Options { restart_chance, favorites: :only([favorite]) }
+  favorites = favorites_of([(Int(favorite), 1)])
+  saved = model.saved.map(score => Score(score))
+  match start {
+    :new => Walk.new(graph, options)
+    :new_from => Walk.new_from(graph, saved, options)
+    :favoring => Walk.favoring(graph, favorites, restart_chance)
+    :favoring_from => Walk.favoring_from(graph, saved, favorites, restart_chance)
+  }
+}
+
+test "however it's started, a walk needs only its graph to be kept" (
+  sample: Sample,
+  pick: u8,
+  seed: u64,
+  restart_chance: Millionths,
+) {
+  start = each(Start.all)
+  favorite = Int(pick) % sample.node_count
+  saved_count = if start is :new_from | :favoring_from { sample.node_count } else { 0 }
+  model = Model {
+    links: all_weighing(1, sample.links()),
+    favorite_weights: List.filled_by(sample.node_count, node => Int(node == favorite)),
+    restart_chance,
+    saved: any_scores(saved_count, seed).map(score => Int(score)),
+  }
+
+  graph = Graph.new(sample.node_count, sample.links())
+  expect_rounds_of(model, walk_from(graph, start, model, u32(favorite)))
+}
