@@ -75,7 +75,9 @@ A ranking that starts this way may differ slightly from one that doesn't, and a 
 | `best_first(scores)` | Returns the nodes by falling score. In a tie, the lower number comes first. |
 | `Walk.new(graph, options)` | Starts a walk that you run yourself. `step()` runs a round and returns its change, `converge(limits)` runs many, and `scores()` reads the scores at any point, converged or not. |
 | `Walk.favoring(graph, favorites, restart_chance)` | The same for weighted favorites. |
-| `rank_from`, `rank_favoring_from`, `Walk.new_from`, `Walk.favoring_from` | The same four calls, with saved scores as the argument after `graph`. Rounds are counted from those scores, and a ranking runs at least one. A walk doesn't keep the list. |
+| `rank_from`, `rank_favoring_from`, `Walk.new_from`, `Walk.favoring_from` | The same four calls, with saved scores as the argument after `graph`. Rounds are counted from those scores, and a ranking runs at least one. |
+
+However it's started, a walk needs only its graph to be kept. Its options, favorites and saved scores can be changed or dropped, so a helper that's given a graph can return a walk.
 
 | Setting | Default | Meaning |
 |-|-|-|

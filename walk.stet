@@ -45,6 +45,7 @@ pub NotConverged is Shown {
   }
 }
 
+// However it's started, a walk borrows its graph and nothing else.
 pub type Walk {
   internal readonly graph: read Graph,
   sharer: Sharer,
@@ -93,6 +94,8 @@ internal spec fn Walk.rules(self) -> Rules { rules_of(@graph, @restart, @sharer,
 
 // Starts a walk, with the whole score divided among the favorites.
 pub fn Walk.new(graph: Graph, options: Options = Options {}) -> Walk fails Problem {
+  from graph
+
   claim fails == options.favorites.are_refused(graph.node_count())
   claim if succeeds { result.rounds == 0 and identical(result.graph, graph) }
   claim if succeeds { identical(result.rules(), rules_for(graph, [], options)) }
@@ -108,6 +111,8 @@ pub fn Walk.favoring(
   favorites: [WeightedFavorite],
   restart_chance: Millionths = usual_restart_chance,
 ) -> Walk fails Problem {
+  from graph
+
   claim fails == are_refused(favorites, graph.node_count())
   claim if succeeds { result.rounds == 0 and identical(result.graph, graph) }
   claim if succeeds {
@@ -119,8 +124,7 @@ pub fn Walk.favoring(
 }
 
 // Starts a walk from saved scores, which are listed by node. A node past the list's end has a saved
-// score of 0. Whatever they lack of the whole score is divided among the favorites. The walk
-// doesn't hold on to the list.
+// score of 0. Whatever they lack of the whole score is divided among the favorites.
 pub fn Walk.new_from(graph: Graph, saved: [Score], options: Options = Options {}) -> Walk
     fails Problem | BadSavedScores {
   from graph
