@@ -1,9 +1,7 @@
 # Notes
 
 ## Open questions
-The ticket on saved scores doesn't say what to do if they don't add up to 10^18. Rule 1 decided both cases.
-- **Should a list that falls short be made up before the first round?** Taking a page down leaves one. For now, what's missing is divided among the favorites at the start, so `scores()` always adds up to 10^18, and a favorite may start above its saved score. The other choice is to start short, and let the first round make it up.
-- **Should a list that adds up to more be refused?** For now it is, since no ranking gives one, even with pages taken down. The other choice is to scale it down.
+None.
 
 ## Rules that must always hold
 1. No importance is lost or made up: with any weights, the scores add up to exactly 10^18 at the start and after every round, whatever scores were saved.
