@@ -1,6 +1,9 @@
 import random
 import ./model { Model, total_change }
-import ./samples { Sample, all_weighing, favorites_of, links_of, percents, star, weighted_links_of }
+import ./samples {
+  Sample, all_weighing, any_scores, favorites_of, links_of, percents, star, weighted_links_of,
+  with_any_weights,
+}
 
 // The example in Wikipedia's article on PageRank, whose nodes A to K are 0 to 10 here.
 test "the scores match a published example" {
@@ -51,6 +54,48 @@ test "rounding can hold the change at several units a link, with no giant node" 
   var walk = Walk.new(graph)
   limits = Limits { tolerance: graph.link_count() }
   expect walk.converge(limits) fails NotConverged { .. }
+}
+
+test "a site of 500 pages meets a tolerance just above rounding's limit, but not one of 0" {
+  graph = alike_sites(1, 500)
+  expect tolerance_for(graph.link_count(), 500, 150_000) == 19_974
+  ranking = rank(graph, limits: Limits { tolerance: 19_974 })
+  expect ranking.rounds == 199 and ranking.change == 18_468
+  expect rank(graph, limits: Limits { tolerance: 0 }) fails NotConverged { change: 3486, .. }
+}
+
+// README.md's formulas for limits that are sure to be met.
+fn tolerance_for(links: Int, favorites: Int, restart_chance: Int) -> Int {
+  2 * (links + favorites) * 1_000_000 / restart_chance + 1
+}
+
+fn rounds_for(restart_chance: Int) -> Int { 62 * 1_000_000.ceil_div(restart_chance) }
+
+// A rarer restart would take too many rounds for a test.
+type OftenEnough = Int where 5000 <= it <= 1_000_000
+
+test "a tolerance above rounding's limit is met in time, with any weights and from any start" (
+  sample: Sample,
+  seed: u64,
+  picks: List<(u8, Weight)>,
+  restart_chance: OftenEnough,
+) {
+  node_count = sample.node_count
+  graph = each(
+    Graph.new(node_count, sample.links()),
+    Graph.weighted(node_count, with_any_weights(sample.links(), seed)),
+  )
+  saved = any_scores(each(0, node_count), seed)
+  favorites =
+    favorites_of(picks.map(((pick, weight)) => (Int(pick) % node_count, Int(weight))) + [(0, 1)])
+  count = Set.of(favorites.filter(one => one.weight > 0).map(one => one.node)).size
+  limits = Limits {
+    tolerance: tolerance_for(graph.link_count(), count, restart_chance),
+    max_rounds: rounds_for(restart_chance),
+  }
+
+  ranking = rank_favoring_from(graph, saved, favorites, restart_chance, limits)
+  expect ranking.change <= limits.tolerance
 }
 
 test "nodes that are alike can differ by many units" {
