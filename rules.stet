@@ -3,7 +3,7 @@
 import ./fixed_point { exact_part, exact_share, million, total_score }
 import ./link { WeightedLink }
 
-part proofs/rules
+part proofs/rules, proofs/settling
 
 // All that a walk's scores depend on. Each node has an item in `favorite_weights`, which is 0
 // unless it's a favorite. The usual start has no saved scores.
@@ -132,6 +132,23 @@ pub proof fn total_is_kept(rules: Rules, rounds: Int) {
     total_is_kept(rules, rounds - 1)
     round_keeps_total(rules, rules.scores_after(rounds - 1))
   }
+}
+
+// The most that rounding can add to a round's change: two units for each link and each favorite.
+pub spec fn Rules.rounding(self) -> Int {
+  2 * (@links.size + favorites_before(@favorite_weights, @favorite_weights.size))
+}
+
+// Apart from rounding, each round's change is less than the last one's by the chance of restarting.
+pub proof fn change_shrinks(rules: Rules, round: Int) {
+  require rules.are_valid(), round >= 1
+
+  claim million * rules.change_in(round + 1)
+    <= (million - rules.restart_chance) * rules.change_in(round) + million * rules.rounding()
+
+  total_is_kept(rules, round - 1)
+  total_is_kept(rules, round)
+  round_draws_together(rules, rules.scores_after(round - 1), rules.scores_after(round))
 }
 
 // Saved scores that add up to the total are the start, just as they are.
