@@ -1,11 +1,13 @@
-// The package's promises about two rankings or walks.
+// The package's promises about two rankings or walks, and about when a ranking converges.
 import ./linkrank {
   Graph, Limits, Link, Millionths, Node, Options, PieceCount, Ranking, Score, Walk, Weight,
   WeightedFavorite, WeightedLink, rank, rank_favoring, rank_favoring_from, rank_from,
 }
 import ./restart { are_refused, weight_of, weights_of }
-import ./rules { Rules, are_scaled, link_order_is_ignored, saving_is_ignored, scale_is_ignored }
-import ./walk { rules_favoring, rules_for }
+import ./rules {
+  Rules, are_scaled, link_order_is_ignored, saving_is_ignored, scale_is_ignored, tolerance_is_met,
+}
+import ./walk { has_valid_rules, rules_favoring, rules_for }
 
 // The same nodes and links get the same ranking, or else none both times. That's whatever the
 // number of pieces, and whatever order the links are listed in, from the usual start or from the
@@ -71,12 +73,7 @@ pub fn saving_changes_nothing(
 ) -> Bool {
   claim if succeeds { result }
 
-  var first = if earlier is some(scores) {
-    Walk.new_from(graph, scores, options)
-  } else {
-    Walk.new(graph, options)
-  }
-
+  var first = walk_of(graph, earlier, options)
   run_rounds(edit first, rounds_before)
   resumed = Walk.new_from(graph, first.scores(), options) catch _ { return false }
   go_on_alike(first, resumed, rounds_after)
@@ -93,18 +90,47 @@ pub fn saving_changes_nothing_favoring(
 ) -> Bool {
   claim if succeeds { result }
 
-  var first = if earlier is some(scores) {
-    Walk.favoring_from(graph, scores, favorites, restart_chance)
-  } else {
-    Walk.favoring(graph, favorites, restart_chance)
-  }
-
+  var first = walk_favoring(graph, earlier, favorites, restart_chance)
   run_rounds(edit first, rounds_before)
   resumed = Walk.favoring_from(graph, first.scores(), favorites, restart_chance) catch _ {
     return false
   }
 
   go_on_alike(first, resumed, rounds_after)
+}
+
+// Unless its favorites or saved scores are refused, a ranking converges if its tolerance is above
+// rounding's limit and it has enough rounds.
+pub fn rankings_converge(
+  graph: Graph,
+  saved: List<Score>?,
+  options: Options,
+  limits: Limits,
+) -> Bool {
+  spec rules = rules_for(graph, saved else [], options)
+  claim if succeeds and rules.is_sure_to_meet(limits.tolerance, limits.max_rounds) { result }
+
+  _walk = walk_of(graph, saved, options)
+  proof has_valid_rules(_walk)
+  proof tolerance_is_met(rules, limits.tolerance, limits.max_rounds)
+  ranking_of(graph, saved, options, limits) is not none
+}
+
+// The same, for favorites that have weights.
+pub fn rankings_converge_favoring(
+  graph: Graph,
+  saved: List<Score>?,
+  favorites: [WeightedFavorite],
+  restart_chance: Millionths,
+  limits: Limits,
+) -> Bool {
+  spec rules = rules_favoring(graph, saved else [], favorites, restart_chance)
+  claim if succeeds and rules.is_sure_to_meet(limits.tolerance, limits.max_rounds) { result }
+
+  _walk = walk_favoring(graph, saved, favorites, restart_chance)
+  proof has_valid_rules(_walk)
+  proof tolerance_is_met(rules, limits.tolerance, limits.max_rounds)
+  ranking_favoring(graph, saved, favorites, restart_chance, limits) is not none
 }
 
 // No score changes in any round if the weights of each node's links are multiplied by a positive
@@ -199,6 +225,24 @@ fn go_on_alike(take first: Walk, take resumed: Walk, rounds: Size) -> Bool {
   }
 
   true
+}
+
+fn walk_of(graph: Graph, saved: List<Score>?, options: Options) -> Walk {
+  if saved is some(scores) { return Walk.new_from(graph, scores, options) }
+  Walk.new(graph, options)
+}
+
+fn walk_favoring(
+  graph: Graph,
+  saved: List<Score>?,
+  favorites: [WeightedFavorite],
+  restart_chance: Millionths,
+) -> Walk {
+  if saved is some(scores) {
+    return Walk.favoring_from(graph, scores, favorites, restart_chance)
+  }
+
+  Walk.favoring(graph, favorites, restart_chance)
 }
 
 fn ranking_favoring(

@@ -151,6 +151,29 @@ pub proof fn change_shrinks(rules: Rules, round: Int) {
   round_draws_together(rules, rules.scores_after(round - 1), rules.scores_after(round))
 }
 
+// Whether the tolerance is above rounding's limit, which is `rounding` divided by the chance of
+// restarting, and there are enough rounds. What's above the limit starts below 2^61, and is at
+// least halved in each stretch of as many rounds as there are to a restart.
+pub spec fn Rules.is_sure_to_meet(self, tolerance: Int, rounds: Int) -> Bool {
+  @restart_chance > 0
+    and tolerance * @restart_chance > million * @rounding()
+    and rounds >= 62 * million.ceil_div(@restart_chance)
+}
+
+pub proof fn tolerance_is_met(rules: Rules, tolerance: Int, round: Int) {
+  require rules.are_valid()
+
+  claim if rules.is_sure_to_meet(tolerance, round) { rules.change_in(round) <= tolerance }
+
+  if rules.is_sure_to_meet(tolerance, round) {
+    spec stretch = million.ceil_div(rules.restart_chance)
+    spec first = round - 61 * stretch
+    change_is_limited(rules, first)
+    excess_is_halved(rules, first, stretch, 61)
+    prove excess(rules, round) < rules.restart_chance
+  }
+}
+
 // Saved scores that add up to the total are the start, just as they are.
 pub proof fn whole_scores_are_kept(rules: Rules) {
   require rules.saved.sum() == total_score

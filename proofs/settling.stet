@@ -250,3 +250,87 @@ proof fn first_parts_move_together(weights: [Int], high: Int, low: Int, n: Int) 
     }
   }
 }
+
+// How far a round's change is above rounding's limit, times the chance of restarting.
+spec fn excess(rules: Rules, round: Int) -> Int {
+  opaque
+
+  claim result >= 0
+
+  max(0, rules.restart_chance * rules.change_in(round) - million * rules.rounding())
+}
+
+proof fn change_is_limited(rules: Rules, round: Int) {
+  require rules.are_valid()
+
+  claim excess(rules, round) <= 2 * total_score * rules.restart_chance
+
+  spec (a, b) = (rules.scores_after(round - 1), rules.scores_after(round))
+  total_is_kept(rules, round - 1)
+  total_is_kept(rules, round)
+  prove every n in 0..=a.size {
+    range_list(0, n).sum(node => move_of(node, a, b)) <= a[..n].sum() + b[..n].sum()
+  }
+
+  prove rules.change_in(round) <= 2 * total_score
+}
+
+proof fn excess_shrinks(rules: Rules, round: Int) {
+  require rules.are_valid(), round >= 1
+
+  spec chance = rules.restart_chance
+  claim million * excess(rules, round + 1) <= (million - chance) * excess(rules, round)
+
+  change_shrinks(rules, round)
+  scaled_excess(chance, rules.rounding(), rules.change_in(round), rules.change_in(round + 1))
+}
+
+proof fn scaled_excess(chance: Int, rounding: Int, before: Int, after: Int) {
+  require 0 <= chance <= million
+  require million * after <= (million - chance) * before + million * rounding
+
+  claim million * max(0, chance * after - million * rounding)
+    <= (million - chance) * max(0, chance * before - million * rounding)
+
+  prove chance * million * after <= chance * ((million - chance) * before + million * rounding)
+}
+
+proof fn excess_fades(rules: Rules, first: Int, rounds: Int) {
+  require rules.are_valid(), first >= 1, rounds >= 0
+
+  spec chance = rules.restart_chance
+  claim (million + rounds * chance) * excess(rules, first + rounds)
+    <= million * excess(rules, first)
+
+  if rounds > 0 {
+    spec last = first + rounds - 1
+    excess_fades(rules, first, rounds - 1)
+    excess_shrinks(rules, last)
+    fades_once_more(chance, (rounds - 1) * chance, excess(rules, last), excess(rules, last + 1))
+  }
+}
+
+proof fn fades_once_more(chance: Int, so_far: Int, before: Int, after: Int) {
+  require 0 <= chance <= million, so_far >= 0, before >= 0, after >= 0
+  require million * after <= (million - chance) * before
+
+  claim (million + so_far + chance) * after <= (million + so_far) * before
+
+  prove after <= before
+  prove so_far * after <= so_far * before
+  prove chance * after <= chance * before
+}
+
+proof fn excess_is_halved(rules: Rules, first: Int, stretch: Int, times: Int) {
+  require rules.are_valid(), first >= 1, stretch >= 0, times >= 0
+  require stretch * rules.restart_chance >= million
+
+  claim (1 << times) * excess(rules, first + times * stretch) <= excess(rules, first)
+
+  if times > 0 {
+    spec last = first + (times - 1) * stretch
+    excess_is_halved(rules, first, stretch, times - 1)
+    excess_fades(rules, last, stretch)
+    prove 2 * excess(rules, last + stretch) <= excess(rules, last)
+  }
+}

@@ -39,6 +39,12 @@ spec fn rules_of(graph: Graph, restart: Restart, sharer: Sharer, saved: [Score])
   }
 }
 
+internal proof fn has_valid_rules(walk: Walk) {
+  claim walk.rules().are_valid()
+
+  has_a_favorite(walk.restart)
+}
+
 // Whether `part` has the numbers that `all` has from `first` on.
 spec fn is_part_of(part: [Score], all: [Int], first: Int) -> Bool {
   every i, score in part { all.get(first + i) is some(other) and other == score }
