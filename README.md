@@ -83,13 +83,23 @@ However it's started, a walk needs only its graph to be kept. Its options, favor
 |-|-|-|
 | `Options.restart_chance` | `150_000` | The chance of restarting, in millionths |
 | `Options.favorites` | `:everyone` | Where to restart. `:only(nodes)` chooses some. |
-| `Limits.tolerance` | `1_000_000_000` | The largest total change that counts as converged, in the scores' units |
+| `Limits.tolerance` | `1_000_000_000` | The largest total change that counts as converged, in the scores' units. A large graph may need more, as "Converging" says. |
 | `Limits.max_rounds` | `1000` | When to give up |
 
 ## A round
 Each node takes its score, less the chance of restarting, and divides that among its links by their weights. Each link's share is worked out exactly, and rounded down once. A node with no links, or whose links all weigh 0, is a dead end. Everything that wasn't sent, including all that dead ends had, is divided among the favorites by their weights, and rounded down. The units that are left over go one each to the lowest-numbered favorites whose weight isn't 0. If no weights are given, each link or favorite weighs 1. A round's *total change* is the sum of how far each score moved.
 
-Rounding can keep the change from ever reaching 0, and then more rounds don't help. It settled below 4,000 on two generated graphs of 64 million links. But where pages link to a hub and back, even in small sites, it can stay at several units for every link, and higher if restarts are rare. So a large graph may never meet the default tolerance: 320,000 sites of 100 pages don't, with a 5% chance of restarting. Give such a graph a tolerance above the `change` in its `NotConverged`. With no chance of restarting, a walk may swing forever.
+## Converging
+**A large graph can fail to converge, even with the default options.** Rounding can keep the change from ever reaching 0, and then more rounds don't help. It settled below 4,000 on two generated graphs of 64 million links. But where pages link to a hub and back, even in small sites, it can stay at several units for every link, and higher if restarts are rare. Take 200,000 sites of 500 pages, where the first page links to the other 499 and they link back. With the defaults, the change stays at 1,170,210,596, and `rank` runs for minutes before it fails with `NotConverged`.
+
+Rounding can hold the change no higher than **2 × (links + favorites) ÷ the chance of restarting**, with that chance as a fraction above 0. Any tolerance above that is met, given enough rounds. With `:everyone`, which is the default, every node counts as a favorite. So with `restart_chance` in millionths, these limits are always met, with any weights and from any start:
+
+```
+tolerance  = 2 * (graph.link_count() + favorite_count) * 1_000_000 / restart_chance + 1
+max_rounds = 62 * 1_000_000.ceil_div(restart_chance)
+```
+
+Anything larger is met too. At the default chance of restarting, 434 rounds are enough, and the default limits are always met if there are fewer than 75 million links and favorites together. The sites above need a tolerance of 3,994,666,667 to be sure, and meet it in 124 rounds. That's the worst case, so a tighter tolerance is often met as well. With no chance of restarting there's no such limit, and a walk may swing forever.
 
 ## Speed
 The nodes and their incoming links form one list, which merge-path partitioning cuts into equal pieces, through the middle of a giant node if need be. A piece is cut again wherever a block of 65,536 nodes starts. Threads take those parts, and a cut node's sums are added afterward. Links are stored in bundles of up to eight that go from one block to one target. Where a part has only a few links from a block, that block adds them up and relays the totals, so shares are read from the cache. Threads divide that work too, a piece's worth at a time. Set `STET_CORES` to limit the threads. Large graphs get at least 64 pieces, so ask for more if you have more than about 16 cores. Inside a server's request, Stet runs parallel loops on one thread.
@@ -120,12 +130,13 @@ The caller's list of weighted links is 768 MB of that. A weighted graph takes 4 
 Saved scores add a few milliseconds to starting a walk on the crawl, and nothing to a round. After one page in a hundred got new links, and 1,000 pages were added and 1,000 taken down, it took 59 rounds from the earlier scores, and 74 from the usual start.
 
 ## How sure it is
-rules.stet says what "A round" does in a page of plain definitions, with no pieces, blocks or threads. The tuned code is proved against those, from the caller's list of links to the scores that come back. So to check the proofs, read that file, `exact_share` and `exact_part` in fixed_point.stet, and the claims on the public calls. Read the definitions that those claims name too, such as `rules_for` in walk.stet, which turns a caller's options into rules. The claims that compare two walks are in proved.stet.
+rules.stet says what "A round" does in a page of plain definitions, with no pieces, blocks or threads. The tuned code is proved against those, from the caller's list of links to the scores that come back. So to check the proofs, read that file, `exact_share` and `exact_part` in fixed_point.stet, and the claims on the public calls. Read the definitions that those claims name too, such as `rules_for` in walk.stet, which turns a caller's options into rules. The claims that compare two walks, and those on converging, are in proved.stet.
 
 **Proved**
 - The scores of a `Walk` or a `Ranking` are exactly those that the rules give, at the start and after every round. That holds for any favorites, weights and saved scores.
 - There's one score for each node, and they add up to 10^18, even at a start from saved scores that fall short.
 - The change that `step` returns is the sum of how far the scores moved. The ranking calls and `converge` stop at the first round whose change is within the tolerance, and give up only if none of their `max_rounds` rounds was.
+- A ranking that isn't refused converges if its limits are at least those that "Converging" gives, with any weights and saved scores.
 - If saved scores add up to 10^18, a walk starts with exactly those.
 - Saving and starting again changes nothing. A walk's own scores are never refused, and with the same graph and options, a walk that starts from them gives the scores and changes that the first would have, round for round.
 - A ranking doesn't depend on the number of pieces, or on the order that the links or weighted favorites are listed in. Nor does whether it converges.
@@ -141,7 +152,7 @@ rules.stet says what "A round" does in a page of plain definitions, with no piec
 - They cover the calls that return. They don't say that a call never panics, or how much time or memory it takes. Indexes and sums that aren't proved safe are checked as they run, so a bug there would be a panic, and not a wrong score.
 - They take a parallel loop to give what its passes would give in order. That's Stet's guarantee, and it's why the number of threads can't matter.
 - They limit the jobs that a graph prepares. They don't say that a round hands those out one by one, or that they run side by side. That's only been timed by hand.
-- They don't say that a walk will converge, or how near a converged one is to the exact answer.
+- They don't say whether a ranking converges with tighter limits than those in "Converging", or how near a converged one is to the exact answer.
 
 **Only tested**
 - That valid input runs without a panic, and that the rules are the ones that were meant. Each round's scores and change are compared with a separate plain model (model.tests), on generated graphs of one to three blocks, with giants and favorites at a block's edge, and with runs at their limits, and with weights from the whole range. test/heavy.stet tries a node whose links weigh 2 × 10^13. The converged scores match a published example.

@@ -29,7 +29,8 @@ pub data Options {
 }
 
 // When to stop. The tolerance is in the scores' own units, and is a billionth of their total unless
-// it's given.
+// it's given. Rounding can hold a large graph's change above that, and README.md has a tolerance
+// that's sure to be met.
 pub data Limits {
   tolerance: Int where it >= 0 = total_score / 1_000_000_000,
   max_rounds: Int where it >= 1 = 1000,
