@@ -312,3 +312,27 @@ test "a walk goes on as it started after its options are changed" {
   _ = second.step()
   expect first.scores() == percents([15, 85, 0]) and second.scores() == percents([0, 15, 85])
 }
+
+// Node 1 links only to itself, so its saved score fades only by restarting.
+fn two_loops() -> Graph { Graph.new(2, links_of([(0, 0), (1, 1)])) }
+
+test "saved scores can cost rounds after one link is dropped" {
+  options = Options { favorites: :only([0]) }
+  saved = rank(Graph.new(2, links_of([(0, 0), (0, 1), (1, 1)])), options).scores
+  expect saved == [260_869_565_378_394_046, 739_130_434_621_605_954]
+  expect rank(two_loops(), options).rounds == 1
+
+  ranking = rank_from(two_loops(), saved, options)
+  expect ranking.rounds == 120 and ranking.scores == [999_999_997_493_935_928, 2_506_064_072]
+}
+
+test "saved scores can make a ranking fail, and each of README.md's remedies mends that" {
+  graph = two_loops()
+  options = Options { restart_chance: 10_000, favorites: :only([0]) }
+  saved: List<Score> = [19_801_980_532_272_553, 980_198_019_467_727_447]
+  expect rank_from(graph, saved, options) fails NotConverged { change: 854_876_186_058, .. }
+
+  expect rank(graph, options).rounds == 1
+  expect rank_from(graph, [saved[0], 0], options).rounds == 1
+  expect rank_from(graph, saved, options, Limits { max_rounds: rounds_for(10_000) }).rounds > 1000
+}
