@@ -45,7 +45,7 @@ fn main() {
 
 A `Weight` is a `u32` from 0 to 1,000,000, and only proportions matter. Any other constant doesn't compile. For a number from outside, use `Weight.of(n)`, which returns none if it's out of range. Passing such a number as it is panics.
 
-A ranking or a walk can start from saved scores, which saves rounds if the graph has changed little:
+A ranking or a walk can start from saved scores. That often saves rounds, but it can also cost them, as "Converging" explains:
 
 ```stet
 import search/linkrank { Graph, Link }
@@ -100,6 +100,13 @@ max_rounds = 62 * 1_000_000.ceil_div(restart_chance)
 ```
 
 Anything larger is met too. At the default chance of restarting, 434 rounds are enough, and the default limits are always met if there are fewer than 75 million links and favorites together. The sites above need a tolerance of 3,994,666,667 to be sure, and meet it in 124 rounds. That's the worst case, so a tighter tolerance is often met as well. With no chance of restarting there's no such limit, and a walk may swing forever.
+
+**Saved scores can cost rounds, and can make a ranking fail that would converge from the usual start.** It happens when they give too much or too little to pages that link only, or mostly, among themselves. That error fades by little more than the chance of restarting in each round, so it's worst when restarts are rare. One changed link is enough. Take a million pages with 16 million random links, one favorite, and one more page that links only to itself. Save a ranking in which the favorite links to that page, and then drop that link. The usual start takes about 20 rounds, and the saved scores about 100. With a 1% chance of restarting, the usual start takes 22, and the saved scores don't converge in 1,000.
+
+If a ranking from saved scores is slow, or fails with `NotConverged`, you can:
+- Rank again from the usual start, with `rank` or `rank_favoring`.
+- Give it the limits above, which hold for any saved scores. That example converges in about 1,400 rounds. A `Walk` whose `converge` fails keeps its scores, and can carry on.
+- Set the saved scores of the pages that were cut off to 0, if you know which they are. That example then takes about 20 rounds.
 
 ## Speed
 The nodes and their incoming links form one list, which merge-path partitioning cuts into equal pieces, through the middle of a giant node if need be. A piece is cut again wherever a block of 65,536 nodes starts. Threads take those parts, and a cut node's sums are added afterward. Links are stored in bundles of up to eight that go from one block to one target. Where a part has only a few links from a block, that block adds them up and relays the totals, so shares are read from the cache. Threads divide that work too, a piece's worth at a time. Set `STET_CORES` to limit the threads. Large graphs get at least 64 pieces, so ask for more if you have more than about 16 cores. Inside a server's request, Stet runs parallel loops on one thread.
