@@ -170,7 +170,6 @@ pub proof fn tolerance_is_met(rules: Rules, tolerance: Int, round: Int) {
     spec first = round - 61 * stretch
     change_is_limited(rules, first)
     excess_is_halved(rules, first, stretch, 61)
-    prove excess(rules, round) < rules.restart_chance
   }
 }
 

@@ -10,17 +10,27 @@ proof fn round_keeps_total(rules: Rules, scores: [Int]) {
 
   spec senders = senders_of(rules.links, rules.restart_chance, scores)
   spec restarted = total_score - flow(rules.links, senders)
+  prove every link in rules.links { share_of(senders, link.from, link.weight) >= 0 }
+  flow_fits(rules, scores)
+  all_arrives(rules.links, senders, scores.size)
+  parts_add_up(rules.favorite_weights, restarted)
+  prove every node in 0..scores.size { inflow(rules.links, senders, node) >= 0 }
+}
+
+// The links never carry more than the whole score.
+proof fn flow_fits(rules: Rules, scores: [Int]) {
+  require rules.are_valid(), scores.size == rules.favorite_weights.size
+  require scores.sum() == total_score, every score in scores { score >= 0 }
+
+  spec senders = senders_of(rules.links, rules.restart_chance, scores)
+  claim flow(rules.links, senders) <= total_score
+
   prove every node, score in scores { outflow(rules.links, senders, node) <= score } by {
     shares_fit(rules.links, senders, node)
   }
 
-  prove every link in rules.links { share_of(senders, link.from, link.weight) >= 0 }
-
   prove every n in 0..=scores.size { sent_by(rules.links, senders, 0, n) <= scores[..n].sum() }
   all_is_sent(rules.links, senders, scores.size)
-  all_arrives(rules.links, senders, scores.size)
-  parts_add_up(rules.favorite_weights, restarted)
-  prove every node in 0..scores.size { inflow(rules.links, senders, node) >= 0 }
 }
 
 // The first n nodes start with their saved scores and their parts of the rest.

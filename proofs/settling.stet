@@ -24,8 +24,10 @@ proof fn round_draws_together(rules: Rules, a: [Int], b: [Int]) {
   prove million * (moved_by(links, of_a, of_b, n) + (to_a - to_b).abs())
     <= (million - rules.restart_chance) * distance(a, b) + 2 * million * links.size
 
+  // Neither amount that restarts is below 0.
   flow_fits(rules, a)
   flow_fits(rules, b)
+
   moves_arrive(links, of_a, of_b, n)
   parts_move_together(weights, to_a, to_b)
   moves_add_up(rules, a, b, n)
@@ -66,21 +68,6 @@ proof fn moves_add_up(rules: Rules, a: [Int], b: [Int], n: Int) {
     <= inflow_gap(rules.links, of_a, of_b, n) + part_gap(rules.favorite_weights, to_a, to_b, n)
 
   if n > 0 { moves_add_up(rules, a, b, n - 1) }
-}
-
-proof fn flow_fits(rules: Rules, scores: [Int]) {
-  require rules.are_valid(), scores.size == rules.favorite_weights.size
-  require scores.sum() == total_score, every score in scores { score >= 0 }
-
-  spec senders = senders_of(rules.links, rules.restart_chance, scores)
-  claim flow(rules.links, senders) <= total_score
-
-  prove every node, score in scores { outflow(rules.links, senders, node) <= score } by {
-    shares_fit(rules.links, senders, node)
-  }
-
-  prove every n in 0..=scores.size { sent_by(rules.links, senders, 0, n) <= scores[..n].sum() }
-  all_is_sent(rules.links, senders, scores.size)
 }
 
 proof fn degrees_add_up(links: [WeightedLink], node_count: Int) {
@@ -192,7 +179,6 @@ proof fn outflow_is_near(links: [WeightedLink], senders: [Sender], node: Int) {
       <= million * (sent + out_degree(links, node))
   }
 
-  shares_fit(links, senders, node)
   if out_weight(links, node) > 0 { shares_are_near(links, senders, node) }
 }
 
@@ -214,9 +200,6 @@ proof fn shares_are_near(links: [WeightedLink], senders: [Sender], node: Int) {
       prove million * sender.total_weight * share
         <= sender.score * (million - sender.restart_chance) * last.weight
         <= million * sender.total_weight * (share + 1)
-      prove sent == outflow(rest, senders, node) + share
-      prove out_weight(links, node) == out_weight(rest, node) + last.weight
-      prove out_degree(links, node) == out_degree(rest, node) + 1
     }
   }
 }
@@ -282,17 +265,6 @@ proof fn excess_shrinks(rules: Rules, round: Int) {
   claim million * excess(rules, round + 1) <= (million - chance) * excess(rules, round)
 
   change_shrinks(rules, round)
-  scaled_excess(chance, rules.rounding(), rules.change_in(round), rules.change_in(round + 1))
-}
-
-proof fn scaled_excess(chance: Int, rounding: Int, before: Int, after: Int) {
-  require 0 <= chance <= million
-  require million * after <= (million - chance) * before + million * rounding
-
-  claim million * max(0, chance * after - million * rounding)
-    <= (million - chance) * max(0, chance * before - million * rounding)
-
-  prove chance * million * after <= chance * ((million - chance) * before + million * rounding)
 }
 
 proof fn excess_fades(rules: Rules, first: Int, rounds: Int) {
@@ -306,19 +278,7 @@ proof fn excess_fades(rules: Rules, first: Int, rounds: Int) {
     spec last = first + rounds - 1
     excess_fades(rules, first, rounds - 1)
     excess_shrinks(rules, last)
-    fades_once_more(chance, (rounds - 1) * chance, excess(rules, last), excess(rules, last + 1))
   }
-}
-
-proof fn fades_once_more(chance: Int, so_far: Int, before: Int, after: Int) {
-  require 0 <= chance <= million, so_far >= 0, before >= 0, after >= 0
-  require million * after <= (million - chance) * before
-
-  claim (million + so_far + chance) * after <= (million + so_far) * before
-
-  prove after <= before
-  prove so_far * after <= so_far * before
-  prove chance * after <= chance * before
 }
 
 proof fn excess_is_halved(rules: Rules, first: Int, stretch: Int, times: Int) {
