@@ -1,5 +1,6 @@
 import random
-import ./model { Model, total_change }
+import ./checks { model_of }
+import ./model { total_change }
 import ./samples {
   Sample, all_weighing, any_scores, favorites_of, links_of, percents, star, weighted_links_of,
   with_any_weights,
@@ -221,8 +222,7 @@ test "it stops at the model's first round that's within the tolerance" (
   bits: ToleranceBits,
 ) {
   limits = Limits { tolerance: (1 << bits) - 1, max_rounds: 12 }
-  favorite_weights = List.filled(sample.node_count, 1)
-  model = Model { links: all_weighing(1, sample.links()), favorite_weights, restart_chance }
+  model = model_of(sample.node_count, all_weighing(1, sample.links()), :everyone, restart_chance)
   graph = Graph.new(sample.node_count, sample.links(), 3)
   var scores = model.first_scores()
   for round in 1..=limits.max_rounds {

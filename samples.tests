@@ -3,7 +3,7 @@ import random
 import ./bundles { block_size }
 import ./fixed_point { Score, Weight, total_score }
 import ./link { Link, WeightedLink }
-import ./restart { WeightedFavorite }
+import ./restart { Favorites, WeightedFavorite }
 
 pub fn links_of(pairs: [(Int, Int)]) -> List<Link> {
   pairs.map(((from, to)) => Link { from: u32(from), to: u32(to) })
@@ -29,6 +29,19 @@ pub fn with_any_weights(links: [Link], seed: u64) -> List<WeightedLink> {
   }
 
   weighted
+}
+
+pub fn only(nodes: [Int]) -> Favorites { :only(nodes.map(node => u32(node))) }
+
+// Any plain favorites that a graph accepts, once the numbers are brought into its range.
+pub type Picks = everyone | only(SomeNumbers)
+pub type SomeNumbers = List<u32> where not it.is_empty()
+
+pub fn Picks.among(self, node_count: Int) -> Favorites {
+  match self {
+    :everyone => :everyone
+    :only(numbers) => only(numbers.map(number => Int(number) % node_count))
+  }
 }
 
 // Each pair is a node and its weight.

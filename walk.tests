@@ -1,53 +1,14 @@
 import random
 import ./band { min_direct_links }
 import ./bundles { max_run_links }
+import ./checks {
+  expect_rounds_of, expect_same_as_model, expect_same_rounds, model_favoring, model_of,
+  scores_after, scores_of,
+}
 import ./fixed_point { Weight }
-import ./link { Link }
-import ./model { Model, total_change }
 import ./samples {
-  Sample, all_weighing, any_scores, edge_nodes, favorites_of, from_block, links_of, percents,
-  scattered, star, weighted_links_of, with_any_weights,
-}
-
-fn scores_of(walk: Walk) -> List<Int> { walk.scores().map(score => Int(score)) }
-
-fn scores_after(rounds: Int, graph: Graph, options: Options = Options {}) -> List<Int> {
-  var walk = Walk.new(graph, options)
-  for _ in 0..rounds { _ = walk.step() }
-  scores_of(walk)
-}
-
-// Compares the starting scores with the model's, and then each round's scores and change. With no
-// `favorites`, the walk restarts at everyone.
-fn expect_same_as_model(
-  graph: Graph,
-  links: [Link],
-  favorites: [Int],
-  restart_chance: Millionths = 150_000,
-  rounds: Int = 3,
-) {
-  var favorite_weights = List.filled(graph.node_count(), Int(favorites.is_empty()))
-  for node in favorites { favorite_weights[node] = 1 }
-
-  var options = Options { restart_chance }
-  if not favorites.is_empty() { options.favorites = :only(favorites.map(node => u32(node))) }
-  expect_rounds_of(
-    Model { links: all_weighing(1, links), favorite_weights, restart_chance },
-    Walk.new(graph, options),
-    rounds,
-  )
-}
-
-fn expect_rounds_of(model: Model, take walk: Walk, rounds: Int = 3) {
-  var scores = model.first_scores()
-  expect scores_of(walk) == scores
-
-  for round in 1..=rounds {
-    next = model.next_scores(scores)
-    expect walk.step() == total_change(scores, next)
-    expect scores_of(walk) == next and next.sum() == total_score and walk.rounds == round
-    scores = next
-  }
+  Picks, Sample, all_weighing, any_scores, edge_nodes, favorites_of, from_block, links_of, only,
+  percents, scattered, star, weighted_links_of, with_any_weights,
 }
 
 test "a round follows links, and restarts the rest at the favorite" {
@@ -95,11 +56,11 @@ type SomePieces = Int where 1 <= it <= 50
 
 test "every round agrees with the model" (
   sample: Sample,
-  picks: List<u8>,
+  picks: Picks,
   restart_chance: Millionths,
   pieces: SomePieces,
 ) {
-  favorites = picks.map(pick => Int(pick) % sample.node_count)
+  favorites = picks.among(sample.node_count)
   graph = Graph.new(sample.node_count, sample.links(), pieces)
   expect_same_as_model(graph, sample.links(), favorites, restart_chance, rounds: 6)
 }
@@ -122,7 +83,7 @@ test "links between blocks agree with the model" {
   set_time_limit(120s)
   last = 65_540
   links = links_of([(0, last), (1, last), (last, 0), (last, 65_535), (65_535, 65_536), (65_536, 1)])
-  expect_same_as_model(Graph.new(last + 1, links, 3), links, [])
+  expect_same_as_model(Graph.new(last + 1, links, 3), links)
 }
 
 test "a graph that ends at or beside a block's edge agrees with the model" {
@@ -130,8 +91,8 @@ test "a graph that ends at or beside a block's edge agrees with the model" {
   node_count = each(1, 2) * block_size + each(-1, 0, 1)
   links = scattered(node_count, 20_000, 1)
   graph = Graph.new(node_count, links, each(1, 8))
-  expect_same_as_model(graph, links, [])
-  expect_same_as_model(graph, links, edge_nodes(node_count))
+  expect_same_as_model(graph, links)
+  expect_same_as_model(graph, links, only(edge_nodes(node_count)))
 }
 
 test "a giant node at a block's edge agrees with the model" {
@@ -141,8 +102,8 @@ test "a giant node at a block's edge agrees with the model" {
   links = star(node_count, hub) + scattered(node_count, 20_000, 2)
   graph = Graph.new(node_count, links, 16)
   expect graph.bands.any(band => band.start.nodes == hub and band.end.nodes == hub)
-  expect_same_as_model(graph, links, [])
-  expect_same_as_model(graph, links, edge_nodes(node_count))
+  expect_same_as_model(graph, links)
+  expect_same_as_model(graph, links, only(edge_nodes(node_count)))
 }
 
 test "a piece that ends at or beside a block's edge agrees with the model" {
@@ -151,7 +112,7 @@ test "a piece that ends at or beside a block's edge agrees with the model" {
   links = links_of([(0, block_size - 1), (block_size - 1, block_size)]).repeat(3)
   graph = Graph.new(2 * (block_size + offset), links, 2)
   expect graph.piece_sizes()[0] == block_size + 3 + offset
-  expect_same_as_model(graph, links, edge_nodes(graph.node_count()))
+  expect_same_as_model(graph, links, only(edge_nodes(graph.node_count())))
 }
 
 test "runs at their limits agree with the model, whether they're direct or relayed" {
@@ -168,7 +129,7 @@ test "runs at their limits agree with the model, whether they're direct or relay
   expect (graph.bands[1].direct.size, graph.bands[1].relayed.size)
     == if count < min_direct_links { (0, runs) } else { (runs, 0) }
 
-  expect_same_as_model(graph, links, [])
+  expect_same_as_model(graph, links)
 }
 
 test "a block that has several relays agrees with the model" {
@@ -179,7 +140,7 @@ test "a block that has several relays agrees with the model" {
   links = from_block(block, 100_000, targets) + scattered(node_count, 20_000, 5)
   graph = Graph.new(node_count, links, each(12, 100))
   expect graph.relays[block].size > 4
-  expect_same_as_model(graph, links, [])
+  expect_same_as_model(graph, links)
 }
 
 type SeveralBlocks = Int where block_size < it <= 3 * block_size
@@ -187,13 +148,13 @@ type SeveralBlocks = Int where block_size < it <= 3 * block_size
 test "generated graphs of several blocks agree with the model" (
   node_count: SeveralBlocks,
   seed: u64,
-  picks: List<u32>,
+  picks: Picks,
   restart_chance: Millionths,
   pieces: SomePieces,
 ) {
   set_time_limit(120s)
   links = scattered(node_count, 20_000, seed) + from_block(0, 40_000, [node_count - 1])
-  favorites = picks.map(pick => Int(pick) % node_count)
+  favorites = picks.among(node_count)
   expect_same_as_model(Graph.new(node_count, links, pieces), links, favorites, restart_chance)
 }
 
@@ -228,9 +189,8 @@ test "every round with weighted favorites agrees with the model" (
     return
   }
 
-  var favorite_weights = List.filled(sample.node_count, 0)
-  for favorite in favorites { favorite_weights[favorite.node] += favorite.weight }
-  model = Model { links: all_weighing(1, sample.links()), favorite_weights, restart_chance }
+  model =
+    model_favoring(sample.node_count, all_weighing(1, sample.links()), favorites, restart_chance)
   expect_rounds_of(model, Walk.favoring(graph, favorites, restart_chance), rounds: 6)
 }
 
@@ -238,10 +198,10 @@ test "weighted favorites all over several blocks agree with the model" {
   set_time_limit(120s)
   node_count = 2 * block_size + 1
   links = scattered(node_count, 20_000, 6)
-  favorite_weights = List.filled_by(node_count, node => node % 3 * (node * 7919 % 500_001))
-  favorites = favorites_of(List.filled_by(node_count, node => (node, favorite_weights[node])))
+  favorites =
+    favorites_of(List.filled_by(node_count, node => (node, node % 3 * (node * 7919 % 500_001))))
   graph = Graph.new(node_count, links, 7)
-  model = Model { links: all_weighing(1, links), favorite_weights, restart_chance: 150_000 }
+  model = model_favoring(node_count, all_weighing(1, links), favorites)
   expect_rounds_of(model, Walk.favoring(graph, favorites.reversed()))
 }
 
@@ -287,13 +247,13 @@ test "every round with weighted links agrees with the model" (
 ) {
   links = with_any_weights(sample.links(), seed)
   graph = Graph.weighted(sample.node_count, links, pieces)
-  var model = Model { links, favorite_weights: List.filled(sample.node_count, 1), restart_chance }
-  expect_rounds_of(model, Walk.new(graph, Options { restart_chance }), rounds: 6)
+  for_everyone = model_of(sample.node_count, links, :everyone, restart_chance)
+  expect_rounds_of(for_everyone, Walk.new(graph, Options { restart_chance }), rounds: 6)
 
-  model.favorite_weights[Int(favorite.0) % sample.node_count] = max(favorite.1, 1)
-  favorites =
-    favorites_of(List.filled_by(sample.node_count, node => (node, model.favorite_weights[node])))
-  expect_rounds_of(model, Walk.favoring(graph, favorites, restart_chance), rounds: 6)
+  var favorites = favorites_of(List.filled_by(sample.node_count, node => (node, 1)))
+  favorites[Int(favorite.0) % sample.node_count].weight = max(favorite.1, 1)
+  for_favorites = model_favoring(sample.node_count, links, favorites, restart_chance)
+  expect_rounds_of(for_favorites, Walk.favoring(graph, favorites, restart_chance), rounds: 6)
 }
 
 test "weighted graphs of several blocks agree with the model, with a giant at a block's edge" {
@@ -302,19 +262,7 @@ test "weighted graphs of several blocks agree with the model, with a giant at a 
   hub = each(block_size - 1, block_size)
   links = with_any_weights(star(node_count, hub) + scattered(node_count, 20_000, 7), 8)
   graph = Graph.weighted(node_count, links, each(1, 16))
-  model = Model { links, favorite_weights: List.filled(node_count, 1), restart_chance: 150_000 }
-  expect_rounds_of(model, Walk.new(graph))
-}
-
-// The scores at the start and after each of four rounds.
-fn early_scores(take walk: Walk) -> List<List<Int>> {
-  var found: List<List<Int>> = [scores_of(walk)]
-  for _ in 0..4 {
-    _ = walk.step()
-    found.push(scores_of(walk))
-  }
-
-  found
+  expect_rounds_of(model_of(node_count, links), Walk.new(graph))
 }
 
 type Factor = u32 where 1 <= it <= 1000
@@ -329,7 +277,8 @@ test "only proportions matter, and not the order of links or favorites" (
   for edit link in links { link.weight = u32(rng.below(1001)) }
   var favorites =
     favorites_of(List.filled_by(5, _ => (rng.below(sample.node_count), 1 + rng.below(1000))))
-  expected = early_scores(Walk.favoring(Graph.weighted(sample.node_count, links), favorites))
+  graph = Graph.weighted(sample.node_count, links)
+  walk = Walk.favoring(graph, favorites)
 
   node = rng.below(sample.node_count)
   for edit link in links {
@@ -339,8 +288,8 @@ test "only proportions matter, and not the order of links or favorites" (
   for edit favorite in favorites { favorite.weight *= factors.1 }
   rng.shuffle(edit links)
   rng.shuffle(edit favorites)
-  expect early_scores(Walk.favoring(Graph.weighted(sample.node_count, links, pieces), favorites))
-    == expected
+  scaled = Graph.weighted(sample.node_count, links, pieces)
+  expect_same_rounds(walk, Walk.favoring(scaled, favorites))
 }
 
 test "equal weights give the scores of no weights" (
@@ -351,10 +300,11 @@ test "equal weights give the scores of no weights" (
   equal = each(max(weight, 1), 1_000_000)
   graph = Graph.weighted(sample.node_count, all_weighing(equal, sample.links()))
   favorites = favorites_of(List.filled_by(sample.node_count, node => (node, Int(equal))))
-  expect early_scores(Walk.favoring(graph, favorites, restart_chance))
-    == early_scores(Walk.new(Graph.new(sample.node_count, sample.links()), Options {
-      restart_chance,
-    }))
+  plain = Graph.new(sample.node_count, sample.links())
+  expect_same_rounds(
+    Walk.favoring(graph, favorites, restart_chance),
+    Walk.new(plain, Options { restart_chance }),
+  )
 }
 
 test "saved scores take the place of the usual start" {
@@ -395,7 +345,7 @@ test "the favorites get the score of a page that was taken down" {
 test "saved scores that are empty, or all 0, give the usual start" {
   graph = Graph.new(3, star(3, 1))
   saved = List<Score>.filled(each(0..=3), 0)
-  expect early_scores(Walk.new_from(graph, saved)) == early_scores(Walk.new(graph))
+  expect_same_rounds(Walk.new_from(graph, saved), Walk.new(graph))
 }
 
 test "more saved scores than nodes are refused, but bad favorites come first" {
@@ -429,26 +379,25 @@ test "every round from saved scores agrees with the model" (
   var saved = any_scores(Int(saved_count) % (node_count + 1), seed)
   for node in taken_down.filter(node => node < saved.size) { saved[node] = 0 }
 
-  graph = each(
-    Graph.new(node_count, sample.links(), pieces),
-    Graph.weighted(node_count, with_any_weights(sample.links(), seed), pieces),
-  )
-  var model = Model {
-    links: if graph.has_weights() {
-      with_any_weights(sample.links(), seed)
-    } else {
-      all_weighing(1, sample.links())
-    },
-    favorite_weights: List.filled(node_count, 1),
-    restart_chance,
-    saved: saved.map(score => Int(score)),
+  has_weights = each(false, true)
+  links = if has_weights {
+    with_any_weights(sample.links(), seed)
+  } else {
+    all_weighing(1, sample.links())
   }
 
-  expect_rounds_of(model, Walk.new_from(graph, saved, Options { restart_chance }))
+  graph = if has_weights {
+    Graph.weighted(node_count, links, pieces)
+  } else {
+    Graph.new(node_count, sample.links(), pieces)
+  }
 
-  model.favorite_weights = List.filled_by(node_count, node => (node + 1) % 3)
-  favorites = favorites_of(List.filled_by(node_count, node => (node, model.favorite_weights[node])))
-  expect_rounds_of(model, Walk.favoring_from(graph, saved, favorites, restart_chance))
+  for_everyone = model_of(node_count, links, :everyone, restart_chance, saved)
+  expect_rounds_of(for_everyone, Walk.new_from(graph, saved, Options { restart_chance }))
+
+  favorites = favorites_of(List.filled_by(node_count, node => (node, (node + 1) % 3)))
+  for_favorites = model_favoring(node_count, links, favorites, restart_chance, saved)
+  expect_rounds_of(for_favorites, Walk.favoring_from(graph, saved, favorites, restart_chance))
 }
 
 test "saved scores that end at or beside a giant at a block's edge agree with the model" {
@@ -457,22 +406,9 @@ test "saved scores that end at or beside a giant at a block's edge agree with th
   var saved = any_scores(block_size + each(-1, 0, 1, block_size), 9)
   saved[7] = 0
   links = star(node_count, block_size)
-  model = Model {
-    links: all_weighing(1, links),
-    favorite_weights: List.filled(node_count, 1),
-    restart_chance: 150_000,
-    saved: saved.map(score => Int(score)),
-  }
-
+  model = model_of(node_count, all_weighing(1, links), saved: saved)
   graph = Graph.new(node_count, links, 16)
   expect_rounds_of(model, Walk.new_from(graph, saved), rounds: 1)
-}
-
-fn expect_same_rounds(take a: Walk, take b: Walk) {
-  for _ in 0..4 {
-    expect a.scores() == b.scores()
-    expect a.step() == b.step()
-  }
 }
 
 type SomeRounds = Int where 0 <= it <= 8
@@ -516,13 +452,18 @@ type Start = new | new_from | favoring | favoring_from
 
 // Everything but the graph ends with this call, so it only compiles if no walk borrows anything
 // else.
-fn walk_from(graph: Graph, start: Start, model: Model, favorite: u32) -> Walk {
+fn walk_from(
+  graph: Graph,
+  start: Start,
+  favorite: Int,
+  restart_chance: Millionths,
+  scores: [Score],
+) -> Walk {
   from graph
 
-  restart_chance = Millionths(model.restart_chance)
-  options = Options { restart_chance, favorites: :only([favorite]) }
-  favorites = favorites_of([(Int(favorite), 1)])
-  saved = model.saved.map(score => Score(score))
+  options = Options { restart_chance, favorites: only([favorite]) }
+  favorites = favorites_of([(favorite, 1)])
+  saved = copy scores
   match start {
     :new => Walk.new(graph, options)
     :new_from => Walk.new_from(graph, saved, options)
@@ -540,13 +481,9 @@ test "however it's started, a walk needs only its graph to be kept" (
   start = each(Start.all)
   favorite = Int(pick) % sample.node_count
   saved_count = if start is :new_from | :favoring_from { sample.node_count } else { 0 }
-  model = Model {
-    links: all_weighing(1, sample.links()),
-    favorite_weights: List.filled_by(sample.node_count, node => Int(node == favorite)),
-    restart_chance,
-    saved: any_scores(saved_count, seed).map(score => Int(score)),
-  }
-
+  saved = any_scores(saved_count, seed)
+  links = all_weighing(1, sample.links())
+  model = model_of(sample.node_count, links, only([favorite]), restart_chance, saved)
   graph = Graph.new(sample.node_count, sample.links())
-  expect_rounds_of(model, walk_from(graph, start, model, u32(favorite)))
+  expect_rounds_of(model, walk_from(graph, start, favorite, restart_chance, saved))
 }

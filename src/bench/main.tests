@@ -1,3 +1,4 @@
+import /checks { model_favoring, model_of }
 import /model { Model, total_change }
 import /samples { all_weighing }
 
@@ -24,8 +25,7 @@ test "the rounds that are saved for the built program are the model's" {
   var lines = ""
   for shape in Shape.all {
     links = all_weighing(1, shapes.make_links(shape, node_count, 1_500_000))
-    favorite_weights = List.filled(node_count, 1)
-    lines.add(rounds_of(Model { links, favorite_weights, restart_chance: 150_000 }))
+    lines.add(rounds_of(model_of(node_count, links)))
   }
 
   expect lines == saved_rounds.utf8_lossy()
@@ -33,11 +33,11 @@ test "the rounds that are saved for the built program are the model's" {
 
 test "the weighted rounds that are saved for the built program are the model's" {
   set_time_limit(120s)
-  favorite_weights = shapes.make_favorites(node_count).map(favorite => Int(favorite.weight))
+  favorites = shapes.make_favorites(node_count)
   var lines = ""
   for shape in Shape.all {
     links = shapes.make_weighted_links(shape, node_count, 1_500_000, :both)
-    lines.add(rounds_of(Model { links, favorite_weights, restart_chance: 150_000 }))
+    lines.add(rounds_of(model_favoring(node_count, links, favorites)))
   }
 
   expect lines == saved_weighted_rounds.utf8_lossy()
