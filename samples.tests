@@ -2,6 +2,7 @@
 import random
 import ./bundles { block_size }
 import ./fixed_point { Score, Weight, total_score }
+import ./graph { Graph }
 import ./link { Link, WeightedLink }
 import ./restart { Favorites, WeightedFavorite }
 
@@ -55,6 +56,16 @@ pub fn star(node_count: Int, hub: Int) -> List<Link> {
   links_of(spokes.flat_map(node => [(node, hub), (hub, node)]))
 }
 
+pub fn three_in_a_row() -> Graph { Graph.new(3, links_of([(0, 1), (1, 2)])) }
+
+// Each site's first page links to its other pages, which link back.
+pub fn alike_sites(count: Int, pages: Int) -> Graph {
+  one = star(pages, 0).map(link => (Int(link.from), Int(link.to)))
+  sites = List.filled_by(count, k => one.map(((from, to)) => (k * pages + from, k * pages + to)))
+  Graph.new(count * pages, links_of(sites.flatten()))
+}
+
+pub type SomePieces = Int where 1 <= it <= 50
 pub type Few = Int where 1 <= it <= 12
 
 // Any small graph, which may have dead ends, loops and repeated links.

@@ -3,9 +3,9 @@
 set -e
 mkdir -p tmp
 
-# A program from before there were weights or saved scores, which names every case, field and
-# failure, still compiles.
-cat > tmp/plain_caller.stet <<'END'
+# A program that gives no saved scores can name every case, field and failure that it meets. A new
+# one, such as a `Problem` for bad saved scores, would stop this from compiling.
+cat > tmp/exhaustive_caller.stet <<'END'
 import linkrank { Graph, Link, NotConverged, Options, Problem, Ranking, Walk }
 
 pub fn count(link: Link, options: Options, problem: Problem) -> Int {
@@ -30,7 +30,7 @@ pub fn finish(graph: Graph, has_weights: Bool) -> Ranking fails Problem | NotCon
   if has_weights { linkrank.rank_favoring(graph, []) } else { linkrank.rank(graph) }
 }
 END
-stet check tmp/plain_caller.stet
+stet check tmp/exhaustive_caller.stet
 
 compiles() {
   printf 'import linkrank\n\npub const given = linkrank.%s\n' "$1" > tmp/weighted_caller.stet
