@@ -1,8 +1,10 @@
 // Which favorites are refused, and what the others get. restart.tests divides single amounts.
-import ./checks { expect_rounds_of, model_favoring, scores_of }
 import ./bundles { block_size }
-import ./linkrank { Graph, Millionths, Options, Walk, Weight, rank }
-import ./samples { Sample, SomePieces, all_weighing, favorites_of, links_of, scattered }
+import ./checks { expect_rounds_of, model_favoring, scores_of }
+import ./linkrank { Graph, Millionths, Options, Walk, Weight, rank, rank_favoring }
+import ./samples {
+  Sample, SomePieces, all_weighing, favorites_of, links_of, scattered, three_in_a_row,
+}
 
 test "favorites have to be nodes, and there has to be one" {
   graph = Graph.new(3, [])
@@ -16,6 +18,20 @@ test "weighted favorites have to be nodes, and one has to weigh something" {
   expect Walk.favoring(graph, favorites_of([(0, 0), (1, 0)])) fails :no_favorites
   expect Walk.favoring(graph, favorites_of([(0, 4), (3, 0)])) fails :bad_favorite(3)
   expect Walk.favoring(graph, favorites_of([(3, 0)])) fails :bad_favorite(3)
+}
+
+test "the first favorite in the list that names no node is the one that's refused" {
+  graph = three_in_a_row()
+  expect rank(graph, Options { favorites: :only([1, 9, 4]) }) fails :bad_favorite(9)
+  expect rank_favoring(graph, favorites_of([(1, 5), (9, 0), (4, 2)])) fails :bad_favorite(9)
+}
+
+test "a repeated favorite counts once in a plain list, and each time in a weighted one" {
+  graph = three_in_a_row()
+  expect Walk.new(graph, Options { favorites: :only([2, 0, 2]) }).scores()
+    == [500_000_000_000_000_000, 0, 500_000_000_000_000_000]
+  expect Walk.favoring(graph, favorites_of([(2, 1), (0, 1), (2, 1)])).scores()
+    == [333_333_333_333_333_334, 0, 666_666_666_666_666_666]
 }
 
 test "a node that no favorite leads to scores nothing" {

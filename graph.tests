@@ -10,6 +10,12 @@ test "a graph needs a number of nodes that 32 bits can hold" {
   expect Graph.new(1 << 32, []) fails :too_many_nodes(4_294_967_296)
 }
 
+test "a weighted graph's number of nodes is checked before its links" {
+  links = weighted_links_of([(0, 0, 1)])
+  expect Graph.weighted(0, links) fails :no_nodes
+  expect Graph.weighted(1 << 32, links) fails :too_many_nodes(4_294_967_296)
+}
+
 test "the first link that names no node is refused" {
   bad = each((3, 0), (0, 3), (0xffff_ffff, 0))
   expect Graph.new(3, links_of([(2, 2), bad, (9, 9)])) fails :bad_link(1)

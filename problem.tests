@@ -2,7 +2,8 @@ import ./linkrank { BadSavedScores, Limits, NotConverged }
 
 test "a refusal says what was wrong" {
   expect Problem.no_nodes.text() == "a graph needs at least one node"
-  expect Problem.too_many_nodes(1 << 32).text().starts_with("4294967296 nodes")
+  expect Problem.too_many_nodes(1 << 32).text()
+    == "4294967296 nodes are too many to number in 32 bits"
   expect Problem.bad_link(4).text() == "link 4 names a node that isn't in the graph"
   expect Problem.no_favorites.text().contains("at least one favorite")
   expect Problem.bad_favorite(9).text() == "favorite 9 isn't in the graph"

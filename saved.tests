@@ -2,13 +2,13 @@
 import ./bundles { block_size }
 import ./checks { expect_rounds_of, expect_same_rounds, model_favoring, model_of }
 import ./linkrank {
-  Favorites, Graph, Limits, Millionths, NotConverged, Options, PieceCount, Ranking, Walk, rank,
-  rank_favoring_from, rank_from,
+  Favorites, Graph, Limits, Millionths, NotConverged, Options, PieceCount, Ranking, Walk,
+  best_first, rank, rank_favoring_from, rank_from,
 }
 import ./model { total_change }
 import ./samples {
   Sample, SomePieces, all_weighing, any_scores, favorites_of, links_of, percents, star,
-  weighted_links_of, with_any_weights,
+  three_in_a_row, weighted_links_of, with_any_weights,
 }
 
 test "more saved scores than nodes are refused, but bad favorites come first" {
@@ -73,6 +73,14 @@ test "the favorites get the score of a page that was taken down" {
     == percents([50, 0, 50, 0])
   expect Walk.favoring_from(graph, saved, favorites_of([(0, 1), (3, 3)])).scores()
     == percents([55, 0, 30, 15])
+}
+
+test "the last units that saved scores lack go to the lowest favorites that weigh something" {
+  graph = three_in_a_row()
+  saved: List<Score> = [999_999_999_999_999_998]
+  expect Walk.new_from(graph, saved).scores() == [999_999_999_999_999_999, 1, 0]
+  expect Walk.favoring_from(graph, saved, favorites_of([(2, 99), (0, 0), (1, 1)])).scores()
+    == [999_999_999_999_999_998, 1, 1]
 }
 
 test "saved scores that are empty, or all 0, give the usual start" {
@@ -185,6 +193,21 @@ test "a ranking from scores that have converged still runs a round" {
     233_993_777_572_410_429, 186_671_033_256_232_171, 345_341_411_598_946_971,
     233_993_777_572_410_429,
   ]
+}
+
+test "a walk that always restarts forgets its saved scores in one round" {
+  favorites = favorites_of([(0, 1), (2, 2)])
+  ranking = rank_favoring_from(three_in_a_row(), percents([0, 100]), favorites, 1_000_000)
+  expect ranking.rounds == 2 and ranking.change == 0
+  expect ranking.scores == [333_333_333_333_333_334, 0, 666_666_666_666_666_666]
+}
+
+test "a walk that never restarts can keep a saved score whole" {
+  graph = Graph.weighted(2, weighted_links_of([(0, 0, 7), (1, 1, 3)]))
+  options = Options { restart_chance: 0, favorites: :only([0]) }
+  ranking = rank_from(graph, percents([0, 70]), options)
+  expect ranking == Ranking { scores: percents([30, 70]), rounds: 1, change: 0 }
+  expect best_first(ranking.scores) == [1, 0]
 }
 
 test "a node that no favorite leads to can keep a little of its saved score" {

@@ -1,6 +1,7 @@
 // A walk as a value, which borrows its graph and nothing else.
 import ./checks { expect_rounds_of, model_of }
 import ./link { Node }
+import ./linkrank { rank }
 import ./samples { Sample, all_weighing, any_scores, favorites_of, only, percents, three_in_a_row }
 
 type Start = new | new_from | favoring | favoring_from
@@ -82,4 +83,27 @@ test "a walk goes on as it started after its options are changed" {
   _ = first.step()
   _ = second.step()
   expect first.scores() == percents([15, 85, 0]) and second.scores() == percents([0, 15, 85])
+}
+
+test "a copy of a walk goes on by itself" {
+  graph = three_in_a_row()
+  var first = Walk.new(graph, Options { favorites: :only([0]) })
+  _ = first.step()
+  var second = copy first
+  expect second.step() == 1_445_000_000_000_000_000
+  expect second.rounds == 2
+  expect second.scores()
+    == [150_000_000_000_000_000, 127_500_000_000_000_000, 722_500_000_000_000_000]
+  expect first.rounds == 1 and first.scores() == percents([15, 85, 0])
+}
+
+// A test runs this loop in order, so test/sharing.stet tries one on real threads.
+test "rankings in a parallel loop can share a graph" {
+  graph = three_in_a_row()
+  rankings = parallel.filled_by(3, node => rank(graph, Options { favorites: only([node]) }))
+  expect rankings.map(ranking => Int(ranking.rounds)) == [132, 132, 1]
+  expect rankings[0].scores
+    == [388_726_919_633_968_302, 330_417_881_278_936_053, 280_855_199_087_095_645]
+  expect rankings[1].scores == [0, 540_540_540_762_128_109, 459_459_459_237_871_891]
+  expect rankings[2].scores == [0, 0, 1_000_000_000_000_000_000]
 }
