@@ -106,37 +106,3 @@ pub fn weighted_part(amount: Score, weight: Int, total_weight: Int) -> Score {
 
   Score(Int(i128(amount) * weight / total_weight))
 }
-
-// An amount that's divided among `count` takers. The first `extra` of them get one unit more.
-pub data Split { count: Size, each: Score, extra: Size }
-
-pub fn Split.new(amount: Score, count: Size) -> Split {
-  require count > 0
-
-  claim result.count == count and result.each == amount / count and result.extra == amount % count
-
-  Split { count, each: amount / count, extra: amount % count }
-}
-
-// Returns what the taker at `place` gets, which is nothing if that's past the last one.
-pub fn Split.part(self, place: Size) -> Int { @each * Int(place < @count) + Int(place < @extra) }
-
-// The parts of a split add up to exactly the amount, and none is more than a unit above another.
-pub proof fn splits_exactly(amount: Score, count: Size, a: Size, b: Size) {
-  require count > 0
-
-  spec split = Split.new(amount, count)
-  claim range_list(0, count).sum(place => split.part(place)) == amount
-  claim if a < count and b < count { split.part(a) <= split.part(b) + 1 }
-  claim if a >= count { split.part(a) == 0 }
-
-  sum_of_first_parts(split, count)
-}
-
-proof fn sum_of_first_parts(split: Split, n: Size) {
-  require n <= split.count
-
-  claim range_list(0, n).sum(place => split.part(place)) == n * split.each + min(n, split.extra)
-
-  if n > 0 { sum_of_first_parts(split, n - 1) }
-}

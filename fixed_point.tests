@@ -9,16 +9,6 @@ test link_share {
   total_score, 0, 1 << 56 => 13
 }
 
-test "the first takers get the units that are left over" {
-  split = Split.new(11, 3)
-  expect List.filled_by(5, place => split.part(place)) == [4, 4, 3, 0, 0]
-}
-
-test "an amount that's smaller than the number of takers isn't lost" {
-  split = Split.new(2, 4)
-  expect List.filled_by(4, place => split.part(place)) == [1, 1, 0, 0]
-}
-
 test "multiplying gives the share that dividing does" (
   score: Score,
   chance: Millionths,

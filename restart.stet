@@ -1,6 +1,6 @@
 // The nodes that a walk restarts at.
 import parallel
-import ./fixed_point { Score, Split, Weight, exact_part, weighted_part }
+import ./fixed_point { Score, Weight, exact_part, weighted_part }
 import ./link { Node }
 import ./problem { Problem }
 import ./rules { favorites_before, left_over, restart_part }
@@ -44,49 +44,48 @@ internal spec fn weight_of(favorites: [WeightedFavorite], node: Int) -> Int {
 }
 
 // Favorites that have been checked. A list is in order, and has no repeats and none of weight 0.
+// The first two cases could be written as the third, but would take more time and memory.
+type Checked = everyone | equal(List<Node>) | weighted(WeightedNodes)
+
+data WeightedNodes { nodes: List<Node>, weights: List<Int>, total_weight: Int }
+
 pub type Restart {
-  favorites: Favorites,
-  count: Size where it > 0,
-
-  // The weight of each node in the list, and their sum, if the caller gave weights.
-  weights: List<Int> = [],
-  total_weight: Int = 0,
-
+  favorites: Checked,
   pub readonly node_count: Size,
   pub readonly node_weights: ProofOnly<List<Int>>,
 }
-  claim match @favorites {
-    :everyone => @count == @node_count and @weights.is_empty()
-    :only(nodes) => {
-      @count == nodes.size
-        and nodes.sorted((a, b) => a <= b)
-        and nodes.all(node => node < @node_count)
+  claim @node_weights.size == @node_count and @favorites.stand_for(@node_weights)
+
+// Whether these are the favorites when each node has this weight.
+spec fn Checked.stand_for(self, node_weights: [Int]) -> Bool {
+  match self {
+    :everyone => node_weights.size > 0 and every weight in node_weights { weight == 1 }
+    :equal(nodes) => are_favorites(nodes, node_weights)
+      and every weight in node_weights { weight <= 1 }
+    :weighted(list) => {
+      are_favorites(list.nodes, node_weights)
+        and are_listed(list.nodes, list.weights, node_weights)
+        and list.total_weight == node_weights.sum()
     }
   }
-  claim @node_weights.size == @node_count and every node, weight in @node_weights {
-    weight >= 0
-      and (weight > 0) == @favorites.has(node)
-      and (weight <= 1 or not @weights.is_empty())
-  }
-  claim @weights.is_empty()
-    or @favorites is :only(nodes)
-      and are_listed(nodes, @weights, @node_weights)
-      and @total_weight == @node_weights.sum()
+}
 
 pub fn Restart.new(node_count: Size, favorites: Favorites) -> Restart fails Problem {
+  require node_count > 0
+
+  claim fails == favorites.are_refused(node_count)
   claim if succeeds { result.node_count == node_count }
   claim if succeeds { result.node_weights == favorites.weights(node_count) }
 
   node_weights: ProofOnly<List<Int>> = proof_only(favorites.weights(node_count))
-  :only(nodes) = favorites
-    else return Restart { favorites: :everyone, count: node_count, node_count, node_weights }
+  :only(nodes) = favorites else return Restart { favorites: :everyone, node_count, node_weights }
   if nodes.is_empty() { fail :no_favorites }
   if nodes.first_where(node => node >= node_count) is some(node) { fail :bad_favorite(node) }
 
   var in_order = nodes.sorted()
   in_order.dedup()
-  prove every node in 0..node_count { Favorites.only(in_order).has(node) == favorites.has(node) }
-  Restart { count: in_order.size, favorites: :only(in_order), node_count, node_weights }
+  prove every node in 0..node_count { is_among(node, in_order) == favorites.has(node) }
+  Restart { favorites: :equal(in_order), node_count, node_weights }
 }
 
 pub fn Restart.weighted(node_count: Size, favorites: [WeightedFavorite]) -> Restart fails Problem {
@@ -105,6 +104,7 @@ pub fn Restart.weighted(node_count: Size, favorites: [WeightedFavorite]) -> Rest
   var nodes = List<Node>(), weights = List<Int>()
   for node, weight in by_node {
     invariant nodes.sorted((a, b) => a <= b) and are_listed(nodes, weights, by_node[..node])
+    invariant every done in 0..node { (by_node[done] > 0) == is_among(done, nodes) }
 
     if weight == 0 { continue }
     nodes.push(u32(node))
@@ -113,43 +113,44 @@ pub fn Restart.weighted(node_count: Size, favorites: [WeightedFavorite]) -> Rest
 
   prove every favorite in favorites { favorite.weight == 0 or by_node[favorite.node] > 0 }
   if nodes.is_empty() { fail :no_favorites }
-  Restart {
-    count: nodes.size,
-    favorites: :only(nodes),
-    total_weight: weights.sum(),
-    weights,
-    node_count,
-    node_weights: proof_only(by_node),
-  }
+  list = WeightedNodes { nodes, total_weight: weights.sum(), weights }
+  Restart { favorites: :weighted(list), node_count, node_weights: proof_only(by_node) }
 }
 
 // An amount for the favorites, and how many units are left over when their parts are rounded down.
 pub data Payout { amount: Score, left_over: Int }
 
-// Fewer weights than this aren't worth handing to another thread.
-const weights_at_once = 1 << 14
-
 pub fn Restart.payout(self, amount: Score) -> Payout {
   claim result.amount == amount and result.left_over == left_over(@node_weights, amount)
 
-  proof places_count_favorites(self)
-  prove if @weights.is_empty() { left_over(@node_weights, amount) == amount % @count } by {
-    equal_parts(@node_weights, amount)
+  proof equal_parts(self, amount)
+  match @favorites {
+    :everyone => Payout { amount, left_over: amount % @node_count }
+    :equal(nodes) => Payout { amount, left_over: amount % nodes.size }
+    :weighted(list) => {
+      proof filter_sum(
+        @node_weights,
+        weight => weight > 0,
+        weight => exact_part(amount, weight, list.total_weight),
+      )
+      Payout { amount, left_over: amount - list.sum_of_parts(amount) }
+    }
   }
+}
 
-  if @weights.is_empty() { return Payout { amount, left_over: amount % @count } }
+// Fewer weights than this aren't worth handing to another thread.
+const weights_at_once = 1 << 14
+
+fn WeightedNodes.sum_of_parts(self, amount: Score) -> Int {
+  claim result == @weights.sum(weight => exact_part(amount, weight, @total_weight))
+
   paid = parallel.filled_by(@weights.size.ceil_div(weights_at_once), k => {
     @weights.chunk_up_to(k, weights_at_once)
       .sum(weight => Int(weighted_part(amount, weight, @total_weight)))
   })
 
   proof chunks_add_up(paid, @weights, amount, @total_weight)
-  proof filter_sum(
-    @node_weights,
-    weight => weight > 0,
-    weight => exact_part(amount, weight, @total_weight),
-  )
-  Payout { amount, left_over: amount - paid.sum() }
+  paid.sum()
 }
 
 // Returns what each of the nodes `start..end` gets of a payout, and then a spare 0.
@@ -163,43 +164,59 @@ pub fn Restart.parts(self, payout: Payout, start: Size, end: Size) -> List<Int> 
   }
 
   amount = payout.amount
-  proof places_count_favorites(self)
   prove every node in start..end {
-    @part(amount, node) == restart_part(@node_weights, amount, node)
+    @part(payout, node) == restart_part(@node_weights, amount, node)
   } by {
-    if @weights.is_empty() { equal_parts(@node_weights, amount) }
+    part_is_by_place(self, payout, node)
   }
 
-  split = Split.new(amount, @count)
   match @favorites {
     :everyone => {
-      var parts = List.filled(end - start + 1, Int(split.each))
-      parts[..(split.extra - start).clamp(0, end - start)].fill(split.each + 1)
+      each = amount / @node_count
+      var parts = List.filled(end - start + 1, each)
+      parts[..(payout.left_over - start).clamp(0, end - start)].fill(each + 1)
       parts[end - start] = 0
       parts
     }
-    :only(nodes) => {
-      var parts = List.filled(end - start + 1, 0)
-      prove every place, node in nodes { @place(node) == place } by { place_in_list(nodes, place) }
-      first = nodes.partition_point(node => node < start)
-      for place in first..nodes.partition_point(node => node < end) {
-        invariant every i in 0..parts.size {
-          parts[i]
-            == if i < end - start and @place(start + i) < place {
-              @part(amount, start + i)
-            } else {
-              0
-            }
-        }
-
-        parts[Int(nodes[place]) - start] = if @weights.is_empty() {
-          split.part(place)
-        } else {
-          weighted_part(amount, @weights[place], @total_weight) + Int(place < payout.left_over)
-        }
-      }
-
-      parts
+    :equal(nodes) => {
+      each = amount / nodes.size
+      listed_parts(nodes, payout, start, end, _ => each)
     }
+    :weighted(list) => listed_parts(list.nodes, payout, start, end, place => {
+      weighted_part(amount, list.weights[place], list.total_weight)
+    })
   }
+}
+
+// The same for a list of favorites, given the rounded part for each place in it.
+inline fn listed_parts(
+  nodes: [Node],
+  payout: Payout,
+  start: Size,
+  end: Size,
+  rounded_part: pure fn(Int) -> Int,
+) -> List<Int> {
+  proved require start <= end and nodes.sorted((a, b) => a <= b)
+
+  claim result.size == end - start + 1 and result[end - start] == 0
+  claim every i in 0..end - start {
+    result[i] == listed_part(nodes, payout, start + i, rounded_part)
+  }
+
+  var parts = List.filled(end - start + 1, 0)
+  prove every place, node in nodes { place_among(node, nodes) == place } by {
+    place_in_list(nodes, place)
+  }
+
+  first = nodes.partition_point(node => node < start)
+  for place in first..nodes.partition_point(node => node < end) {
+    invariant every i in 0..parts.size {
+      is_done = i < end - start and place_among(start + i, nodes) < place
+      parts[i] == if is_done { listed_part(nodes, payout, start + i, rounded_part) } else { 0 }
+    }
+
+    parts[Int(nodes[place]) - start] = rounded_part(place) + Int(place < payout.left_over)
+  }
+
+  parts
 }

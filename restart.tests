@@ -9,6 +9,15 @@ test "the lowest numbers get the units that are left over" {
   expect Restart.new(5, :only([4, 0, 2, 4])).parts_of(8, 1, 5) == [0, 3, 0, 2, 0]
 }
 
+test "a node that isn't a favorite gets nothing" {
+  expect Restart.new(5, :only([0, 1, 2])).parts_of(11, 0, 5) == [4, 4, 3, 0, 0, 0]
+}
+
+test "an amount that's smaller than the number of favorites isn't lost" {
+  favorites = each(Favorites.everyone, :only([0, 1, 2, 3]))
+  expect Restart.new(4, favorites).parts_of(2, 0, 4) == [1, 1, 0, 0, 0]
+}
+
 test "a unit that's left over goes by number, even to a favorite whose part rounds to nothing" {
   restart = Restart.weighted(4, favorites_of([(3, 99), (0, 0), (1, 1)]))
   expect restart.parts_of(10, 0, 4) == [0, 1, 0, 9, 0]
