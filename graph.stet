@@ -76,26 +76,32 @@ pub type Graph {
 // in its list. `size` is their number of bundles.
 internal data Relay { runs: List<(Int, Int)> = [], size: Size = 0, link_count: Size = 0 }
 
+// Whether there's a number of nodes that 32 bits can hold, and each link is between two of them.
+spec fn can_make_graph(node_count: Int, links: [WeightedLink]) -> Bool {
+  1 <= node_count < 1 << 32
+    and every link in links { link.from < node_count and link.to < node_count }
+}
+
+// Whether the graph has these nodes and links, and any number of pieces that was asked for.
+spec fn Graph.is_made_of(
+  self,
+  node_count: Int,
+  links: [WeightedLink],
+  pieces: PieceCount?,
+) -> Bool {
+  @node_count() == node_count
+    and @link_count() == links.size
+    and @links == links
+    and if pieces is some(asked) { @piece_count() == min(asked, node_count + links.size) }
+}
+
 // Prepares a graph of the nodes `0..node_count`, which can then be ranked any number of times. The
 // number of pieces can't affect the scores, and is chosen from the graph's size if it's left out.
 pub fn Graph.new(node_count: Int, take links: List<Link>, pieces: PieceCount? = none) -> Graph
     fails Problem {
-  claim succeeds
-    == (1 <= node_count < 1 << 32
-      and every link in old links { link.from < node_count and link.to < node_count })
-
-  claim if succeeds {
-    result.node_count() == node_count and result.link_count() == (old links).size
-  }
-
-  claim if succeeds {
-    result.links
-      == (old links).map(link => WeightedLink { from: link.from, to: link.to, weight: 1 })
-  }
-
-  claim if succeeds and pieces is some(asked) {
-    result.piece_count() == min(asked, node_count + (old links).size)
-  }
+  spec given = (old links).map(link => WeightedLink { from: link.from, to: link.to, weight: 1 })
+  claim succeeds == can_make_graph(node_count, given)
+  claim if succeeds { result.is_made_of(node_count, given, pieces) }
 
   prepare(node_count, links, pieces)
 }
@@ -106,37 +112,17 @@ pub fn Graph.weighted(
   take links: List<WeightedLink>,
   pieces: PieceCount? = none,
 ) -> Graph fails Problem {
-  claim succeeds
-    == (1 <= node_count < 1 << 32
-      and every link in old links { link.from < node_count and link.to < node_count })
-
-  claim if succeeds {
-    result.node_count() == node_count and result.link_count() == (old links).size
-  }
-
-  claim if succeeds { result.links == old links }
-  claim if succeeds and pieces is some(asked) {
-    result.piece_count() == min(asked, node_count + (old links).size)
-  }
+  claim succeeds == can_make_graph(node_count, old links)
+  claim if succeeds { result.is_made_of(node_count, old links, pieces) }
 
   prepare(node_count, links, pieces)
 }
 
 fn prepare<L: AnyLink>(node_count: Int, take links: List<L>, pieces: PieceCount?) -> Graph
     fails Problem {
-  claim succeeds
-    == (1 <= node_count < 1 << 32
-      and every link in old links { link.source() < node_count and link.target() < node_count })
-
-  claim if succeeds {
-    result.node_count() == node_count
-      and result.link_count() == (old links).size
-      and result.links == with_weights(old links)
-  }
-
-  claim if succeeds and pieces is some(asked) {
-    result.piece_count() == min(asked, node_count + (old links).size)
-  }
+  spec given = with_weights(old links)
+  claim succeeds == can_make_graph(node_count, given)
+  claim if succeeds { result.is_made_of(node_count, given, pieces) }
 
   if node_count < 1 { fail :no_nodes }
   if node_count > u32.max_value() { fail :too_many_nodes(node_count) }

@@ -13,7 +13,7 @@ import ./order
 import ./problem
 import ./restart
 import ./rules { Rules }
-import ./saved as saved_scores
+import ./saved as saved_scores { can_start_from }
 import ./walk as walks
 
 pub type PieceCount = graphs.PieceCount
@@ -48,24 +48,27 @@ spec fn Ranking.is_first_within(self, limits: Limits, rules: Rules) -> Bool {
     and every round in 1..@rounds { rules.change_in(round) > limits.tolerance }
 }
 
+// Whether they're also one for each of the graph's nodes, and add up to the total.
+spec fn Ranking.is_right(self, graph: Graph, limits: Limits, rules: Rules) -> Bool {
+  @is_first_within(limits, rules)
+    and @scores.size == graph.node_count()
+    and @scores.sum() == total_score
+}
+
+// Whether none of the rounds that the limits allow is within the tolerance.
+spec fn none_is_within(limits: Limits, rules: Rules) -> Bool {
+  every round in 1..=limits.max_rounds { rules.change_in(round) > limits.tolerance }
+}
+
+// Each of the four calls below runs one kind of Walk. They make the same first two claims, and
+// differ only in their `rules` and in what they refuse.
+
 // Runs a walk until it converges. To see the scores of one that doesn't, use a Walk.
 pub fn rank(graph: Graph, options: Options = Options {}, limits: Limits = Limits {}) -> Ranking
     fails Problem | NotConverged {
   spec rules = walks.rules_for(graph, [], options)
-  claim if succeeds {
-    result.scores.size == graph.node_count() and result.scores.sum() == total_score
-  }
-
-  claim if succeeds { result.change <= limits.tolerance }
-  claim if succeeds {
-    last Walk.converge returned change and change == result.change
-  }
-
-  claim if succeeds { result.is_first_within(limits, rules) }
-  claim if fails NotConverged(_) {
-    every round in 1..=limits.max_rounds { rules.change_in(round) > limits.tolerance }
-  }
-
+  claim if succeeds { result.is_right(graph, limits, rules) }
+  claim if fails NotConverged(_) { none_is_within(limits, rules) }
   claim (fails Problem) == options.favorites.are_refused(graph.node_count())
 
   run(Walk.new(graph, options), limits)
@@ -79,15 +82,8 @@ pub fn rank_favoring(
   limits: Limits = Limits {},
 ) -> Ranking fails Problem | NotConverged {
   spec rules = walks.rules_favoring(graph, [], favorites, restart_chance)
-  claim if succeeds {
-    result.scores.size == graph.node_count() and result.scores.sum() == total_score
-  }
-
-  claim if succeeds { result.is_first_within(limits, rules) }
-  claim if fails NotConverged(_) {
-    every round in 1..=limits.max_rounds { rules.change_in(round) > limits.tolerance }
-  }
-
+  claim if succeeds { result.is_right(graph, limits, rules) }
+  claim if fails NotConverged(_) { none_is_within(limits, rules) }
   claim (fails Problem) == restart.are_refused(favorites, graph.node_count())
 
   run(Walk.favoring(graph, favorites, restart_chance), limits)
@@ -102,18 +98,11 @@ pub fn rank_from(
   limits: Limits = Limits {},
 ) -> Ranking fails Problem | BadSavedScores | NotConverged {
   spec rules = walks.rules_for(graph, saved, options)
-  claim if succeeds {
-    result.scores.size == graph.node_count() and result.scores.sum() == total_score
-  }
-
-  claim if succeeds { result.is_first_within(limits, rules) }
-  claim if fails NotConverged(_) {
-    every round in 1..=limits.max_rounds { rules.change_in(round) > limits.tolerance }
-  }
-
+  claim if succeeds { result.is_right(graph, limits, rules) }
+  claim if fails NotConverged(_) { none_is_within(limits, rules) }
   claim (fails Problem) == options.favorites.are_refused(graph.node_count())
   claim if not (fails Problem) {
-    (fails BadSavedScores) != saved_scores.can_start_from(saved, graph.node_count())
+    (fails BadSavedScores) != can_start_from(saved, graph.node_count())
   }
 
   run(Walk.new_from(graph, saved, options), limits)
@@ -128,18 +117,11 @@ pub fn rank_favoring_from(
   limits: Limits = Limits {},
 ) -> Ranking fails Problem | BadSavedScores | NotConverged {
   spec rules = walks.rules_favoring(graph, saved, favorites, restart_chance)
-  claim if succeeds {
-    result.scores.size == graph.node_count() and result.scores.sum() == total_score
-  }
-
-  claim if succeeds { result.is_first_within(limits, rules) }
-  claim if fails NotConverged(_) {
-    every round in 1..=limits.max_rounds { rules.change_in(round) > limits.tolerance }
-  }
-
+  claim if succeeds { result.is_right(graph, limits, rules) }
+  claim if fails NotConverged(_) { none_is_within(limits, rules) }
   claim (fails Problem) == restart.are_refused(favorites, graph.node_count())
   claim if not (fails Problem) {
-    (fails BadSavedScores) != saved_scores.can_start_from(saved, graph.node_count())
+    (fails BadSavedScores) != can_start_from(saved, graph.node_count())
   }
 
   run(Walk.favoring_from(graph, saved, favorites, restart_chance), limits)

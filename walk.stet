@@ -93,13 +93,17 @@ internal spec fn rules_favoring(
 
 internal spec fn Walk.rules(self) -> Rules { rules_of(@graph, @restart, @sharer, @saved) }
 
+// Whether the walk is on this graph, follows these rules, and hasn't run a round.
+spec fn Walk.is_at_start(self, graph: Graph, rules: Rules) -> Bool {
+  @rounds == 0 and identical(@graph, graph) and identical(@rules(), rules)
+}
+
 // Starts a walk, with the whole score divided among the favorites.
 pub fn Walk.new(graph: Graph, options: Options = Options {}) -> Walk fails Problem {
   from graph
 
   claim fails == options.favorites.are_refused(graph.node_count())
-  claim if succeeds { result.rounds == 0 and identical(result.graph, graph) }
-  claim if succeeds { identical(result.rules(), rules_for(graph, [], options)) }
+  claim if succeeds { result.is_at_start(graph, rules_for(graph, [], options)) }
 
   restart = Restart.new(graph.node_count(), options.favorites)
   Walk.start(graph, [], total_score, restart, options.restart_chance)
@@ -115,9 +119,8 @@ pub fn Walk.favoring(
   from graph
 
   claim fails == are_refused(favorites, graph.node_count())
-  claim if succeeds { result.rounds == 0 and identical(result.graph, graph) }
   claim if succeeds {
-    identical(result.rules(), rules_favoring(graph, [], favorites, restart_chance))
+    result.is_at_start(graph, rules_favoring(graph, [], favorites, restart_chance))
   }
 
   restart = Restart.weighted(graph.node_count(), favorites)
@@ -132,8 +135,7 @@ pub fn Walk.new_from(graph: Graph, saved: [Score], options: Options = Options {}
 
   claim (fails Problem) == options.favorites.are_refused(graph.node_count())
   claim if not (fails Problem) { succeeds == can_start_from(saved, graph.node_count()) }
-  claim if succeeds { result.rounds == 0 and identical(result.graph, graph) }
-  claim if succeeds { identical(result.rules(), rules_for(graph, saved, options)) }
+  claim if succeeds { result.is_at_start(graph, rules_for(graph, saved, options)) }
 
   restart = Restart.new(graph.node_count(), options.favorites)
   shortfall = shortfall_of(saved, graph.node_count())
@@ -151,9 +153,8 @@ pub fn Walk.favoring_from(
 
   claim (fails Problem) == are_refused(favorites, graph.node_count())
   claim if not (fails Problem) { succeeds == can_start_from(saved, graph.node_count()) }
-  claim if succeeds { result.rounds == 0 and identical(result.graph, graph) }
   claim if succeeds {
-    identical(result.rules(), rules_favoring(graph, saved, favorites, restart_chance))
+    result.is_at_start(graph, rules_favoring(graph, saved, favorites, restart_chance))
   }
 
   restart = Restart.weighted(graph.node_count(), favorites)
@@ -180,7 +181,7 @@ fn Walk.start(
     saved,
   }
 
-  claim result.rounds == 0 and identical(result.graph, graph) and identical(result.rules(), rules)
+  claim result.is_at_start(graph, rules)
 
   rest = restart.payout(shortfall)
 
@@ -258,22 +259,15 @@ pub fn Walk.step(edit self) -> Int {
 // Runs rounds until one's total change is within the tolerance, and returns that change. If it
 // fails, the walk keeps its scores, and can be run further.
 pub fn Walk.converge(edit self, limits: Limits = Limits {}) -> Int fails NotConverged {
-  claim if succeeds {
-    result <= limits.tolerance and last Walk.step returned result
-  }
+  claim identical(@rules(), (old self).rules())
+  claim old @rounds < @rounds <= old @rounds + limits.max_rounds
+  claim if succeeds { result == @rules().change_in(@rounds) <= limits.tolerance }
+  claim if fails { @rounds == old @rounds + limits.max_rounds }
 
-  claim if succeeds { result == @rules().change_in(@rounds) }
+  // Every round that it ran was over the tolerance, apart from the last of a call that succeeds.
   claim every round in old @rounds + 1..@rounds + Int(fails) {
     @rules().change_in(round) > limits.tolerance
   }
-
-  claim identical(@rules(), (old self).rules())
-  claim if fails { @rounds == old @rounds + limits.max_rounds }
-  claim if fails {
-    last Walk.step returned last_change and last_change > limits.tolerance
-  }
-
-  claim old @rounds < @rounds <= old @rounds + limits.max_rounds
 
   var change = 0
   for done in 0..limits.max_rounds {

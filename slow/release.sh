@@ -68,6 +68,45 @@ for name in $(sed -n 's/^pub fn \([A-Za-z_.]*\)(.*/\1/p' linkrank.stet graph.ste
   fi
 done
 
+# A caller can prove claims of its own from those on the public calls.
+expect_release 1 1 <<'END'
+import search/linkrank { Graph, Limits, Link, Options, Ranking, Walk, total_score }
+
+fn prepared(node_count: Int, links: [Link]) -> Graph {
+  claim succeeds
+    == (1 <= node_count < 1 << 32 and links.all(link => max(link.from, link.to) < node_count))
+  claim if succeeds { result.node_count() == node_count and result.link_count() == links.size }
+
+  Graph.new(node_count, links)
+}
+
+fn ranked(graph: Graph, limits: Limits) -> Ranking {
+  claim never fails linkrank.Problem
+  claim if succeeds {
+    result.scores.size == graph.node_count()
+      and result.scores.sum() == total_score
+      and result.change <= limits.tolerance
+      and 1 <= result.rounds <= limits.max_rounds
+  }
+
+  linkrank.rank(graph, Options {}, limits)
+}
+
+fn walked(graph: Graph, limits: Limits) -> (Int, Int) {
+  claim if succeeds { 1 <= result.0 <= limits.max_rounds and result.1 <= limits.tolerance }
+
+  var walk = Walk.new(graph)
+  change = walk.converge(limits)
+  (walk.rounds, change)
+}
+
+fn main() {
+  graph = prepared(1, [])
+  Console.print("{ranked(graph, Limits {}).rounds}")
+  Console.print("{walked(graph, Limits {}).0}")
+}
+END
+
 # A function that main never calls is proved too, and knows nothing of where its graph came from.
 expect_release unused <<'END'
 import search/linkrank { Graph, Ranking }
