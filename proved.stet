@@ -9,53 +9,33 @@ import ./rules {
 }
 import ./walk { has_valid_rules, rules_favoring, rules_for }
 
-// The same nodes and links get the same ranking, or else none both times. That's whatever the
-// number of pieces, and whatever order the links are listed in, from the usual start or from the
-// same saved scores.
+// Either kind of links.
+pub type Links = plain(List<Link>) | weighted(List<WeightedLink>)
+
+// Either kind of favorites, along with the chance of restarting.
+pub type Restarts = plain(Options) | weighted(List<WeightedFavorite>, Millionths)
+
+// Any of the four ways to start a walk or a ranking. With no saved scores, it's the usual start.
+pub data Start { restarts: Restarts, saved: List<Score>? }
+
+// The same nodes and links get the same ranking from the same start, or else none both times.
+// That's whatever the number of pieces, and whatever order the links or weighted favorites are
+// listed in.
 pub fn rankings_repeat(
   node_count: Int,
-  links: (List<Link>, List<Link>),
+  links: (Links, Links),
   pieces: (PieceCount?, PieceCount?),
-  saved: List<Score>?,
-  options: Options,
+  starts: (Start, Start),
   limits: Limits,
 ) -> Bool {
-  claim if succeeds and is_permutation(links.0, links.1) { result }
+  claim if succeeds and links.0.is_reordered(links.1) and starts.0.is_reordered(starts.1) { result }
 
-  a = Graph.new(node_count, links.0, pieces.0)
-  b = Graph.new(node_count, links.1, pieces.1)
-  first = ranking_of(a, saved, options, limits)
-  second = ranking_of(b, saved, options, limits)
-  spec of_a = rules_for(a, saved else [], options)
-  spec of_b = rules_for(b, saved else [], options)
-  proof same_round(of_a, of_b, first?.rounds else 0)
-  proof same_round(of_a, of_b, second?.rounds else 0)
-  first == second
-}
-
-// The same with weights, whatever order the favorites are listed in too.
-pub fn weighted_rankings_repeat(
-  node_count: Int,
-  links: (List<WeightedLink>, List<WeightedLink>),
-  favorites: (List<WeightedFavorite>, List<WeightedFavorite>),
-  pieces: (PieceCount?, PieceCount?),
-  saved: List<Score>?,
-  restart_chance: Millionths,
-  limits: Limits,
-) -> Bool {
-  claim if succeeds
-      and is_permutation(links.0, links.1)
-      and is_permutation(favorites.0, favorites.1) {
-    result
-  }
-
-  a = Graph.weighted(node_count, links.0, pieces.0)
-  b = Graph.weighted(node_count, links.1, pieces.1)
-  first = ranking_favoring(a, saved, favorites.0, restart_chance, limits)
-  second = ranking_favoring(b, saved, favorites.1, restart_chance, limits)
-  spec of_a = rules_favoring(a, saved else [], favorites.0, restart_chance)
-  spec of_b = rules_favoring(b, saved else [], favorites.1, restart_chance)
-  proof favorite_order_is_ignored(favorites.0, favorites.1, node_count)
+  a = links.0.graph(node_count, pieces.0)
+  b = links.1.graph(node_count, pieces.1)
+  first = starts.0.ranking(a, limits)
+  second = starts.1.ranking(b, limits)
+  spec (of_a, of_b) = (starts.0.rules(a), starts.1.rules(b))
+  proof favorite_order_is_ignored(starts.0.restarts, starts.1.restarts, node_count)
   proof same_round(of_a, of_b, first?.rounds else 0)
   proof same_round(of_a, of_b, second?.rounds else 0)
   first == second
@@ -66,71 +46,28 @@ pub fn weighted_rankings_repeat(
 // started from saved scores itself.
 pub fn saving_changes_nothing(
   graph: Graph,
-  earlier: List<Score>?,
-  options: Options,
+  start: Start,
   rounds_before: Size,
   rounds_after: Size,
 ) -> Bool {
   claim if succeeds { result }
 
-  var first = walk_of(graph, earlier, options)
+  var first = start.walk(graph)
   run_rounds(edit first, rounds_before)
-  resumed = Walk.new_from(graph, first.scores(), options) catch _ { return false }
-  go_on_alike(first, resumed, rounds_after)
-}
-
-// The same, for favorites that have weights.
-pub fn saving_changes_nothing_favoring(
-  graph: Graph,
-  earlier: List<Score>?,
-  favorites: [WeightedFavorite],
-  restart_chance: Millionths,
-  rounds_before: Size,
-  rounds_after: Size,
-) -> Bool {
-  claim if succeeds { result }
-
-  var first = walk_favoring(graph, earlier, favorites, restart_chance)
-  run_rounds(edit first, rounds_before)
-  resumed = Walk.favoring_from(graph, first.scores(), favorites, restart_chance) catch _ {
-    return false
-  }
-
+  resumed = Start { ..start, saved: first.scores() }.walk(graph) catch _ { return false }
   go_on_alike(first, resumed, rounds_after)
 }
 
 // Unless its favorites or saved scores are refused, a ranking converges if its tolerance is above
 // rounding's limit and it has enough rounds.
-pub fn rankings_converge(
-  graph: Graph,
-  saved: List<Score>?,
-  options: Options,
-  limits: Limits,
-) -> Bool {
-  spec rules = rules_for(graph, saved else [], options)
+pub fn rankings_converge(graph: Graph, start: Start, limits: Limits) -> Bool {
+  spec rules = start.rules(graph)
   claim if succeeds and rules.is_sure_to_meet(limits.tolerance, limits.max_rounds) { result }
 
-  _walk = walk_of(graph, saved, options)
+  _walk = start.walk(graph)
   proof has_valid_rules(_walk)
   proof tolerance_is_met(rules, limits.tolerance, limits.max_rounds)
-  ranking_of(graph, saved, options, limits) is not none
-}
-
-// The same, for favorites that have weights.
-pub fn rankings_converge_favoring(
-  graph: Graph,
-  saved: List<Score>?,
-  favorites: [WeightedFavorite],
-  restart_chance: Millionths,
-  limits: Limits,
-) -> Bool {
-  spec rules = rules_favoring(graph, saved else [], favorites, restart_chance)
-  claim if succeeds and rules.is_sure_to_meet(limits.tolerance, limits.max_rounds) { result }
-
-  _walk = walk_favoring(graph, saved, favorites, restart_chance)
-  proof has_valid_rules(_walk)
-  proof tolerance_is_met(rules, limits.tolerance, limits.max_rounds)
-  ranking_favoring(graph, saved, favorites, restart_chance, limits) is not none
+  start.ranking(graph, limits) is not none
 }
 
 // No score changes in any round if the weights of each node's links are multiplied by a positive
@@ -195,6 +132,26 @@ pub proof fn equal_weights_are_none(
   )
 }
 
+// Whether these are the other's links, in any order.
+spec fn Links.is_reordered(self, other: Links) -> Bool {
+  match self {
+    :plain(links) => other is :plain(others) and is_permutation(links, others)
+    :weighted(links) => other is :weighted(others) and is_permutation(links, others)
+  }
+}
+
+// Whether this is the other start, with any weighted favorites in any order.
+spec fn Start.is_reordered(self, other: Start) -> Bool {
+  @saved == other.saved and match @restarts {
+    :plain(_) => @restarts == other.restarts
+    :weighted(favorites, chance) => {
+      other.restarts is :weighted(others, other_chance)
+        and is_permutation(favorites, others)
+        and chance == other_chance
+    }
+  }
+}
+
 spec fn are_multiplied(a: [WeightedFavorite], b: [WeightedFavorite], factor: Int) -> Bool {
   a.size == b.size and every i, favorite in a {
     b[i].node == favorite.node and b[i].weight == factor * favorite.weight
@@ -227,60 +184,55 @@ fn go_on_alike(take first: Walk, take resumed: Walk, rounds: Size) -> Bool {
   true
 }
 
-fn walk_of(graph: Graph, saved: List<Score>?, options: Options) -> Walk {
-  if saved is some(scores) { return Walk.new_from(graph, scores, options) }
-  Walk.new(graph, options)
+fn Links.graph(self, node_count: Int, pieces: PieceCount?) -> Graph {
+  match self {
+    :plain(links) => Graph.new(node_count, links, pieces)
+    :weighted(links) => Graph.weighted(node_count, links, pieces)
+  }
 }
 
-fn walk_favoring(
-  graph: Graph,
-  saved: List<Score>?,
-  favorites: [WeightedFavorite],
-  restart_chance: Millionths,
-) -> Walk {
-  if saved is some(scores) {
-    return Walk.favoring_from(graph, scores, favorites, restart_chance)
+spec fn Start.rules(self, graph: Graph) -> Rules {
+  match @restarts {
+    :plain(options) => rules_for(graph, @saved else [], options)
+    :weighted(favorites, chance) => rules_favoring(graph, @saved else [], favorites, chance)
   }
-
-  Walk.favoring(graph, favorites, restart_chance)
 }
 
-fn ranking_favoring(
-  graph: Graph,
-  saved: List<Score>?,
-  favorites: [WeightedFavorite],
-  restart_chance: Millionths,
-  limits: Limits,
-) -> Ranking? {
-  if saved is some(scores) {
-    return rank_favoring_from(graph, scores, favorites, restart_chance, limits) catch _ {
-      return none
-    }
-  }
+fn Start.walk(self, graph: Graph) -> Walk {
+  from graph
 
-  rank_favoring(graph, favorites, restart_chance, limits) catch _ { return none }
+  match (@restarts, @saved) {
+    (:plain(options), none) => Walk.new(graph, options)
+    (:plain(options), some(saved)) => Walk.new_from(graph, saved, options)
+    (:weighted(favorites, chance), none) => Walk.favoring(graph, favorites, chance)
+    (:weighted(favorites, chance), some(saved)) =>
+      Walk.favoring_from(graph, saved, favorites, chance)
+  }
 }
 
-fn ranking_of(graph: Graph, saved: List<Score>?, options: Options, limits: Limits) -> Ranking? {
-  if saved is some(scores) {
-    return rank_from(graph, scores, options, limits) catch _ { return none }
+// Returns none if the ranking is refused or doesn't converge.
+fn Start.ranking(self, graph: Graph, limits: Limits) -> Ranking? {
+  match (@restarts, @saved) {
+    (:plain(options), none) => rank(graph, options, limits)
+    (:plain(options), some(saved)) => rank_from(graph, saved, options, limits)
+    (:weighted(favorites, chance), none) => rank_favoring(graph, favorites, chance, limits)
+    (:weighted(favorites, chance), some(saved)) =>
+      rank_favoring_from(graph, saved, favorites, chance, limits)
+  } catch _ {
+    return none
   }
-
-  rank(graph, options, limits) catch _ { return none }
 }
 
 proof fn same_round(a: Rules, b: Rules, round: Int) {
-  require a.restart_chance == b.restart_chance, a.saved == b.saved
-
-  claim if is_permutation(a.links, b.links) and a.favorite_weights == b.favorite_weights {
+  claim if is_permutation(a.links, b.links) and identical(b, Rules { ..a, links: b.links }) {
     a.scores_after(round) == b.scores_after(round) and a.change_in(round) == b.change_in(round)
   } by {
     link_order_is_ignored(a, b, round - 1)
   }
 }
 
-proof fn favorite_order_is_ignored(a: [WeightedFavorite], b: [WeightedFavorite], node_count: Int) {
-  claim if is_permutation(a, b) {
+proof fn favorite_order_is_ignored(first: Restarts, second: Restarts, node_count: Int) {
+  claim if first is :weighted(a, _) and second is :weighted(b, _) and is_permutation(a, b) {
     weights_of(a, node_count) == weights_of(b, node_count)
       and are_refused(a, node_count) == are_refused(b, node_count)
   }
