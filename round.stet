@@ -1,12 +1,45 @@
 // A round has three steps:
-// 1. Each node works out the share that it sends along each of its links. Each block of nodes
-//    then has its relays add up their bundles, while its shares are in the cache. If the links
-//    have weights, this step is the one in weighted_round.stet.
+// 1. Each block of nodes works out what they send, and has its relays add up their bundles while
+//    that's in the cache. This step is in plain_round.stet or weighted_round.stet.
 // 2. Each band adds up its direct bundles and the relayed totals, and sets its nodes' scores.
 // 3. A node whose links were cut gets its score, from the sums of all the bands that have them.
 //
 // The first two run in parallel. The third takes only a few additions for each band.
 part of walk
+
+// What the first step keeps between rounds, for each kind of graph.
+type Sending = plain(PlainShares) | weighted(Millionths)
+
+fn Sending.new(graph: Graph, restart_chance: Millionths) -> Sending {
+  claim result.suits(graph) and result.restart_chance() == restart_chance
+
+  if graph.has_weights() { return :weighted(restart_chance) }
+  shares = List<Score>.filled(graph.node_count(), 0)
+  :plain(PlainShares { sharer: Sharer.new(restart_chance), shares })
+}
+
+// The first step. It fills the outboxes, and returns the total that's sent along all links.
+fn Sending.send(edit self, graph: Graph, portions: [Portion], edit outboxes: [Outbox]) -> Int {
+  proved require @suits(graph) and fit_bands(portions, graph.bands)
+  proved require outboxes.size == graph.relays.size
+
+  spec due = shares_due(graph, portions, (old self).restart_chance())
+  claim are_sent(due, graph, @direct_shares(), outboxes) and result == flow(graph.links, due)
+  claim @suits(graph) and @restart_chance() == (old self).restart_chance()
+
+  match edit self {
+    :plain(plain) => send_equally(graph, portions, plain.sharer, edit plain.shares, edit outboxes)
+    :weighted(restart_chance) => send_by_weight(graph, portions, restart_chance, edit outboxes)
+  }
+}
+
+// The shares that the second step reads for its direct runs. A weighted graph has no such runs.
+fn Sending.direct_shares(self) -> [Score] {
+  match self {
+    :plain(plain) => plain.shares
+    :weighted(_) => []
+  }
+}
 
 // What a block sent in all, and the totals of each of its relays' bundles.
 type Outbox { sent: Int = 0, totals: List<List<Int>> }
@@ -27,39 +60,6 @@ type Portion {
 
 // What some nodes' new scores add up to, and how far they moved in all.
 data Tally { total: Int = 0, change: Int = 0 }
-
-// Sets each node's share, and returns the total that's sent along all links.
-fn Walk.send_shares(edit self) -> Int {
-  proved require not @graph.has_weights()
-
-  spec due = shares_due(old @graph, old @portions, old @sharer)
-  claim are_sent(due, @graph, @shares, @outboxes) and result == flow(@graph.links, due)
-
-  edit all_shares = @shares[..]
-  edit outboxes = @outboxes[..]
-  (graph, portions, sharer) = (@graph, @portions[..], @sharer)
-  proof count_scores(portions, graph, portions.size)
-  due_for_proofs: ProofOnly<List<Sender>> = proof_only(due)
-  parallel.each_index(outboxes.size, block => {
-    invariant every node in 0..min(block * block_size, all_shares.size) {
-      all_shares[node] == share_of(due, node, 1)
-    }
-
-    invariant outboxes[..block].sum(outbox => outbox.sent)
-      == sent_by(graph.links, due, 0, min(block * block_size, all_shares.size))
-    invariant every done in 0..block {
-      outboxes[done].has_totals(graph.relays[done], graph.bands, due)
-    }
-
-    edit shares = all_shares.chunk_up_to(block, block_size)
-    edit outbox = outboxes[block]
-    outbox.sent = set_block_shares(graph, block, portions, sharer, edit shares)
-    outbox.fill(graph, block, shares, due_for_proofs)
-  })
-
-  proof all_is_sent(graph.links, due, graph.node_count())
-  @outboxes.sum(outbox => outbox.sent)
-}
 
 // Adds up a block's relayed bundles. Idle threads join in, so a block whose nodes have most of the
 // links isn't left to one of them.
@@ -118,78 +118,6 @@ inline fn prefetch_after(at: Size, runs: [(Int, Int)], bands: [Band]) {
   if runs.get(at + 1) is some(next) {
     bands[next.0].bundles.prefetch(bands[next.0].relayed[next.1].run)
   }
-}
-
-fn set_block_shares(
-  graph: Graph,
-  block: Size,
-  portions: [Portion],
-  sharer: Sharer,
-  edit shares: [Score],
-) -> Int {
-  proved require not graph.has_weights() and fit_bands(portions, graph.bands)
-  proved require shares.size > 0
-    and shares.size == min(block_size, graph.node_count() - block * block_size)
-
-  spec due = shares_due(graph, portions, sharer)
-  claim are_shares_of(shares, due, block * block_size)
-  claim result == sent_by(graph.links, due, block * block_size, block * block_size + shares.size)
-
-  first = block * block_size
-  proof bands_rise(graph)
-  var sent = 0
-  for k in graph.bands.partition_point(band => band.start.nodes < first)..graph.bands.size {
-    invariant are_shares_of(shares[..first_node_of(graph, k) - first], due, first)
-    invariant sent == sent_by(graph.links, due, first, first_node_of(graph, k))
-
-    (start, end) = (graph.bands[k].start.nodes, graph.bands[k].end.nodes)
-    if start >= first + block_size { break }
-    proof portion_is_part(portions, graph, k, portions.size)
-    sent += set_shares(
-      graph,
-      start,
-      portions[k].scores,
-      sharer,
-      edit shares[start - first..end - first],
-      proof_only(scores_in(portions)),
-    )
-  }
-
-  sent
-}
-
-fn set_shares(
-  graph: Graph,
-  first_node: Size,
-  scores: [Score],
-  sharer: Sharer,
-  edit shares: [Score],
-  all_scores: ProofOnly<List<Score>>,
-) -> Int {
-  require shares.size == scores.size
-  proved require not graph.has_weights() and is_part_of(scores, all_scores, first_node)
-
-  spec due = senders_of(graph.links, sharer.restart_chance, all_scores)
-  claim are_shares_of(shares, due, first_node)
-  claim result == sent_by(graph.links, due, first_node, first_node + shares.size)
-
-  var sent = 0
-  for i, stored in graph.out_degrees[first_node..][..scores.size] {
-    invariant are_shares_of(shares[..i], due, first_node)
-    invariant sent == sent_by(graph.links, due, first_node, first_node + i)
-
-    scores.prefetch(i + 128)
-    degree: Size = if stored < many_links { stored } else { graph.large_degree(first_node + i) }
-    share = sharer.share(scores[i], degree)
-    proof shares_are_equal(graph.links, due, first_node + i)
-    prove degree == out_weight(graph.links, first_node + i)
-      and share == share_of(due, first_node + i, 1)
-    prove share * degree == outflow(graph.links, due, first_node + i)
-    shares[i] = share
-    sent += share * degree
-  }
-
-  sent
 }
 
 // The loop is over the portions. One over the nodes, such as `map_parts`, would take the portions

@@ -19,7 +19,7 @@ import ./rules {
 }
 import ./saved { BadSavedScores, can_start_from, shortfall_of }
 
-part round, weighted_round, proofs/walk, proofs/weighted_round
+part round, plain_round, weighted_round, proofs/walk, proofs/weighted_round
 
 pub const usual_restart_chance = 150_000
 
@@ -49,21 +49,18 @@ pub NotConverged is Shown {
 // However it's started, a walk borrows its graph and nothing else.
 pub type Walk {
   internal readonly graph: read Graph,
-  sharer: Sharer,
   restart: Restart,
   saved: ProofOnly<List<Score>>,
-
-  // What each node sends along each link, unless the links have weights. It's only kept between
-  // rounds to save allocating it.
-  shares: List<Score>,
+  sending: Sending,
   outboxes: List<Outbox>,
   portions: List<Portion>,
   pub readonly rounds: Size = 0,
 }
   // The scores are always those that the rules give.
-  claim scores_in(@portions) == rules_of(@graph, @restart, @sharer, @saved).scores_after(@rounds)
+  claim scores_in(@portions)
+    == rules_of(@graph, @restart, @sending.restart_chance(), @saved).scores_after(@rounds)
   claim fit_bands(@portions, @graph.bands)
-  claim @graph.has_weights() or @shares.size == @graph.node_count()
+  claim @sending.suits(@graph)
   claim @outboxes.size == @graph.relays.size
   claim @restart.node_count == @graph.node_count()
   claim can_start_from(@saved, @graph.node_count())
@@ -91,7 +88,9 @@ internal spec fn rules_favoring(
   }
 }
 
-internal spec fn Walk.rules(self) -> Rules { rules_of(@graph, @restart, @sharer, @saved) }
+internal spec fn Walk.rules(self) -> Rules {
+  rules_of(@graph, @restart, @sending.restart_chance(), @saved)
+}
 
 // Whether the walk is on this graph, follows these rules, and hasn't run a round.
 spec fn Walk.is_at_start(self, graph: Graph, rules: Rules) -> Bool {
@@ -189,7 +188,6 @@ fn Walk.start(
   // meet `Portion.new`'s requirements for any values that the closure could have captured.
   portions =
     parallel.filled_by(graph.bands.size, k => Portion.new(graph.bands[k], saved, restart, rest))
-  sharer = Sharer.new(restart_chance)
 
   // This keeps the search short, since a caller's release doesn't get our saved proofs.
   prove every k, band in graph.bands {
@@ -200,10 +198,10 @@ fn Walk.start(
 
   proof portions_join(portions, graph, rules.scores_after(0), portions.size)
 
-  shares = List<Score>.filled(if graph.has_weights() { 0 } else { graph.node_count() }, 0)
+  sending = Sending.new(graph, restart_chance)
   outboxes =
     graph.relays.map(own => Outbox { totals: own.map(relay => List.filled(relay.size, 0)) })
-  Walk { graph, sharer, restart, saved: proof_only(saved), shares, outboxes, portions }
+  Walk { graph, restart, saved: proof_only(saved), sending, outboxes, portions }
 }
 
 // Returns each node's score, by its number.
@@ -233,15 +231,16 @@ pub fn Walk.step(edit self) -> Int {
   spec round = Round {
     bands: @graph.bands,
     before: @portions,
-    senders: shares_due(@graph, @portions, @sharer),
+    senders: shares_due(@graph, @portions, @sending.restart_chance()),
     after: @rules().scores_after(@rounds + 1),
   }
 
   // Whatever isn't sent restarts. That one subtraction covers the chance of restarting, dead ends
   // and rounding, so that none of them can lose a unit.
-  sent = if @graph.has_weights() { @send_by_weight() } else { @send_shares() }
+  sent = @sending.send(@graph, @portions, edit @outboxes)
   restarted = @restart.payout(total_score - sent)
-  collect_shares(@graph, @restart, restarted, @shares, @outboxes, edit @portions, proof_only(round))
+  shares = @sending.direct_shares()
+  collect_shares(@graph, @restart, restarted, shares, @outboxes, edit @portions, proof_only(round))
   tally = settle_first_nodes(edit @portions, proof_only(round))
   proof portions_join(@portions, @graph, round.after, @portions.size)
 

@@ -3,34 +3,44 @@
 part of walk
 
 // Fills the outboxes, and returns the total that's sent along all links.
-fn Walk.send_by_weight(edit self) -> Int {
-  proved require @graph.has_weights()
+fn send_by_weight(
+  graph: Graph,
+  portions: [Portion],
+  restart_chance: Millionths,
+  edit outboxes: [Outbox],
+) -> Int {
+  proved require graph.has_weights() and fit_bands(portions, graph.bands)
+  proved require outboxes.size == graph.relays.size
 
-  spec due = shares_due(old @graph, old @portions, old @sharer)
-  claim are_sent(due, @graph, @shares, @outboxes) and result == flow(@graph.links, due)
+  spec due = shares_due(graph, portions, restart_chance)
+  claim are_sent(due, graph, [], outboxes) and result == flow(graph.links, due)
 
-  edit outboxes = @outboxes[..]
-  (graph, portions, sharer) = (@graph, @portions[..], @sharer)
   due_for_proofs: ProofOnly<List<Sender>> = proof_only(due)
-  proof weights_are_within(graph, sharer.restart_chance, scores_in(portions))
+  proof count_scores(portions, graph, portions.size)
+  proof weights_are_within(graph, restart_chance, scores_in(portions))
   outboxes.parallel_each((block, edit outbox) => {
     invariant every done in 0..block {
       outboxes[done].is_filled(graph.relays[done], graph.bands, due)
     }
 
-    rates = block_rates(graph, block, portions, sharer)
+    rates = block_rates(graph, block, portions, restart_chance)
     outbox.fill_by_weight(graph, block, rates, due_for_proofs)
   })
 
-  proof outboxes_have_all(graph, @outboxes, due)
-  @outboxes.sum(outbox => outbox.sent)
+  proof outboxes_have_all(graph, outboxes, due)
+  outboxes.sum(outbox => outbox.sent)
 }
 
-fn block_rates(graph: Graph, block: Size, portions: [Portion], sharer: Sharer) -> List<Rate> {
+fn block_rates(
+  graph: Graph,
+  block: Size,
+  portions: [Portion],
+  restart_chance: Millionths,
+) -> List<Rate> {
   proved require graph.has_weights() and fit_bands(portions, graph.bands)
   proved require block * block_size < graph.node_count()
 
-  spec due = shares_due(graph, portions, sharer)
+  spec due = shares_due(graph, portions, restart_chance)
   claim are_rates_of(result, due, block)
 
   first = block * block_size
@@ -48,8 +58,8 @@ fn block_rates(graph: Graph, block: Size, portions: [Portion], sharer: Sharer) -
     for i, score in portions[k].scores {
       invariant rates.size == start - first + i
 
-      rate = Rate.new(score, sharer.restart_chance, graph.out_weights[start + i])
-      proof rate_is_right(graph, sharer.restart_chance, scores_in(portions), start + i, rate)
+      rate = Rate.new(score, restart_chance, graph.out_weights[start + i])
+      proof rate_is_right(graph, restart_chance, scores_in(portions), start + i, rate)
       rates.push(rate)
     }
   }

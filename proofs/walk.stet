@@ -30,13 +30,23 @@ proof fn count_scores(portions: [Portion], graph: Graph, n: Size) {
   if n > 1 { count_scores(portions, graph, n - 1) }
 }
 
-spec fn rules_of(graph: Graph, restart: Restart, sharer: Sharer, saved: [Score]) -> Rules {
-  Rules {
-    links: graph.links,
-    favorite_weights: restart.node_weights,
-    restart_chance: sharer.restart_chance,
-    saved,
+spec fn Sending.restart_chance(self) -> Int {
+  match self {
+    :plain(plain) => plain.sharer.restart_chance
+    :weighted(restart_chance) => restart_chance
   }
+}
+
+// Whether it's for this kind of graph, and has room for any shares.
+spec fn Sending.suits(self, graph: Graph) -> Bool {
+  match self {
+    :plain(plain) => not graph.has_weights() and plain.shares.size == graph.node_count()
+    :weighted(_) => graph.has_weights()
+  }
+}
+
+spec fn rules_of(graph: Graph, restart: Restart, restart_chance: Int, saved: [Score]) -> Rules {
+  Rules { links: graph.links, favorite_weights: restart.node_weights, restart_chance, saved }
 }
 
 internal proof fn has_valid_rules(walk: Walk) {
@@ -75,8 +85,8 @@ proof fn portion_is_part(portions: [Portion], graph: Graph, k: Size, n: Size) {
 }
 
 // What decides each node's shares in the next round.
-spec fn shares_due(graph: Graph, portions: [Portion], sharer: Sharer) -> [Sender] {
-  senders_of(graph.links, sharer.restart_chance, scores_in(portions))
+spec fn shares_due(graph: Graph, portions: [Portion], restart_chance: Int) -> [Sender] {
+  senders_of(graph.links, restart_chance, scores_in(portions))
 }
 
 // Whether these are what the nodes from `first` on send along a link of weight 1.
