@@ -1,12 +1,12 @@
 // A bundle is up to eight links that go from one block of nodes to one target. Bundles of one size
 // are stored together, so adding them up takes no branch that depends on the data.
 import ./counting_sort { grouped }
-import ./fixed_point { Score, Weight, million }
+import ./fixed_point { Weight, million }
 import ./link { KeptWeight, WeightedLink }
 import ./rate { Rate, Share }
 import ./rules { Sender, flow, inflow, share_of }
 
-part proofs/bundles, proofs/weighted_bundles
+part proofs/bundles, proofs/adding_up
 
 // A node's place in its block fits in 16 bits, and a block's shares fit in a core's own cache.
 pub const block_size = 1 << 16
@@ -221,58 +221,60 @@ inline fn Bundles.store<W: KeptWeight>(
   }
 }
 
-// Sets each item of `totals` to the sum of one bundle's shares. `shares` are those of its block.
-pub fn Bundles.add_up(
-  self,
-  run: Run,
-  shares: [Score],
-  edit totals: [Int],
-  senders: ProofOnly<List<Sender>>,
-) {
-  claim if not @has_weights and @holds(run) and is_block_of(shares, senders, run.block) {
-    run.has_totals(totals, 0, senders)
-  }
+// What a round works out once for each node, to give the share of each of its links. The code that
+// adds up bundles is built once for each kind, so plain links spend no time on weights.
+internal trait AnyRate: Plain {
+  const has_weights: Bool
+  along(self, weight: Weight) -> Share uses nothing
+  spec exactly_along(self, weight: Int) -> Int
 
-  sources = @sources[run.first_source..]
+  // Whether `rates` begins with those of a block's nodes.
+  spec are_of_block(rates: [Self], senders: [Sender], block: Int) -> Bool
+}
 
-  // A whole block has a share for every u16, so the first copy of the loops checks no index.
-  if shares.size >= block_size {
-    add_up_sizes(run.counts, sources, shares[..block_size], edit totals)
-  } else {
-    add_up_sizes(run.counts, sources, shares, edit totals)
-  }
-
-  prove if not @has_weights and @holds(run) and is_block_of(shares, senders, run.block) {
-    run.has_totals(totals, 0, senders)
-  } by {
-    totals_are_flows(self, run, shares, totals, senders, full)
+// A node's plain links all carry the same share, so that's its rate. As a Score, it would have to
+// be converted here, which costs an instruction for each link.
+pub Share is AnyRate {
+  has_weights = false
+  inline fn along(self, _weight: Weight) -> Share { self }
+  spec fn exactly_along(self, _weight: Int) -> Int { self }
+  spec fn are_of_block(rates: [Share], senders: [Sender], block: Int) -> Bool {
+    is_block_of(rates, senders, block)
   }
 }
 
-// The same for links that have weights, from their block's rates. Returns what they carry in all.
-pub fn Bundles.add_up_by_weight(
+pub Rate is AnyRate {
+  has_weights = true
+  inline fn along(self, weight: Weight) -> Share { @times(weight) }
+  spec fn exactly_along(self, weight: Int) -> Int { @multiple(weight) }
+  spec fn are_of_block(rates: [Rate], senders: [Sender], block: Int) -> Bool {
+    are_rates_of(rates, senders, block)
+  }
+}
+
+// Sets each item of `totals` to the sum of one bundle's shares. `rates` are those of its block.
+pub fn Bundles.add_up<R: AnyRate>(
   self,
   run: Run,
-  rates: [Rate],
+  rates: [R],
   edit totals: [Int],
   senders: ProofOnly<List<Sender>>,
-) -> Int {
-  proved require @has_weights and @holds(run) and are_rates_of(rates, senders, run.block)
-  proved require are_within(run.contents.links, senders)
+) {
+  proved require @holds(run) and @can_add_up(run, rates, senders)
 
-  claim run.has_totals(totals, 0, senders) and result == flow(run.contents.links, senders)
+  claim run.has_totals(totals, 0, senders)
 
   sources = @sources[run.first_source..]
-  weights = @weights[run.first_source..]
+  weights = if R.has_weights { @weights[run.first_source..] } else { [] }
+
+  // A whole block has a rate for every u16, so the first copy of the loops checks no index.
   if rates.size >= block_size {
-    weigh_sizes(run.counts, sources, weights, rates[..block_size], edit totals)
+    add_up_sizes(run.counts, sources, weights, rates[..block_size], edit totals)
   } else {
-    weigh_sizes(run.counts, sources, weights, rates, edit totals)
+    add_up_sizes(run.counts, sources, weights, rates, edit totals)
   }
 
-  proof weighed_totals_are_flows(self, run, rates, totals, senders, full)
-  proof totals_carry_all(self, run, totals, senders)
-  totals[..run.size].sum()
+  proof totals_are_flows(self, run, rates, totals, senders, full)
 }
 
 // Starts to fetch a run's first sources.
@@ -321,93 +323,35 @@ pub fn Bundles.deliver(
   }
 }
 
-inline fn add_up_sizes(counts: [u16; 8], sources: [u16], shares: [Score], edit totals: [Int]) {
-  claim every k in 0..full { is_added_up(k, counts, sources, shares, totals) }
+inline fn add_up_sizes<R: AnyRate>(
+  counts: [u16; 8],
+  sources: [u16],
+  weights: [Weight],
+  rates: [R],
+  edit totals: [Int],
+) {
+  claim every k in 0..full { is_added_up(k, counts, sources, weights, rates, totals) }
 
   var at = (0, 0)
-  add_up_size(1, counts[0], sources, shares, edit totals, edit at)
-  add_up_size(2, counts[1], sources, shares, edit totals, edit at)
-  add_up_size(3, counts[2], sources, shares, edit totals, edit at)
-  add_up_size(4, counts[3], sources, shares, edit totals, edit at)
-  add_up_size(5, counts[4], sources, shares, edit totals, edit at)
-  add_up_size(6, counts[5], sources, shares, edit totals, edit at)
-  add_up_size(7, counts[6], sources, shares, edit totals, edit at)
-  add_up_size(8, counts[7], sources, shares, edit totals, edit at)
+  add_up_size(1, counts[0], sources, weights, rates, edit totals, edit at)
+  add_up_size(2, counts[1], sources, weights, rates, edit totals, edit at)
+  add_up_size(3, counts[2], sources, weights, rates, edit totals, edit at)
+  add_up_size(4, counts[3], sources, weights, rates, edit totals, edit at)
+  add_up_size(5, counts[4], sources, weights, rates, edit totals, edit at)
+  add_up_size(6, counts[5], sources, weights, rates, edit totals, edit at)
+  add_up_size(7, counts[6], sources, weights, rates, edit totals, edit at)
+  add_up_size(8, counts[7], sources, weights, rates, edit totals, edit at)
 }
 
 type BundleSize = Int where 1 <= it <= full
 
 // Most of a round's time is spent here. `at` is the next source and the next total.
-inline fn add_up_size(
-  size: BundleSize,
-  count: u16,
-  sources: [u16],
-  shares: [Score],
-  edit totals: [Int],
-  edit at: (Int, Int),
-) {
-  claim at.0 == (old at).0 + count * size and at.1 == (old at).1 + count and at.1 <= totals.size
-  claim every n in 0..(old at).1 { totals[n] == (old totals)[n] }
-  claim every n in (old at).1..at.1 {
-    totals[n] == sum_of(sources, shares, source_at((old at).0, n - (old at).1, size, 0), size)
-  }
-
-  own = sources[at.0..][..Int(count) * size]
-  edit out = totals[at.1..][..count]
-  for i in 0..Int(count) {
-    if size > 2 { own.prefetch(i * size + 512) }
-
-    // Written out, the sum is seen to fit, and needs no guard.
-    out[i] = share_at(0, i, size, own, shares)
-      + share_at(1, i, size, own, shares)
-      + share_at(2, i, size, own, shares)
-      + share_at(3, i, size, own, shares)
-      + share_at(4, i, size, own, shares)
-      + share_at(5, i, size, own, shares)
-      + share_at(6, i, size, own, shares)
-      + share_at(7, i, size, own, shares)
-  }
-
-  at = (at.0 + own.size, at.1 + count)
-}
-
-inline fn share_at(
-  link: Size,
-  bundle: Int,
-  size: BundleSize,
-  sources: [u16],
-  shares: [Score],
-) -> Score {
-  if link < size { shares[sources[bundle * size + link]] } else { 0 }
-}
-
-inline fn weigh_sizes(
-  counts: [u16; 8],
-  sources: [u16],
-  weights: [Weight],
-  rates: [Rate],
-  edit totals: [Int],
-) {
-  claim every k in 0..full { is_weighed(k, counts, sources, weights, rates, totals) }
-
-  var at = (0, 0)
-  weigh_size(1, counts[0], sources, weights, rates, edit totals, edit at)
-  weigh_size(2, counts[1], sources, weights, rates, edit totals, edit at)
-  weigh_size(3, counts[2], sources, weights, rates, edit totals, edit at)
-  weigh_size(4, counts[3], sources, weights, rates, edit totals, edit at)
-  weigh_size(5, counts[4], sources, weights, rates, edit totals, edit at)
-  weigh_size(6, counts[5], sources, weights, rates, edit totals, edit at)
-  weigh_size(7, counts[6], sources, weights, rates, edit totals, edit at)
-  weigh_size(8, counts[7], sources, weights, rates, edit totals, edit at)
-}
-
-// `add_up_size`, for links that have weights.
-inline fn weigh_size(
+inline fn add_up_size<R: AnyRate>(
   size: BundleSize,
   count: u16,
   sources: [u16],
   weights: [Weight],
-  rates: [Rate],
+  rates: [R],
   edit totals: [Int],
   edit at: (Int, Int),
 ) {
@@ -415,27 +359,29 @@ inline fn weigh_size(
   claim every n in 0..(old at).1 { totals[n] == (old totals)[n] }
   claim every n in (old at).1..at.1 {
     totals[n]
-      == weighed_sum(sources, weights, rates, source_at((old at).0, n - (old at).1, size, 0), size)
+      == sum_of(sources, weights, rates, source_at((old at).0, n - (old at).1, size, 0), size)
   }
 
   own = sources[at.0..][..Int(count) * size]
-  own_weights = weights[at.0..][..own.size]
+  own_weights = if R.has_weights { weights[at.0..][..own.size] } else { [] }
   edit out = totals[at.1..][..count]
   for i in 0..Int(count) {
     invariant every n in 0..i {
-      out[n] == weighed_sum(sources, weights, rates, source_at(at.0, n, size, 0), size)
+      out[n] == sum_of(sources, weights, rates, source_at(at.0, n, size, 0), size)
     }
 
     if size > 2 { own.prefetch(i * size + 512) }
-    own_weights.prefetch(i * size + 512)
-    total = weighted_share_at(0, i, size, own, own_weights, rates)
-      + weighted_share_at(1, i, size, own, own_weights, rates)
-      + weighted_share_at(2, i, size, own, own_weights, rates)
-      + weighted_share_at(3, i, size, own, own_weights, rates)
-      + weighted_share_at(4, i, size, own, own_weights, rates)
-      + weighted_share_at(5, i, size, own, own_weights, rates)
-      + weighted_share_at(6, i, size, own, own_weights, rates)
-      + weighted_share_at(7, i, size, own, own_weights, rates)
+    if R.has_weights { own_weights.prefetch(i * size + 512) }
+
+    // Written out, the sum is seen to fit, and needs no guard.
+    total = share_at(0, i, size, own, own_weights, rates)
+      + share_at(1, i, size, own, own_weights, rates)
+      + share_at(2, i, size, own, own_weights, rates)
+      + share_at(3, i, size, own, own_weights, rates)
+      + share_at(4, i, size, own, own_weights, rates)
+      + share_at(5, i, size, own, own_weights, rates)
+      + share_at(6, i, size, own, own_weights, rates)
+      + share_at(7, i, size, own, own_weights, rates)
 
     out[i] = Int(total)
   }
@@ -443,21 +389,22 @@ inline fn weigh_size(
   at = (at.0 + own.size, at.1 + count)
 }
 
-inline fn weighted_share_at(
+inline fn share_at<R: AnyRate>(
   link: Size,
   bundle: Int,
   size: BundleSize,
   sources: [u16],
   weights: [Weight],
-  rates: [Rate],
+  rates: [R],
 ) -> Share {
   claim result
     == if link < size {
-      weighed_share(sources, weights, rates, source_at(0, bundle, size, link))
+      share_from(sources, weights, rates, source_at(0, bundle, size, link))
     } else {
       0
     }
 
   at = bundle * size + link
-  if link < size { rates[sources[at]].times(weights[at]) } else { 0 }
+  if link >= size { return 0 }
+  rates[sources[at]].along(if R.has_weights { weights[at] } else { 1 })
 }

@@ -4,14 +4,14 @@ part of walk
 
 // `shares` has what each node sends along each link. It's only kept between rounds to save
 // allocating it.
-type PlainShares { sharer: Sharer, shares: List<Score> }
+type PlainShares { sharer: Sharer, shares: List<Share> }
 
 // Sets each node's share, fills the outboxes, and returns the total that's sent along all links.
 fn send_equally(
   graph: Graph,
   portions: [Portion],
   sharer: Sharer,
-  edit all_shares: [Score],
+  edit all_shares: [Share],
   edit outboxes: [Outbox],
 ) -> Int {
   proved require not graph.has_weights() and fit_bands(portions, graph.bands)
@@ -48,7 +48,7 @@ fn set_block_shares(
   block: Size,
   portions: [Portion],
   sharer: Sharer,
-  edit shares: [Score],
+  edit shares: [Share],
 ) -> Int {
   proved require not graph.has_weights() and fit_bands(portions, graph.bands)
   proved require shares.size > 0
@@ -86,7 +86,7 @@ fn set_shares(
   first_node: Size,
   scores: [Score],
   sharer: Sharer,
-  edit shares: [Score],
+  edit shares: [Share],
   all_scores: ProofOnly<List<Score>>,
 ) -> Int {
   require shares.size == scores.size
@@ -108,7 +108,7 @@ fn set_shares(
     prove degree == out_weight(graph.links, first_node + i)
       and share == share_of(due, first_node + i, 1)
     prove share * degree == outflow(graph.links, due, first_node + i)
-    shares[i] = share
+    shares[i] = u64(share)
     sent += share * degree
   }
 

@@ -14,7 +14,7 @@ fn Sending.new(graph: Graph, restart_chance: Millionths) -> Sending {
   claim result.suits(graph) and result.restart_chance() == restart_chance
 
   if graph.has_weights() { return :weighted(restart_chance) }
-  shares = List<Score>.filled(graph.node_count(), 0)
+  shares = List<Share>.filled(graph.node_count(), 0)
   :plain(PlainShares { sharer: Sharer.new(restart_chance), shares })
 }
 
@@ -34,7 +34,7 @@ fn Sending.send(edit self, graph: Graph, portions: [Portion], edit outboxes: [Ou
 }
 
 // The shares that the second step reads for its direct runs. A weighted graph has no such runs.
-fn Sending.direct_shares(self) -> [Score] {
+fn Sending.direct_shares(self) -> [Share] {
   match self {
     :plain(plain) => plain.shares
     :weighted(_) => []
@@ -61,55 +61,80 @@ type Portion {
 // What some nodes' new scores add up to, and how far they moved in all.
 data Tally { total: Int = 0, change: Int = 0 }
 
-// Adds up a block's relayed bundles. Idle threads join in, so a block whose nodes have most of the
-// links isn't left to one of them.
-fn Outbox.fill(
+// Adds up a block's relayed bundles, and for weighted links sets `sent` to their sum. Idle threads
+// join in, so a block whose nodes have most of the links isn't left to one of them.
+fn Outbox.fill<R: AnyRate>(
   edit self,
   graph: Graph,
   block: Size,
-  shares: [Score],
+  rates: [R],
   due: ProofOnly<List<Sender>>,
 ) {
   require @totals.size == graph.relays[block].size
-  proved require not graph.has_weights() and is_block_of(shares, due, block)
+  proved require can_relay(graph, block, rates, due)
 
   claim @has_totals(graph.relays[block], graph.bands, due)
+  claim @sent
+    == if R.has_weights { flow_of_block(graph.relays[block], graph.bands, due) } else { old @sent }
 
-  @totals.parallel_each((number, edit totals) => {
+  var sent = List.filled(@totals.size, 0)
+  edit totals = @totals[..]
+  parallel.each_index(totals.size, number => {
     // Each pass finishes its own relay, and leaves the earlier ones alone.
     invariant every done in 0..number {
-      are_totals_of(@totals[done], graph.relays[block][done].runs, graph.bands, due)
+      are_totals_of(totals[done], graph.relays[block][done].runs, graph.bands, due)
     }
 
-    add_up_relay(graph, block, number, shares, edit totals, due)
+    invariant if R.has_weights {
+      sent[..number].sum() == flow_of_block(graph.relays[block][..number], graph.bands, due)
+    }
+
+    sent[number] = add_up_relay(graph, block, number, rates, edit totals[number], due)
   })
+
+  if R.has_weights { @sent = sent.sum() }
 }
 
-// Sets the totals of one of a block's relays.
-fn add_up_relay(
+// Sets the totals of one of a block's relays. For weighted links it returns their sum, which is
+// taken a run at a time, while they're in the cache. Plain links don't need that, and get 0.
+fn add_up_relay<R: AnyRate>(
   graph: Graph,
   block: Size,
   number: Size,
-  shares: [Score],
+  rates: [R],
   edit totals: [Int],
   due: ProofOnly<List<Sender>>,
-) {
-  proved require not graph.has_weights() and is_block_of(shares, due, block)
+) -> Int {
+  proved require can_relay(graph, block, rates, due)
 
   claim are_totals_of(totals, graph.relays[block][number].runs, graph.bands, due)
+  claim if R.has_weights {
+    result == flow_of_runs(graph.relays[block][number].runs, graph.bands, due)
+  }
 
   bands = graph.bands[..]
   runs = graph.relays[block][number].runs[..]
+  var sent = 0
   for at, (k, i) in runs {
     invariant are_totals_of(totals, runs[..at], bands, due)
+    invariant if R.has_weights { sent == flow_of_runs(runs[..at], bands, due) }
 
     prefetch_after(at, runs, bands)
     relayed = bands[k].relayed[i]
-    prove identical(bands[k].runs()[bands[k].direct.size + i], relayed.run)
-    prove bands[k].bundles.holds(relayed.run) and relayed.run.block == block
-    bands[k].bundles.add_up(relayed.run, shares, edit totals[relayed.at..], due)
+    proof run_can_be_added_up(graph, block, rates, due, k, i)
+    prove relayed.run.block == block
+      and flow_at(bands, (k, i), due) == flow(relayed.run.contents.links, due)
+    edit own = totals[relayed.at..]
+    bands[k].bundles.add_up(relayed.run, rates, edit own, due)
+    if R.has_weights {
+      sent += own[..relayed.run.size].sum()
+      proof totals_carry_all(bands[k].bundles, relayed.run, own, due)
+    }
+
     prove relayed.run.has_totals(totals, relayed.at, due)
   }
+
+  sent
 }
 
 // Starts to fetch the runs that a relay will come to next.
@@ -126,7 +151,7 @@ fn collect_shares(
   graph: Graph,
   restart: Restart,
   restarted: Payout,
-  shares: [Score],
+  shares: [Share],
   outboxes: [Outbox],
   edit portions: [Portion],
   round: ProofOnly<Round>,
@@ -162,7 +187,7 @@ fn collect_shares(
 inline fn add_inflows(
   graph: Graph,
   k: Size,
-  shares: [Score],
+  shares: [Share],
   outboxes: [Outbox],
   edit sums: [Int],
   due: ProofOnly<List<Sender>>,

@@ -1,7 +1,7 @@
 // The random walk, a round at a time. The steps of a round are in round.stet.
 import parallel
 import ./band { Band, links_of_bands, links_of_runs }
-import ./bundles { are_rates_of, are_within, is_rate_of, block_size, is_block_of }
+import ./bundles { AnyRate, are_rates_of, are_within, block_size, is_rate_of, totals_carry_all }
 import ./fixed_point { Millionths, Score, Sharer, exact_share, million, total_score }
 import ./graph {
   Graph, Relay, flow_at, flow_before, flow_in_band, flow_of_block, flow_of_relays, flow_of_runs,
@@ -9,7 +9,7 @@ import ./graph {
 }
 import ./link { WeightedLink }
 import ./problem { Problem }
-import ./rate { Rate }
+import ./rate { Rate, Share }
 import ./restart {
   Favorites, Payout, Restart, WeightedFavorite, are_refused, has_a_favorite, weights_of,
 }

@@ -24,7 +24,7 @@ fn send_by_weight(
     }
 
     rates = block_rates(graph, block, portions, restart_chance)
-    outbox.fill_by_weight(graph, block, rates, due_for_proofs)
+    outbox.fill(graph, block, rates, due_for_proofs)
   })
 
   proof outboxes_have_all(graph, outboxes, due)
@@ -65,69 +65,4 @@ fn block_rates(
   }
 
   rates
-}
-
-// Idle threads join in, as they do in `Outbox.fill`.
-fn Outbox.fill_by_weight(
-  edit self,
-  graph: Graph,
-  block: Size,
-  rates: [Rate],
-  due: ProofOnly<List<Sender>>,
-) {
-  require @totals.size == graph.relays[block].size
-  proved require graph.has_weights()
-    and are_rates_of(rates, due, block)
-    and are_within(graph.links, due)
-
-  claim @is_filled(graph.relays[block], graph.bands, due)
-
-  var sent = List.filled(@totals.size, 0)
-  edit totals = @totals[..]
-  parallel.each_index(totals.size, number => {
-    // Each pass finishes its own relay, and leaves the earlier ones alone.
-    invariant every done in 0..number {
-      are_totals_of(totals[done], graph.relays[block][done].runs, graph.bands, due)
-    }
-
-    invariant sent[..number].sum() == flow_of_block(graph.relays[block][..number], graph.bands, due)
-
-    sent[number] = add_up_relay_by_weight(graph, block, number, rates, edit totals[number], due)
-  })
-
-  @sent = sent.sum()
-}
-
-// Sets the totals of one of a block's relays, and returns their sum.
-fn add_up_relay_by_weight(
-  graph: Graph,
-  block: Size,
-  number: Size,
-  rates: [Rate],
-  edit totals: [Int],
-  due: ProofOnly<List<Sender>>,
-) -> Int {
-  proved require graph.has_weights()
-    and are_rates_of(rates, due, block)
-    and are_within(graph.links, due)
-
-  claim are_totals_of(totals, graph.relays[block][number].runs, graph.bands, due)
-  claim result == flow_of_runs(graph.relays[block][number].runs, graph.bands, due)
-
-  bands = graph.bands[..]
-  runs = graph.relays[block][number].runs[..]
-  var sent = 0
-  for at, (k, i) in runs {
-    invariant are_totals_of(totals, runs[..at], bands, due)
-
-    prefetch_after(at, runs, bands)
-    relayed = bands[k].relayed[i]
-    proof run_is_within(graph, k, i, due)
-    prove relayed.run.block == block
-      and flow_at(bands, (k, i), due) == flow(relayed.run.contents.links, due)
-    sent += bands[k].bundles.add_up_by_weight(relayed.run, rates, edit totals[relayed.at..], due)
-    prove relayed.run.has_totals(totals, relayed.at, due)
-  }
-
-  sent
 }

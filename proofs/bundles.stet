@@ -143,13 +143,6 @@ proof fn keeps_class(earlier: Bundles, later: Bundles, run: Run, k: Int) {
   claim later.holds_class(run, k)
 }
 
-// Whether `shares` begins with what a block's nodes send along a link of weight 1.
-pub spec fn is_block_of(shares: [Score], senders: [Sender], block: Int) -> Bool {
-  every i in 0..block_size {
-    Int(shares.get(i) else 0) == share_of(senders, block * block_size + i, 1)
-  }
-}
-
 spec fn Span.links_in(self, links: [WeightedLink]) -> [WeightedLink] {
   if 0 <= @at <= @at + @size <= links.size { links[@at..@at + @size] } else { [] }
 }
@@ -158,87 +151,6 @@ spec fn Span.links_in(self, links: [WeightedLink]) -> [WeightedLink] {
 pub spec fn Run.has_totals(self, totals: [Int], first: Int, senders: [Sender]) -> Bool {
   @size == @contents.stored.size and every n, span in @contents.stored {
     totals.get(first + n) == flow(span.links_in(@contents.links), senders)
-  }
-}
-
-// The sum of the shares of `count` sources.
-spec fn sum_of(sources: [u16], shares: [Score], first: Int, count: Int) -> Int {
-  if count <= 0 { return 0 }
-  sum_of(sources, shares, first, count - 1)
-    + (shares.get(sources.get(first + count - 1) else 0) else 0)
-}
-
-// Whether each bundle of k + 1 links has its total.
-spec fn is_added_up(
-  k: Int,
-  counts: [u16; 8],
-  sources: [u16],
-  shares: [Score],
-  totals: [Int],
-) -> Bool {
-  first = bundles_before(counts, k)
-  every n in first..bundles_before(counts, k + 1) {
-    totals.get(n)
-      == sum_of(sources, shares, source_at(links_before(counts, k), n - first, k + 1, 0), k + 1)
-  }
-}
-
-proof fn totals_are_flows(
-  stored: Bundles,
-  run: Run,
-  shares: [Score],
-  totals: [Int],
-  senders: [Sender],
-  classes: Int,
-) {
-  require not stored.has_weights, stored.holds(run), is_block_of(shares, senders, run.block)
-  require 0 <= classes <= full, run.first_source <= stored.sources.size
-  require every k in 0..full {
-    is_added_up(k, run.counts, stored.sources[run.first_source..], shares, totals)
-  }
-
-  claim every n, span in run.contents.stored {
-    n >= bundles_before(run.counts, classes)
-      or totals.get(n) == flow(span.links_in(run.contents.links), senders)
-  }
-
-  if classes > 0 {
-    totals_are_flows(stored, run, shares, totals, senders, classes - 1)
-    prove every n, span in run.contents.stored {
-      if bundles_before(run.counts, classes - 1) <= n < bundles_before(run.counts, classes) {
-        totals.get(n) == flow(span.links_in(run.contents.links), senders)
-      }
-    } by {
-      sum_is_flow(stored, run, shares, senders, classes - 1, n, classes)
-    }
-  }
-}
-
-// The first `count` sources of bundle n, which has k + 1, are those of its first `count` links.
-proof fn sum_is_flow(
-  stored: Bundles,
-  run: Run,
-  shares: [Score],
-  senders: [Sender],
-  k: Int,
-  n: Int,
-  count: Int,
-) {
-  require not stored.has_weights,
-    stored.holds_class(run, k),
-    is_block_of(shares, senders, run.block)
-  require bundles_before(run.counts, k) <= n < bundles_before(run.counts, k + 1)
-  require 0 <= count <= k + 1, run.first_source <= stored.sources.size, n < run.contents.stored.size
-
-  spec first = source_at(links_before(run.counts, k), n - bundles_before(run.counts, k), k + 1, 0)
-  spec at = run.contents.stored[n].at
-  claim sum_of(stored.sources[run.first_source..], shares, first, count)
-    == flow(Span { at, size: count }.links_in(run.contents.links), senders)
-
-  if count > 0 {
-    sum_is_flow(stored, run, shares, senders, k, n, count - 1)
-    prove run.contents.links[at + count - 1].from
-      == run.block * block_size + stored.sources[run.first_source + first + count - 1]
   }
 }
 

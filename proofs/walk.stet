@@ -90,7 +90,7 @@ spec fn shares_due(graph: Graph, portions: [Portion], restart_chance: Int) -> [S
 }
 
 // Whether these are what the nodes from `first` on send along a link of weight 1.
-spec fn are_shares_of(shares: [Score], senders: [Sender], first: Int) -> Bool {
+spec fn are_shares_of(shares: [Share], senders: [Sender], first: Int) -> Bool {
   every i, share in shares { share == share_of(senders, first + i, 1) }
 }
 
@@ -105,6 +105,39 @@ proof fn bands_rise(graph: Graph) {
     every j in 0..k {
       bands[j].start.nodes <= bands[j].end.nodes <= first_node_of(graph, k)
     }
+  }
+}
+
+// Whether these rates give the shares of all the links that leave a block.
+spec fn can_relay<R: AnyRate>(graph: Graph, block: Int, rates: [R], senders: [Sender]) -> Bool {
+  graph.has_weights() == R.has_weights
+    and R.are_of_block(rates, senders, block)
+    and if R.has_weights { are_within(graph.links, senders) }
+}
+
+// A relayed run's links are among the graph's.
+proof fn run_can_be_added_up<R: AnyRate>(
+  graph: Graph,
+  block: Int,
+  rates: [R],
+  senders: [Sender],
+  k: Int,
+  i: Int,
+) {
+  require can_relay(graph, block, rates, senders)
+  require 0 <= k < graph.bands.size, 0 <= i < graph.bands[k].relayed.size
+
+  spec band = graph.bands[k]
+  spec run = band.relayed[i].run
+  claim band.bundles.holds(run)
+    and if run.block == block { band.bundles.can_add_up(run, rates, senders) }
+
+  prove identical(band.runs()[band.direct.size + i], run)
+  if R.has_weights {
+    prove are_within(links_of_bands(graph.bands), senders)
+    prove are_within(band.links, senders)
+    prove are_within(links_of_runs(band.runs()), senders)
+    prove are_within(run.contents.links, senders)
   }
 }
 
@@ -125,7 +158,7 @@ spec fn are_totals_of(totals: [Int], runs: [(Int, Int)], bands: [Band], senders:
 }
 
 // Whether the shares are those that are due, and the outboxes have their totals.
-spec fn are_sent(due: [Sender], graph: Graph, shares: [Score], outboxes: [Outbox]) -> Bool {
+spec fn are_sent(due: [Sender], graph: Graph, shares: [Share], outboxes: [Outbox]) -> Bool {
   (graph.has_weights() or are_shares_of(shares, due, 0) and shares.size == due.size)
     and outboxes.size == graph.relays.size
     and every block, outbox in outboxes { outbox.has_totals(graph.relays[block], graph.bands, due) }
@@ -175,7 +208,7 @@ proof fn is_in_outbox(
   k: Size,
   i: Size,
   due: [Sender],
-  shares: [Score],
+  shares: [Share],
   outboxes: [Outbox],
 ) {
   require are_sent(due, graph, shares, outboxes),

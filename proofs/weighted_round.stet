@@ -30,22 +30,6 @@ proof fn weights_are_within(graph: Graph, restart_chance: Int, scores: [Int]) {
   }
 }
 
-// A relayed run's links are among the graph's.
-proof fn run_is_within(graph: Graph, k: Int, i: Int, senders: [Sender]) {
-  require graph.has_weights(), are_within(graph.links, senders)
-  require 0 <= k < graph.bands.size, 0 <= i < graph.bands[k].relayed.size
-
-  spec band = graph.bands[k]
-  spec run = band.relayed[i].run
-  claim band.bundles.has_weights
-    and band.bundles.holds(run)
-    and are_within(run.contents.links, senders)
-
-  prove are_within(links_of_bands(graph.bands), senders)
-  prove are_within(band.links, senders)
-  prove are_within(links_of_runs(band.runs()), senders)
-}
-
 proof fn outboxes_have_all(graph: Graph, outboxes: [Outbox], senders: [Sender]) {
   require graph.has_weights(), outboxes.size == graph.relays.size
   require every block, outbox in outboxes {

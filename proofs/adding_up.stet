@@ -1,5 +1,12 @@
-// Why the totals of weighted bundles are what their links carry.
+// Why the totals of bundles are what their links carry.
 part of bundles
+
+// Whether `shares` begins with what a block's nodes send along a link of weight 1.
+pub spec fn is_block_of(shares: [Share], senders: [Sender], block: Int) -> Bool {
+  every i in 0..block_size {
+    Int(shares.get(i) else 0) == share_of(senders, block * block_size + i, 1)
+  }
+}
 
 // Whether the rate gives a node's share for each weight that one of its links could have.
 pub spec fn is_rate_of(rate: Rate, senders: [Sender], node: Int) -> Bool {
@@ -25,36 +32,37 @@ pub spec fn are_within(links: [WeightedLink], senders: [Sender]) -> Bool {
   }
 }
 
-spec fn weighed_share(sources: [u16], weights: [Weight], rates: [Rate], at: Int) -> Int {
+// What the link that's stored at `at` carries.
+spec fn share_from<R: AnyRate>(sources: [u16], weights: [Weight], rates: [R], at: Int) -> Int {
   rate = rates.get(sources.get(at) else 0) else return 0
-  rate.multiple(weights.get(at) else 0)
+  rate.exactly_along(weights.get(at) else 0)
 }
 
 // The sum of the shares of `count` links.
-spec fn weighed_sum(
+spec fn sum_of<R: AnyRate>(
   sources: [u16],
   weights: [Weight],
-  rates: [Rate],
+  rates: [R],
   first: Int,
   count: Int,
 ) -> Int {
   if count <= 0 { return 0 }
-  weighed_sum(sources, weights, rates, first, count - 1)
-    + weighed_share(sources, weights, rates, first + count - 1)
+  sum_of(sources, weights, rates, first, count - 1)
+    + share_from(sources, weights, rates, first + count - 1)
 }
 
 // Whether each bundle of k + 1 links has its total.
-spec fn is_weighed(
+spec fn is_added_up<R: AnyRate>(
   k: Int,
   counts: [u16; 8],
   sources: [u16],
   weights: [Weight],
-  rates: [Rate],
+  rates: [R],
   totals: [Int],
 ) -> Bool {
   first = bundles_before(counts, k)
   every n in first..bundles_before(counts, k + 1) {
-    totals.get(n) == weighed_sum(
+    totals.get(n) == sum_of(
       sources,
       weights,
       rates,
@@ -65,28 +73,32 @@ spec fn is_weighed(
 }
 
 // Whether these rates can give the share of each of the run's links.
-spec fn Bundles.can_weigh(self, run: Run, rates: [Rate], senders: [Sender]) -> Bool {
-  @has_weights
-    and are_rates_of(rates, senders, run.block)
-    and are_within(run.contents.links, senders)
+pub spec fn Bundles.can_add_up<R: AnyRate>(self, run: Run, rates: [R], senders: [Sender]) -> Bool {
+  @has_weights == R.has_weights
+    and R.are_of_block(rates, senders, run.block)
+    and if R.has_weights { are_within(run.contents.links, senders) }
 }
 
-proof fn weighed_totals_are_flows(
+spec fn Bundles.weights_from(self, run: Run) -> [Weight] {
+  if @has_weights { @weights[min(run.first_source, @weights.size)..] } else { [] }
+}
+
+proof fn totals_are_flows<R: AnyRate>(
   stored: Bundles,
   run: Run,
-  rates: [Rate],
+  rates: [R],
   totals: [Int],
   senders: [Sender],
   classes: Int,
 ) {
-  require stored.holds(run), stored.can_weigh(run, rates, senders), 0 <= classes <= full
-  require run.first_source <= min(stored.sources.size, stored.weights.size)
+  require stored.holds(run), stored.can_add_up(run, rates, senders), 0 <= classes <= full
+  require run.first_source <= stored.sources.size
   require every k in 0..full {
-    is_weighed(
+    is_added_up(
       k,
       run.counts,
       stored.sources[run.first_source..],
-      stored.weights[run.first_source..],
+      stored.weights_from(run),
       rates,
       totals,
     )
@@ -98,50 +110,50 @@ proof fn weighed_totals_are_flows(
   }
 
   if classes > 0 {
-    weighed_totals_are_flows(stored, run, rates, totals, senders, classes - 1)
+    totals_are_flows(stored, run, rates, totals, senders, classes - 1)
     prove every n, span in run.contents.stored {
       if bundles_before(run.counts, classes - 1) <= n < bundles_before(run.counts, classes) {
         totals.get(n) == flow(span.links_in(run.contents.links), senders)
       }
     } by {
-      weighed_sum_is_flow(stored, run, rates, senders, classes - 1, n, classes)
+      sum_is_flow(stored, run, rates, senders, classes - 1, n, classes)
     }
   }
 }
 
 // The first `count` sources and weights of bundle n, which has k + 1, are those of its first links.
-proof fn weighed_sum_is_flow(
+proof fn sum_is_flow<R: AnyRate>(
   stored: Bundles,
   run: Run,
-  rates: [Rate],
+  rates: [R],
   senders: [Sender],
   k: Int,
   n: Int,
   count: Int,
 ) {
-  require stored.holds_class(run, k), stored.can_weigh(run, rates, senders)
+  require stored.holds_class(run, k), stored.can_add_up(run, rates, senders)
   require bundles_before(run.counts, k) <= n < bundles_before(run.counts, k + 1)
   require 0 <= count <= k + 1, n < run.contents.stored.size
-  require run.first_source <= min(stored.sources.size, stored.weights.size)
+  require run.first_source <= stored.sources.size
 
   spec first = source_at(links_before(run.counts, k), n - bundles_before(run.counts, k), k + 1, 0)
   spec at = run.contents.stored[n].at
   spec sources = stored.sources[run.first_source..]
-  spec weights = stored.weights[run.first_source..]
-  claim weighed_sum(sources, weights, rates, first, count)
+  spec weights = stored.weights_from(run)
+  claim sum_of(sources, weights, rates, first, count)
     == flow(Span { at, size: count }.links_in(run.contents.links), senders)
 
   if count > 0 {
-    weighed_sum_is_flow(stored, run, rates, senders, k, n, count - 1)
+    sum_is_flow(stored, run, rates, senders, k, n, count - 1)
     spec link = run.contents.links[at + count - 1]
     spec last = first + count - 1
-    prove link.from == run.block * block_size + sources[last] and link.weight == weights[last]
-    prove is_rate_of(rates[sources[last]], senders, link.from)
+    prove link.from == run.block * block_size + sources[last]
+    prove link.weight == if R.has_weights { weights[last] } else { 1 }
   }
 }
 
 // A run's totals add up to all that its links carry.
-proof fn totals_carry_all(stored: Bundles, run: Run, totals: [Int], senders: [Sender]) {
+pub proof fn totals_carry_all(stored: Bundles, run: Run, totals: [Int], senders: [Sender]) {
   require stored.holds(run), run.has_totals(totals, 0, senders), run.size <= totals.size
 
   spec links = run.contents.links
