@@ -30,8 +30,13 @@ pub fn Degrees.new<L: AnyLink>(node_count: Size, links: [L]) -> Degrees {
   tables = parallel.filled_by(parts, k => count(node_count, links.chunk_up_to(k, part_size)))
   spec whole = with_weights(links)
   prove parts * part_size >= links.size
+  prove every k, table in tables {
+    table.size == node_count and is_table_of(table, part_of(whole, part_size, k))
+  }
+
   prove every node in 0..node_count { are_counted(tables, whole, node) } by {
-    tables_add_up(tables, whole, part_size, node)
+    tables_add_up(:outgoing, tables, table => outgoing_in(table, node), whole, part_size, node)
+    tables_add_up(:incoming, tables, table => incoming_in(table, node), whole, part_size, node)
   }
 
   Degrees { tables, node_count, links: proof_only(whole) }
@@ -99,15 +104,18 @@ pub fn weigh_outgoing<L: AnyLink>(node_count: Size, links: [L]) -> List<Int> {
   part_size = links.size.ceil_div(parts)
   tables = parallel.filled_by(parts, k => weigh(node_count, links.chunk_up_to(k, part_size)))
   prove parts * part_size >= links.size
+  spec whole = with_weights(links)
   prove every node in 0..node_count {
-    tables.sum(table => table.get(node) else 0) == out_weight(with_weights(links), node)
+    tables.sum(table => table.get(node) else 0) == out_weight(whole, node)
   } by {
-    weights_add_up(tables, with_weights(links), part_size, node)
+    tables_add_up(:weight, tables, table => table.get(node) else 0, whole, part_size, node)
   }
 
   parallel.filled_by(node_count, node => tables.sum(table => table[node]))
 }
 
+// This is kept apart from `count`. One generic loop for both takes more instructions for each link,
+// and one pass for both would need tables of twice the size.
 fn weigh<L: AnyLink>(node_count: Size, links: [L]) -> List<Int> {
   claim result.size == node_count and are_weights_of(result, with_weights(links))
 
