@@ -105,7 +105,7 @@ fn band_edges(starts: [Size], cuts: [Cut]) -> List<Cut> {
     spec next_block = edges[k].nodes / block_size + 1
     prove if next_block * block_size < starts.size - 1 {
       edges.has(unsorted[cuts.size + next_block - 1])
-        and starts_node(unsorted[cuts.size + next_block - 1], next_block * block_size, starts)
+        and is_at_first_link(unsorted[cuts.size + next_block - 1], next_block * block_size, starts)
     }
   }
 

@@ -67,9 +67,9 @@ pub fn Buckets.new(take links: List<L>, starts: [Size], edges: [Cut]) -> Buckets
   proof counting_sort.groups_all(unsorted, link => key_of(link, bucket_of), first_nodes.size)
   prove every bucket, node in first_nodes {
     first_links[bucket] == bucket_start(unsorted, bucket_of, bucket)
-      and starts_node(path, starts[node], node)
+      and is_split_by_target(path, starts[node], node)
   } by {
-    bucket_starts_node(unsorted, first_nodes, bucket_of, bucket)
+    bucket_splits_path(unsorted, first_nodes, bucket_of, bucket)
   }
 
   prove every bucket in 0..first_links.size - 1 {

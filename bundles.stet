@@ -332,7 +332,7 @@ inline fn add_up_sizes<R: AnyRate>(
 ) {
   claim every k in 0..full { is_added_up(k, counts, sources, weights, rates, totals) }
 
-  var at = (0, 0)
+  var at = Cursor {}
   add_up_size(1, counts[0], sources, weights, rates, edit totals, edit at)
   add_up_size(2, counts[1], sources, weights, rates, edit totals, edit at)
   add_up_size(3, counts[2], sources, weights, rates, edit totals, edit at)
@@ -345,7 +345,10 @@ inline fn add_up_sizes<R: AnyRate>(
 
 type BundleSize = Int where 1 <= it <= full
 
-// Most of a round's time is spent here. `at` is the next source and the next total.
+// How far a run has been added up: the next source to read, and the next total to write.
+data Cursor { source: Int = 0, total: Int = 0 }
+
+// Most of a round's time is spent here.
 inline fn add_up_size<R: AnyRate>(
   size: BundleSize,
   count: u16,
@@ -353,21 +356,28 @@ inline fn add_up_size<R: AnyRate>(
   weights: [Weight],
   rates: [R],
   edit totals: [Int],
-  edit at: (Int, Int),
+  edit at: Cursor,
 ) {
-  claim at.0 == (old at).0 + count * size and at.1 == (old at).1 + count and at.1 <= totals.size
-  claim every n in 0..(old at).1 { totals[n] == (old totals)[n] }
-  claim every n in (old at).1..at.1 {
-    totals[n]
-      == sum_of(sources, weights, rates, source_at((old at).0, n - (old at).1, size, 0), size)
+  claim at.source == (old at).source + count * size
+    and at.total == (old at).total + count
+    and at.total <= totals.size
+  claim every n in 0..(old at).total { totals[n] == (old totals)[n] }
+  claim every n in (old at).total..at.total {
+    totals[n] == sum_of(
+      sources,
+      weights,
+      rates,
+      source_at((old at).source, n - (old at).total, size, 0),
+      size,
+    )
   }
 
-  own = sources[at.0..][..Int(count) * size]
-  own_weights = if R.has_weights { weights[at.0..][..own.size] } else { [] }
-  edit out = totals[at.1..][..count]
+  own = sources[at.source..][..Int(count) * size]
+  own_weights = if R.has_weights { weights[at.source..][..own.size] } else { [] }
+  edit out = totals[at.total..][..count]
   for i in 0..Int(count) {
     invariant every n in 0..i {
-      out[n] == sum_of(sources, weights, rates, source_at(at.0, n, size, 0), size)
+      out[n] == sum_of(sources, weights, rates, source_at(at.source, n, size, 0), size)
     }
 
     if size > 2 { own.prefetch(i * size + 512) }
@@ -386,7 +396,7 @@ inline fn add_up_size<R: AnyRate>(
     out[i] = Int(total)
   }
 
-  at = (at.0 + own.size, at.1 + count)
+  at = Cursor { source: at.source + own.size, total: at.total + count }
 }
 
 inline fn share_at<R: AnyRate>(

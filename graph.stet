@@ -1,4 +1,26 @@
 // A graph, laid out so that threads can follow its links quickly, a piece each.
+//
+// The layout's words fit together like this. The nodes are divided in two ways:
+// - A *piece* is an equal part of the merge path, which lists each node's incoming links and then
+//   the node. Pieces keep the threads evenly loaded, and may cut a giant node (merge_path.stet).
+// - A *block* is 65,536 nodes in a row, whose shares fit in a core's cache (bundles.stet).
+//
+// The links are stored by where they go, and then by where they come from:
+// - A *band* is the part of a piece whose targets are in one block. One thread works out its nodes'
+//   new scores (band.stet).
+// - A *run* is up to 16,384 of a band's links, all from one block. Each link is in exactly one run.
+// - A *bundle* is up to eight of a run's links, all to one target. A round adds up their shares,
+//   and gives the target the bundle's *total* (bundles.stet).
+//
+// A run's totals are worked out in one of two places:
+// - A *direct* run is added up by its own band. That suits plain links from the band's own block,
+//   or from a block that sends it enough of them to be worth fetching into the cache.
+// - Any other run is *relayed*, and is added up by the block that it comes from. A *relay* is as
+//   many of a block's relayed runs as one thread takes at once, which is about a piece's worth.
+//
+// A graph never changes. Each walk keeps two things of its own, which round.stet uses:
+// - An *outbox* for each block, where its relays leave their totals for the bands to collect.
+// - A *portion* for each band, which has the scores of the nodes that end in that band.
 import parallel
 import ./band { Band, Relayed, cover_path, is_uncut, lay_out, links_of_bands }
 import ./bundles { block_size, max_run_links }
@@ -72,9 +94,11 @@ pub type Graph {
     every relay in own { relay.links_in(@bands) <= fair_share(@cuts) }
   }
 
-// Some runs from one block, which one thread adds up. Each is given as a band's number and a place
-// in its list. `size` is their number of bundles.
-internal data Relay { runs: List<(Int, Int)> = [], size: Size = 0, link_count: Size = 0 }
+// Some runs from one block, which one thread adds up. `size` is their number of bundles.
+internal data Relay { runs: List<RunPlace> = [], size: Size = 0, link_count: Size = 0 }
+
+// Where a relayed run is: its band's number, and its index in that band's `relayed`.
+internal data RunPlace { band: Int, index: Int }
 
 // Whether there's a number of nodes that 32 bits can hold, and each link is between two of them.
 spec fn can_make_graph(node_count: Int, links: [WeightedLink]) -> Bool {
@@ -229,7 +253,7 @@ fn plan_relays(node_count: Size, max_links: Size, edit bands: [Band]) -> List<Li
       relayed.at = relay.size
       relay.size += relayed.run.size
       relay.link_count += relayed.run.link_count
-      relay.runs.push((k, i))
+      relay.runs.push(RunPlace { band: k, index: i })
     }
   }
 

@@ -139,8 +139,9 @@ test "a graph without weights stores none" {
 
 // How many links each relay adds up, as read back from its bundles.
 fn relay_loads(graph: Graph) -> List<Int> {
-  graph.relays.flatten().map(relay => relay.runs.sum(((k, i)) => {
-    links_in(graph.bands[k], graph.bands[k].relayed[i].run).size
+  graph.relays.flatten().map(relay => relay.runs.sum(place => {
+    band = graph.bands[place.band]
+    links_in(band, band.relayed[place.index].run).size
   }))
 }
 

@@ -4,7 +4,8 @@
 // 2. Each band adds up its direct bundles and the relayed totals, and sets its nodes' scores.
 // 3. A node whose links were cut gets its score, from the sums of all the bands that have them.
 //
-// The first two run in parallel. The third takes only a few additions for each band.
+// The first two run in parallel. The third takes only a few additions for each band. graph.stet
+// explains the words.
 part of walk
 
 // What the first step keeps between rounds, for each kind of graph.
@@ -115,20 +116,21 @@ fn add_up_relay<R: AnyRate>(
   bands = graph.bands[..]
   runs = graph.relays[block][number].runs[..]
   var sent = 0
-  for at, (k, i) in runs {
+  for at, place in runs {
     invariant are_totals_of(totals, runs[..at], bands, due)
     invariant if R.has_weights { sent == flow_of_runs(runs[..at], bands, due) }
 
     prefetch_after(at, runs, bands)
-    relayed = bands[k].relayed[i]
-    proof run_can_be_added_up(graph, block, rates, due, k, i)
+    band = bands[place.band]
+    relayed = band.relayed[place.index]
+    proof run_can_be_added_up(graph, block, rates, due, place)
     prove relayed.run.block == block
-      and flow_at(bands, (k, i), due) == flow(relayed.run.contents.links, due)
+      and flow_at(bands, place, due) == flow(relayed.run.contents.links, due)
     edit own = totals[relayed.at..]
-    bands[k].bundles.add_up(relayed.run, rates, edit own, due)
+    band.bundles.add_up(relayed.run, rates, edit own, due)
     if R.has_weights {
       sent += own[..relayed.run.size].sum()
-      proof totals_carry_all(bands[k].bundles, relayed.run, own, due)
+      proof totals_carry_all(band.bundles, relayed.run, own, due)
     }
 
     prove relayed.run.has_totals(totals, relayed.at, due)
@@ -138,10 +140,10 @@ fn add_up_relay<R: AnyRate>(
 }
 
 // Starts to fetch the runs that a relay will come to next.
-inline fn prefetch_after(at: Size, runs: [(Int, Int)], bands: [Band]) {
-  if runs.get(at + 2) is some(later) { bands[later.0].relayed.prefetch(later.1) }
+inline fn prefetch_after(at: Size, runs: [RunPlace], bands: [Band]) {
+  if runs.get(at + 2) is some(later) { bands[later.band].relayed.prefetch(later.index) }
   if runs.get(at + 1) is some(next) {
-    bands[next.0].bundles.prefetch(bands[next.0].relayed[next.1].run)
+    bands[next.band].bundles.prefetch(bands[next.band].relayed[next.index].run)
   }
 }
 

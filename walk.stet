@@ -1,11 +1,12 @@
-// The random walk, a round at a time. The steps of a round are in round.stet.
+// The random walk, a round at a time. The steps of a round are in round.stet, and graph.stet
+// explains the words for the layout.
 import parallel
 import ./band { Band, links_of_bands, links_of_runs }
 import ./bundles { AnyRate, are_rates_of, are_within, block_size, is_rate_of, totals_carry_all }
 import ./fixed_point { Millionths, Score, Sharer, exact_share, million, total_score }
 import ./graph {
-  Graph, Relay, flow_at, flow_before, flow_in_band, flow_of_block, flow_of_relays, flow_of_runs,
-  many_links, relayed_at,
+  Graph, Relay, RunPlace, flow_at, flow_before, flow_in_band, flow_of_block, flow_of_relays,
+  flow_of_runs, many_links, relayed_at,
 }
 import ./link { WeightedLink }
 import ./problem { Problem }
@@ -244,7 +245,9 @@ pub fn Walk.step(edit self) -> Int {
   tally = settle_first_nodes(edit @portions, proof_only(round))
   proof portions_join(@portions, @graph, round.after, @portions.size)
 
-  // The check below never fails.
+  // This proves that the check below never fails. It's there for what a proof takes on trust, such
+  // as the compiler, the threads and the memory. A fault in those would otherwise give wrong scores
+  // silently, and looking for one costs only an addition for each node.
   prove tally.total == total_score by {
     has_a_favorite(@restart)
     total_is_kept((old self).rules(), @rounds + 1)

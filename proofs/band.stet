@@ -11,7 +11,8 @@ spec fn span_path(cuts: [Cut], starts: [Size]) -> Bool {
     and cuts[cuts.size - 1].nodes == starts.size - 1
 }
 
-spec fn starts_node(cut: Cut, node: Int, starts: [Size]) -> Bool {
+// Whether the cut is where this node's incoming links start.
+spec fn is_at_first_link(cut: Cut, node: Int, starts: [Size]) -> Bool {
   cut.nodes == node and starts.get(node) == cut.links
 }
 

@@ -48,11 +48,11 @@ spec fn are_offsets<L: AnyLink>(
 }
 
 // Whether the links before `start` are just those that go to earlier nodes.
-spec fn starts_node<L: AnyLink>(path: [L], start: Int, node: Int) -> Bool {
+spec fn is_split_by_target<L: AnyLink>(path: [L], start: Int, node: Int) -> Bool {
   start <= path.size and every at, link in path { (at < start) == (link.target() < node) }
 }
 
-proof fn bucket_starts_node<L: AnyLink>(
+proof fn bucket_splits_path<L: AnyLink>(
   links: [L],
   first_nodes: [Int],
   bucket_of: [u32],
@@ -64,7 +64,7 @@ proof fn bucket_starts_node<L: AnyLink>(
   spec node = first_nodes[bucket]
   spec start = bucket_start(links, bucket_of, bucket)
   claim start == links.count(link => link.target() < node)
-  claim starts_node(by_bucket(links, bucket_of, first_nodes.size), start, node)
+  claim is_split_by_target(by_bucket(links, bucket_of, first_nodes.size), start, node)
 
   counting_sort.groups_all(links, link => key_of(link, bucket_of), first_nodes.size)
   counting_sort.start_divides(links, link => key_of(link, bucket_of), first_nodes.size, bucket)

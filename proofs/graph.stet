@@ -11,8 +11,8 @@ spec fn are_alike(band: Band, other: Band) -> Bool {
   identical(band, Band { ..other, relayed: band.relayed }) and identical(band.runs(), other.runs())
 }
 
-internal spec fn relayed_at(bands: [Band], place: (Int, Int)) -> Relayed? {
-  if bands.get(place.0) is some(band) { band.relayed.get(place.1) } else { none }
+internal spec fn relayed_at(bands: [Band], place: RunPlace) -> Relayed? {
+  if bands.get(place.band) is some(band) { band.relayed.get(place.index) } else { none }
 }
 
 // Whether a relay's runs are from its own block, name it, and have totals that follow one another.
@@ -33,7 +33,7 @@ spec fn are_planned(relays: [List<Relay>], bands: [Band], k: Int, i: Int) -> Boo
   (every block, own in relays {
     every number, relay in own {
       relay.is_for(block, number, bands)
-        and every place in relay.runs { place.0 < k or (place.0 == k and place.1 < i) }
+        and every place in relay.runs { place.band < k or (place.band == k and place.index < i) }
     }
   })
     and every j, band in bands {
@@ -41,7 +41,7 @@ spec fn are_planned(relays: [List<Relay>], bands: [Band], k: Int, i: Int) -> Boo
         if j < k or (j == k and n < i) {
           relays.get(relayed.run.block) is some(own)
             and own.get(relayed.relay) is some(relay)
-            and relay.runs.has((j, n))
+            and relay.runs.has(RunPlace { band: j, index: n })
         }
       }
     }
@@ -50,7 +50,7 @@ spec fn are_planned(relays: [List<Relay>], bands: [Band], k: Int, i: Int) -> Boo
 // How many links a relay adds up.
 spec fn Relay.links_in(self, bands: [Band]) -> Int { @runs.sum(place => links_at(bands, place)) }
 
-spec fn links_at(bands: [Band], place: (Int, Int)) -> Int {
+spec fn links_at(bands: [Band], place: RunPlace) -> Int {
   if relayed_at(bands, place) is some(relayed) { relayed.run.contents.links.size } else { 0 }
 }
 
@@ -91,7 +91,7 @@ proof fn is_in_one_piece(band: Band, cuts: [Cut], n: Int) {
 }
 
 // What a relayed run carries.
-internal spec fn flow_at(bands: [Band], place: (Int, Int), senders: [Sender]) -> Int {
+internal spec fn flow_at(bands: [Band], place: RunPlace, senders: [Sender]) -> Int {
   opaque
 
   if relayed_at(bands, place) is some(relayed) {
@@ -101,7 +101,7 @@ internal spec fn flow_at(bands: [Band], place: (Int, Int), senders: [Sender]) ->
   }
 }
 
-internal spec fn flow_of_runs(runs: [(Int, Int)], bands: [Band], senders: [Sender]) -> Int {
+internal spec fn flow_of_runs(runs: [RunPlace], bands: [Band], senders: [Sender]) -> Int {
   runs.sum(place => flow_at(bands, place, senders))
 }
 
@@ -118,7 +118,8 @@ internal spec fn flow_in_band(bands: [Band], k: Int, n: Int, senders: [Sender]) 
   if n <= 0 {
     0
   } else {
-    flow_in_band(bands, k, n - 1, senders) + flow_at(bands, (k, n - 1), senders)
+    flow_in_band(bands, k, n - 1, senders)
+      + flow_at(bands, RunPlace { band: k, index: n - 1 }, senders)
   }
 }
 
@@ -154,7 +155,7 @@ proof fn flows_are_alike(relays: [List<Relay>], bands: [Band], others: [Band], s
     }
   }
 
-  prove every place: (Int, Int) {
+  prove every place: RunPlace {
     flow_at(bands, place, senders) == flow_at(others, place, senders)
   }
 

@@ -121,18 +121,16 @@ proof fn run_can_be_added_up<R: AnyRate>(
   block: Int,
   rates: [R],
   senders: [Sender],
-  k: Int,
-  i: Int,
+  place: RunPlace,
 ) {
-  require can_relay(graph, block, rates, senders)
-  require 0 <= k < graph.bands.size, 0 <= i < graph.bands[k].relayed.size
+  require can_relay(graph, block, rates, senders), relayed_at(graph.bands, place) is not none
 
-  spec band = graph.bands[k]
-  spec run = band.relayed[i].run
+  spec band = graph.bands[place.band]
+  spec run = band.relayed[place.index].run
   claim band.bundles.holds(run)
     and if run.block == block { band.bundles.can_add_up(run, rates, senders) }
 
-  prove identical(band.runs()[band.direct.size + i], run)
+  prove identical(band.runs()[band.direct.size + place.index], run)
   if R.has_weights {
     prove are_within(links_of_bands(graph.bands), senders)
     prove are_within(band.links, senders)
@@ -148,7 +146,7 @@ spec fn Outbox.has_totals(self, relays: [Relay], bands: [Band], senders: [Sender
 }
 
 // Whether these are what each bundle of these runs carries.
-spec fn are_totals_of(totals: [Int], runs: [(Int, Int)], bands: [Band], senders: [Sender]) -> Bool {
+spec fn are_totals_of(totals: [Int], runs: [RunPlace], bands: [Band], senders: [Sender]) -> Bool {
   opaque
 
   every place in runs {
@@ -221,7 +219,7 @@ proof fn is_in_outbox(
 
   prove graph.relays.get(relayed.run.block) is some(own)
     and own.get(relayed.relay) is some(relay)
-    and relay.runs.has((k, i))
+    and relay.runs.has(RunPlace { band: k, index: i })
 }
 
 // Band k has all the incoming links of the nodes that end in it, apart from the first node's.
