@@ -234,6 +234,7 @@ pub inline fn Buckets.feed(self, start: Cut, end: Cut, edit sorter: Sorter<L.Kep
       invariant at == @first_links[bucket] + in_bucket(@links, @offsets[..k], bucket).size
       invariant sorter.added == max(0, min(at, end.links) - start.links)
 
+      // A chunk may have only a few of a bucket's links, so this looks past the next one.
       if @offsets.get(k + 2) is some(later) { @links.prefetch(later[bucket]) }
       links = @links[offsets[bucket]..offsets[bucket + 1]]
       prove at + links.size <= @path.size and with_weights(links) == @path[at..at + links.size] by {

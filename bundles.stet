@@ -3,6 +3,7 @@
 import ./counting_sort { grouped }
 import ./fixed_point { Weight, million }
 import ./link { KeptWeight, WeightedLink }
+import ./lookahead { sources_ahead, sources_per_line, totals_ahead }
 import ./rate { Rate, Share }
 import ./rules { Sender, flow, inflow, share_of }
 
@@ -277,9 +278,11 @@ pub fn Bundles.add_up<R: AnyRate>(
   proof totals_are_flows(self, run, rates, totals, senders, full)
 }
 
-// Starts to fetch a run's first sources.
+// Starts to fetch a run's first sources, which come before any that `add_up` asks for.
 pub inline fn Bundles.prefetch(self, run: Run) {
-  for line in 0..16 { @sources.prefetch(run.first_source + 32 * line) }
+  for line in 0..sources_ahead / sources_per_line {
+    @sources.prefetch(run.first_source + sources_per_line * line)
+  }
 }
 
 // Adds each bundle's total to its target's sum.
@@ -311,8 +314,8 @@ pub fn Bundles.deliver(
       has_one_target(self, run, senders, i, @first_node + each, full)
     }
 
-    totals.prefetch(i + 96)
-    targets.prefetch(i + 512)
+    totals.prefetch(i + totals_ahead)
+    targets.prefetch(i + sources_ahead)
     sums[to] += totals[i]
   }
 
@@ -380,8 +383,8 @@ inline fn add_up_size<R: AnyRate>(
       out[n] == sum_of(sources, weights, rates, source_at(at.source, n, size, 0), size)
     }
 
-    if size > 2 { own.prefetch(i * size + 512) }
-    if R.has_weights { own_weights.prefetch(i * size + 512) }
+    if size > 2 { own.prefetch(i * size + sources_ahead) }
+    if R.has_weights { own_weights.prefetch(i * size + sources_ahead) }
 
     // Written out, the sum is seen to fit, and needs no guard.
     total = share_at(0, i, size, own, own_weights, rates)

@@ -1,6 +1,7 @@
 // Counts the links that leave and enter each node, and weighs those that leave it.
 import parallel
 import ./link { AnyLink, WeightedLink, with_weights }
+import ./lookahead { links_ahead }
 import ./rules { out_weight }
 
 part proofs/degrees
@@ -83,7 +84,7 @@ fn count<L: AnyLink>(node_count: Size, links: [L]) -> List<Degree> {
 
   var table = List.filled(node_count, Degree {})
   for at, link in links {
-    if links.get(at + 32) is some(later) {
+    if links.get(at + links_ahead) is some(later) {
       table.prefetch(later.source())
       table.prefetch(later.target())
     }
@@ -121,7 +122,7 @@ fn weigh<L: AnyLink>(node_count: Size, links: [L]) -> List<Int> {
 
   var table = List.filled(node_count, 0)
   for at, link in links {
-    if links.get(at + 32) is some(later) { table.prefetch(later.source()) }
+    if links.get(at + links_ahead) is some(later) { table.prefetch(later.source()) }
     table[link.source()] += link.kept().value()
   }
 

@@ -101,7 +101,7 @@ fn set_shares(
     invariant are_shares_of(shares[..i], due, first_node)
     invariant sent == sent_by(graph.links, due, first_node, first_node + i)
 
-    scores.prefetch(i + 128)
+    scores.prefetch(i + scores_ahead)
     degree: Size = if stored < many_links { stored } else { graph.large_degree(first_node + i) }
     share = sharer.share(scores[i], degree)
     proof shares_are_equal(graph.links, due, first_node + i)

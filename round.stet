@@ -139,7 +139,8 @@ fn add_up_relay<R: AnyRate>(
   sent
 }
 
-// Starts to fetch the runs that a relay will come to next.
+// Starts to fetch the runs that a relay will come to next. That takes two passes for each, since a
+// run has to have arrived before its sources can be found.
 inline fn prefetch_after(at: Size, runs: [RunPlace], bands: [Band]) {
   if runs.get(at + 2) is some(later) { bands[later.band].relayed.prefetch(later.index) }
   if runs.get(at + 1) is some(next) {
@@ -214,8 +215,11 @@ inline fn add_inflows(
     invariant have_grown_by(sums, old sums, links_of_runs(runs[..band.direct.size + i]), due, first)
 
     if band.relayed.get(i + 1) is some(next) {
+      // These are the next run's first totals, which come before any that `deliver` asks for.
       coming = outboxes[next.run.block].totals[next.relay]
-      for line in 0..12 { coming.prefetch(next.at + 8 * line) }
+      for line in 0..totals_ahead / totals_per_line {
+        coming.prefetch(next.at + totals_per_line * line)
+      }
     }
 
     prove identical(relayed.run, runs[band.direct.size + i])

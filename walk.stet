@@ -9,6 +9,7 @@ import ./graph {
   flow_of_runs, many_links, relayed_at,
 }
 import ./link { WeightedLink }
+import ./lookahead { scores_ahead, totals_ahead, totals_per_line }
 import ./problem { Problem }
 import ./rate { Rate, Share }
 import ./restart {
