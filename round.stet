@@ -125,7 +125,7 @@ fn add_up_relay<R: AnyRate>(
     relayed = band.relayed[place.index]
     proof run_can_be_added_up(graph, block, rates, due, place)
     prove relayed.run.block == block
-      and flow_at(bands, place, due) == flow(relayed.run.contents.links, due)
+      and flow_at(bands, place.band, place.index, due) == flow(relayed.run.contents.links, due)
     edit own = totals[relayed.at..]
     band.bundles.add_up(relayed.run, rates, edit own, due)
     if R.has_weights {

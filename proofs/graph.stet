@@ -28,6 +28,10 @@ internal spec fn Relay.is_for(self, block: Int, number: Int, bands: [Band]) -> B
   }
 }
 
+internal spec fn Relay.has_run(self, k: Int, i: Int) -> Bool {
+  @runs.any(place => place.band == k and place.index == i)
+}
+
 // Whether the relays have just the runs that come before run i of band k.
 spec fn are_planned(relays: [List<Relay>], bands: [Band], k: Int, i: Int) -> Bool {
   (every block, own in relays {
@@ -41,7 +45,7 @@ spec fn are_planned(relays: [List<Relay>], bands: [Band], k: Int, i: Int) -> Boo
         if j < k or (j == k and n < i) {
           relays.get(relayed.run.block) is some(own)
             and own.get(relayed.relay) is some(relay)
-            and relay.runs.has(RunPlace { band: j, index: n })
+            and relay.has_run(j, n)
         }
       }
     }
@@ -90,19 +94,17 @@ proof fn is_in_one_piece(band: Band, cuts: [Cut], n: Int) {
   if n > 1 and position(band.end) <= position(cuts[n - 1]) { is_in_one_piece(band, cuts, n - 1) }
 }
 
-// What a relayed run carries.
-internal spec fn flow_at(bands: [Band], place: RunPlace, senders: [Sender]) -> Int {
+// What band k's relayed run i carries. A proof's numbers have no limit, and needn't fit a RunPlace.
+internal spec fn flow_at(bands: [Band], k: Int, i: Int, senders: [Sender]) -> Int {
   opaque
 
-  if relayed_at(bands, place) is some(relayed) {
-    flow(relayed.run.contents.links, senders)
-  } else {
-    0
-  }
+  band = bands.get(k) else return 0
+  relayed = band.relayed.get(i) else return 0
+  flow(relayed.run.contents.links, senders)
 }
 
 internal spec fn flow_of_runs(runs: [RunPlace], bands: [Band], senders: [Sender]) -> Int {
-  runs.sum(place => flow_at(bands, place, senders))
+  runs.sum(place => flow_at(bands, place.band, place.index, senders))
 }
 
 internal spec fn flow_of_block(relays: [Relay], bands: [Band], senders: [Sender]) -> Int {
@@ -118,8 +120,7 @@ internal spec fn flow_in_band(bands: [Band], k: Int, n: Int, senders: [Sender]) 
   if n <= 0 {
     0
   } else {
-    flow_in_band(bands, k, n - 1, senders)
-      + flow_at(bands, RunPlace { band: k, index: n - 1 }, senders)
+    flow_in_band(bands, k, n - 1, senders) + flow_at(bands, k, n - 1, senders)
   }
 }
 
@@ -155,8 +156,10 @@ proof fn flows_are_alike(relays: [List<Relay>], bands: [Band], others: [Band], s
     }
   }
 
-  prove every place: RunPlace {
-    flow_at(bands, place, senders) == flow_at(others, place, senders)
+  prove every k: Int {
+    every i: Int {
+      flow_at(bands, k, i, senders) == flow_at(others, k, i, senders)
+    }
   }
 
   prove every k, band in bands {

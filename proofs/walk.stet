@@ -219,7 +219,7 @@ proof fn is_in_outbox(
 
   prove graph.relays.get(relayed.run.block) is some(own)
     and own.get(relayed.relay) is some(relay)
-    and relay.runs.has(RunPlace { band: k, index: i })
+    and relay.has_run(k, i)
 }
 
 // Band k has all the incoming links of the nodes that end in it, apart from the first node's.

@@ -36,6 +36,10 @@ proof fn outboxes_have_all(graph: Graph, outboxes: [Outbox], senders: [Sender]) 
     outbox.is_filled(graph.relays[block], graph.bands, senders)
   }
 
+  // Graph's claim on its relays is about senders that fit in a List. Without this limit the search
+  // takes a minute, and can run out in a caller's release.
+  require senders.size == graph.node_count()
+
   claim outboxes.sum(outbox => outbox.sent) == flow(graph.links, senders)
 
   all_are_relayed(graph, senders, graph.bands.size)
