@@ -5,14 +5,9 @@
 set -e
 . test/helpers/release.sh
 
-readme_example() {
-  awk -v wanted="$1" '/^```/ { inside = /stet/ && ++seen == wanted; next } inside' README.md
-}
-
-readme_example 1 | expect_release \
-  '0: 415282392126794994' '2: 299003322158919206' '1: 166112956802230158' '3: 119601328912055642'
-readme_example 2 | expect_release '[0, 2, 1, 3]'
-readme_example 3 | expect_release '[2, 0, 1, 3]'
+for example in $readme_examples; do
+  readme_block stet "$example" | expect_release "$(readme_block text "$example")"
+done
 
 expect_release 0 '[1000000000000000000]' <<'END'
 import search/linkrank { Graph, Walk }
