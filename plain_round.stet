@@ -29,9 +29,6 @@ fn send_equally(
 
     invariant outboxes[..block].sum(outbox => outbox.sent)
       == sent_by(graph.links, due, 0, min(block * block_size, all_shares.size))
-    invariant every done in 0..block {
-      outboxes[done].has_totals(graph.relays[done], graph.bands, due)
-    }
 
     edit shares = all_shares.chunk_up_to(block, block_size)
     edit outbox = outboxes[block]

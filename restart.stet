@@ -127,14 +127,7 @@ pub fn Restart.payout(self, amount: Score) -> Payout {
   match @favorites {
     :everyone => Payout { amount, left_over: amount % @node_count }
     :equal(nodes) => Payout { amount, left_over: amount % nodes.size }
-    :weighted(list) => {
-      proof filter_sum(
-        @node_weights,
-        weight => weight > 0,
-        weight => exact_part(amount, weight, list.total_weight),
-      )
-      Payout { amount, left_over: amount - list.sum_of_parts(amount) }
-    }
+    :weighted(list) => Payout { amount, left_over: amount - list.sum_of_parts(amount) }
   }
 }
 

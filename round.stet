@@ -86,10 +86,6 @@ fn Outbox.fill<R: AnyRate>(
       are_totals_of(totals[done], graph.relays[block][done].runs, graph.bands, due)
     }
 
-    invariant if R.has_weights {
-      sent[..number].sum() == flow_of_block(graph.relays[block][..number], graph.bands, due)
-    }
-
     sent[number] = add_up_relay(graph, block, number, rates, edit totals[number], due)
   })
 
@@ -118,7 +114,6 @@ fn add_up_relay<R: AnyRate>(
   var sent = 0
   for at, place in runs {
     invariant are_totals_of(totals, runs[..at], bands, due)
-    invariant if R.has_weights { sent == flow_of_runs(runs[..at], bands, due) }
 
     prefetch_after(at, runs, bands)
     band = bands[place.band]

@@ -275,6 +275,8 @@ pub fn Walk.converge(edit self, limits: Limits = Limits {}) -> Int fails NotConv
   var change = 0
   for done in 0..limits.max_rounds {
     invariant @rounds == old @rounds + done and identical(@rules(), (old self).rules())
+
+    // The first round that's within the tolerance ends the loop.
     invariant every round in old @rounds + 1..=@rounds {
       @rules().change_in(round) > limits.tolerance
     }

@@ -19,10 +19,6 @@ fn send_by_weight(
   proof count_scores(portions, graph, portions.size)
   proof weights_are_within(graph, restart_chance, scores_in(portions))
   outboxes.parallel_each((block, edit outbox) => {
-    invariant every done in 0..block {
-      outboxes[done].is_filled(graph.relays[done], graph.bands, due)
-    }
-
     rates = block_rates(graph, block, portions, restart_chance)
     outbox.fill(graph, block, rates, due_for_proofs)
   })

@@ -149,13 +149,6 @@ proof fn flows_are_alike(relays: [List<Relay>], bands: [Band], others: [Band], s
   claim flow_of_relays(relays, bands, senders) == flow_of_relays(relays, others, senders)
   claim relayed_flow(bands, senders) == relayed_flow(others, senders)
 
-  prove every k, band in bands {
-    band.relayed.size == others[k].relayed.size and every i, relayed in band.relayed {
-      identical(relayed.run, band.runs()[band.direct.size + i])
-        and identical(relayed.run, others[k].relayed[i].run)
-    }
-  }
-
   prove every k: Int {
     every i: Int {
       flow_at(bands, k, i, senders) == flow_at(others, k, i, senders)

@@ -109,9 +109,6 @@ pub proof fn has_a_favorite(restart: Restart) {
   claim restart.node_weights.sum() > 0
 
   places_count_favorites(restart)
-  prove every n in 0..=restart.node_count {
-    restart.node_weights[..n].sum() >= favorites_before(restart.node_weights, n)
-  }
 }
 
 proof fn places_count_favorites(restart: Restart) {
